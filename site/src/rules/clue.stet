@@ -1,0 +1,76 @@
+// Counting clues: where they can stand, and which squares they count.
+//
+// A grid's squares are numbered from 0, in reading order.
+
+pub type Side = Int where 2 <= it <= 6
+pub type Line = Int where 0 <= it < 6
+
+// Whether each square is shaded.
+pub type Shading = List<Bool>
+
+pub table Kind | title: Str | reach: Str {
+  row          | "Row"      | "its whole row"
+  column       | "Column"   | "its whole column"
+  corner       | "Corner"   | "the four squares that it touches"
+  cross        | "Cross"    | "its own square and the four beside it"
+  block        | "Block"    | "its own square and the eight around it"
+  bishop       | "Bishop"   | "its own square and both diagonals"
+}
+
+// A clue without its number. A row's clue is in column 0, a column's is in row 0, and a corner is
+// named by the square above it on the left.
+pub data Place { kind: Kind, row: Line, column: Line }
+
+// Says that exactly `count` of the squares that `place` covers are shaded.
+pub data Clue { place: Place, count: Size }
+
+pub fn Place.fits(self, side: Side) -> Bool {
+  match @kind {
+    :row => @row < side and @column == 0
+    :column => @row == 0 and @column < side
+    :corner => @row < side - 1 and @column < side - 1
+    :cross | :block | :bishop => @row < side and @column < side
+  }
+}
+
+pub fn Place.covers(self, side: Side, square: Size) -> Bool {
+  down = square / side - @row
+  across = square % side - @column
+  match @kind {
+    :row => down == 0
+    :column => across == 0
+    :corner => 0 <= down <= 1 and 0 <= across <= 1
+    :cross => down.abs() + across.abs() <= 1
+    :block => down.abs() <= 1 and across.abs() <= 1
+    :bishop => down.abs() == across.abs()
+  }
+}
+
+pub fn all_squares(side: Side) -> List<Size> { List.filled_by(side * side, square => square) }
+
+pub fn Place.squares(self, side: Side) -> List<Size> {
+  all_squares(side).filter(square => @covers(side, square))
+}
+
+// How many of `squares` are shaded. Any that are past the end of the shading aren't.
+pub fn count_shaded(squares: [Size], shading: [Bool]) -> Int {
+  squares.count(square => square < shading.size and shading[square])
+}
+
+// The number that a clue here needs, to be true of this shading.
+pub fn Place.tally(self, side: Side, shading: [Bool]) -> Int {
+  count_shaded(@squares(side), shading)
+}
+
+pub fn Clue.holds(self, side: Side, shading: [Bool]) -> Bool {
+  @place.tally(side, shading) == @count
+}
+
+// Everywhere that a clue of this kind can stand, in reading order.
+pub fn places(kind: Kind, side: Side) -> List<Place> {
+  claim every place in result { place.kind == kind and place.fits(side) }
+
+  all_squares(side)
+    .map(square => Place { kind, row: square / side, column: square % side })
+    .filter(place => place.fits(side))
+}
