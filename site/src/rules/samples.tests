@@ -1,0 +1,13 @@
+// Small boards whose answers were worked out by hand, for the other tests to share.
+import ./board { Board }
+import ./clue { Clue }
+import ./notation
+
+// The top row is full, the middle row is empty, and any one square of the bottom row is shaded.
+pub fn three_answers() -> Board { notation.read_board("3 / r00=3 r10=0 r20=1 / r c") }
+
+pub fn extra(word: Str) -> Clue { notation.read_clue(word) else panic("not a clue") }
+
+pub fn picture(shading: [Bool]) -> Text {
+  shading.map(is_shaded => if is_shaded { "#" } else { "." }).join("")
+}

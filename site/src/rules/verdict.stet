@@ -1,0 +1,58 @@
+// Judges an extra clue by the answers that it leaves.
+import ./board { Board, solves }
+import ./clue { Clue, Shading }
+
+// Each number is a position in the board's list of answers.
+pub type Verdict = mended(survivor: Size) | ambiguous(first: Size, second: Size) | impossible
+
+// Whether a shading is an answer of the puzzle once `extra` has been added to it.
+pub spec fn survives(puzzle: Board, extra: Clue, shading: [Bool]) -> Bool {
+  solves(puzzle.side, puzzle.clues, shading) and extra.holds(puzzle.side, shading)
+}
+
+// The positions of the answers that agree with `extra`, in order.
+pub fn survivors(puzzle: Board, extra: Clue) -> List<Size> {
+  claim result.size == puzzle.answers.count(answer => extra.holds(puzzle.side, answer))
+  claim every position in result { position < puzzle.answers.size }
+  claim every position, answer in puzzle.answers {
+    result.has(position) == extra.holds(puzzle.side, answer)
+  }
+
+  claim every i in 1..result.size { result[i - 1] < result[i] }
+
+  var positions = List<Size>()
+  for position, answer in puzzle.answers {
+    if extra.holds(puzzle.side, answer) { positions.push(position) }
+  }
+
+  positions
+}
+
+// These claims are about every shading of the grid, and not only those on the board's list.
+pub fn judge(puzzle: Board, extra: Clue) -> Verdict {
+  claim if result is :mended(survivor) {
+    survivor < puzzle.answers.size and every shading: Shading {
+      survives(puzzle, extra, shading) == (shading == puzzle.answers[survivor])
+    }
+  }
+
+  claim if result is :ambiguous(first, second) {
+    first < second < puzzle.answers.size
+      and puzzle.answers[first] != puzzle.answers[second]
+      and survives(puzzle, extra, puzzle.answers[first])
+      and survives(puzzle, extra, puzzle.answers[second])
+  }
+
+  claim if result is :impossible {
+    every shading: Shading { not survives(puzzle, extra, shading) }
+  }
+
+  // Nobody is left with a board that can't be finished.
+  claim if puzzle.repairs.has(extra) { result is :mended(_) }
+
+  match survivors(puzzle, extra) {
+    [] => :impossible
+    [only] => :mended(only)
+    [first, second, ..] => :ambiguous(first, second)
+  }
+}
