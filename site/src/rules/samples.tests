@@ -2,6 +2,7 @@
 import ./board { Board }
 import ./clue { Clue }
 import ./notation
+import ./survey { Mark }
 
 // The top row is full, the middle row is empty, and any one square of the bottom row is shaded.
 pub fn three_answers() -> Board { notation.read_board("3 / r00=3 r10=0 r20=1 / r c") }
@@ -10,4 +11,15 @@ pub fn extra(word: Str) -> Clue { notation.read_clue(word) else panic("not a clu
 
 pub fn picture(shading: [Bool]) -> Text {
   shading.map(is_shaded => if is_shaded { "#" } else { "." }).join("")
+}
+
+// Reads "#" as shaded, "." as clear, "?" as a flag and "_" as unmarked, and skips the rest.
+pub fn marks_of(text: Str) -> List<Mark> { text.bytes.filter_map(mark_of) }
+
+table mark_of(symbol: u8) -> Mark? {
+  '#'  => :shaded
+  '.'  => :clear
+  '?'  => :either
+  '_'  => :blank
+  else => none
 }
