@@ -33,6 +33,14 @@ pub fn Place.fits(self, side: Side) -> Bool {
   }
 }
 
+pub fn Kind.stands_on_square(self) -> Bool { self is :cross | :block | :bishop }
+
+// Whether the two would be printed on top of each other.
+pub fn Place.shares_spot(self, other: Place) -> Bool {
+  is_alike = @kind == other.kind or (@kind.stands_on_square() and other.kind.stands_on_square())
+  is_alike and @row == other.row and @column == other.column
+}
+
 pub fn Place.covers(self, side: Side, square: Size) -> Bool {
   down = square / side - @row
   across = square % side - @column
