@@ -56,18 +56,23 @@ fn remainder(quota: Quota, marks: [Mark]) -> Quota {
 
 fn from_one_clue(quotas: [Quota], marks: [Mark]) -> Deduction? {
   for clue, quota in quotas {
-    rest = remainder(quota, marks)
-    if rest.squares.is_empty() { continue }
-    if rest.count == 0 {
-      return Deduction { reason: :satisfied(clue), clear: rest.squares }
-    }
-
-    if rest.count == rest.squares.size {
-      return Deduction { reason: :starved(clue), shaded: rest.squares }
-    }
+    if forced_by(clue, quota, marks) is some(step) { return step }
   }
 
   none
+}
+
+fn forced_by(clue: Size, quota: Quota, marks: [Mark]) -> Deduction? {
+  open = quota.squares.count(square => is_open(marks[square]))
+  if open == 0 { return none }
+  needed = still_needed(quota, marks)
+  if needed == 0 {
+    Deduction { reason: :satisfied(clue), clear: remainder(quota, marks).squares }
+  } else if needed == open {
+    Deduction { reason: :starved(clue), shaded: remainder(quota, marks).squares }
+  } else {
+    none
+  }
 }
 
 fn from_two_clues(quotas: [Quota], marks: [Mark]) -> Deduction? {
@@ -91,31 +96,41 @@ fn from_two_clues(quotas: [Quota], marks: [Mark]) -> Deduction? {
 }
 
 // A person can follow a supposition about this far without writing it down.
-const longest_chain = 4
+const longest_chain = 3
 
+// A chain of one is only a pair of clues, which has been tried already.
 fn from_what_if(quotas: [Quota], marks: [Mark]) -> Deduction? {
-  for square, mark in marks {
-    if not is_open(mark) { continue }
-    if refute(quotas, marks, square, :shaded) is some(reason) {
-      return Deduction { reason, clear: [square] }
-    }
-
-    if refute(quotas, marks, square, :clear) is some(reason) {
-      return Deduction { reason, shaded: [square] }
+  for length in 2..=longest_chain {
+    for square, mark in marks {
+      if is_open(mark) and try_both_ways(quotas, marks, square, length) is some(step) {
+        return step
+      }
     }
   }
 
   none
 }
 
-fn refute(quotas: [Quota], marks: [Mark], square: Size, guess: Mark) -> Reason? {
-  var supposed = marks.list(), chain = List<Size>()
-  supposed[square] = guess
-  for _ in 0..longest_chain {
-    step = try from_one_clue(quotas, supposed)
-    step.apply(edit supposed)
-    if step.reason is :satisfied(clue) | :starved(clue) { chain.push(clue) }
-    if first_broken(quotas, supposed) is some(broken) { return :dead_end(chain, broken) }
+fn try_both_ways(quotas: [Quota], marks: [Mark], square: Size, length: Size) -> Deduction? {
+  var supposed = marks.list()
+  supposed[square] = :shaded
+  if refute(quotas, supposed, [], length) is some(reason) {
+    return Deduction { reason, clear: [square] }
+  }
+
+  supposed[square] = :clear
+  Deduction { reason: try refute(quotas, supposed, [], length), shaded: [square] }
+}
+
+// Tries every way to go on from `chain`, so that the order of the clues makes no difference to what
+// can be found.
+fn refute(quotas: [Quota], marks: [Mark], chain: [Size], length: Size) -> Reason? {
+  if chain.size == length { return :dead_end(chain, try first_broken(quotas, marks)) }
+  for clue, quota in quotas {
+    step = forced_by(clue, quota, marks) else continue
+    var next = marks.list()
+    step.apply(edit next)
+    if refute(quotas, next, chain + [clue], length) is some(reason) { return reason }
   }
 
   none

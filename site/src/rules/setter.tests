@@ -28,3 +28,8 @@ test "a seed always gives the same board, and another seed gives another" {
     else panic("there are three")
   expect first == again and first != other
 }
+
+test "sorting a board's clues doesn't hide a deduction" {
+  set_time_limit(120s)
+  expect_to_suit(:master, set_board(:master, each(13, 17, 30)))
+}
