@@ -1,0 +1,95 @@
+// What a player has done on one job. This is all that's saved, and the job's stage follows from it.
+import ./board { Board }
+import ./clue { Clue }
+import ./survey { Mark, right_marks }
+import ./verdict { Verdict, judge }
+
+// `repairs` has the extra clues that were accepted, oldest first.
+pub data Work {
+  marks: List<Mark> = [],
+  is_surveyed: Bool = false,
+  repairs: List<Clue> = [],
+  has_failed_check: Bool = false,
+  has_failed_repair: Bool = false,
+  has_had_help: Bool = false,
+}
+
+pub type Stage = survey | repair | mended
+
+pub fn Work.stage(self) -> Stage {
+  if not @is_surveyed { :survey } else if @repairs.is_empty() { :repair } else { :mended }
+}
+
+// Saved work may have been edited, or be for a board that has since changed. This keeps only what's
+// true of the board on the bench.
+pub fn Work.fitted_to(self, puzzle: Board) -> Work {
+  claim result.marks.size == puzzle.side * puzzle.side
+  claim if result.is_surveyed { result.marks == right_marks(puzzle) }
+  claim every extra in result.repairs { judge(puzzle, extra) is :mended(_) }
+
+  size = puzzle.side * puzzle.side
+  if @marks.size != size { return Work { marks: List.filled(size, Mark.blank) } }
+  Work {
+    ..self,
+    is_surveyed: @is_surveyed and @marks == right_marks(puzzle),
+    repairs: @repairs.filter(extra => judge(puzzle, extra) is :mended(_)),
+  }
+}
+
+pub fn Work.unmarked(self) -> Int { @marks.count(mark => mark == :blank) }
+
+// Ends the survey if every mark is right.
+pub fn Work.check_marks(edit self, puzzle: Board) {
+  claim @is_surveyed == (old @marks == right_marks(puzzle))
+  claim @marks == old @marks and @repairs == old @repairs
+
+  @is_surveyed = @marks == right_marks(puzzle)
+  if not @is_surveyed { @has_failed_check = true }
+}
+
+pub fn Work.try_repair(edit self, puzzle: Board, extra: Clue) -> Verdict {
+  claim result == judge(puzzle, extra)
+  claim if result is :mended(_) { @repairs.has(extra) } else { @repairs == old @repairs }
+
+  // Looking for another repair never costs a repair or a star.
+  claim every earlier in old @repairs { @repairs.has(earlier) }
+  claim every star: Star {
+    if old @has_earned(star) { @has_earned(star) }
+  }
+
+  outcome = judge(puzzle, extra)
+  if outcome is :mended(_) {
+    if not @repairs.has(extra) { @repairs.push(extra) }
+  } else if @repairs.is_empty() {
+    @has_failed_repair = true
+  }
+
+  outcome
+}
+
+// Help is free once the puzzle is mended.
+pub fn Work.take_help(edit self) {
+  claim every star: Star {
+    if old @has_earned(star) { @has_earned(star) }
+  }
+
+  if @repairs.is_empty() { @has_had_help = true }
+}
+
+pub table Star | title: Str {
+  clean_survey | "Marks right first time"
+  clean_repair | "Repair right first time"
+  unaided      | "No hints"
+}
+
+pub fn Work.has_earned(self, star: Star) -> Bool {
+  is_lost = match star {
+    :clean_survey => @has_failed_check
+    :clean_repair => @has_failed_repair
+    :unaided => @has_had_help
+  }
+
+  @stage() == :mended and not is_lost
+}
+
+pub fn Work.stars(self) -> Int { Star.all.count(star => @has_earned(star)) }

@@ -1,0 +1,36 @@
+import ./samples { extra, marks_of, three_answers }
+
+test "a job goes from the survey to the repair, and each slip costs its own star" {
+  puzzle = three_answers()
+  (slips_in_survey, slips_in_repair, asks) =
+    (each(false, true), each(false, true), each(false, true))
+  var work = Work { marks: marks_of("### ... #..") }
+  if slips_in_survey { work.check_marks(puzzle) }
+  expect work.stage() == :survey
+
+  work.marks = marks_of("### ... ???")
+  work.check_marks(puzzle)
+  if slips_in_repair { _ = work.try_repair(puzzle, extra("c00=1")) }
+  if asks { work.take_help() }
+  expect work.stage() == :repair and work.stars() == 0
+
+  _ = work.try_repair(puzzle, extra("c00=2"))
+  expect work.stage() == :mended
+  expect Star.all.map(star => not work.has_earned(star)) == [slips_in_survey, slips_in_repair, asks]
+}
+
+test "a repair that's made twice counts once" {
+  var work = Work {}
+  for word in ["c00=2", "c01=2", "c00=2"] { _ = work.try_repair(three_answers(), extra(word)) }
+  expect work.repairs == [extra("c00=2"), extra("c01=2")]
+}
+
+test "saved work is kept if it fits the board, and otherwise put right" {
+  puzzle = three_answers()
+  done = Work { marks: marks_of("### ... ???"), is_surveyed: true, repairs: [extra("c00=2")] }
+  expect done.fitted_to(puzzle) == done
+  expect Work { ..done, repairs: [extra("c00=1")] }.fitted_to(puzzle).stage() == :repair
+  expect Work { ..done, marks: marks_of("### ... ??#") }.fitted_to(puzzle).stage() == :survey
+  expect Work { ..done, marks: marks_of("#") }.fitted_to(puzzle)
+    == Work { marks: marks_of("___ ___ ___") }
+}
