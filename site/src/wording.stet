@@ -1,0 +1,16 @@
+// How the page names squares and clues. People count rows and columns from 1.
+import ./rules/clue { Clue, Place }
+
+pub fn place_name(place: Place) -> Text {
+  (row, column) = (place.row + 1, place.column + 1)
+  match place.kind {
+    :row => "row {row}"
+    :column => "column {column}"
+    :corner => "rows {row}–{row + 1}, columns {column}–{column + 1}"
+    :cross | :block | :bishop => "row {row}, column {column}"
+  }
+}
+
+pub fn clue_name(printed: Clue) -> Text {
+  "{printed.place.kind.name} clue {printed.count} at {place_name(printed.place)}"
+}
