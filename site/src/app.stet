@@ -1,5 +1,7 @@
 // The Puzzle Repair Shop.
+import router
 import site
+import ./bench/bench { Bench }
 import ./shop { Shop }
 
 const config = site.Config { base: "./" }
@@ -9,6 +11,6 @@ view Page() {
     <header class="sign">
       <a href="?"><img src="icon.svg" alt="" width="30" height="30"/>"The Puzzle Repair Shop"</a>
     </header>
-    <Shop/>
+    if router.query("job") is some(id) { <Bench key={id} id={id}/> } else { <Shop/> }
   </div>
 }

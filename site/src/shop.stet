@@ -4,6 +4,7 @@ import ./rules/orders { Order, order_book }
 import ./rules/setter { Grade }
 
 pub view Shop() {
+  <title>"The Puzzle Repair Shop"</title>
   <main class="shop">
     <h1>"Too many answers? We can fix that."</h1>
     for grade in Grade.all { <Shelf grade={grade}/> }

@@ -1,5 +1,9 @@
 // How the page names squares and clues. People count rows and columns from 1.
-import ./rules/clue { Clue, Place }
+import ./rules/clue { Clue, Place, Side }
+
+pub fn square_name(side: Side, square: Size) -> Text {
+  "row {square / side + 1}, column {square % side + 1}"
+}
 
 pub fn place_name(place: Place) -> Text {
   (row, column) = (place.row + 1, place.column + 1)

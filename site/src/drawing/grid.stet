@@ -1,5 +1,6 @@
 // The parts of a board's drawing. Each screen layers the ones that it needs inside a `Drawing`.
 import ../rules/clue { Clue, Side }
+import ../rules/survey { Mark }
 import ../wording
 import ./badge { Badge }
 import ./layout { cell, margin }
@@ -25,4 +26,27 @@ pub view PrintedClue(printed: Clue) {
   >
     <Badge kind={printed.place.kind} count={printed.count}/>
   </g>
+}
+
+pub view Marks(side: Side, marks: [Mark], clues: [Clue]) {
+  <g class="marks">
+    for square, mark in marks key square {
+      at = layout.middle(side, square)
+      is_under_clue = clues.any(printed => layout.center_of(printed.place) == at)
+      <g transform="translate({at.x} {at.y})"><Tile mark={mark} is_under_clue={is_under_clue}/></g>
+    }
+  </g>
+}
+
+// A marked square, around (0, 0). Its symbol moves up if a clue would hide it.
+view Tile(mark: Mark, is_under_clue: Bool = false) {
+  <rect class="tile" data-mark={mark.name} x="-50" y="-50" width={cell} height={cell}/>
+  <g transform={if is_under_clue { "translate(0 -38) scale(0.45)" }}>
+    if mark == :clear { <circle class="dot" r="7"/> }
+    if mark == :either { <path class="flag" d="M-9 19V-19L17-8-9 3"/> }
+  </g>
+}
+
+pub view MarkIcon(mark: Mark) {
+  <svg class="mark-icon" viewBox="-36 -36 72 72" aria-hidden="true"><Tile mark={mark}/></svg>
 }

@@ -14,6 +14,37 @@ pub fn top_left(side: Side, square: Size) -> Point {
   Point { x: square % side * cell, y: square / side * cell }
 }
 
+// Converts a position in a drawing that's `width` pixels wide on the screen.
+pub fn from_screen(side: Side, x: F64, y: F64, width: F64) -> Point {
+  size = extent(side)
+  scale = F64(size) / max(width, 1.0)
+  Point {
+    x: (x * scale).to_int_clamped(0, size) - margin,
+    y: (y * scale).to_int_clamped(0, size) - margin,
+  }
+}
+
+pub fn square_at(side: Side, point: Point) -> Size? {
+  if not (0 <= point.x < side * cell and 0 <= point.y < side * cell) { return none }
+  point.y / cell * side + point.x / cell
+}
+
+// The squares that a straight stroke passes over, since a quick pointer skips some.
+pub fn squares_along(side: Side, from: Point, to: Point) -> List<Size> {
+  steps = max((to.x - from.x).abs(), (to.y - from.y).abs()) / cell + 1
+  points = List.filled_by(steps, i => Point {
+    x: from.x + (to.x - from.x) * (i + 1) / steps,
+    y: from.y + (to.y - from.y) * (i + 1) / steps,
+  })
+
+  points.filter_map(point => square_at(side, point))
+}
+
+pub fn middle(side: Side, square: Size) -> Point {
+  corner = top_left(side, square)
+  Point { x: corner.x + cell / 2, y: corner.y + cell / 2 }
+}
+
 pub fn center_of(place: Place) -> Point {
   (x, y) = (place.column * cell + cell / 2, place.row * cell + cell / 2)
   match place.kind {
@@ -39,3 +70,6 @@ pub fn grid_path(side: Side) -> Text {
     .map(at => "M{at} 0v{length}M0 {at}h{length}")
     .join("")
 }
+
+// A length as a share of the drawing's, for laying HTML over it.
+pub fn percent(side: Side, length: Int) -> F64 { F64(length) * 100.0 / F64(extent(side)) }

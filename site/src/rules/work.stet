@@ -1,4 +1,5 @@
 // What a player has done on one job. This is all that's saved, and the job's stage follows from it.
+import json { Json }
 import ./board { Board }
 import ./clue { Clue }
 import ./survey { Mark, right_marks }
@@ -13,6 +14,8 @@ pub data Work {
   has_failed_repair: Bool = false,
   has_had_help: Bool = false,
 }
+
+Work is Json
 
 pub type Stage = survey | repair | mended
 

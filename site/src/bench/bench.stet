@@ -1,0 +1,38 @@
+// The workbench, which has one job on it.
+import worker
+import ../rules/jobs { Job }
+import ./survey_bench { SurveyBench }
+
+type Delivery = on_its_way | unknown | arrived(Job)
+
+pub view Bench(id: Text) {
+  var delivery = Delivery.on_its_way
+
+  // Setting or solving a large board can take a moment, so a worker does it if there is one.
+  task fetch {
+    wanted = id
+    found = (await worker.run(() => jobs.find(wanted))) else jobs.find(wanted)
+    @delivery = if found is some(job) { :arrived(job) } else { :unknown }
+  }
+
+  match @delivery {
+    :on_its_way => <main class="notice slow" role="status">"Fetching it from the back room…"</main>
+    :unknown => <main class="notice">
+      <h1>"We have no such job."</h1>
+      <a class="button" href="?">"Back to the shop"</a>
+    </main>
+    :arrived(job) => <OpenJob job={job}/>
+  }
+}
+
+view OpenJob(job: Job) {
+  <title>"{job.title} · The Puzzle Repair Shop"</title>
+  <main class="bench">
+    <header class="docket paper">
+      <p class="eyebrow">"{job.grade.title} work"</p>
+      <h1>{job.title}</h1>
+      <p class="note">"“{job.note}”"</p>
+    </header>
+    <SurveyBench job={job}/>
+  </main>
+}

@@ -1,0 +1,99 @@
+// The grid that the player marks, by pointer or by keys. A layer of unseen buttons lies over the
+// drawing, one to a square.
+import ../drawing/grid { Drawing, Lines, Marks, PrintedClue }
+import ../drawing/layout { Point }
+import ../rules/board { Board }
+import ../rules/survey { Mark }
+import ../wording
+import ./arrows
+
+pub data Marking { square: Size, mark: Mark }
+
+// A drag that's under way. It only changes squares that are like the one where it began, so it can
+// pass over finished work.
+data Stroke { pointer: Int, replaces: Mark, mark: Mark, last: Point }
+
+table mark_for_key(key: Str) -> Mark? {
+  "s" or "S"              => :shaded
+  "c" or "C"              => :clear
+  "f" or "F"              => :either
+  "Backspace" or "Delete" => :blank
+  else                    => none
+}
+
+pub view MarkingPad(puzzle: Board, marks: [Mark], pen: Mark, on.mark: Marking) {
+  var stroke: Stroke? = none
+  var cursor: Size = 0
+
+  // A second touch of the same pen rubs its mark out.
+  fn toggled(square: Size, mark: Mark) -> Mark {
+    if marks[square] == mark { :blank } else { mark }
+  }
+
+  fn press(square: Size, event: PointerEvent) {
+    if event.button is not 0 | 2 { return }
+    mark = toggled(square, if event.button == 2 { :clear } else { pen })
+    last = layout.middle(puzzle.side, square)
+    @stroke = Stroke { pointer: event.id, replaces: marks[square], mark, last }
+    on.mark(Marking { square, mark })
+  }
+
+  fn move(event: PointerEvent) {
+    point = layout.from_screen(puzzle.side, event.x, event.y, event.width)
+    held = @stroke else return
+    if held.pointer != event.id { return }
+    @stroke = Stroke { ..held, last: point }
+    for square in layout.squares_along(puzzle.side, held.last, point) {
+      if marks[square] == held.replaces { on.mark(Marking { square, mark: held.mark }) }
+    }
+  }
+
+  fn type_key(square: Size, event: KeyEvent) {
+    if event.ctrl or event.meta or event.alt { return }
+    if arrows.step(event.key, square, puzzle.side, marks.size) is some(next) {
+      Window.focus("square-{next}")
+    } else {
+      on.mark(Marking { square, mark: mark_for_key(event.key) else return })
+    }
+
+    event.prevent_default()
+  }
+
+  <div
+    class="pad paper"
+    on.pointermove={move(event)}
+    on.pointerup={@stroke = none}
+    on.pointercancel={@stroke = none}
+  >
+    <Drawing side={puzzle.side} role="group" aria-label="Clues">
+      <Marks side={puzzle.side} marks={marks} clues={puzzle.clues}/>
+      <Lines side={puzzle.side}/>
+      for i, printed in puzzle.clues key i { <PrintedClue printed={printed}/> }
+    </Drawing>
+    <div
+      class="squares"
+      role="group"
+      aria-label="Squares"
+      style.inset="{layout.percent(puzzle.side, layout.margin)}%"
+      style.--side={puzzle.side}
+      on.contextmenu.prevent={}
+    >
+      for square, mark in marks key square {
+        <button
+          id="square-{square}"
+          class="plain"
+          aria-label="{wording.square_name(puzzle.side, square)}: {mark.meaning}"
+          tabindex={if square == @cursor { 0 } else { -1 }}
+          on.focus={@cursor = square}
+          on.pointerdown={press(square, event)}
+          on.pointermove={}
+          on.keydown={type_key(square, event)}
+          on.click={
+            // Only a key or a screen reader clicks without a press.
+            if event.click_count == 0 { on.mark(Marking { square, mark: toggled(square, pen) }) }
+          }
+        ></button>
+      }
+    </div>
+  </div>
+}

@@ -1,0 +1,64 @@
+import test_tabs { css, wait }
+import ../player { drawn_marks, open_job, square }
+
+with test_tabs
+
+test "each pen makes its mark, and a second touch rubs it out" {
+  tab = open_job("1")
+  tab.click(square(1))
+  tab.click("Clear")
+  tab.click(square(4))
+  tab.click("Flag")
+  tab.click(square(14))
+  expect drawn_marks(tab) == "_#__ .___ ____ __?_"
+  expect tab.name_of(square(14)) == "row 4, column 3: flagged"
+
+  tab.click(square(14))
+  tab.click(square(1))
+  tab.right_click(square(15))
+  expect drawn_marks(tab) == "_?__ .___ ____ ___."
+}
+
+test "the keys move and mark, and stop at the edges" {
+  tab = open_job("1")
+  tab.focus(square(3))
+  for key in [
+    "right", "up", "s", "down", "c", "left", "f", "down", "enter", "left", "s", "backspace",
+    "ctrl+c",
+  ] {
+    tab.press(key)
+  }
+
+  expect drawn_marks(tab) == "___# __?. __#_ ____"
+}
+
+test "a drag marks all that it passes over, spares other marks, and ends when it's let go" {
+  tab = open_job("1")
+  tab.right_click(square(6))
+  tab.drag(square(4), square(7))
+  tab.hover(square(11))
+  expect drawn_marks(tab) == "____ ##.# ____ ____"
+}
+
+test "a tap marks once, and a touch that's interrupted marks no more" {
+  tab = open_job("1")
+  tab.tap(square(15))
+  tab.finger_down(square(0), 20.0, 20.0)
+  tab.finger_move(square(4), 20.0, 20.0)
+  tab.cancel_touch()
+  tab.hover(square(8))
+  expect drawn_marks(tab) == "#___ #___ ____ ___#"
+}
+
+test "marks outlast a reload, and belong to their own job" {
+  tab = open_job("1")
+  tab.click(square(2))
+  tab.reload()
+  wait(1s)
+  expect drawn_marks(tab) == "__#_ ____ ____ ____"
+
+  tab.click("The Puzzle Repair Shop")
+  tab.click(css(".order[href='?job=2']"))
+  wait(1s)
+  expect drawn_marks(tab) == "____ ____ ____ ____"
+}

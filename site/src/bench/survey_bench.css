@@ -1,0 +1,12 @@
+.pens { display: flex; gap: 0.5rem }
+
+.pens button {
+  height: auto;
+  padding: 0.4rem 0.9rem 0.4rem 0.45rem;
+  border: 1px solid #ffffff38;
+  background: #15352f;
+  color: var(--chalk);
+  font-weight: 600;
+}
+
+.pens button[aria-pressed="true"] { background: var(--paper); color: var(--ink); box-shadow: 0 0 0 3px var(--brass) }

@@ -1,0 +1,25 @@
+// The player's work on every job, which is saved in the browser at each change.
+import json { Json }
+import storage
+import ./rules/jobs { Job }
+import ./rules/work { Work }
+
+data Ledger { jobs: Map<Text, Work> = Map() }
+Ledger is Json
+
+// This counts the times that another tab has changed the ledger.
+pub var outside_changes = 0
+
+live saved = storage.slot("repair-shop", Ledger {}, on.outside_change: { @outside_changes += 1 })
+
+fn Ledger.entry(self, id: Str) -> Work { @jobs.get(id) else Work {} }
+
+pub fn work_on(job: Job) -> Work { @saved.value.entry(job.id).fitted_to(job.puzzle) }
+
+pub fn change(job: Job, make_change: pure fn(edit Work)) {
+  @saved.change(ledger => {
+    var work = ledger.entry(job.id).fitted_to(job.puzzle)
+    make_change(edit work)
+    ledger.jobs[job.id] = work
+  })
+}
