@@ -16,6 +16,7 @@
   --flag: #fbd878;
   --red: #b93a26;
   --blue: #1f74d1;
+  --violet: #9339c4;
   --green: #1f7048;
   --drop-shadow: 0 1px 2px #0005, 0 10px 28px -8px #0008;
   --font-heading: "Iowan Old Style", "Palatino Linotype", Palatino, Georgia, "Liberation Serif", serif;

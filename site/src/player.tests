@@ -27,3 +27,12 @@ table symbol_of(mark: Str) -> Str {
   "either" => "?"
   else     => "_"
 }
+
+// The squares that a drawn area covers, read back from its path.
+pub fn drawn_area(tab: BrowserTab, selector: Str, side: Int = 4) -> List<Int> {
+  path = tab.attribute(css(selector), "d") else panic("that isn't a path")
+  path.split('M').list().filter_map(part => {
+    (x, y) = part.cut('h').0.cut(' ')
+    (try (try y).to_int()) / 100 * side + (try x.to_int()) / 100
+  })
+}

@@ -1,8 +1,9 @@
 // The grid that the player marks, by pointer or by keys. A layer of unseen buttons lies over the
 // drawing, one to a square.
-import ../drawing/grid { Drawing, Lines, Marks, PrintedClue }
+import ../drawing/grid { Drawing, Lines, Marks, PrintedClue, Region }
 import ../drawing/layout { Point }
 import ../rules/board { Board }
+import ../rules/clue { Clue }
 import ../rules/survey { Mark }
 import ../wording
 import ./arrows
@@ -24,6 +25,15 @@ table mark_for_key(key: Str) -> Mark? {
 pub view MarkingPad(puzzle: Board, marks: [Mark], pen: Mark, on.mark: Marking) {
   var stroke: Stroke? = none
   var cursor: Size = 0
+  var pointed: Clue? = none
+
+  fn point_to(point: Point) {
+    @pointed = puzzle.clues.first_where(printed => layout.is_on_badge(point, printed.place))
+  }
+
+  fn point_of(event: PointerEvent) -> Point {
+    layout.from_screen(puzzle.side, event.x, event.y, event.width)
+  }
 
   // A second touch of the same pen rubs its mark out.
   fn toggled(square: Size, mark: Mark) -> Mark {
@@ -39,7 +49,8 @@ pub view MarkingPad(puzzle: Board, marks: [Mark], pen: Mark, on.mark: Marking) {
   }
 
   fn move(event: PointerEvent) {
-    point = layout.from_screen(puzzle.side, event.x, event.y, event.width)
+    point = point_of(event)
+    point_to(point)
     held = @stroke else return
     if held.pointer != event.id { return }
     @stroke = Stroke { ..held, last: point }
@@ -61,14 +72,24 @@ pub view MarkingPad(puzzle: Board, marks: [Mark], pen: Mark, on.mark: Marking) {
 
   <div
     class="pad paper"
+    on.pointerdown={point_to(point_of(event))}
     on.pointermove={move(event)}
+    on.pointerleave={if not event.touch { @pointed = none }}
     on.pointerup={@stroke = none}
     on.pointercancel={@stroke = none}
   >
     <Drawing side={puzzle.side} role="group" aria-label="Clues">
       <Marks side={puzzle.side} marks={marks} clues={puzzle.clues}/>
       <Lines side={puzzle.side}/>
-      for i, printed in puzzle.clues key i { <PrintedClue printed={printed}/> }
+      if @pointed is some(printed) {
+        <Region side={puzzle.side} place={printed.place} color={:blue}/>
+      }
+      for i, printed in puzzle.clues key i {
+        <PrintedClue
+          printed={printed}
+          standing={survey.standing(printed.place.squares(puzzle.side), printed.count, marks)}
+        />
+      }
     </Drawing>
     <div
       class="squares"
@@ -86,7 +107,6 @@ pub view MarkingPad(puzzle: Board, marks: [Mark], pen: Mark, on.mark: Marking) {
           tabindex={if square == @cursor { 0 } else { -1 }}
           on.focus={@cursor = square}
           on.pointerdown={press(square, event)}
-          on.pointermove={}
           on.keydown={type_key(square, event)}
           on.click={
             // Only a key or a screen reader clicks without a press.

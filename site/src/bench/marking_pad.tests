@@ -1,5 +1,5 @@
 import test_tabs { css, wait }
-import ../player { drawn_marks, open_job, square }
+import ../player { drawn_area, drawn_marks, open_job, square }
 
 with test_tabs
 
@@ -61,4 +61,23 @@ test "marks outlast a reload, and belong to their own job" {
   tab.click(css(".order[href='?job=2']"))
   wait(1s)
   expect drawn_marks(tab) == "____ ____ ____ ____"
+}
+
+test "a clue fades when it's met, and turns red when it's broken" {
+  tab = open_job("1")
+  row = css("[aria-label='row clue 0 at row 2']")
+  for number in 4..7 { tab.press_in(square(number), "c") }
+  expect tab.attribute(row, "data-standing") == "open"
+  tab.press_in(square(7), "c")
+  expect tab.attribute(row, "data-standing") == "met"
+  tab.press_in(square(7), "s")
+  expect tab.attribute(row, "data-standing") == "broken"
+}
+
+test "pointing at a clue shows the squares that it counts" {
+  tab = open_job("1")
+  tab.hover(square(10))
+  expect drawn_area(tab, ".pad .wash") == [6, 9, 10, 11, 14]
+  tab.hover(square(15))
+  expect tab.count(css(".pad .wash")) == 0
 }

@@ -1,6 +1,8 @@
 // The first stage of a job: marking the forced squares and flagging the rest.
 import ../drawing/grid { MarkIcon }
+import ../drawing/legend { Legend }
 import ../ledger
+import ../rules/clue { Kind }
 import ../rules/jobs { Job }
 import ../rules/survey { Mark }
 import ./marking_pad { MarkingPad }
@@ -31,6 +33,7 @@ pub view SurveyBench(job: Job) {
       "Shade or clear each square that's the same in " <em>"every"</em>
       " answer. Flag the ones that can go either way."
     </p>
+    <Legend kinds={Kind.all.filter(kind => job.puzzle.clues.any(it => it.place.kind == kind))}/>
   </section>
 }
 

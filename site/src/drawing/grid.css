@@ -11,3 +11,16 @@
 .flag { fill: #c9620f; stroke: #7c3a05; stroke-width: 3.5; stroke-linecap: round; stroke-linejoin: round }
 
 .mark-icon { width: 2rem; height: 2rem; border: 1.5px solid var(--ink); border-radius: 4px }
+
+[data-color="blue"] { --highlight: var(--blue) }
+[data-color="violet"] { --highlight: var(--violet) }
+[data-color="red"] { --highlight: var(--red) }
+
+.wash { fill: var(--highlight); opacity: 0.12 }
+.halo, .edge { fill: none; stroke-linecap: round }
+.halo { stroke: #fff; stroke-width: calc(var(--region-width, 6px) * 1.7) }
+.edge { stroke: var(--highlight); stroke-width: var(--region-width, 6px) }
+
+.printed[data-standing="met"] { --badge-fill: #e9e7e2; --badge-edge: #a5a6ad; --badge-ink: #6f7280 }
+.printed[data-color] { --badge-fill: var(--highlight); --badge-edge: #fff; --badge-ink: #fff }
+.printed[data-standing="broken"] { --badge-fill: #ffdcd4; --badge-edge: #e0341a; --badge-ink: #b3200a }

@@ -1,6 +1,6 @@
 // The parts of a board's drawing. Each screen layers the ones that it needs inside a `Drawing`.
-import ../rules/clue { Clue, Side }
-import ../rules/survey { Mark }
+import ../rules/clue { Clue, Place, Side }
+import ../rules/survey { Mark, Standing }
 import ../wording
 import ./badge { Badge }
 import ./layout { cell, margin }
@@ -15,11 +15,27 @@ pub view Lines(side: Side) {
   <rect class="frame" width={side * cell} height={side * cell}/>
 }
 
-pub view PrintedClue(printed: Clue) {
+pub type Highlight = blue | violet | red
+
+// Outlines the squares that a clue counts.
+pub view Region(side: Side, place: Place, color: Highlight) {
+  squares = place.squares(side)
+  outline = layout.outline_path(side, squares)
+
+  <g class="region" data-color={color.name}>
+    <path class="wash" d={layout.area_path(side, squares)}/>
+    <path class="halo" d={outline}/>
+    <path class="edge" d={outline}/>
+  </g>
+}
+
+pub view PrintedClue(printed: Clue, standing: Standing = :open, color: Highlight? = none) {
   at = layout.center_of(printed.place)
 
   <g
     class="printed"
+    data-standing={standing.name}
+    data-color={color?.name}
     role="img"
     aria-label={wording.clue_name(printed)}
     transform="translate({at.x} {at.y})"

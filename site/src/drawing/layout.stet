@@ -73,3 +73,25 @@ pub fn grid_path(side: Side) -> Text {
 
 // A length as a share of the drawing's, for laying HTML over it.
 pub fn percent(side: Side, length: Int) -> F64 { F64(length) * 100.0 / F64(extent(side)) }
+
+// An SVG path round the outside of the squares.
+pub fn outline_path(side: Side, squares: [Size]) -> Text {
+  var path = ""
+  for square in squares {
+    Point { x, y } = top_left(side, square)
+    if y == 0 or not squares.has(square - side) { path.add("M{x} {y}h{cell}") }
+    if not squares.has(square + side) { path.add("M{x} {y + cell}h{cell}") }
+    if x == 0 or not squares.has(square - 1) { path.add("M{x} {y}v{cell}") }
+    if square % side == side - 1 or not squares.has(square + 1) {
+      path.add("M{x + cell} {y}v{cell}")
+    }
+  }
+
+  path
+}
+
+pub fn is_on_badge(point: Point, place: Place) -> Bool {
+  center = center_of(place)
+  reach = if place.kind is :row | :column { cell / 3 } else { cell / 4 }
+  (point.x - center.x).abs() <= reach and (point.y - center.y).abs() <= reach
+}
