@@ -9,6 +9,8 @@
   gap: 0.75rem 1.25rem;
 }
 
+.bench :global(.stage) { display: contents }
+.bench :global(section[tabindex]) { outline: none }
 .bench :global(.mat) { grid-area: mat; position: sticky; top: 0.75rem; align-self: start }
 
 .bench :global(.tools) {

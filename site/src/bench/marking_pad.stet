@@ -8,7 +8,7 @@ import ../rules/survey { Mark }
 import ../wording
 import ./arrows
 
-pub data Marking { square: Size, mark: Mark }
+pub data Marking { square: Size, mark: Mark, continues_drag: Bool = false }
 
 // A drag that's under way. It only changes squares that are like the one where it began, so it can
 // pass over finished work.
@@ -55,7 +55,9 @@ pub view MarkingPad(puzzle: Board, marks: [Mark], pen: Mark, on.mark: Marking) {
     if held.pointer != event.id { return }
     @stroke = Stroke { ..held, last: point }
     for square in layout.squares_along(puzzle.side, held.last, point) {
-      if marks[square] == held.replaces { on.mark(Marking { square, mark: held.mark }) }
+      if marks[square] == held.replaces {
+        on.mark(Marking { square, mark: held.mark, continues_drag: true })
+      }
     }
   }
 

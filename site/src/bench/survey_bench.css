@@ -10,3 +10,5 @@
 }
 
 .pens button[aria-pressed="true"] { background: var(--paper); color: var(--ink); box-shadow: 0 0 0 3px var(--brass) }
+
+.edits { display: flex; flex-wrap: wrap; gap: 0.4rem }

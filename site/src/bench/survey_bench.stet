@@ -1,40 +1,91 @@
 // The first stage of a job: marking the forced squares and flagging the rest.
+import icons { Icon }
+import extra/undo
+import widgets/shortcuts
 import ../drawing/grid { MarkIcon }
 import ../drawing/legend { Legend }
 import ../ledger
 import ../rules/clue { Kind }
 import ../rules/jobs { Job }
 import ../rules/survey { Mark }
-import ./marking_pad { MarkingPad }
-
-table Pen | label: Str | mark: Mark {
-  shade   | "Shade"    | :shaded
-  clear   | "Clear"    | :clear
-  flag    | "Flag"     | :either
-}
+import ./commands { Command, Pen }
+import ./marking_pad { Marking, MarkingPad }
 
 pub view SurveyBench(job: Job) {
   var pen = Pen.shade
+  var history = undo.History<List<Mark>>.new()
+  var listener = shortcuts.Listener()
   live work = ledger.work_on(job)
 
-  fn put(square: Size, mark: Mark) { ledger.change(job, it => it.marks[square] = mark) }
+  // Undo mustn't rub out what was done in another tab.
+  task forget_history {
+    restart on ledger.outside_changes
 
-  <section class="mat" aria-label="The puzzle">
-    <MarkingPad
-      puzzle={job.puzzle}
-      marks={@work.marks}
-      pen={@pen.mark}
-      on.mark={put(value.square, value.mark)}
-    />
-    <Pens pen={edit @pen}/>
-  </section>
-  <section class="tools paper">
-    <p>
-      "Shade or clear each square that's the same in " <em>"every"</em>
-      " answer. Flag the ones that can go either way."
-    </p>
-    <Legend kinds={Kind.all.filter(kind => job.puzzle.clues.any(it => it.place.kind == kind))}/>
-  </section>
+    @history.clear()
+  }
+
+  fn save(marks: [Mark]) { ledger.change(job, it => it.marks = marks) }
+
+  // A whole drag is one step to undo.
+  fn put(marking: Marking) {
+    var marks = copy @work.marks
+    if marks[marking.square] == marking.mark { return }
+    if not marking.continues_drag { @history.record(marks) }
+    marks[marking.square] = marking.mark
+    save(marks)
+  }
+
+  fn run(command: Command) {
+    var marks = copy @work.marks
+    match command {
+      :pick(chosen) => @pen = chosen
+      :undo => @history.undo(edit marks)
+      :redo => @history.redo(edit marks)
+      :wipe => @history.change(edit marks, it => it.fill(:blank))
+      :flag_the_rest => @history.change(edit marks, it => survey.flag_the_rest(edit it))
+    }
+
+    if marks != @work.marks { save(marks) }
+  }
+
+  <div
+    class="stage"
+    on.keydown={if @listener.press(event, commands.keys) is some(command) { run(command) }}
+  >
+    <section class="mat" aria-label="The puzzle" tabindex="-1" autofocus>
+      <MarkingPad puzzle={job.puzzle} marks={@work.marks} pen={@pen.mark} on.mark={put(value)}/>
+      <Pens pen={edit @pen}/>
+    </section>
+    <section class="tools paper" aria-label="Tools" tabindex="-1">
+      <p>
+        "Shade or clear each square that's the same in " <em>"every"</em>
+        " answer. Flag the ones that can go either way."
+      </p>
+      <div class="edits">
+        <button
+          class="small icon"
+          aria-label="Undo"
+          aria-disabled={not @history.can_undo()}
+          on.click={run(:undo)}
+        >
+          <Icon name={icons.undo_2}/>
+        </button>
+        <button
+          class="small icon"
+          aria-label="Redo"
+          aria-disabled={not @history.can_redo()}
+          on.click={run(:redo)}
+        >
+          <Icon name={icons.redo_2}/>
+        </button>
+        <button class="small" on.click={run(:wipe)}><Icon name={icons.eraser}/>"Wipe"</button>
+        <button class="small" on.click={run(:flag_the_rest)}>
+          <Icon name={icons.flag}/>"Flag the rest"
+        </button>
+      </div>
+      <Legend kinds={Kind.all.filter(kind => job.puzzle.clues.any(it => it.place.kind == kind))}/>
+    </section>
+  </div>
 }
 
 view Pens(edit pen: Pen) {

@@ -34,6 +34,12 @@ pub fn right_marks(puzzle: Board) -> List<Mark> {
   List.filled_by(puzzle.side * puzzle.side, square => right_mark(puzzle, square))
 }
 
+pub fn flag_the_rest(edit marks: [Mark]) {
+  for edit mark in marks {
+    if mark == :blank { mark = :either }
+  }
+}
+
 // A mark is `reversed` if a forced square has the wrong color, `guessed` if a square that can go
 // either way has a color, and `overlooked` if a forced square has a flag.
 pub type Slip = reversed | guessed | overlooked

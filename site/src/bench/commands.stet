@@ -1,0 +1,19 @@
+// What the player can do during the survey, besides marking a square.
+import widgets/shortcuts
+import ../rules/survey { Mark }
+
+pub table Pen | label: Str | mark: Mark {
+  shade       | "Shade"    | :shaded
+  clear       | "Clear"    | :clear
+  flag        | "Flag"     | :either
+}
+
+pub type Command = pick(Pen) | undo | redo | wipe | flag_the_rest
+
+pub const keys: List<shortcuts.Command<Command>> = [
+  shortcuts.Command { id: :pick(:shade), label: "Pick up the Shade pen", keys: "1" },
+  shortcuts.Command { id: :pick(:clear), label: "Pick up the Clear pen", keys: "2" },
+  shortcuts.Command { id: :pick(:flag), label: "Pick up the Flag pen", keys: "3" },
+  shortcuts.Command { id: :undo, label: "Undo", keys: "mod+z" },
+  shortcuts.Command { id: :redo, label: "Redo", keys: "mod+shift+z" },
+]
