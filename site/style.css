@@ -57,6 +57,26 @@ h1, h2, h3, p, figure { margin: 0 }
 
 .aside { color: var(--pencil); font-size: 0.875rem }
 
+.decisions { display: flex; gap: 0.5rem }
+.decisions > * { min-height: 2.75rem }
+.decisions .primary { flex: auto; font-weight: 600 }
+
+/* A note from the shop, about a hint, a check or a repair. */
+.slip {
+  display: grid;
+  justify-items: start;
+  gap: 0.55rem;
+  padding: 0.7rem 0.85rem;
+  border-radius: 6px;
+  background: #e3edf8;
+  font-size: 0.925rem;
+  animation: slip-in 0.2s;
+}
+
+.slip.bad { background: #fbe2d8 }
+
+@keyframes slip-in { from { opacity: 0; translate: 0 -4px } }
+
 /* A cutting mat. */
 .mat {
   display: grid;

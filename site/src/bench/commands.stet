@@ -1,5 +1,6 @@
 // What the player can do during the survey, besides marking a square.
 import widgets/shortcuts
+import ../rules/hints { Hint }
 import ../rules/survey { Mark }
 
 pub table Pen | label: Str | mark: Mark {
@@ -8,7 +9,7 @@ pub table Pen | label: Str | mark: Mark {
   flag        | "Flag"     | :either
 }
 
-pub type Command = pick(Pen) | undo | redo | wipe | flag_the_rest
+pub type Command = pick(Pen) | undo | redo | wipe | flag_the_rest | follow(Hint)
 
 pub const keys: List<shortcuts.Command<Command>> = [
   shortcuts.Command { id: :pick(:shade), label: "Pick up the Shade pen", keys: "1" },

@@ -1,9 +1,10 @@
 // The grid that the player marks, by pointer or by keys. A layer of unseen buttons lies over the
 // drawing, one to a square.
-import ../drawing/grid { Drawing, Lines, Marks, PrintedClue, Region }
 import ../drawing/layout { Point }
+import ../drawing/survey_drawing { SurveyDrawing }
 import ../rules/board { Board }
 import ../rules/clue { Clue }
+import ../rules/hints { Hint }
 import ../rules/survey { Mark }
 import ../wording
 import ./arrows
@@ -22,7 +23,7 @@ table mark_for_key(key: Str) -> Mark? {
   else                    => none
 }
 
-pub view MarkingPad(puzzle: Board, marks: [Mark], pen: Mark, on.mark: Marking) {
+pub view MarkingPad(puzzle: Board, marks: [Mark], pen: Mark, hint: Hint?, on.mark: Marking) {
   var stroke: Stroke? = none
   var cursor: Size = 0
   var pointed: Clue? = none
@@ -80,19 +81,7 @@ pub view MarkingPad(puzzle: Board, marks: [Mark], pen: Mark, on.mark: Marking) {
     on.pointerup={@stroke = none}
     on.pointercancel={@stroke = none}
   >
-    <Drawing side={puzzle.side} role="group" aria-label="Clues">
-      <Marks side={puzzle.side} marks={marks} clues={puzzle.clues}/>
-      <Lines side={puzzle.side}/>
-      if @pointed is some(printed) {
-        <Region side={puzzle.side} place={printed.place} color={:blue}/>
-      }
-      for i, printed in puzzle.clues key i {
-        <PrintedClue
-          printed={printed}
-          standing={survey.standing(printed.place.squares(puzzle.side), printed.count, marks)}
-        />
-      }
-    </Drawing>
+    <SurveyDrawing puzzle={puzzle} marks={marks} pointed={@pointed} hint={hint}/>
     <div
       class="squares"
       role="group"

@@ -6,14 +6,17 @@ import ../drawing/grid { MarkIcon }
 import ../drawing/legend { Legend }
 import ../ledger
 import ../rules/clue { Kind }
+import ../rules/hints { Hint }
 import ../rules/jobs { Job }
 import ../rules/survey { Mark }
 import ./commands { Command, Pen }
+import ./hint_note { HintNote }
 import ./marking_pad { Marking, MarkingPad }
 
 pub view SurveyBench(job: Job) {
   var pen = Pen.shade
   var history = undo.History<List<Mark>>.new()
+  var hint: Hint? = none
   var listener = shortcuts.Listener()
   live work = ledger.work_on(job)
 
@@ -22,6 +25,7 @@ pub view SurveyBench(job: Job) {
     restart on ledger.outside_changes
 
     @history.clear()
+    @hint = none
   }
 
   fn save(marks: [Mark]) { ledger.change(job, it => it.marks = marks) }
@@ -33,6 +37,12 @@ pub view SurveyBench(job: Job) {
     if not marking.continues_drag { @history.record(marks) }
     marks[marking.square] = marking.mark
     save(marks)
+    if @hint is some(shown) and not shown.outlasts(marking.square, marks) { @hint = none }
+  }
+
+  fn ask_for_hint() {
+    @hint = hints.hint_for(job.puzzle, @work.marks)
+    ledger.change(job, it => it.take_help())
   }
 
   fn run(command: Command) {
@@ -43,9 +53,12 @@ pub view SurveyBench(job: Job) {
       :redo => @history.redo(edit marks)
       :wipe => @history.change(edit marks, it => it.fill(:blank))
       :flag_the_rest => @history.change(edit marks, it => survey.flag_the_rest(edit it))
+      :follow(advice) => @history.change(edit marks, it => advice.follow(edit it))
     }
 
-    if marks != @work.marks { save(marks) }
+    if marks == @work.marks { return }
+    save(marks)
+    @hint = none
   }
 
   <div
@@ -53,7 +66,13 @@ pub view SurveyBench(job: Job) {
     on.keydown={if @listener.press(event, commands.keys) is some(command) { run(command) }}
   >
     <section class="mat" aria-label="The puzzle" tabindex="-1" autofocus>
-      <MarkingPad puzzle={job.puzzle} marks={@work.marks} pen={@pen.mark} on.mark={put(value)}/>
+      <MarkingPad
+        puzzle={job.puzzle}
+        marks={@work.marks}
+        pen={@pen.mark}
+        hint={@hint}
+        on.mark={put(value)}
+      />
       <Pens pen={edit @pen}/>
     </section>
     <section class="tools paper" aria-label="Tools" tabindex="-1">
@@ -82,6 +101,14 @@ pub view SurveyBench(job: Job) {
         <button class="small" on.click={run(:flag_the_rest)}>
           <Icon name={icons.flag}/>"Flag the rest"
         </button>
+      </div>
+      <div class="decisions">
+        <button on.click={ask_for_hint()}><Icon name={icons.lightbulb}/>"Hint"</button>
+      </div>
+      <div role="status">
+        if @hint is some(shown) {
+          <HintNote puzzle={job.puzzle} hint={shown} on.follow={run(:follow(shown))}/>
+        }
       </div>
       <Legend kinds={Kind.all.filter(kind => job.puzzle.clues.any(it => it.place.kind == kind))}/>
     </section>

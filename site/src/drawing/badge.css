@@ -14,4 +14,4 @@ text {
 
 .extra { --badge-fill: var(--red); --badge-edge: #ffe9c2; --badge-ink: #fff }
 
-.badge-icon { flex: none; width: 2.25rem; height: 2.25rem }
+.badge-icon { flex: none; width: var(--badge-size, 2.25rem); height: var(--badge-size, 2.25rem) }

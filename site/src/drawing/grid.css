@@ -24,3 +24,6 @@
 .printed[data-standing="met"] { --badge-fill: #e9e7e2; --badge-edge: #a5a6ad; --badge-ink: #6f7280 }
 .printed[data-color] { --badge-fill: var(--highlight); --badge-edge: #fff; --badge-ink: #fff }
 .printed[data-standing="broken"] { --badge-fill: #ffdcd4; --badge-edge: #e0341a; --badge-ink: #b3200a }
+
+.word { --badge-size: 1.8rem; display: inline-flex; margin-block: -0.1rem; vertical-align: middle }
+.ring { fill: none; stroke: #e5421f; stroke-width: 5; stroke-dasharray: 11.3 9.1; stroke-linecap: round }

@@ -2,7 +2,7 @@
 import ../rules/clue { Clue, Place, Side }
 import ../rules/survey { Mark, Standing }
 import ../wording
-import ./badge { Badge }
+import ./badge { Badge, BadgeIcon }
 import ./layout { cell, margin }
 
 pub view Drawing(side: Side, children: view(), ...svg) {
@@ -65,4 +65,23 @@ view Tile(mark: Mark, is_under_clue: Bool = false) {
 
 pub view MarkIcon(mark: Mark) {
   <svg class="mark-icon" viewBox="-36 -36 72 72" aria-hidden="true"><Tile mark={mark}/></svg>
+}
+
+// A clue as a word in a sentence.
+pub view ClueIcon(printed: Clue, color: Highlight) {
+  <span
+    class="printed word"
+    role="img"
+    aria-label={wording.clue_name(printed)}
+    data-color={color.name}
+  >
+    <BadgeIcon kind={printed.place.kind} count={printed.count}/>
+  </span>
+}
+
+pub view Rings(side: Side, squares: [Size]) {
+  for square in squares {
+    at = layout.middle(side, square)
+    <circle class="ring" cx={at.x} cy={at.y} r="39"/>
+  }
 }

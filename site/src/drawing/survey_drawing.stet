@@ -1,0 +1,36 @@
+// The puzzle with the player's marks on it, and whatever a hint or the pointer picks out.
+import ../rules/board { Board }
+import ../rules/clue { Clue }
+import ../rules/hints { Hint }
+import ../rules/survey { Mark }
+import ./grid { Drawing, Highlight, Lines, Marks, PrintedClue, Region, Rings }
+
+fn color_of(position: Size, hint: Hint?) -> Highlight? {
+  (main, helpers) = (try hint).clues()
+  if main == position { :blue } else if helpers.has(position) { :violet } else { none }
+}
+
+pub view SurveyDrawing(puzzle: Board, marks: [Mark], pointed: Clue?, hint: Hint?) {
+  side = puzzle.side
+  is_chain = hint is some(:step(step)) and step.reason is :dead_end(_, _)
+
+  <Drawing side={side} role="group" aria-label="Clues">
+    <Marks side={side} marks={marks} clues={puzzle.clues}/>
+    <Lines side={side}/>
+    for i, printed in puzzle.clues key i {
+      // Outlining every link of a chain would bury the grid.
+      if color_of(i, hint) is some(color) and (color == :blue or not is_chain) {
+        <Region side={side} place={printed.place} color={color}/>
+      }
+    }
+    if hint is some(shown) {
+      <Rings side={side} squares={shown.squares()}/>
+    } else if pointed is some(printed) {
+      <Region side={side} place={printed.place} color={:blue}/>
+    }
+    for i, printed in puzzle.clues key i {
+      standing = survey.standing(printed.place.squares(side), printed.count, marks)
+      <PrintedClue printed={printed} standing={standing} color={color_of(i, hint)}/>
+    }
+  </Drawing>
+}
