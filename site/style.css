@@ -25,6 +25,16 @@
   --radius: 8px;
 }
 
+/* Each answer has a tint for its film, and a deeper one that white letters can be read on. */
+[data-sheet="A"] { --tint: #00a8e8; --deep-tint: #0877b3 }
+[data-sheet="B"] { --tint: #f53d96; --deep-tint: #c92477 }
+[data-sheet="C"] { --tint: #ffc000; --deep-tint: #9c6d00 }
+[data-sheet="D"] { --tint: #2dc05f; --deep-tint: #1c8240 }
+[data-sheet="E"] { --tint: #9a62f5; --deep-tint: #7a43d1 }
+[data-sheet="F"] { --tint: #ff7d26; --deep-tint: #c2520a }
+[data-sheet="G"] { --tint: #10c4b8; --deep-tint: #0a7f7a }
+[data-sheet="H"] { --tint: #6f86b8; --deep-tint: #586b96 }
+
 body {
   min-height: 100dvh;
   background: radial-gradient(70rem 36rem at 50% -6rem, #27493f, transparent) no-repeat var(--wall);
@@ -73,6 +83,7 @@ h1, h2, h3, p, figure { margin: 0 }
   animation: slip-in 0.2s;
 }
 
+.slip h2 { font-size: 1.2rem }
 .slip.bad { background: #fbe2d8 }
 
 @keyframes slip-in { from { opacity: 0; translate: 0 -4px } }

@@ -36,3 +36,36 @@ pub fn drawn_area(tab: BrowserTab, selector: Str, side: Int = 4) -> List<Int> {
     (try (try y).to_int()) / 100 * side + (try x.to_int()) / 100
   })
 }
+
+// Types marks in from the first square, in the notation of `drawn_marks`.
+pub fn enter_marks(tab: BrowserTab, marks: Str) {
+  for number, symbol in marks.replace(" ", "").bytes {
+    tab.press_in(square(number), match symbol {
+      '#' => "s"
+      '.' => "c"
+      '?' => "f"
+      else => "delete"
+    })
+  }
+}
+
+// Most tests of the repair use order 6. Trying all 65,536 shadings, outside this project, gave:
+//
+//     A .##.    B .##.    C ###.    D ###.
+//       #.##      #.##      ..##      ..##
+//       #..#      ##..      #..#      ##..
+//       .#..      ...#      .#..      ...#
+//
+// Its only repairs are on the corner in rows 2–3 and columns 1–2, which counts 2, 3, 1 and 2.
+pub const cracker_marks = "?##. ?.## #?.? .?.?"
+
+pub fn open_cracker_repair() -> BrowserTab {
+  tab = open_job("6")
+  enter_marks(tab, cracker_marks)
+  tab.click("Check my marks")
+  tab
+}
+
+pub fn sheets_on_table(tab: BrowserTab) -> Text {
+  tab.texts(css(".lettering:not(.lifted) .tab")).join("")
+}

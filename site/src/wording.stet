@@ -18,3 +18,11 @@ pub fn place_name(place: Place) -> Text {
 pub fn clue_name(printed: Clue) -> Text {
   "{printed.place.kind.name} clue {printed.count} at {place_name(printed.place)}"
 }
+
+pub fn letter(answer: Size) -> Text { "ABCDEFGH"[answer..answer + 1] }
+
+// `own` has the flagged squares that the answer shades.
+pub fn answer_name(side: Side, answer: Size, own: [Size]) -> Text {
+  squares = if own.is_empty() { "none" } else { own.map(it => square_name(side, it)).join("; ") }
+  "Of the flagged squares, answer {letter(answer)} shades {squares}"
+}

@@ -1,6 +1,8 @@
 // The workbench, which has one job on it.
 import worker
+import ../ledger
 import ../rules/jobs { Job }
+import ./repair_bench { RepairBench }
 import ./survey_bench { SurveyBench }
 
 type Delivery = on_its_way | unknown | arrived(Job)
@@ -26,6 +28,8 @@ pub view Bench(id: Text) {
 }
 
 view OpenJob(job: Job) {
+  live stage = ledger.work_on(job).stage()
+
   <title>"{job.title} · The Puzzle Repair Shop"</title>
   <main class="bench">
     <header class="docket paper">
@@ -33,6 +37,6 @@ view OpenJob(job: Job) {
       <h1>{job.title}</h1>
       <p class="note">"“{job.note}”"</p>
     </header>
-    <SurveyBench job={job}/>
+    if @stage == :survey { <SurveyBench job={job}/> } else { <RepairBench job={job}/> }
   </main>
 }

@@ -9,23 +9,28 @@ import ../rules/clue { Kind }
 import ../rules/hints { Hint }
 import ../rules/jobs { Job }
 import ../rules/survey { Mark }
+import ./check_note { CheckNote }
 import ./commands { Command, Pen }
 import ./hint_note { HintNote }
 import ./marking_pad { Marking, MarkingPad }
 
+// What the shop has last said about the marks. It goes when they change.
+type Remark = nothing | unfinished | not_quite | hint(Hint)
+
 pub view SurveyBench(job: Job) {
   var pen = Pen.shade
   var history = undo.History<List<Mark>>.new()
-  var hint: Hint? = none
+  var remark = Remark.nothing
   var listener = shortcuts.Listener()
   live work = ledger.work_on(job)
+  live hint: Hint? = if @remark is :hint(given) { given } else { none }
 
   // Undo mustn't rub out what was done in another tab.
   task forget_history {
     restart on ledger.outside_changes
 
     @history.clear()
-    @hint = none
+    @remark = :nothing
   }
 
   fn save(marks: [Mark]) { ledger.change(job, it => it.marks = marks) }
@@ -37,12 +42,7 @@ pub view SurveyBench(job: Job) {
     if not marking.continues_drag { @history.record(marks) }
     marks[marking.square] = marking.mark
     save(marks)
-    if @hint is some(shown) and not shown.outlasts(marking.square, marks) { @hint = none }
-  }
-
-  fn ask_for_hint() {
-    @hint = hints.hint_for(job.puzzle, @work.marks)
-    ledger.change(job, it => it.take_help())
+    if @hint?.outlasts(marking.square, marks) != true { @remark = :nothing }
   }
 
   fn run(command: Command) {
@@ -58,7 +58,28 @@ pub view SurveyBench(job: Job) {
 
     if marks == @work.marks { return }
     save(marks)
-    @hint = none
+    @remark = :nothing
+  }
+
+  // An unfinished grid isn't checked, so it costs no star.
+  fn check() {
+    if @work.unmarked() > 0 {
+      @remark = :unfinished
+      return
+    }
+
+    puzzle = job.puzzle
+    ledger.change(job, it => it.check_marks(puzzle))
+    if not @work.is_surveyed { @remark = :not_quite }
+  }
+
+  fn ask_for_hint() {
+    if hints.hint_for(job.puzzle, @work.marks) is some(given) {
+      @remark = :hint(given)
+      ledger.change(job, it => it.take_help())
+    } else {
+      check()
+    }
   }
 
   <div
@@ -80,38 +101,52 @@ pub view SurveyBench(job: Job) {
         "Shade or clear each square that's the same in " <em>"every"</em>
         " answer. Flag the ones that can go either way."
       </p>
-      <div class="edits">
-        <button
-          class="small icon"
-          aria-label="Undo"
-          aria-disabled={not @history.can_undo()}
-          on.click={run(:undo)}
-        >
-          <Icon name={icons.undo_2}/>
-        </button>
-        <button
-          class="small icon"
-          aria-label="Redo"
-          aria-disabled={not @history.can_redo()}
-          on.click={run(:redo)}
-        >
-          <Icon name={icons.redo_2}/>
-        </button>
-        <button class="small" on.click={run(:wipe)}><Icon name={icons.eraser}/>"Wipe"</button>
-        <button class="small" on.click={run(:flag_the_rest)}>
-          <Icon name={icons.flag}/>"Flag the rest"
-        </button>
-      </div>
+      <Edits can_undo={@history.can_undo()} can_redo={@history.can_redo()} on.run={run(value)}/>
       <div class="decisions">
         <button on.click={ask_for_hint()}><Icon name={icons.lightbulb}/>"Hint"</button>
+        <button class="primary" on.click={check()}>"Check my marks"</button>
       </div>
       <div role="status">
-        if @hint is some(shown) {
-          <HintNote puzzle={job.puzzle} hint={shown} on.follow={run(:follow(shown))}/>
+        match @remark {
+          :nothing => {}
+          :unfinished => <p class="slip">
+            "Mark every square first. You have {@work.unmarked()} to go."
+          </p>
+          :not_quite => <CheckNote puzzle={job.puzzle} marks={@work.marks}/>
+          :hint(given) => <HintNote
+            puzzle={job.puzzle}
+            hint={given}
+            on.follow={run(:follow(given))}
+          />
         }
       </div>
       <Legend kinds={Kind.all.filter(kind => job.puzzle.clues.any(it => it.place.kind == kind))}/>
     </section>
+  </div>
+}
+
+view Edits(can_undo: Bool, can_redo: Bool, on.run: Command) {
+  <div class="edits">
+    <button
+      class="small icon"
+      aria-label="Undo"
+      aria-disabled={not can_undo}
+      on.click={on.run(:undo)}
+    >
+      <Icon name={icons.undo_2}/>
+    </button>
+    <button
+      class="small icon"
+      aria-label="Redo"
+      aria-disabled={not can_redo}
+      on.click={on.run(:redo)}
+    >
+      <Icon name={icons.redo_2}/>
+    </button>
+    <button class="small" on.click={on.run(:wipe)}><Icon name={icons.eraser}/>"Wipe"</button>
+    <button class="small" on.click={on.run(:flag_the_rest)}>
+      <Icon name={icons.flag}/>"Flag the rest"
+    </button>
   </div>
 }
 

@@ -1,5 +1,5 @@
-import test_tabs { wait }
-import ../player { drawn_marks, open_job, square }
+import test_tabs { css, wait }
+import ../player { cracker_marks, drawn_marks, enter_marks, open_job, square }
 
 with test_tabs
 
@@ -48,4 +48,25 @@ test "a player can go on when the browser can't save" {
   tab.press_in(square(0), "s")
   tab.press_in(square(1), "c")
   expect drawn_marks(tab) == "#.__ ____ ____ ____"
+}
+
+test "a check counts what's missing and what's wrong, and the answers wait until all is right" {
+  tab = open_job("6")
+  enter_marks(tab, "#.?? #?## #?.? .?__")
+  tab.click("Check my marks")
+  expect tab.is_visible("Mark every square first. You have 2 to go.")
+
+  tab.press_in(square(14), "c")
+  tab.click("Flag the rest")
+  tab.click("Check my marks")
+  expect tab.texts(css(".check p")) == [
+    "1 forced square has the wrong color.",
+    "2 squares that you settled can go either way.",
+    "3 flagged squares are really forced.",
+  ]
+
+  enter_marks(tab, cracker_marks)
+  expect tab.count(css(".check, .film")) == 0
+  tab.click("Check my marks")
+  expect tab.count(css(".film")) == 4
 }

@@ -1,0 +1,30 @@
+.rack { display: flex; justify-content: center; gap: 0.4rem; width: 100% }
+
+button {
+  display: grid;
+  flex: 0 1 6.25rem;
+  grid-template-columns: 100%;
+  gap: 0;
+  min-width: 0;
+  overflow: clip;
+  border-radius: 6px;
+  background: #fff;
+  cursor: pointer;
+  transition: translate 0.15s, opacity 0.3s;
+}
+
+button:hover { translate: 0 -2px }
+button:focus-visible { outline: 2px solid var(--chalk); outline-offset: 3px }
+button[aria-pressed="true"] { translate: 0 -4px; box-shadow: 0 0 0 3px var(--brass) }
+
+.caption {
+  background: var(--deep-tint);
+  color: #fff;
+  font: 700 0.8rem/1.4rem var(--font-sans);
+  text-align: center;
+}
+
+@media (width < 40rem) {
+  .rack { flex-wrap: wrap }
+  button { flex-basis: 23% }
+}
