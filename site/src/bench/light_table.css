@@ -9,3 +9,32 @@
 }
 
 @keyframes switch-on { from { filter: brightness(0.6) } }
+
+/* The printed clues have done their work, and shrink to leave room for the sheets' letters. One
+   also steps aside if the new clue wants its spot. */
+.old :global(.clue-badge) { scale: 0.68; transition: translate 0.2s, scale 0.2s }
+.old.elbowed :global(.clue-badge) { scale: 0.55; translate: 36px 0 }
+
+.spot {
+  position: absolute;
+  height: auto;
+  min-height: 0;
+  aspect-ratio: 1;
+  translate: -50% -50%;
+  border-radius: 50%;
+  background: none;
+  cursor: pointer;
+  -webkit-tap-highlight-color: transparent;
+}
+
+.spot[aria-pressed="false"]::after {
+  content: "";
+  position: absolute;
+  inset: 26%;
+  border: 2px dotted #ef6a4c;
+  border-radius: 50%;
+  opacity: 0.75;
+}
+
+.spot:hover::after { border-style: solid; background: #ef6a4c44; opacity: 1 }
+.spot:focus-visible { outline: 3px solid var(--red); outline-offset: -8px }

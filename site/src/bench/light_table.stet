@@ -1,9 +1,22 @@
-// The puzzle under its pile of transparencies.
-import ../drawing/grid { Drawing, Lines, PrintedClue }
+// The puzzle under its pile of transparencies, with a spot wherever the chosen blank can go.
+import ../drawing/badge { Badge }
+import ../drawing/grid { Drawing, Lines, PrintedClue, Region }
+import ../drawing/layout { margin }
 import ../drawing/sheets { CommonInk, Stack }
 import ../rules/board { Board }
+import ../rules/clue { Kind, Place, Side }
+import ../rules/draft { Draft }
+import ../wording
+import ./arrows
 
-pub view LightTable(puzzle: Board, shown: [Size]) {
+// `pointed` is the spot that the pointer or the focus is on.
+pub view LightTable(
+  puzzle: Board,
+  shown: [Size],
+  extra: Draft,
+  edit pointed: Place?,
+  on.place: Place,
+) {
   side = puzzle.side
 
   <div class="light-table">
@@ -13,7 +26,63 @@ pub view LightTable(puzzle: Board, shown: [Size]) {
         <Lines side={side}/>
         <Stack puzzle={puzzle} shown={shown}/>
       </g>
-      for i, printed in puzzle.clues key i { <PrintedClue printed={printed}/> }
+      if (@pointed else extra.place()) is some(place) {
+        <Region side={side} place={place} color={:red}/>
+      }
+      for i, printed in puzzle.clues key i {
+        <g class="old" class.elbowed={extra.place()?.shares_spot(printed.place) == true}>
+          <PrintedClue printed={printed}/>
+        </g>
+      }
+      if extra.place() is some(place) {
+        at = layout.center_of(place)
+        <g class="new" transform="translate({at.x} {at.y})">
+          <Badge kind={place.kind} count={extra.clue()?.count} is_extra/>
+        </g>
+      }
     </Drawing>
+    if extra.kind() is some(kind) {
+      <Spots
+        key={kind}
+        kind={kind}
+        side={side}
+        chosen={extra.place()}
+        pointed={edit @pointed}
+        on.place={on.place(value)}
+      />
+    }
+  </div>
+}
+
+view Spots(kind: Kind, side: Side, chosen: Place?, edit pointed: Place?, on.place: Place) {
+  var cursor: Size = 0
+  live spots = clue.places(kind, side)
+
+  fn type_key(event: KeyEvent) {
+    width = @spots.count(place => place.row == 0)
+    next = arrows.step(event.key, @cursor, width, @spots.size) else return
+    event.prevent_default()
+    Window.focus("spot-{next}")
+  }
+
+  <div role="group" aria-label="Places for the clue" on.keydown={type_key(event)}>
+    for i, place in @spots key i {
+      at = layout.center_of(place)
+      <button
+        id="spot-{i}"
+        class="plain spot"
+        aria-label="Place at {wording.place_name(place)}"
+        aria-pressed={chosen == place}
+        tabindex={if i == @cursor { 0 } else { -1 }}
+        style.left="{layout.percent(side, at.x + margin)}%"
+        style.top="{layout.percent(side, at.y + margin)}%"
+        style.width="{layout.percent(side, layout.cell)}%"
+        on.focus={(@cursor, @pointed) = (i, place)}
+        on.blur={@pointed = none}
+        on.pointerenter={@pointed = place}
+        on.pointerleave={@pointed = none}
+        on.click={on.place(place)}
+      ></button>
+    }
   </div>
 }

@@ -1,9 +1,10 @@
 // Every answer, side by side. Picking some leaves only those on the light table.
 import ../drawing/sheets { Thumbnail }
 import ../rules/board { Board }
+import ../rules/clue { Place }
 import ../wording { letter }
 
-pub view Rack(puzzle: Board, edit picked: List<Size>) {
+pub view Rack(puzzle: Board, place: Place?, edit picked: List<Size>) {
   fn toggle(answer: Size) {
     if @picked.has(answer) {
       @picked.retain(other => other != answer)
@@ -20,7 +21,7 @@ pub view Rack(puzzle: Board, edit picked: List<Size>) {
         aria-pressed={@picked.has(answer)}
         on.click={toggle(answer)}
       >
-        <Thumbnail puzzle={puzzle} answer={answer} place={none}/>
+        <Thumbnail puzzle={puzzle} answer={answer} place={place}/>
         <span class="caption">{letter(answer)}</span>
       </button>
     }

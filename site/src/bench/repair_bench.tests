@@ -26,3 +26,45 @@ test "picking sheets leaves only those on the table" {
     expect sheets_on_table(tab) == expected
   }
 }
+
+test "a blank is chosen, placed and numbered, and every sheet shows what it would count" {
+  tab = open_cracker_repair()
+  expect tab.texts(css(".tray button")) == ["? Column", "? Corner", "? Block"]
+  tab.click("Corner")
+  expect tab.count(css(".spot")) == 9
+  tab.click("Place at rows 2–3, columns 1–2")
+  expect tab.texts(css(".punches button")) == ["0", "1", "2", "3", "4"]
+  tab.click("Number 2")
+  expect tab.texts(css(".new")) == ["2"]
+  expect tab.attribute(css(".new"), "transform") == "translate(100 200)"
+  expect drawn_area(tab, ".light-table .wash") == [4, 5, 8, 9]
+  expect drawn_area(tab, ".rack [data-sheet=C] .wash") == [4, 5, 8, 9]
+}
+
+test "a clue that's moved keeps its number if it can, and another blank starts afresh" {
+  tab = open_cracker_repair()
+  for step in [
+    "Block",
+    "Place at row 2, column 2",
+    "Number 5",
+    "Block",
+    "Place at row 1, column 2",
+  ] {
+    tab.click(step)
+  }
+
+  expect tab.texts(css(".new")) == ["5"]
+  tab.click("Place at row 1, column 1")
+  expect tab.texts(css(".new")) == ["?"]
+  tab.click("Column")
+  expect tab.count(css(".new, .punches, .wash")) == 0
+}
+
+test "a clue can be placed by the keys, even where one is printed already" {
+  tab = open_cracker_repair()
+  tab.press_in("Corner", "enter")
+  tab.focus(css("#spot-0"))
+  for key in ["down", "down", "down", "right", "enter"] { tab.press(key) }
+  expect tab.attribute(css(".new"), "transform") == "translate(200 300)"
+  expect tab.name_of(css(".elbowed .printed")) == "corner clue 1 at rows 3–4, columns 2–3"
+}

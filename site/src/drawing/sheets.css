@@ -14,14 +14,14 @@
 /* The more sheets there are, the fainter each is, so that the pile never goes black. */
 .film path {
   fill: var(--tint);
-  fill-opacity: calc(0.16 + 0.7 / max(var(--sheets), 1));
+  fill-opacity: calc(0.1 + 0.8 / max(var(--sheets), 1));
   transition: fill-opacity 0.45s;
 }
 
 .film rect {
   rx: 10px;
   fill: var(--tint);
-  fill-opacity: 0.02;
+  fill-opacity: 0.012;
   stroke: var(--tint);
   stroke-opacity: 0.55;
   stroke-width: 1.5;

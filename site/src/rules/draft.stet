@@ -1,0 +1,34 @@
+// The extra clue, as it's chosen, placed, numbered and tested.
+import ./clue { Clue, Kind, Place, Side }
+
+pub type Draft = empty | held(Kind) | placed(Place) | numbered(Clue) | tested(Clue)
+
+pub fn Draft.clue(self) -> Clue? {
+  if self is :numbered(extra) | :tested(extra) { extra } else { none }
+}
+
+pub fn Draft.place(self) -> Place? {
+  if self is :placed(place) { place } else { @clue()?.place }
+}
+
+pub fn Draft.kind(self) -> Kind? {
+  if self is :held(kind) { kind } else { @place()?.kind }
+}
+
+pub fn Draft.choose(edit self, kind: Kind) {
+  if @kind() != kind { self = :held(kind) }
+}
+
+// The clue keeps its number, unless the new place hasn't that many squares.
+pub fn Draft.move_to(edit self, place: Place, side: Side) {
+  if @clue() is some(extra) and extra.count <= place.squares(side).size {
+    self = :numbered(Clue { place, count: extra.count })
+  } else {
+    self = :placed(place)
+  }
+}
+
+pub fn Draft.number(edit self, count: Size) {
+  place = @place() else return
+  self = :numbered(Clue { place, count })
+}
