@@ -69,3 +69,9 @@ pub fn open_cracker_repair() -> BrowserTab {
 pub fn sheets_on_table(tab: BrowserTab) -> Text {
   tab.texts(css(".lettering:not(.lifted) .tab")).join("")
 }
+
+pub fn try_corner(tab: BrowserTab, count: Int) {
+  for step in ["Corner", "Place at rows 2–3, columns 1–2", "Number {count}", "Test the repair"] {
+    tab.click(step)
+  }
+}

@@ -26,3 +26,10 @@ pub fn answer_name(side: Side, answer: Size, own: [Size]) -> Text {
   squares = if own.is_empty() { "none" } else { own.map(it => square_name(side, it)).join("; ") }
   "Of the flagged squares, answer {letter(answer)} shades {squares}"
 }
+
+// Gives "1, 2 or 4".
+pub fn one_of(numbers: [Int]) -> Text {
+  var words = numbers.map(number => "{number}")
+  last = words.pop() else return ""
+  if words.is_empty() { last } else { "{words.join(", ")} or {last}" }
+}

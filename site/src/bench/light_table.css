@@ -15,6 +15,9 @@
 .old :global(.clue-badge) { scale: 0.68; transition: translate 0.2s, scale 0.2s }
 .old.elbowed :global(.clue-badge) { scale: 0.55; translate: 36px 0 }
 
+/* One sheet needs no letters. */
+.mended :global(.signature) { opacity: 0; transition: opacity 0.6s }
+
 .spot {
   position: absolute;
   height: auto;

@@ -14,12 +14,13 @@ pub view LightTable(
   puzzle: Board,
   shown: [Size],
   extra: Draft,
+  is_mended: Bool,
   edit pointed: Place?,
   on.place: Place,
 ) {
   side = puzzle.side
 
-  <div class="light-table">
+  <div class="light-table" class.mended={is_mended}>
     <Drawing side={side} role="group" aria-label="Clues">
       <g aria-hidden="true">
         <CommonInk puzzle={puzzle}/>
@@ -41,7 +42,7 @@ pub view LightTable(
         </g>
       }
     </Drawing>
-    if extra.kind() is some(kind) {
+    if not is_mended and extra.kind() is some(kind) {
       <Spots
         key={kind}
         kind={kind}

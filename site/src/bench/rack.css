@@ -10,12 +10,14 @@ button {
   border-radius: 6px;
   background: #fff;
   cursor: pointer;
-  transition: translate 0.15s, opacity 0.3s;
+  transition: translate 0.15s, scale 0.3s, opacity 0.3s, filter 0.3s;
 }
 
 button:hover { translate: 0 -2px }
 button:focus-visible { outline: 2px solid var(--chalk); outline-offset: 3px }
 button[aria-pressed="true"] { translate: 0 -4px; box-shadow: 0 0 0 3px var(--brass) }
+
+.ruled-out { scale: 0.9; opacity: 0.7; filter: grayscale(1) }
 
 .caption {
   background: var(--deep-tint);

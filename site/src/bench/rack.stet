@@ -1,10 +1,11 @@
 // Every answer, side by side. Picking some leaves only those on the light table.
 import ../drawing/sheets { Thumbnail }
 import ../rules/board { Board }
-import ../rules/clue { Place }
+import ../rules/clue { Clue, Place }
 import ../wording { letter }
 
-pub view Rack(puzzle: Board, place: Place?, edit picked: List<Size>) {
+// Once a clue has been `tested`, each answer shows its own count of that clue's squares.
+pub view Rack(puzzle: Board, place: Place?, tested: Clue?, edit picked: List<Size>) {
   fn toggle(answer: Size) {
     if @picked.has(answer) {
       @picked.retain(other => other != answer)
@@ -14,15 +15,19 @@ pub view Rack(puzzle: Board, place: Place?, edit picked: List<Size>) {
   }
 
   <div class="rack" role="group" aria-label="The answers">
-    for answer in 0..puzzle.answers.size {
+    for answer, shading in puzzle.answers key answer {
       <button
         class="plain"
+        class.ruled-out={tested?.holds(puzzle.side, shading) == false}
         data-sheet={letter(answer)}
         aria-pressed={@picked.has(answer)}
         on.click={toggle(answer)}
       >
-        <Thumbnail puzzle={puzzle} answer={answer} place={place}/>
-        <span class="caption">{letter(answer)}</span>
+        <Thumbnail puzzle={puzzle} answer={answer} place={tested?.place else place}/>
+        <span class="caption">
+          {letter(answer)}
+          if tested is some(extra) { " has {extra.place.tally(puzzle.side, shading)}" }
+        </span>
       </button>
     }
   </div>

@@ -1,41 +1,92 @@
 // The second stage of a job: comparing the answers, and adding the clue that leaves only one.
+import ../ledger
 import ../rules/board { Board }
 import ../rules/clue { Place }
 import ../rules/draft { Draft }
 import ../rules/jobs { Job }
+import ../rules/verdict { Verdict, judge }
 import ../wording
 import ./light_table { LightTable }
 import ./rack { Rack }
+import ./receipt { Receipt }
 import ./tray { Punches, Tray }
+import ./verdict_note { VerdictNote }
+
+// A job that's been mended opens on its latest repair.
+fn first_draft(job: Job) -> Draft {
+  if ledger.work_on(job).repairs.last() is some(repair) { :tested(repair) } else { :empty }
+}
+
+fn sheets_to_show(puzzle: Board, picked: [Size], outcome: Verdict?) -> List<Size> {
+  if not picked.is_empty() { return picked }
+  outcome?.witnesses() else List.filled_by(puzzle.answers.size, answer => answer)
+}
 
 pub view RepairBench(job: Job) {
-  var extra = Draft.empty
+  var extra = first_draft(job)
   var pointed: Place? = none
   var picked: List<Size> = []
-  live shown: List<Size> = if @picked.is_empty() {
-    List.filled_by(job.puzzle.answers.size, answer => answer)
-  } else {
-    @picked
+  live work = ledger.work_on(job)
+  live outcome = @extra.tested_clue().map(tested => judge(job.puzzle, tested))
+  live shown = sheets_to_show(job.puzzle, @picked, @outcome)
+
+  fn test_repair() {
+    (puzzle, finished) = (job.puzzle, @extra.clue() else return)
+    ledger.change(job, it => { _ = it.try_repair(puzzle, finished) })
+    (@extra, @picked, @pointed) = (:tested(finished), [], none)
+    Window.scroll_into_view("verdict")
   }
 
-  <section class="mat" aria-label="The light table" tabindex="-1" autofocus>
+  <section id="table" class="mat" aria-label="The light table" tabindex="-1" autofocus>
     <LightTable
       puzzle={job.puzzle}
       shown={@shown}
       extra={@extra}
+      is_mended={@outcome is some(:mended(_))}
       pointed={edit @pointed}
       on.place={@extra.move_to(value, job.puzzle.side)}
     />
-    <Rack puzzle={job.puzzle} place={@pointed else @extra.place()} picked={edit @picked}/>
+    <Rack
+      puzzle={job.puzzle}
+      place={@pointed else @extra.place()}
+      tested={@extra.tested_clue()}
+      picked={edit @picked}
+    />
   </section>
-  <section class="tools paper" aria-label="Tools" tabindex="-1">
-    <p>
-      "Your marks are right, and " <b>"{job.puzzle.answers.size} answers"</b>
-      " fit them. Each sheet's letter is on the flagged squares that it shades. Add a clue that's true of "
-      <em>"just one"</em> "."
-    </p>
-    <Steps puzzle={job.puzzle} extra={edit @extra}/>
-  </section>
+  if @extra is :tested(tested) and @outcome is some(:mended(survivor)) {
+    <Receipt
+      job={job}
+      done={@work}
+      extra={tested}
+      survivor={survivor}
+      on.continue_work={
+        @extra = :empty
+        Window.focus("table")
+      }
+    />
+  } else {
+    <section class="tools paper" aria-label="Tools" tabindex="-1">
+      <p>
+        "Your marks are right, and " <b>"{job.puzzle.answers.size} answers"</b>
+        " fit them. Add a clue that's true of " <em>"just one"</em> "."
+      </p>
+      <Steps puzzle={job.puzzle} extra={edit @extra}/>
+      <div class="decisions">
+        <button class="primary" disabled={@extra.clue() is none} on.click={test_repair()}>
+          "Test the repair"
+        </button>
+      </div>
+      <div id="verdict" role="status">
+        if @extra is :tested(failed) { <VerdictNote puzzle={job.puzzle} extra={failed}/> }
+      </div>
+      if @outcome is none {
+        <p class="aside footnote">
+          "Each answer is a tinted sheet, with its letter on the flagged squares that it shades. "
+          "Pick sheets under the table to see them by themselves."
+        </p>
+      }
+    </section>
+  }
 }
 
 view Steps(puzzle: Board, edit extra: Draft) {

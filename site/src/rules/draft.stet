@@ -7,6 +7,10 @@ pub fn Draft.clue(self) -> Clue? {
   if self is :numbered(extra) | :tested(extra) { extra } else { none }
 }
 
+pub fn Draft.tested_clue(self) -> Clue? {
+  if self is :tested(extra) { extra } else { none }
+}
+
 pub fn Draft.place(self) -> Place? {
   if self is :placed(place) { place } else { @clue()?.place }
 }

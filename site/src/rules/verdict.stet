@@ -1,6 +1,6 @@
 // Judges an extra clue by the answers that it leaves.
 import ./board { Board, solves }
-import ./clue { Clue, Shading }
+import ./clue { Clue, Place, Shading }
 
 // Each number is a position in the board's list of answers.
 pub type Verdict = mended(survivor: Size) | ambiguous(first: Size, second: Size) | impossible
@@ -54,5 +54,21 @@ pub fn judge(puzzle: Board, extra: Clue) -> Verdict {
     [] => :impossible
     [only] => :mended(only)
     [first, second, ..] => :ambiguous(first, second)
+  }
+}
+
+// The numbers that the answers give at this place, in order and without repeats.
+pub fn possible_tallies(puzzle: Board, place: Place) -> List<Int> {
+  List
+    .filled_by(place.squares(puzzle.side).size + 1, count => count)
+    .filter(count => puzzle.answers.any(answer => place.tally(puzzle.side, answer) == count))
+}
+
+// The answers to show as evidence.
+pub fn Verdict.witnesses(self) -> List<Size> {
+  match self {
+    :mended(survivor) => [survivor]
+    :ambiguous(first, second) => [first, second]
+    :impossible => []
   }
 }

@@ -1,0 +1,37 @@
+// What the player is handed for a repair that holds.
+import ../drawing/stars { StarIcon }
+import ../rules/clue { Clue }
+import ../rules/jobs { Job }
+import ../rules/work { Star, Work }
+import ../wording
+
+pub view Receipt(job: Job, done: Work, extra: Clue, survivor: Size, on.continue_work) {
+  puzzle = job.puzzle
+
+  <section class="tools paper receipt" aria-label="Mended" tabindex="-1" autofocus>
+    <h2 class="stamp">"Mended"</h2>
+    <p class="outcome">
+      "Of {puzzle.answers.size} answers, only {wording.letter(survivor)} agrees with your {wording.clue_name(extra)}."
+    </p>
+    <ul>
+      for star in Star.all {
+        is_earned = done.has_earned(star)
+        <li class.missed={not is_earned}>
+          <StarIcon is_earned={is_earned}/>
+          if not is_earned { <span class="sr-only">"Missed: "</span> }
+          {star.title}
+        </li>
+      }
+    </ul>
+    <div class="others">
+      if done.repairs.size < puzzle.repairs.size {
+        <p>"You've found {done.repairs.size} of this tray's {puzzle.repairs.size} repairs."</p>
+        <button class="small" on.click={on.continue_work()}>"Find another"</button>
+      } else if puzzle.repairs.size == 1 {
+        <p>"That was the only repair in the tray."</p>
+      } else {
+        <p>"You've found every repair in the tray."</p>
+      }
+    </div>
+  </section>
+}

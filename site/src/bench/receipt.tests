@@ -1,0 +1,49 @@
+import test_tabs { BrowserTab, css, wait }
+import ../player {
+  cracker_marks, enter_marks, open_cracker_repair, open_job, sheets_on_table, try_corner,
+}
+
+with test_tabs
+
+fn earned(tab: BrowserTab) -> List<Text> { tab.texts(css(".receipt li:not(.missed)")) }
+
+test "either repair is accepted, and a miss between them costs nothing" {
+  tab = open_cracker_repair()
+  try_corner(tab, 1)
+  expect tab.is_visible(
+    "Of 4 answers, only C agrees with your corner clue 1 at rows 2–3, columns 1–2."
+  )
+  expect sheets_on_table(tab) == "C"
+
+  tab.click("Find another")
+  try_corner(tab, 1)
+  expect tab.is_visible("You've found 1 of this tray's 2 repairs.")
+
+  tab.click("Find another")
+  try_corner(tab, 0)
+  try_corner(tab, 3)
+  tab.reload()
+  wait(1s)
+  expect sheets_on_table(tab) == "B"
+  expect tab.is_visible("You've found every repair in the tray.")
+  expect earned(tab).size == 3
+}
+
+test "a failed repair costs its star, and an unfinished check doesn't" {
+  tab = open_job("6")
+  tab.click("Check my marks")
+  enter_marks(tab, cracker_marks)
+  tab.click("Check my marks")
+  try_corner(tab, 2)
+  try_corner(tab, 3)
+  expect earned(tab) == ["Marks right first time", "No hints"]
+}
+
+test "a failed check and a hint each cost their star" {
+  tab = open_job("6")
+  for step in ["Hint", "Flag the rest", "Check my marks"] { tab.click(step) }
+  enter_marks(tab, cracker_marks)
+  tab.click("Check my marks")
+  try_corner(tab, 3)
+  expect earned(tab) == ["Repair right first time"]
+}
