@@ -52,6 +52,8 @@ h1, h2, h3 { font-family: var(--font-heading); letter-spacing: 0 }
 h1, h2, h3, p, figure { margin: 0 }
 
 .paper {
+  --secondary: #ede3c9;
+  --accent: #e2d5b3;
   border-radius: 6px;
   background: var(--paper);
   color: var(--ink);

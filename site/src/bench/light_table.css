@@ -18,6 +18,9 @@
 /* One sheet needs no letters. */
 .mended :global(.signature) { opacity: 0; transition: opacity 0.6s }
 
+/* A wash of color would pass for one more sheet. */
+.light-table :global(.wash) { opacity: 0 }
+
 .spot {
   position: absolute;
   height: auto;
@@ -30,7 +33,7 @@
   -webkit-tap-highlight-color: transparent;
 }
 
-.spot[aria-pressed="false"]::after {
+.beckoning::after {
   content: "";
   position: absolute;
   inset: 26%;
@@ -39,5 +42,5 @@
   opacity: 0.75;
 }
 
-.spot:hover::after { border-style: solid; background: #ef6a4c44; opacity: 1 }
+.hovering { opacity: 0.75 }
 .spot:focus-visible { outline: 3px solid var(--red); outline-offset: -8px }

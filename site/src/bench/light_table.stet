@@ -35,6 +35,12 @@ pub view LightTable(
           <PrintedClue printed={printed}/>
         </g>
       }
+      if @pointed is some(place) and extra.place() != place {
+        at = layout.center_of(place)
+        <g class="hovering" transform="translate({at.x} {at.y})">
+          <Badge kind={place.kind} count={none} is_extra/>
+        </g>
+      }
       if extra.place() is some(place) {
         at = layout.center_of(place)
         <g class="new" transform="translate({at.x} {at.y})">
@@ -55,6 +61,7 @@ pub view LightTable(
   </div>
 }
 
+// A blank is placed by a click, or by letting go of one that was dragged from the tray.
 view Spots(kind: Kind, side: Side, chosen: Place?, edit pointed: Place?, on.place: Place) {
   var cursor: Size = 0
   live spots = clue.places(kind, side)
@@ -72,6 +79,7 @@ view Spots(kind: Kind, side: Side, chosen: Place?, edit pointed: Place?, on.plac
       <button
         id="spot-{i}"
         class="plain spot"
+        class.beckoning={chosen is none}
         aria-label="Place at {wording.place_name(place)}"
         aria-pressed={chosen == place}
         tabindex={if i == @cursor { 0 } else { -1 }}
@@ -82,6 +90,7 @@ view Spots(kind: Kind, side: Side, chosen: Place?, edit pointed: Place?, on.plac
         on.blur={@pointed = none}
         on.pointerenter={@pointed = place}
         on.pointerleave={@pointed = none}
+        on.pointerup={if event.button == 0 and not event.touch { on.place(place) }}
         on.click={on.place(place)}
       ></button>
     }

@@ -1,4 +1,4 @@
-.rack { display: flex; justify-content: center; gap: 0.4rem; width: 100% }
+.rack { position: relative; display: flex; justify-content: center; gap: 0.4rem; width: 100% }
 
 button {
   display: grid;

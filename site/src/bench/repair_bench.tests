@@ -1,4 +1,4 @@
-import test_tabs { css }
+import test_tabs { browser_only, css }
 import ../player { drawn_area, open_cracker_repair, sheets_on_table }
 
 with test_tabs
@@ -67,4 +67,13 @@ test "a clue can be placed by the keys, even where one is printed already" {
   for key in ["down", "down", "down", "right", "enter"] { tab.press(key) }
   expect tab.attribute(css(".new"), "transform") == "translate(200 300)"
   expect tab.name_of(css(".elbowed .printed")) == "corner clue 1 at rows 3–4, columns 2–3"
+}
+
+test "a blank can be dragged to its place, and one that's dropped elsewhere stays in hand" {
+  browser_only()
+  tab = open_cracker_repair()
+  tab.drag("Block", css("h1"))
+  expect tab.count(css(".new")) == 0 and tab.count(css(".spot")) == 16
+  tab.drag("Corner", css(".light-table"))
+  expect tab.attribute(css(".new"), "transform") == "translate(200 200)"
 }

@@ -28,6 +28,6 @@
 .tray button[aria-pressed="true"] { background: #ffeec2; color: var(--ink); box-shadow: 0 0 0 2px var(--brass) }
 .tray button:focus-visible { outline: 3px solid var(--ink) }
 
-.punches { display: flex; flex-wrap: wrap; gap: 0.3rem }
-.punches button { width: 2.4rem; height: 2.4rem; min-height: 0; padding: 0; border-radius: 50%; font-weight: 700 }
+.punches { display: flex; gap: 0.2rem }
+.punches button { flex: 0 1 2.6rem; min-width: 0; height: 2.4rem; padding: 0; font-weight: 700 }
 .punches button[aria-pressed="true"] { background: var(--red); color: #fff }

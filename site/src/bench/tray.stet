@@ -5,7 +5,12 @@ import ../rules/clue { Kind }
 pub view Tray(kinds: [Kind], chosen: Kind?, on.choose: Kind) {
   <div class="tray" role="group" aria-label="Blank clues">
     for kind in kinds {
-      <button class="plain" aria-pressed={chosen == kind} on.click={on.choose(kind)}>
+      <button
+        class="plain"
+        aria-pressed={chosen == kind}
+        on.pointerdown={if event.button == 0 and not event.touch { on.choose(kind) }}
+        on.click={on.choose(kind)}
+      >
         <BadgeIcon kind={kind} is_extra/>
         {kind.title}
       </button>

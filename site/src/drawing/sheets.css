@@ -36,4 +36,5 @@
 .tab text { font-size: 26px }
 
 .thumbnail { --region-width: 16px; display: block; width: 100%; height: auto }
+.thumbnail :global(.wash) { opacity: 0 }
 .own { fill: var(--deep-tint) }
