@@ -1,4 +1,5 @@
 // The second stage of a job: comparing the answers, and adding the clue that leaves only one.
+import icons { Icon }
 import ../ledger
 import ../rules/board { Board }
 import ../rules/clue { Place }
@@ -22,13 +23,26 @@ fn sheets_to_show(puzzle: Board, picked: [Size], outcome: Verdict?) -> List<Size
   outcome?.witnesses() else List.filled_by(puzzle.answers.size, answer => answer)
 }
 
+table advice(hinted: Draft) -> Str {
+  :held(_)   => "This blank can mend it. Find where."
+  :placed(_) => "One answer has a count of its own here. Find its number."
+  else       => "This clue will do it."
+}
+
 pub view RepairBench(job: Job) {
   var extra = first_draft(job)
+  var hinted: Draft? = none
   var pointed: Place? = none
   var picked: List<Size> = []
   live work = ledger.work_on(job)
   live outcome = @extra.tested_clue().map(tested => judge(job.puzzle, tested))
   live shown = sheets_to_show(job.puzzle, @picked, @outcome)
+
+  fn ask_for_hint() {
+    @extra.nudge(job.puzzle.repairs.filter(repair => not @work.repairs.has(repair)))
+    @hinted = @extra
+    ledger.change(job, it => it.take_help())
+  }
 
   fn test_repair() {
     (puzzle, finished) = (job.puzzle, @extra.clue() else return)
@@ -72,11 +86,13 @@ pub view RepairBench(job: Job) {
       </p>
       <Steps puzzle={job.puzzle} extra={edit @extra}/>
       <div class="decisions">
+        <button on.click={ask_for_hint()}><Icon name={icons.lightbulb}/>"Hint"</button>
         <button class="primary" disabled={@extra.clue() is none} on.click={test_repair()}>
           "Test the repair"
         </button>
       </div>
       <div id="verdict" role="status">
+        if @hinted == @extra { <p class="slip">{advice(@extra)}</p> }
         if @extra is :tested(failed) { <VerdictNote puzzle={job.puzzle} extra={failed}/> }
       </div>
       if @outcome is none {

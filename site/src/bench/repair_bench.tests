@@ -77,3 +77,19 @@ test "a blank can be dragged to its place, and one that's dropped elsewhere stay
   tab.drag("Corner", css(".light-table"))
   expect tab.attribute(css(".new"), "transform") == "translate(200 200)"
 }
+
+test "hints give away a useful blank, then its place, and then its number" {
+  tab = open_cracker_repair()
+  for step in ["Block", "Place at row 1, column 1", "Hint"] { tab.click(step) }
+  expect tab.attribute("Corner", "aria-pressed") == "true" and tab.count(css(".new")) == 0
+  expect tab.is_visible("This blank can mend it. Find where.")
+  tab.click("Hint")
+  expect tab.texts(css(".new")) == ["?"]
+  tab.click("Hint")
+  tab.click("Test the repair")
+  expect sheets_on_table(tab) == "B"
+  expect tab.texts(css(".missed")) == ["Missed: No hints"]
+
+  for step in ["Find another", "Hint", "Hint", "Hint", "Test the repair"] { tab.click(step) }
+  expect sheets_on_table(tab) == "C"
+}

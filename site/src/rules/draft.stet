@@ -36,3 +36,16 @@ pub fn Draft.number(edit self, count: Size) {
   place = @place() else return
   self = :numbered(Clue { place, count })
 }
+
+// Takes the draft one step toward one of `repairs`, and keeps as much of it as it can.
+pub fn Draft.nudge(edit self, repairs: [Clue]) {
+  if repairs.first_where(repair => @clue() == repair) is some(repair) {
+    self = :numbered(repair)
+  } else if repairs.first_where(repair => @place() == repair.place) is some(repair) {
+    self = :numbered(repair)
+  } else if repairs.first_where(repair => @kind() == repair.place.kind) is some(repair) {
+    self = :placed(repair.place)
+  } else if repairs.first() is some(repair) {
+    self = :held(repair.place.kind)
+  }
+}
