@@ -41,6 +41,7 @@ body {
 }
 
 .room {
+  --ring: #e8795a;
   max-width: 76rem;
   margin-inline: auto;
   padding: 0 clamp(0.5rem, 2.5vw, 1.5rem) 1.5rem;
@@ -68,6 +69,10 @@ h1, h2, h3, p, figure { margin: 0 }
 }
 
 .aside { color: var(--pencil); font-size: 0.875rem }
+
+/* A button on the wall, and not on paper. */
+.chalk { border: 1px solid #ffffff45; background: none; color: var(--chalk) }
+.chalk:hover { background: #ffffff1a }
 
 .decisions { display: flex; gap: 0.5rem }
 .decisions > * { min-height: 2.75rem }

@@ -1,6 +1,7 @@
 // The Puzzle Repair Shop.
 import router
 import site
+import widgets/dialog
 import ./bench/bench { Bench }
 import ./shop { Shop }
 
@@ -12,5 +13,6 @@ view Page() {
       <a href="?"><img src="icon.svg" alt="" width="30" height="30"/>"The Puzzle Repair Shop"</a>
     </header>
     if router.query("job") is some(id) { <Bench key={id} id={id}/> } else { <Shop/> }
+    <dialog.ConfirmDialog/>
   </div>
 }

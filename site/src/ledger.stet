@@ -14,7 +14,13 @@ live saved = storage.slot("repair-shop", Ledger {}, on.outside_change: { @outsid
 
 fn Ledger.entry(self, id: Str) -> Work { @jobs.get(id) else Work {} }
 
-pub fn work_on(job: Job) -> Work { @saved.value.entry(job.id).fitted_to(job.puzzle) }
+pub fn entry(id: Str) -> Work { @saved.value.entry(id) }
+
+pub live unfinished_walk_ins = @saved.value.jobs.keys()
+  .filter(id => entry(id).stage() != :mended)
+  .filter_map(id => jobs.read_ticket(id))
+
+pub fn work_on(job: Job) -> Work { entry(job.id).fitted_to(job.puzzle) }
 
 pub fn change(job: Job, make_change: pure fn(edit Work)) {
   @saved.change(ledger => {
@@ -23,3 +29,5 @@ pub fn change(job: Job, make_change: pure fn(edit Work)) {
     ledger.jobs[job.id] = work
   })
 }
+
+pub fn start_over(job: Job) { change(job, it => it = Work {}) }

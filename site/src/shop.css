@@ -4,6 +4,8 @@
 .shelf h2 { color: var(--brass); font-size: 1.6rem }
 .shelf header p { flex: auto; color: var(--faded-chalk) }
 
+.shelf header a { color: var(--brass) }
+
 .shelf ul {
   display: grid;
   grid-template-columns: repeat(6, minmax(0, 1fr));
@@ -29,6 +31,24 @@
 }
 
 .order:hover, .order:focus-visible { translate: 0 -6px; rotate: -1deg }
+.top { display: flex; align-items: center; justify-content: space-between; height: 1.25rem }
+.stars { display: flex; font-size: 0.85rem }
+
+.stamp {
+  position: absolute;
+  inset: 45% auto auto 50%;
+  padding: 0 0.5rem;
+  border: 4px double;
+  border-radius: 6px;
+  background: #fbf6e9ee;
+  color: var(--green);
+  font: 700 1.1rem/1.5 var(--font-heading);
+  letter-spacing: 0.1em;
+  text-transform: uppercase;
+  translate: -50% -50%;
+  rotate: -12deg;
+}
+
 .order .eyebrow { color: var(--red) }
 .order h3 { font-size: 1.05rem; line-height: 1.15; text-align: center }
 

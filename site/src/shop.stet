@@ -1,7 +1,11 @@
 // The front of the shop, where the jobs wait on their shelves.
-import ./drawing/grid { Drawing, Lines, PrintedClue }
+import ./drawing/grid { Drawing, Lines, Marks, PrintedClue }
+import ./drawing/stars { StarIcon }
+import ./ledger
+import ./next_job
 import ./rules/orders { Order, order_book }
 import ./rules/setter { Grade }
+import ./rules/work { Star, Work }
 
 pub view Shop() {
   <title>"The Puzzle Repair Shop"</title>
@@ -16,6 +20,16 @@ view Shelf(grade: Grade) {
     <header>
       <h2>{grade.title}</h2>
       <p>"{grade.side} × {grade.side}, with {grade.fewest} to {grade.most} answers"</p>
+      if ledger.unfinished_walk_ins.last_where(ticket => ticket.grade == grade) is some(ticket) {
+        <a href="?job={ticket.id()}">"Finish walk-in {ticket.number}"</a>
+      }
+      <button
+        class="chalk"
+        aria-label="Take a walk-in: {grade.title}"
+        on.click={next_job.take_walk_in(grade)}
+      >
+        "Take a walk-in"
+      </button>
     </header>
     <ul>
       for order in order_book if order.grade == grade { <li><OrderCard order={order}/></li> }
@@ -24,12 +38,28 @@ view Shelf(grade: Grade) {
 }
 
 view OrderCard(order: Order) {
+  (side, done) = (order.print.side, ledger.entry(order.id))
+
   <a class="order paper" href="?job={order.id}">
-    <span class="eyebrow">"No. {order.id}"</span>
-    <Drawing side={order.print.side} aria-hidden="true">
-      <Lines side={order.print.side}/>
+    <span class="top"><span class="eyebrow">"No. {order.id}"</span><Progress done={done}/></span>
+    <Drawing side={side} aria-hidden="true">
+      if done.marks.size == side * side {
+        <Marks side={side} marks={done.marks} clues={order.print.clues}/>
+      }
+      <Lines side={side}/>
       for i, printed in order.print.clues key i { <PrintedClue printed={printed}/> }
     </Drawing>
     <h3>{order.title}</h3>
+    if done.stage() == :mended { <span class="stamp">"Mended"</span> }
   </a>
+}
+
+view Progress(done: Work) {
+  if done.stage() == :mended {
+    <span class="stars" role="img" aria-label="{done.stars()} of {Star.all.size} stars">
+      for i in 0..Star.all.size { <StarIcon is_earned={i < done.stars()}/> }
+    </span>
+  } else if done.unmarked() < done.marks.size {
+    <span class="aside">"Begun"</span>
+  }
 }

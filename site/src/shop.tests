@@ -1,4 +1,5 @@
-import test_tabs { css, open_tab }
+import test_tabs { css, open_tab, wait }
+import ./player { drawn_marks, open_cracker_repair, open_job, square, try_corner }
 
 with test_tabs
 
@@ -21,4 +22,56 @@ test "an order's card has each clue in its place" {
     expect tab.attribute(css("{card} [aria-label='{name}']"), "transform")
       == "translate({position})"
   }
+}
+
+test "the shelves show what's mended and what's begun" {
+  tab = open_cracker_repair()
+  try_corner(tab, 2)
+  try_corner(tab, 3)
+  tab.click("Next job")
+  wait(1s)
+  expect tab.texts(css("h1")) == ["The Ferry Magazine"]
+  tab.press_in(square(1), "s")
+  tab.click("The Puzzle Repair Shop")
+  expect tab.count(css(".stamp")) == 1
+  expect tab.name_of(css("[href='?job=6'] .stars")) == "2 of 3 stars"
+  expect tab.texts(css(".order:has(.aside) h3")) == ["The Ferry Magazine"]
+  expect drawn_marks(tab, within: "[href='?job=7']", side: 5) == "_#___ _____ _____ _____ _____"
+}
+
+test "starting over asks first" {
+  tab = open_cracker_repair()
+  try_corner(tab, 3)
+  for step in ["Start over", "Cancel"] { tab.click(step) }
+  expect tab.count(css(".receipt")) == 1
+  for step in ["Start over", "Rub it all out"] { tab.click(step) }
+  expect drawn_marks(tab) == "____ ____ ____ ____"
+}
+
+test "a walk-in can be left, found again and mended" {
+  tab = open_tab("/")
+  tab.click("Take a walk-in: Journeyman")
+  wait(1s)
+  clues = tab.texts(css(".pad .printed"))
+  tab.press_in(square(24), "f")
+  tab.back()
+  tab.click(css("[aria-label=Journeyman] header a"))
+  wait(1s)
+  expect tab.texts(css(".pad .printed")) == clues
+  expect tab.name_of(square(24)) == "row 5, column 5: flagged"
+
+  while tab.count(css(".punches [aria-pressed=true]")) == 0 {
+    tab.click("Hint")
+    if tab.count(css(".hint button")) == 1 { tab.click(css(".hint button")) }
+  }
+
+  tab.click("Test the repair")
+  expect tab.is_visible("Take a walk-in")
+}
+
+test "an address that names no job leads back to the shop" {
+  tab = open_job("19")
+  expect tab.is_visible("We have no such job.")
+  tab.click("Back to the shop")
+  expect tab.count(css(".order")) == 18
 }

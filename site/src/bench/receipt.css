@@ -23,3 +23,4 @@ li { display: flex; align-items: center; gap: 0.6rem; margin: 0 }
 
 .others { display: flex; align-items: center; justify-content: space-between; gap: 0.75rem; font-size: 0.925rem }
 .others button { flex: none }
+.decisions { margin-top: auto }

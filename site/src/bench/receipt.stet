@@ -1,5 +1,8 @@
 // What the player is handed for a repair that holds.
+import widgets/dialog
 import ../drawing/stars { StarIcon }
+import ../ledger
+import ../next_job
 import ../rules/clue { Clue }
 import ../rules/jobs { Job }
 import ../rules/work { Star, Work }
@@ -33,5 +36,31 @@ pub view Receipt(job: Job, done: Work, extra: Clue, survivor: Size, on.continue_
         <p>"You've found every repair in the tray."</p>
       }
     </div>
+    <Departure job={job}/>
   </section>
+}
+
+view Departure(job: Job) {
+  action start_over() {
+    skip if running
+
+    detail = "Your marks, repairs and stars for this job will be rubbed out."
+    if await dialog.confirm(
+      "Start this job over?",
+      detail: detail,
+      accept: "Rub it all out",
+      is_destructive: true,
+    ) {
+      ledger.start_over(job)
+    }
+  }
+
+  <div class="decisions">
+    <button on.click={start_over()}>"Start over"</button>
+    if jobs.read_ticket(job.id) is none and next_job.next_order(job.id) is some(order) {
+      <a class="button primary" href="?job={order.id}">"Next job"</a>
+    } else {
+      <button class="primary" on.click={next_job.take_walk_in(job.grade)}>"Take a walk-in"</button>
+    }
+  </div>
 }

@@ -1,4 +1,4 @@
-import test_tabs { browser_only, css }
+import test_tabs { css }
 import ../player { drawn_area, open_cracker_repair, sheets_on_table }
 
 with test_tabs
@@ -70,7 +70,6 @@ test "a clue can be placed by the keys, even where one is printed already" {
 }
 
 test "a blank can be dragged to its place, and one that's dropped elsewhere stays in hand" {
-  browser_only()
   tab = open_cracker_repair()
   tab.drag("Block", css("h1"))
   expect tab.count(css(".new")) == 0 and tab.count(css(".spot")) == 16
