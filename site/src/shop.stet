@@ -6,11 +6,12 @@ import ./next_job
 import ./rules/orders { Order, order_book }
 import ./rules/setter { Grade }
 import ./rules/work { Star, Work }
+import ./shop_window { ShopWindow }
 
 pub view Shop() {
   <title>"The Puzzle Repair Shop"</title>
   <main class="shop">
-    <h1>"Too many answers? We can fix that."</h1>
+    <ShopWindow/>
     for grade in Grade.all { <Shelf grade={grade}/> }
   </main>
 }

@@ -34,6 +34,7 @@ test "the shelves show what's mended and what's begun" {
   tab.press_in(square(1), "s")
   tab.click("The Puzzle Repair Shop")
   expect tab.count(css(".stamp")) == 1
+  expect tab.is_visible("1 of 18 mended · 2 of 54 stars") and tab.is_visible("Open job 1")
   expect tab.name_of(css("[href='?job=6'] .stars")) == "2 of 3 stars"
   expect tab.texts(css(".order:has(.aside) h3")) == ["The Ferry Magazine"]
   expect drawn_marks(tab, within: "[href='?job=7']", side: 5) == "_#___ _____ _____ _____ _____"

@@ -1,6 +1,6 @@
 .light-table {
   position: relative;
-  width: min(100%, max(22rem, 100svh - 16.5rem));
+  width: min(100%, var(--table-size, max(22rem, 100svh - 16.5rem)));
   overflow: clip;
   border-radius: 12px;
   background: radial-gradient(closest-side, #fff 70%, #fff6dc 140%);
@@ -16,7 +16,7 @@
 .old.elbowed :global(.clue-badge) { scale: 0.55; translate: 36px 0 }
 
 /* One sheet needs no letters. */
-.mended :global(.signature) { opacity: 0; transition: opacity 0.6s }
+.single :global(.signature) { opacity: 0; transition: opacity 0.6s }
 
 /* A wash of color would pass for one more sheet. */
 .light-table :global(.wash) { opacity: 0 }

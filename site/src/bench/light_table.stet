@@ -9,18 +9,18 @@ import ../rules/draft { Draft }
 import ../wording
 import ./arrows
 
-// `pointed` is the spot that the pointer or the focus is on.
+// `pointed` is the spot that the pointer or the focus is on. A clue that `is_fixed` can't be moved.
 pub view LightTable(
   puzzle: Board,
   shown: [Size],
   extra: Draft,
-  is_mended: Bool,
+  is_fixed: Bool,
   edit pointed: Place?,
   on.place: Place,
 ) {
   side = puzzle.side
 
-  <div class="light-table" class.mended={is_mended}>
+  <div class="light-table" class.single={shown.size == 1}>
     <Drawing side={side} role="group" aria-label="Clues">
       <g aria-hidden="true">
         <CommonInk puzzle={puzzle}/>
@@ -48,7 +48,7 @@ pub view LightTable(
         </g>
       }
     </Drawing>
-    if not is_mended and extra.kind() is some(kind) {
+    if not is_fixed and extra.kind() is some(kind) {
       <Spots
         key={kind}
         kind={kind}

@@ -20,7 +20,7 @@ fn first_draft(job: Job) -> Draft {
 
 fn sheets_to_show(puzzle: Board, picked: [Size], outcome: Verdict?) -> List<Size> {
   if not picked.is_empty() { return picked }
-  outcome?.witnesses() else List.filled_by(puzzle.answers.size, answer => answer)
+  outcome?.witnesses() else puzzle.answer_numbers()
 }
 
 table advice(hinted: Draft) -> Str {
@@ -56,7 +56,7 @@ pub view RepairBench(job: Job) {
       puzzle={job.puzzle}
       shown={@shown}
       extra={@extra}
-      is_mended={@outcome is some(:mended(_))}
+      is_fixed={@outcome is some(:mended(_))}
       pointed={edit @pointed}
       on.place={@extra.move_to(value, job.puzzle.side)}
     />

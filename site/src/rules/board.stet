@@ -40,6 +40,9 @@ pub fn Board.new(side: Side, take clues: List<Clue>, take tray: List<Kind>) -> B
   Board { side, clues, tray, answers, repairs }
 }
 
+// The position of each answer in the list.
+pub fn Board.answer_numbers(self) -> List<Size> { List.filled_by(@answers.size, answer => answer) }
+
 pub fn quota_of(side: Side, printed: Clue) -> Quota {
   Quota { squares: printed.place.squares(side), count: printed.count }
 }
