@@ -1,18 +1,12 @@
-// The Puzzle Repair Shop.
+// The Puzzle Repair Shop. The address names the job that's on the bench, as in "?job=3".
 import router
 import site
-import widgets/dialog
 import ./bench/bench { Bench }
+import ./room { Room }
 import ./shop { Shop }
 
 const config = site.Config { base: "./" }
 
 view Page() {
-  <div class="room light">
-    <header class="sign">
-      <a href="?"><img src="icon.svg" alt="" width="30" height="30"/>"The Puzzle Repair Shop"</a>
-    </header>
-    if router.query("job") is some(id) { <Bench key={id} id={id}/> } else { <Shop/> }
-    <dialog.ConfirmDialog/>
-  </div>
+  if router.query("job") is some(id) { <Bench key={id} id={id}/> } else { <Room><Shop/></Room> }
 }

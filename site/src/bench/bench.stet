@@ -1,6 +1,7 @@
 // The workbench, which has one job on it.
 import worker
 import ../ledger
+import ../room { Room }
 import ../rules/jobs { Job }
 import ./repair_bench { RepairBench }
 import ./survey_bench { SurveyBench }
@@ -18,11 +19,15 @@ pub view Bench(id: Text) {
   }
 
   match @delivery {
-    :on_its_way => <main class="notice slow" role="status">"Fetching it from the back room…"</main>
-    :unknown => <main class="notice">
-      <h1>"We have no such job."</h1>
-      <a class="button" href="?">"Back to the shop"</a>
-    </main>
+    :on_its_way => <Room>
+      <main class="notice slow" role="status">"Fetching it from the back room…"</main>
+    </Room>
+    :unknown => <Room>
+      <main class="notice">
+        <h1>"We have no such job."</h1>
+        <a class="button" href="?">"Back to the shop"</a>
+      </main>
+    </Room>
     :arrived(job) => <OpenJob job={job}/>
   }
 }
@@ -30,13 +35,5 @@ pub view Bench(id: Text) {
 view OpenJob(job: Job) {
   live stage = ledger.work_on(job).stage()
 
-  <title>"{job.title} · The Puzzle Repair Shop"</title>
-  <main class="bench">
-    <header class="docket paper">
-      <p class="eyebrow">"{job.grade.title} work"</p>
-      <h1>{job.title}</h1>
-      <p class="note">"“{job.note}”"</p>
-    </header>
-    if @stage == :survey { <SurveyBench job={job}/> } else { <RepairBench job={job}/> }
-  </main>
+  if @stage == :survey { <SurveyBench job={job}/> } else { <RepairBench job={job}/> }
 }

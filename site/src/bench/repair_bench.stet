@@ -12,6 +12,7 @@ import ./rack { Rack }
 import ./receipt { Receipt }
 import ./tray { Punches, Tray }
 import ./verdict_note { VerdictNote }
+import ./workbench { Workbench }
 
 // A job that's been mended opens on its latest repair.
 fn first_draft(job: Job) -> Draft {
@@ -51,58 +52,60 @@ pub view RepairBench(job: Job) {
     Window.scroll_into_view("verdict")
   }
 
-  <section id="table" class="mat" aria-label="The light table" tabindex="-1" autofocus>
-    <LightTable
-      puzzle={job.puzzle}
-      shown={@shown}
-      extra={@extra}
-      is_fixed={@outcome is some(:mended(_))}
-      pointed={edit @pointed}
-      on.place={@extra.move_to(value, job.puzzle.side)}
-    />
-    <Rack
-      puzzle={job.puzzle}
-      place={@pointed else @extra.place()}
-      tested={@extra.tested_clue()}
-      picked={edit @picked}
-    />
-  </section>
-  if @extra is :tested(tested) and @outcome is some(:mended(survivor)) {
-    <Receipt
-      job={job}
-      done={@work}
-      extra={tested}
-      survivor={survivor}
-      on.continue_work={
-        @extra = :empty
-        Window.focus("table")
-      }
-    />
-  } else {
-    <section class="tools paper" aria-label="Tools" tabindex="-1">
-      <p>
-        "Your marks are right, and " <b>"{job.puzzle.answers.size} answers"</b>
-        " fit them. Add a clue that's true of " <em>"just one"</em> "."
-      </p>
-      <Steps puzzle={job.puzzle} extra={edit @extra}/>
-      <div class="decisions">
-        <button on.click={ask_for_hint()}><Icon name={icons.lightbulb}/>"Hint"</button>
-        <button class="primary" disabled={@extra.clue() is none} on.click={test_repair()}>
-          "Test the repair"
-        </button>
-      </div>
-      <div id="verdict" role="status">
-        if @hinted == @extra { <p class="slip">{advice(@extra)}</p> }
-        if @extra is :tested(failed) { <VerdictNote puzzle={job.puzzle} extra={failed}/> }
-      </div>
-      if @outcome is none {
-        <p class="aside footnote">
-          "Each answer is a tinted sheet, with its letter on the flagged squares that it shades. "
-          "Pick sheets under the table to see them by themselves."
-        </p>
-      }
+  <Workbench job={job}>
+    <section id="table" class="mat" aria-label="The light table" tabindex="-1" autofocus>
+      <LightTable
+        puzzle={job.puzzle}
+        shown={@shown}
+        extra={@extra}
+        is_fixed={@outcome is some(:mended(_))}
+        pointed={edit @pointed}
+        on.place={@extra.move_to(value, job.puzzle.side)}
+      />
+      <Rack
+        puzzle={job.puzzle}
+        place={@pointed else @extra.place()}
+        tested={@extra.tested_clue()}
+        picked={edit @picked}
+      />
     </section>
-  }
+    if @extra is :tested(tested) and @outcome is some(:mended(survivor)) {
+      <Receipt
+        job={job}
+        done={@work}
+        extra={tested}
+        survivor={survivor}
+        on.continue_work={
+          @extra = :empty
+          Window.focus("table")
+        }
+      />
+    } else {
+      <section class="tools paper" aria-label="Tools" tabindex="-1">
+        <p>
+          "Your marks are right, and " <b>"{job.puzzle.answers.size} answers"</b>
+          " fit them. Add a clue that's true of " <em>"just one"</em> "."
+        </p>
+        <Steps puzzle={job.puzzle} extra={edit @extra}/>
+        <div class="decisions">
+          <button on.click={ask_for_hint()}><Icon name={icons.lightbulb}/>"Hint"</button>
+          <button class="primary" disabled={@extra.clue() is none} on.click={test_repair()}>
+            "Test the repair"
+          </button>
+        </div>
+        <div id="verdict" role="status">
+          if @hinted == @extra { <p class="slip">{advice(@extra)}</p> }
+          if @extra is :tested(failed) { <VerdictNote puzzle={job.puzzle} extra={failed}/> }
+        </div>
+        if @outcome is none {
+          <p class="aside footnote">
+            "Each answer is a tinted sheet, with its letter on the flagged squares that it shades. "
+            "Pick sheets under the table to see them by themselves."
+          </p>
+        }
+      </section>
+    }
+  </Workbench>
 }
 
 view Steps(puzzle: Board, edit extra: Draft) {

@@ -13,6 +13,7 @@ import ./check_note { CheckNote }
 import ./commands { Command, Pen }
 import ./hint_note { HintNote }
 import ./marking_pad { Marking, MarkingPad }
+import ./workbench { Workbench }
 
 // What the shop has last said about the marks. It goes when they change.
 type Remark = nothing | unfinished | not_quite | hint(Hint)
@@ -82,9 +83,9 @@ pub view SurveyBench(job: Job) {
     }
   }
 
-  <div
-    class="stage"
-    on.keydown={if @listener.press(event, commands.keys) is some(command) { run(command) }}
+  <Workbench
+    job={job}
+    on.key={if @listener.press(value, commands.keys) is some(command) { run(command) }}
   >
     <section class="mat" aria-label="The puzzle" tabindex="-1" autofocus>
       <MarkingPad
@@ -122,7 +123,7 @@ pub view SurveyBench(job: Job) {
       </div>
       <Legend kinds={Kind.all.filter(kind => job.puzzle.clues.any(it => it.place.kind == kind))}/>
     </section>
-  </div>
+  </Workbench>
 }
 
 view Edits(can_undo: Bool, can_redo: Bool, on.run: Command) {

@@ -1,0 +1,50 @@
+// The rules and the keys.
+import widgets/dialog
+import widgets/shortcuts
+import ./bench/commands
+import ./drawing/legend { Legend }
+import ./rules/clue { Kind }
+
+pub view Help(on.close) {
+  <dialog.Dialog class="help paper" aria-label="How to play" on.close={on.close()}>
+    <header><h2>"How to play"</h2><button on.click={on.close()}>"Close"</button></header>
+    <div class="pages">
+      <div><Rules/></div>
+      <div><Controls/><Legend kinds={Kind.all}/></div>
+    </div>
+  </dialog.Dialog>
+}
+
+view Rules() {
+  <h3>"1. Survey it"</h3>
+  <p>
+    "An answer shades squares so that every clue's number is exact. There's no other rule. "
+    "Shade or clear each square that's the same in all the answers, and flag the rest."
+  </p>
+  <h3>"2. Hold it to the light"</h3>
+  <p>
+    "When your marks are right, every answer appears as a tinted sheet. There are two to eight."
+  </p>
+  <h3>"3. Mend it"</h3>
+  <p>
+    "Take a blank from the tray, place it and number it. Any clue that leaves exactly one answer is "
+    "accepted. There's always a repair, but some blanks may be no use."
+  </p>
+  <h3>"Stars"</h3>
+  <p>
+    "You get one if your first check passes, one if your first repair holds, and one for taking no hints."
+  </p>
+}
+
+view Controls() {
+  <h3>"Marking"</h3>
+  <p>
+    "Click or drag to use a pen, and do it again to rub out. A right-click clears. "
+    "Point at a clue to see its squares."
+  </p>
+  <p>
+    "On the grid, the arrow keys move, " <kbd>"S"</kbd> " shades, " <kbd>"C"</kbd> " clears, "
+    <kbd>"F"</kbd> " flags and " <kbd>"Delete"</kbd> " rubs out."
+  </p>
+  <shortcuts.Sheet commands={commands.keys}/>
+}

@@ -1,0 +1,18 @@
+import test_tabs { css }
+import ./player { open_job }
+
+with test_tabs
+
+test "the help explains every kind of clue, and its keys work once it's closed" {
+  tab = open_job("1")
+  tab.click("How to play")
+  expect tab.count(css("dialog .legend li")) == 6
+  tab.press("2")
+  tab.press("escape")
+  expect tab.attribute("Shade", "aria-pressed") == "true"
+  tab.press("3")
+  expect tab.attribute("Flag", "aria-pressed") == "true"
+  tab.click(css("h1"))
+  tab.press("2")
+  expect tab.attribute("Clear", "aria-pressed") == "true"
+}
