@@ -98,6 +98,7 @@ h1, h2, h3, p, figure { margin: 0 }
 /* A cutting mat. */
 .mat {
   display: grid;
+  grid-template-columns: 100%;
   justify-items: center;
   align-content: center;
   gap: 1rem;

@@ -9,8 +9,8 @@ pub view Help(on.close) {
   <dialog.Dialog class="help paper" aria-label="How to play" on.close={on.close()}>
     <header><h2>"How to play"</h2><button on.click={on.close()}>"Close"</button></header>
     <div class="pages">
-      <div><Rules/></div>
-      <div><Controls/><Legend kinds={Kind.all}/></div>
+      <div><Rules/><Legend kinds={Kind.all}/></div>
+      <div><Controls/><Scoring/></div>
     </div>
   </dialog.Dialog>
 }
@@ -30,6 +30,9 @@ view Rules() {
     "Take a blank from the tray, place it and number it. Any clue that leaves exactly one answer is "
     "accepted. There's always a repair, but some blanks may be no use."
   </p>
+}
+
+view Scoring() {
   <h3>"Stars"</h3>
   <p>
     "You get one if your first check passes, one if your first repair holds, and one for taking no hints."

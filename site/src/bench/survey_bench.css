@@ -12,3 +12,5 @@
 .pens button[aria-pressed="true"] { background: var(--paper); color: var(--ink); box-shadow: 0 0 0 3px var(--brass) }
 
 .edits { display: flex; flex-wrap: wrap; gap: 0.4rem }
+
+@media (width < 24rem) { .pens button { gap: 0.3rem; padding: 0.3rem 0.4rem; font-size: 0.875rem } }

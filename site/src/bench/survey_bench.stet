@@ -34,6 +34,14 @@ pub view SurveyBench(job: Job) {
     @remark = :nothing
   }
 
+  // On a phone, a remark may come below the edge of the screen.
+  task show_remark {
+    run while @remark != :nothing
+    restart on @remark
+
+    Window.scroll_into_view("remark")
+  }
+
   fn save(marks: [Mark]) { ledger.change(job, it => it.marks = marks) }
 
   // A whole drag is one step to undo.
@@ -107,7 +115,7 @@ pub view SurveyBench(job: Job) {
         <button on.click={ask_for_hint()}><Icon name={icons.lightbulb}/>"Hint"</button>
         <button class="primary" on.click={check()}>"Check my marks"</button>
       </div>
-      <div role="status">
+      <div id="remark" role="status">
         match @remark {
           :nothing => {}
           :unfinished => <p class="slip">

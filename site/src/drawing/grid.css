@@ -21,6 +21,10 @@
 .halo { stroke: #fff; stroke-width: calc(var(--region-width, 6px) * 1.7) }
 .edge { stroke: var(--highlight); stroke-width: var(--region-width, 6px) }
 
+/* The second outline is dashed, so that the first shows through wherever they run together. */
+[data-color="violet"] .halo { display: none }
+[data-color="violet"] .edge { stroke-dasharray: 10 20 }
+
 .printed[data-standing="met"] { --badge-fill: #e9e7e2; --badge-edge: #a5a6ad; --badge-ink: #6f7280 }
 .printed[data-color] { --badge-fill: var(--highlight); --badge-edge: #fff; --badge-ink: #fff }
 .printed[data-standing="broken"] { --badge-fill: #ffdcd4; --badge-edge: #e0341a; --badge-ink: #b3200a }

@@ -12,19 +12,12 @@ fn color_of(position: Size, hint: Hint?) -> Highlight? {
 
 pub view SurveyDrawing(puzzle: Board, marks: [Mark], pointed: Clue?, hint: Hint?) {
   side = puzzle.side
-  is_chain = hint is some(:step(step)) and step.reason is :dead_end(_, _)
 
   <Drawing side={side} role="group" aria-label="Clues">
     <Marks side={side} marks={marks} clues={puzzle.clues}/>
     <Lines side={side}/>
-    for i, printed in puzzle.clues key i {
-      // Outlining every link of a chain would bury the grid.
-      if color_of(i, hint) is some(color) and (color == :blue or not is_chain) {
-        <Region side={side} place={printed.place} color={color}/>
-      }
-    }
     if hint is some(shown) {
-      <Rings side={side} squares={shown.squares()}/>
+      <HintOutlines puzzle={puzzle} hint={shown}/>
     } else if pointed is some(printed) {
       <Region side={side} place={printed.place} color={:blue}/>
     }
@@ -33,4 +26,18 @@ pub view SurveyDrawing(puzzle: Board, marks: [Mark], pointed: Clue?, hint: Hint?
       <PrintedClue printed={printed} standing={standing} color={color_of(i, hint)}/>
     }
   </Drawing>
+}
+
+view HintOutlines(puzzle: Board, hint: Hint) {
+  (main, helpers) = hint.clues()
+
+  if main is some(position) {
+    <Region side={puzzle.side} place={puzzle.clues[position].place} color={:blue}/>
+  }
+
+  // Outlining every link of a chain would bury the grid, so only a lone helper gets an outline.
+  if helpers is [position] {
+    <Region side={puzzle.side} place={puzzle.clues[position].place} color={:violet}/>
+  }
+  <Rings side={puzzle.side} squares={hint.squares()}/>
 }
