@@ -1,5 +1,5 @@
-import test_tabs { css, open_tab }
-import ./player { open_cracker_repair, open_job, try_corner }
+import test_tabs { css, open_tab, wait }
+import ./player { drawn_marks, open_cracker_repair, open_job, square, try_corner }
 
 with test_tabs
 
@@ -21,4 +21,24 @@ test "a hint is brought into view on a phone" {
   tab.click("Hint")
   box = tab.bounding_box(css(".hint"))
   expect box.y + box.height <= 701.0
+}
+
+test "saved work that can't be read doesn't stop play" {
+  tab = open_job("1")
+  tab.store(
+    :local,
+    "repair-shop",
+    each("nonsense", `{"jobs":{"1":{"marks":["shaded"],"is_surveyed":true}}}`),
+  )
+  tab.visit("/")
+  tab.click("Open job 1")
+  wait(1s)
+  tab.press_in(square(3), "c")
+  expect drawn_marks(tab) == "___. ____ ____ ____"
+}
+
+test "random play never panics, in either stage" {
+  set_time_limit(120s)
+  tab = if each(true, false) { open_job("1") } else { open_cracker_repair() }
+  tab.run_random_steps(60)
 }

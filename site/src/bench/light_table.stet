@@ -66,6 +66,9 @@ view Spots(kind: Kind, side: Side, chosen: Place?, edit pointed: Place?, on.plac
   var cursor: Size = 0
   live spots = clue.places(kind, side)
 
+  // The spots of the previous blank may have gone from under a resting pointer.
+  task forget_pointed { @pointed = none }
+
   fn type_key(event: KeyEvent) {
     width = @spots.count(place => place.row == 0)
     next = arrows.step(event.key, @cursor, width, @spots.size) else return

@@ -80,6 +80,7 @@ pub view MarkingPad(puzzle: Board, marks: [Mark], pen: Mark, hint: Hint?, on.mar
     on.pointerleave={if not event.touch { @pointed = none }}
     on.pointerup={@stroke = none}
     on.pointercancel={@stroke = none}
+    on.contextmenu.prevent={}
   >
     <SurveyDrawing puzzle={puzzle} marks={marks} pointed={@pointed} hint={hint}/>
     <div
@@ -88,7 +89,6 @@ pub view MarkingPad(puzzle: Board, marks: [Mark], pen: Mark, hint: Hint?, on.mar
       aria-label="Squares"
       style.inset="{layout.percent(puzzle.side, layout.margin)}%"
       style.--side={puzzle.side}
-      on.contextmenu.prevent={}
     >
       for square, mark in marks key square {
         <button

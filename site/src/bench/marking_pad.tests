@@ -81,3 +81,10 @@ test "pointing at a clue shows the squares that it counts" {
   tab.hover(square(15))
   expect tab.count(css(".pad .wash")) == 0
 }
+
+test "a drag that's let go off the paper is over" {
+  tab = open_job("1")
+  tab.drag(square(3), css("h1"))
+  tab.hover(square(12))
+  expect drawn_marks(tab) == "___# ____ ____ ____"
+}

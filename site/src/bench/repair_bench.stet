@@ -40,7 +40,9 @@ pub view RepairBench(job: Job) {
   live shown = sheets_to_show(job.puzzle, @picked, @outcome)
 
   fn ask_for_hint() {
-    @extra.nudge(job.puzzle.repairs.filter(repair => not @work.repairs.has(repair)))
+    // Another tab may have found the last of them.
+    unfound = job.puzzle.repairs.filter(repair => not @work.repairs.has(repair))
+    @extra.nudge(if unfound.is_empty() { job.puzzle.repairs } else { unfound })
     @hinted = @extra
     ledger.change(job, it => it.take_help())
   }

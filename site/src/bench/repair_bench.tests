@@ -1,5 +1,5 @@
-import test_tabs { css }
-import ../player { drawn_area, open_cracker_repair, sheets_on_table }
+import test_tabs { css, wait }
+import ../player { drawn_area, open_cracker_repair, open_job, sheets_on_table, try_corner }
 
 with test_tabs
 
@@ -91,4 +91,23 @@ test "hints give away a useful blank, then its place, and then its number" {
 
   for step in ["Find another", "Hint", "Hint", "Hint", "Test the repair"] { tab.click(step) }
   expect sheets_on_table(tab) == "C"
+}
+
+test "a preview doesn't outlast its blank" {
+  tab = open_cracker_repair()
+  tab.click("Block")
+  tab.hover("Place at row 3, column 3")
+  expect tab.count(css(".hovering")) == 1
+  tab.press_in("Column", "enter")
+  expect tab.count(css(".hovering")) == 0
+}
+
+test "a hint is still true after another tab has found the last repair" {
+  (first, second) = (open_cracker_repair(), open_job("6"))
+  try_corner(first, 1)
+  first.click("Find another")
+  try_corner(second, 3)
+  wait(1s)
+  first.click("Hint")
+  expect first.attribute("Corner", "aria-pressed") == "true"
 }
