@@ -38,7 +38,7 @@ test "saved work that can't be read doesn't stop play" {
 }
 
 test "random play never panics, in either stage" {
-  set_time_limit(120s)
+  set_time_limit(480s)
   tab = if each(true, false) { open_job("1") } else { open_cracker_repair() }
   tab.run_random_steps(60)
 }

@@ -80,7 +80,7 @@ pub fn outline_path(side: Side, squares: [Size]) -> Text {
   for square in squares {
     Point { x, y } = top_left(side, square)
     if y == 0 or not squares.has(square - side) { path.add("M{x} {y}h{cell}") }
-    if not squares.has(square + side) { path.add("M{x} {y + cell}h{cell}") }
+    if not squares.has(Size(square + side)) { path.add("M{x} {y + cell}h{cell}") }
     if x == 0 or not squares.has(square - 1) { path.add("M{x} {y}v{cell}") }
     if square % side == side - 1 or not squares.has(square + 1) {
       path.add("M{x + cell} {y}v{cell}")

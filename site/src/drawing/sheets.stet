@@ -25,7 +25,7 @@ pub view CommonInk(puzzle: Board) {
 // Every sheet is drawn, so that those that aren't `shown` can slide off the table.
 pub view Stack(puzzle: Board, shown: [Size]) {
   <g style.--sheets={shown.size}>
-    for answer in 0..puzzle.answers.size {
+    for answer in puzzle.answer_numbers() {
       <g
         class="sheet film"
         class.lifted={not shown.has(answer)}
@@ -37,7 +37,7 @@ pub view Stack(puzzle: Board, shown: [Size]) {
       </g>
     }
     // The letters go over all the films, or the upper ones would dim the lower ones' letters.
-    for answer in 0..puzzle.answers.size {
+    for answer in puzzle.answer_numbers() {
       <g
         class="sheet lettering"
         class.lifted={not shown.has(answer)}

@@ -1,5 +1,5 @@
 // A flawed puzzle, with all of its answers and all of the ways to repair it.
-import ./clue { Clue, Kind, Shading, Side, places }
+import ./clue { Clue, Kind, Place, Shading, Side, places }
 import ./solver { Quota, are_distinct }
 
 pub const fewest_answers = 2
@@ -26,11 +26,23 @@ pub type Board {
   claim @repairs.size >= 1
   claim every repair in @repairs { @tray.has(repair.place.kind) and repair.place.fits(@side) }
   claim every repair in @repairs { leaves_one(@side, @answers, repair) }
+  // No repair is left off the list.
+  claim every extra: Clue {
+    if @tray.has(extra.place.kind)
+        and extra.place.fits(@side)
+        and leaves_one(@side, @answers, extra) {
+      @repairs.has(extra)
+    }
+  }
 
 // Why a puzzle can't be taken in.
 pub type Unfit = too_few_answers | too_many_answers | beyond_repair
 
 pub fn Board.new(side: Side, take clues: List<Clue>, take tray: List<Kind>) -> Board {
+  claim if succeeds {
+    result.side == side and result.clues == clues and result.tray == tray
+  }
+
   answers = answers_to(side, clues)
   if answers.size < fewest_answers { fail Unfit.too_few_answers }
   if answers.size > most_answers { fail Unfit.too_many_answers }
@@ -61,13 +73,27 @@ pub fn leaves_one(side: Side, answers: [Shading], extra: Clue) -> Bool {
   answers.count(answer => extra.holds(side, answer)) == 1
 }
 
-// A repair has to be true of some answer, so only the answers' own numbers are tried.
 pub fn repairs_of_kind(side: Side, answers: [Shading], kind: Kind) -> List<Clue> {
   claim every repair in result {
     repair.place.kind == kind and repair.place.fits(side) and leaves_one(side, answers, repair)
   }
 
-  places(kind, side)
-    .flat_map(place => answers.map(answer => Clue { place, count: place.tally(side, answer) }))
+  claim every extra: Clue {
+    if extra.place.kind == kind and extra.place.fits(side) and leaves_one(side, answers, extra) {
+      result.has(extra)
+    }
+  }
+
+  places(kind, side).flat_map(place => repairs_at(side, answers, place))
+}
+
+// A repair has to be true of some answer, so only the answers' own numbers are tried.
+fn repairs_at(side: Side, answers: [Shading], place: Place) -> List<Clue> {
+  claim every extra: Clue {
+    result.has(extra) == (extra.place == place and leaves_one(side, answers, extra))
+  }
+
+  answers
+    .map(answer => Clue { place, count: place.tally(side, answer) })
     .filter(extra => leaves_one(side, answers, extra))
 }

@@ -76,9 +76,26 @@ pub fn Clue.holds(self, side: Side, shading: [Bool]) -> Bool {
 
 // Everywhere that a clue of this kind can stand, in reading order.
 pub fn places(kind: Kind, side: Side) -> List<Place> {
-  claim every place in result { place.kind == kind and place.fits(side) }
+  claim every place: Place {
+    result.has(place) == (place.kind == kind and place.fits(side))
+  }
 
-  all_squares(side)
-    .map(square => Place { kind, row: square / side, column: square % side })
-    .filter(place => place.fits(side))
+  var found = List<Place>()
+  for row in 0..side {
+    invariant every place: Place {
+      found.has(place) == (place.kind == kind and place.fits(side) and place.row < row)
+    }
+
+    for column in 0..side {
+      invariant every place: Place {
+        found.has(place)
+          == (place.kind == kind and place.fits(side) and (place.row, place.column) < (row, column))
+      }
+
+      here = Place { kind, row, column }
+      if here.fits(side) { found.push(here) }
+    }
+  }
+
+  found
 }

@@ -47,6 +47,13 @@ pub fn judge(puzzle: Board, extra: Clue) -> Verdict {
     every shading: Shading { not survives(puzzle, extra, shading) }
   }
 
+  // A player who is right is never told that they're wrong.
+  claim every only: Shading {
+    if every shading: Shading { survives(puzzle, extra, shading) == (shading == only) } {
+      result is :mended(_)
+    }
+  }
+
   // Nobody is left with a board that can't be finished.
   claim if puzzle.repairs.has(extra) { result is :mended(_) }
 
