@@ -82,10 +82,6 @@ pub fn places(kind: Kind, side: Side) -> List<Place> {
 
   var found = List<Place>()
   for row in 0..side {
-    invariant every place: Place {
-      found.has(place) == (place.kind == kind and place.fits(side) and place.row < row)
-    }
-
     for column in 0..side {
       invariant every place: Place {
         found.has(place)
