@@ -33,13 +33,6 @@ pub fn next_step(quotas: [Quota], marks: [Mark], hardest: Technique) -> Deductio
   from_what_if(quotas, marks)
 }
 
-// Takes every step that it can from an empty grid, and leaves the other squares blank.
-pub fn deduce_all(quotas: [Quota], size: Size, hardest: Technique) -> List<Mark> {
-  var marks = List.filled(size, Mark.blank)
-  while next_step(quotas, marks, hardest) is some(step) { step.apply(edit marks) }
-  marks
-}
-
 fn is_open(mark: Mark) -> Bool { mark is :blank | :either }
 
 fn still_needed(quota: Quota, marks: [Mark]) -> Int {

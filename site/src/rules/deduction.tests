@@ -2,6 +2,13 @@ import ./samples { marks_of }
 
 fn quota(count: Int, squares: [Size]) -> Quota { Quota { squares, count } }
 
+// Takes every step that it can from an empty grid, and leaves the other squares blank.
+pub fn deduce_all(quotas: [Quota], size: Size, hardest: Technique) -> List<Mark> {
+  var marks = List.filled(size, Mark.blank)
+  while next_step(quotas, marks, hardest) is some(step) { step.apply(edit marks) }
+  marks
+}
+
 test "one clue clears or shades all that it has left" {
   expect next_step([quota(1, [0, 1, 2])], marks_of("#__"), :one_clue)
     == Deduction { reason: :satisfied(0), clear: [1, 2] }

@@ -19,3 +19,9 @@ test "a ticket is read back from its id, and nothing else is a ticket" {
     each("", "master", "master-", "master--1", "boss-1", "master-99999999999999999999")
   ) is none
 }
+
+// Saved work and shared links rely on this. Three of the orders began as these walk-ins.
+test "a walk-in's ticket keeps its board from one version to the next" {
+  (ticket, order) = each(("apprentice-9", "1"), ("journeyman-23", "12"), ("master-25", "17"))
+  expect find(ticket)?.puzzle == find(order)?.puzzle
+}

@@ -5,6 +5,7 @@ import random { Rng }
 import ./board { Board }
 import ./clue { Clue, Kind, Shading, Side, all_squares, places }
 import ./deduction { Technique }
+import ./survey { Mark }
 
 // A board has from `fewest` to `most` answers, and its tray has no more than `repairs` repairs.
 pub table Grade | title: Str | side: Side | hardest: Technique | fewest: Int | most: Int
@@ -70,13 +71,18 @@ fn is_fair(grade: Grade, clues: [Clue]) -> Bool {
   quotas = clues.map(printed => board.quota_of(grade.side, printed))
   if not squares.all(square => quotas.any(quota => quota.squares.has(square))) { return false }
 
-  marks = deduction.deduce_all(quotas, squares.size, grade.hardest)
-  undecided = squares.filter(square => marks[square] == :blank)
-  if undecided.size > squares.size / 2 { return false }
-
   answers = board.answers_to(grade.side, clues)
-  answers.size <= grade.most
-    and undecided.all(square => answers.any(answer => answer[square] != answers[0][square]))
+  if answers.size > grade.most { return false }
+  undecided = squares.count(square => answers.any(answer => answer[square] != answers[0][square]))
+  if undecided > squares.size / 2 { return false }
+
+  var marks = List.filled(squares.size, Mark.blank)
+  while marks.count(mark => mark == :blank) > undecided {
+    step = deduction.next_step(quotas, marks, grade.hardest) else return false
+    step.apply(edit marks)
+  }
+
+  true
 }
 
 // Picks a blank that can mend the puzzle, and then others that don't make it too easy. Some of

@@ -25,54 +25,99 @@ pub fn solve(quotas: [Quota], size: Size, limit: Size) -> List<Shading> {
     }
   }
 
-  completions(quotas, size, limit, [])
+  nothing_decided: List<Bool?> = List.filled(size, none)
+  completions(quotas, limit, nothing_decided).sorted()
 }
 
-// The answers that begin with `start`.
-fn completions(quotas: [Quota], size: Size, limit: Size, start: [Bool]) -> List<Shading> {
-  claim every answer in result { meets_all(quotas, size, answer) and begins(answer, start) }
+// The answers that agree with `partial`, in which a square that's still open is none.
+fn completions(quotas: [Quota], limit: Size, partial: [Bool?]) -> List<Shading> {
+  claim every answer in result {
+    meets_all(quotas, partial.size, answer) and agrees(answer, partial)
+  }
+
   claim are_distinct(result)
   claim if result.size <= limit {
     every shading: Shading {
-      if meets_all(quotas, size, shading) and begins(shading, start) { result.has(shading) }
+      if meets_all(quotas, partial.size, shading) and agrees(shading, partial) {
+        result.has(shading)
+      }
     }
   }
 
-  if start.size >= size {
-    return if meets_all(quotas, size, start) { [start.list()] } else { [] }
-  }
-
-  if quotas.first_where(quota => not is_in_reach(quota, start)) is some(missed) {
+  if quotas.first_where(quota => slack(quota, partial) < 0) is some(missed) {
     prove every shading: Shading {
-      if begins(shading, start) { count_shaded(missed.squares, shading) != missed.count }
+      if agrees(shading, partial) { count_shaded(missed.squares, shading) != missed.count }
     } by {
-      count_is_bounded(missed.squares, start, shading)
+      count_is_bounded(missed.squares, partial, shading)
     }
 
     return []
   }
 
-  when_clear = completions(quotas, size, limit, start + [false])
+  square = square_to_try(quotas, partial) else {
+    finished = partial.map(choice => choice == true)
+    return if meets_all(quotas, partial.size, finished) { [finished] } else { [] }
+  }
+
+  when_clear = completions(quotas, limit, deciding(partial, square, false))
   if when_clear.size > limit { return when_clear }
-  when_clear + completions(quotas, size, limit, start + [true])
+  when_clear + completions(quotas, limit, deciding(partial, square, true))
 }
 
-fn is_in_reach(quota: Quota, start: [Bool]) -> Bool {
-  count_shaded(quota.squares, start) <= quota.count <= most_shaded(quota.squares, start)
+fn deciding(partial: [Bool?], square: Size, is_shaded: Bool) -> List<Bool?> {
+  var next = partial.list()
+  next[square] = is_shaded
+  next
 }
 
-// How many of `squares` would be shaded if everything after `start` were.
-fn most_shaded(squares: [Size], start: [Bool]) -> Int {
-  squares.count(square => square >= start.size or start[square])
+// Any open square would give the same answers. One from the tightest quota gives them far sooner,
+// since a wrong choice there soon fails.
+fn square_to_try(quotas: [Quota], partial: [Bool?]) -> Size? {
+  claim if result is some(square) {
+    is_open(square, partial)
+  } else {
+    every choice in partial { choice is not none }
+  }
+
+  var best: Size = try partial.find_where(choice => choice is none)
+  var tightest = (Int.max_value(), 0)
+  for quota in quotas {
+    square = quota.squares.first_where(it => is_open(it, partial)) else continue
+    looseness = (slack(quota, partial), quota.squares.count(it => is_open(it, partial)))
+    if looseness < tightest { (best, tightest) = (square, looseness) }
+  }
+
+  best
 }
 
-spec fn begins(shading: [Bool], start: [Bool]) -> Bool {
-  start.size <= shading.size and every square in 0..start.size { shading[square] == start[square] }
+fn is_open(square: Size, partial: [Bool?]) -> Bool {
+  square < partial.size and partial[square] is none
 }
 
-// This is why the search may give up on a start that puts a quota out of reach.
-proof fn count_is_bounded(squares: [Size], start: [Bool], shading: [Bool]) {
-  require begins(shading, start)
-  claim count_shaded(squares, start) <= count_shaded(squares, shading)
-  claim count_shaded(squares, shading) <= most_shaded(squares, start)
+// This is 0 if the quota's open squares must all go one way, and less if it can't be met.
+fn slack(quota: Quota, partial: [Bool?]) -> Int {
+  min(
+    quota.count - least_shaded(quota.squares, partial),
+    most_shaded(quota.squares, partial) - quota.count,
+  )
+}
+
+fn least_shaded(squares: [Size], partial: [Bool?]) -> Int {
+  squares.count(square => square < partial.size and partial[square] == true)
+}
+
+fn most_shaded(squares: [Size], partial: [Bool?]) -> Int {
+  squares.count(square => square < partial.size and partial[square] != false)
+}
+
+spec fn agrees(shading: [Bool], partial: [Bool?]) -> Bool {
+  shading.size == partial.size
+    and every square, choice in partial { choice is none or choice == shading[square] }
+}
+
+// This is why the search may give up once a quota is out of reach.
+proof fn count_is_bounded(squares: [Size], partial: [Bool?], shading: [Bool]) {
+  require agrees(shading, partial)
+  claim least_shaded(squares, partial) <= count_shaded(squares, shading)
+  claim count_shaded(squares, shading) <= most_shaded(squares, partial)
 }
