@@ -33,7 +33,7 @@ The proofs are about calls that return. They share the code's definition of whic
 ### Only tested
 
 - That definition, for each kind of clue.
-- That a sound puzzle isn't turned away, so that all the orders open, and that the setter finishes a walk-in.
+- That a puzzle which keeps those rules isn't turned away, so that all the orders open, and that the setter finishes a walk-in.
 - That hints are true, and lead to every forced square by one clue, two clues or a supposition of at most three steps. Only master boards need suppositions.
 - That no repair is counted twice.
 - All that the page draws and says, its handlers, and saving. The stars and stamps on the shelves trust what's saved.

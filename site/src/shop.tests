@@ -1,5 +1,5 @@
 import test_tabs { css, open_tab, wait }
-import ./player { drawn_marks, open_cracker_repair, open_job, square, try_corner }
+import ./player { drawn_marks, enter_marks, open_cracker_repair, open_job, square, try_corner }
 
 with test_tabs
 
@@ -38,6 +38,18 @@ test "the shelves show what's mended and what's begun" {
   expect tab.name_of(css("[href='?job=6'] .stars")) == "2 of 3 stars"
   expect tab.texts(css(".order:has(.aside) h3")) == ["The Ferry Magazine"]
   expect drawn_marks(tab, within: "[href='?job=7']", side: 5) == "_#___ _____ _____ _____ _____"
+}
+
+test "the shop's invitation passes over an order that's mended" {
+  tab = open_job("1")
+  enter_marks(tab, "###. .... ##.. ??.?")
+  for step in [
+    "Check my marks", "Column", "Place at column 4", "Number 1", "Test the repair", "All jobs",
+  ] {
+    tab.click(step)
+  }
+
+  expect tab.is_visible("Open job 2")
 }
 
 test "starting over asks first" {

@@ -12,6 +12,7 @@ test "a hint shows its clue and its squares, and stays until they're all marked"
   expect drawn_area(tab, ".pad .wash") == [4, 5, 6, 7]
   for number in 4..8 {
     expect tab.count(css(".ring[cy='150']")) == 4
+    expect tab.count(css(".ring[cx='{number % 4 * 100 + 50}']")) == 1
     tab.press_in(square(number), "c")
   }
 

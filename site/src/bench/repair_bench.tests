@@ -19,6 +19,16 @@ test "each answer is drawn as a transparency, and again in the rack" {
   }
 }
 
+test "a sheet signs its own squares, and names them for a screen reader" {
+  tab = open_cracker_repair()
+  for position in ["76 124", "176 224", "376 324"] {
+    expect tab.texts(css(".signature[transform='translate({position})']")) == ["B"]
+  }
+
+  expect tab.name_of(css(".rack svg[data-sheet=B]"))
+    == "Of the flagged squares, answer B shades row 2, column 1; row 3, column 2; row 4, column 4"
+}
+
 test "picking sheets leaves only those on the table" {
   tab = open_cracker_repair()
   for (name, expected) in [("B", "B"), ("D", "BD"), ("B", "D"), ("D", "ABCD")] {
