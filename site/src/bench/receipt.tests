@@ -1,7 +1,9 @@
+import json
 import test_tabs { BrowserTab, css, wait }
 import ../player {
   cracker_marks, enter_marks, open_cracker_repair, open_job, sheets_on_table, try_corner,
 }
+import ../rules/samples { extra, marks_of }
 
 with test_tabs
 
@@ -46,4 +48,19 @@ test "a failed check and a hint each cost their star" {
   tab.click("Check my marks")
   try_corner(tab, 3)
   expect earned(tab) == ["Repair right first time"]
+}
+
+test "a repair that's saved twice, or beside one from no tray, counts as one" {
+  repairs = [extra("o10=3"), extra(each("o10=3", "+11=2"))]
+  saved = Work { marks: marks_of(cracker_marks), is_surveyed: true, repairs }
+  tab = open_job("6")
+  tab.store(:local, "repair-shop", `{"jobs":{"6":` + json.encode(saved) + "}}")
+  tab.reload()
+  wait(1s)
+  expect tab.texts(css(".others p")) == ["You've found 1 of this tray's 2 repairs."]
+  expect sheets_on_table(tab) == "B"
+
+  tab.click("Find another")
+  try_corner(tab, 1)
+  expect tab.texts(css(".others p")) == ["You've found every repair in the tray."]
 }

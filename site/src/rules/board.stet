@@ -1,5 +1,5 @@
 // A flawed puzzle, with all of its answers and all of the ways to repair it.
-import ./clue { Clue, Kind, Place, Shading, Side, places }
+import ./clue { Clue, Kind, Place, Shading, Side, has_no_repeats, places, without_repeats }
 import ./solver { Quota, are_distinct }
 
 pub const fewest_answers = 2
@@ -26,7 +26,8 @@ pub type Board {
   claim @repairs.size >= 1
   claim every repair in @repairs { @tray.has(repair.place.kind) and repair.place.fits(@side) }
   claim every repair in @repairs { leaves_one(@side, @answers, repair) }
-  // No repair is left off the list.
+  // No repair is listed twice, or left off the list.
+  claim has_no_repeats(@repairs)
   claim every extra: Clue {
     if @tray.has(extra.place.kind)
         and extra.place.fits(@side)
@@ -47,7 +48,7 @@ pub fn Board.new(side: Side, take clues: List<Clue>, take tray: List<Kind>) -> B
   if answers.size < fewest_answers { fail Unfit.too_few_answers }
   if answers.size > most_answers { fail Unfit.too_many_answers }
 
-  repairs = tray.flat_map(kind => repairs_of_kind(side, answers, kind))
+  repairs = without_repeats(tray.flat_map(kind => repairs_of_kind(side, answers, kind)))
   if repairs.is_empty() { fail Unfit.beyond_repair }
   Board { side, clues, tray, answers, repairs }
 }

@@ -25,3 +25,7 @@ test "a board is written as it was read" {
   expect write_board(read_board(text)) == text
   expect read_board("3 / r00=3 q10=0 / r") fails notation.Misprint { .. }
 }
+
+test "two blanks of one kind give no more repairs than one does" {
+  expect read_board("3 / r00=3 r10=0 r20=1 / c c").repairs == three_answers().repairs
+}

@@ -95,3 +95,19 @@ pub fn places(kind: Kind, side: Side) -> List<Place> {
 
   found
 }
+
+pub spec fn has_no_repeats(clues: [Clue]) -> Bool { clues.all_distinct(it => it) }
+
+// Keeps the first copy of each clue.
+pub fn without_repeats(clues: [Clue]) -> List<Clue> {
+  claim has_no_repeats(result)
+  claim every wanted: Clue { result.has(wanted) == clues.has(wanted) }
+  claim if has_no_repeats(clues) { result == clues }
+
+  var kept = List<Clue>()
+  for next in clues {
+    if not kept.has(next) { kept.push(next) }
+  }
+
+  kept
+}

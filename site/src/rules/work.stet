@@ -1,7 +1,7 @@
 // What a player has done on one job. This is all that's saved, and the job's stage follows from it.
 import json { Json }
 import ./board { Board }
-import ./clue { Clue }
+import ./clue { Clue, has_no_repeats, without_repeats }
 import ./survey { Mark, right_marks }
 import ./verdict { Verdict, judge }
 
@@ -23,19 +23,37 @@ pub fn Work.stage(self) -> Stage {
   if not @is_surveyed { :survey } else if @repairs.is_empty() { :repair } else { :mended }
 }
 
+// Each of them can be made from the board's tray and mends it, and none is there twice.
+pub spec fn are_different_repairs(found: [Clue], puzzle: Board) -> Bool {
+  has_no_repeats(found) and every extra in found { puzzle.repairs.has(extra) }
+}
+
+// This is why the receipt can tell that every repair has been found by counting them.
+pub proof fn full_count_has_every_repair(found: [Clue], puzzle: Board) {
+  require are_different_repairs(found, puzzle)
+  claim found.size <= puzzle.repairs.size
+  claim (found.size == puzzle.repairs.size) == every repair in puzzle.repairs { found.has(repair) }
+
+  pigeonhole(found, it => it, puzzle.repairs)
+  if every repair in puzzle.repairs { found.has(repair) } {
+    pigeonhole(puzzle.repairs, it => it, found)
+  }
+}
+
 // Saved work may have been edited, or be for a board that has since changed. This keeps only what's
 // true of the board on the bench.
 pub fn Work.fitted_to(self, puzzle: Board) -> Work {
   claim result.marks.size == puzzle.side * puzzle.side
   claim if result.is_surveyed { result.marks == right_marks(puzzle) }
   claim every extra in result.repairs { judge(puzzle, extra) is :mended(_) }
+  claim are_different_repairs(result.repairs, puzzle)
 
   size = puzzle.side * puzzle.side
   if @marks.size != size { return Work { marks: List.filled(size, Mark.blank) } }
   Work {
     ..self,
     is_surveyed: @is_surveyed and @marks == right_marks(puzzle),
-    repairs: @repairs.filter(extra => judge(puzzle, extra) is :mended(_)),
+    repairs: without_repeats(@repairs.filter(extra => puzzle.repairs.has(extra))),
   }
 }
 

@@ -34,3 +34,11 @@ test "saved work is kept if it fits the board, and otherwise put right" {
   expect Work { ..done, marks: marks_of("#") }.fitted_to(puzzle)
     == Work { marks: marks_of("___ ___ ___") }
 }
+
+// The cross isn't in the tray, and a column's clue can't stand in the second row.
+test "a saved repair is dropped if it's there already, or if nobody could have made it" {
+  (puzzle, stray) = (three_answers(), extra(each("c01=2", "+20=0", "c10=2")))
+  expect judge(puzzle, stray) is :mended(_)
+  saved = Work { marks: right_marks(puzzle), repairs: [extra("c01=2"), stray, extra("c00=2")] }
+  expect saved.fitted_to(puzzle).repairs == [extra("c01=2"), extra("c00=2")]
+}
