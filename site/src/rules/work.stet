@@ -48,8 +48,24 @@ pub fn Work.fitted_to(self, puzzle: Board) -> Work {
   claim every extra in result.repairs { judge(puzzle, extra) is :mended(_) }
   claim are_different_repairs(result.repairs, puzzle)
 
+  // Nothing that's good is thrown away, unless it was for another size of grid, and nothing is
+  // added.
+  spec is_same_size = @marks.size == puzzle.side * puzzle.side
+  claim if is_same_size { result.marks == @marks } else { result.marks.all(mark => mark == :blank) }
+  claim result.is_surveyed == (@is_surveyed and @marks == right_marks(puzzle))
+  claim every extra: Clue {
+    result.repairs.has(extra)
+      == (is_same_size and @repairs.has(extra) and puzzle.repairs.has(extra))
+  }
+
+  claim if is_same_size and are_different_repairs(@repairs, puzzle) { result.repairs == @repairs }
+  claim every star: Star { result.has_lost(star) == @has_lost(star) }
+
   size = puzzle.side * puzzle.side
-  if @marks.size != size { return Work { marks: List.filled(size, Mark.blank) } }
+  if @marks.size != size {
+    return Work { ..self, marks: List.filled(size, Mark.blank), is_surveyed: false, repairs: [] }
+  }
+
   Work {
     ..self,
     is_surveyed: @is_surveyed and @marks == right_marks(puzzle),
@@ -63,6 +79,7 @@ pub fn Work.unmarked(self) -> Int { @marks.count(mark => mark == :blank) }
 pub fn Work.check_marks(edit self, puzzle: Board) {
   claim @is_surveyed == (old @marks == right_marks(puzzle))
   claim @marks == old @marks and @repairs == old @repairs
+  claim loses_only(old self, self, :clean_survey, not @is_surveyed)
 
   @is_surveyed = @marks == right_marks(puzzle)
   if not @is_surveyed { @has_failed_check = true }
@@ -71,6 +88,15 @@ pub fn Work.check_marks(edit self, puzzle: Board) {
 pub fn Work.try_repair(edit self, puzzle: Board, extra: Clue) -> Verdict {
   claim result == judge(puzzle, extra)
   claim if result is :mended(_) { @repairs.has(extra) } else { @repairs == old @repairs }
+  claim every kept in @repairs { kept == extra or (old @repairs).has(kept) }
+  claim if has_no_repeats(old @repairs) { has_no_repeats(@repairs) }
+  claim @marks == old @marks and @is_surveyed == old @is_surveyed
+  claim loses_only(
+    old self,
+    self,
+    :clean_repair,
+    result is not :mended(_) and old @stage() != :mended,
+  )
 
   // Looking for another repair never costs a repair or a star.
   claim every earlier in old @repairs { @repairs.has(earlier) }
@@ -81,7 +107,7 @@ pub fn Work.try_repair(edit self, puzzle: Board, extra: Clue) -> Verdict {
   outcome = judge(puzzle, extra)
   if outcome is :mended(_) {
     if not @repairs.has(extra) { @repairs.push(extra) }
-  } else if @repairs.is_empty() {
+  } else if @stage() != :mended {
     @has_failed_repair = true
   }
 
@@ -90,11 +116,13 @@ pub fn Work.try_repair(edit self, puzzle: Board, extra: Clue) -> Verdict {
 
 // Help is free once the puzzle is mended.
 pub fn Work.take_help(edit self) {
+  claim identical(self, Work { ..old self, has_had_help: @has_had_help })
+  claim loses_only(old self, self, :unaided, old @stage() != :mended)
   claim every star: Star {
     if old @has_earned(star) { @has_earned(star) }
   }
 
-  if @repairs.is_empty() { @has_had_help = true }
+  if @stage() != :mended { @has_had_help = true }
 }
 
 pub table Star | title: Str {
@@ -103,14 +131,25 @@ pub table Star | title: Str {
   unaided      | "No hints"
 }
 
-pub fn Work.has_earned(self, star: Star) -> Bool {
-  is_lost = match star {
+pub fn Work.has_lost(self, star: Star) -> Bool {
+  match star {
     :clean_survey => @has_failed_check
     :clean_repair => @has_failed_repair
     :unaided => @has_had_help
   }
+}
 
-  @stage() == :mended and not is_lost
+// The star `at_stake` goes if it `is_forfeit`. No other star goes, and none comes back.
+pub spec fn loses_only(was: Work, now: Work, at_stake: Star, is_forfeit: Bool) -> Bool {
+  every star: Star {
+    now.has_lost(star) == (was.has_lost(star) or (star == at_stake and is_forfeit))
+  }
+}
+
+pub fn Work.has_earned(self, star: Star) -> Bool {
+  claim result == (@is_surveyed and @repairs.size >= 1 and not @has_lost(star))
+
+  @stage() == :mended and not @has_lost(star)
 }
 
 pub fn Work.stars(self) -> Int { Star.all.count(star => @has_earned(star)) }

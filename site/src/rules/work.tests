@@ -42,3 +42,21 @@ test "a saved repair is dropped if it's there already, or if nobody could have m
   saved = Work { marks: right_marks(puzzle), repairs: [extra("c01=2"), stray, extra("c00=2")] }
   expect saved.fitted_to(puzzle).repairs == [extra("c01=2"), extra("c00=2")]
 }
+
+test "a lost star stays lost, even if the saved marks are no use" {
+  lost = Work { has_failed_check: true, has_failed_repair: true, has_had_help: true }
+  expect Work { ..lost, marks: marks_of(each("", "#")) }.fitted_to(three_answers())
+    == Work { ..lost, marks: marks_of("___ ___ ___") }
+}
+
+test "an unfinished survey keeps its marks, right or wrong" {
+  begun = Work { marks: marks_of("#._ ?__ _#_"), has_failed_check: true }
+  expect begun.fitted_to(three_answers()) == begun
+}
+
+test "a hint isn't free in a survey that has to be done again" {
+  saved = Work { marks: marks_of("### ... ??#"), is_surveyed: true, repairs: [extra("c00=2")] }
+  var work = saved.fitted_to(three_answers())
+  work.take_help()
+  expect work.stage() == :survey and work.has_had_help
+}
