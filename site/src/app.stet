@@ -1,11 +1,21 @@
 // The Puzzle Repair Shop. The address names the job that's on the bench, as in "?job=3".
 import router
 import site
+import widgets/dialog
+import ./ledger
+import ./rules/work
 import ./bench/bench { Bench }
 import ./room { Room }
 import ./shop { Shop }
 
 const config = site.Config { base: "./" }
+
+// No handler takes away what a player has won, or gives back a star that they've lost.
+claim before ledger.Ledger.record(saved, job, now) { work.builds_on(saved.work_on(job), now) }
+
+// The only other way to change saved work is to start over, which the player has to agree to.
+claim never uses Storage.set except [ledger.change, ledger.start_over]
+claim before ledger.start_over(_) { dialog.confirm returned true }
 
 view Page() {
   if router.query("job") is some(id) { <Bench key={id} id={id}/> } else { <Room><Shop/></Room> }

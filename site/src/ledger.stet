@@ -4,7 +4,7 @@ import storage
 import ./rules/jobs { Job }
 import ./rules/work { Work }
 
-data Ledger { jobs: Map<Text, Work> = Map() }
+pub data Ledger { jobs: Map<Text, Work> = Map() }
 Ledger is Json
 
 // This counts the times that another tab has changed the ledger.
@@ -14,20 +14,33 @@ live saved = storage.slot("repair-shop", Ledger {}, on.outside_change: { @outsid
 
 fn Ledger.entry(self, id: Str) -> Work { @jobs.get(id) else Work {} }
 
+pub fn Ledger.work_on(self, job: Job) -> Work {
+  claim result == (@jobs.get(job.id) else Work {}).fitted_to(job.puzzle)
+
+  @entry(job.id).fitted_to(job.puzzle)
+}
+
+fn Ledger.record(edit self, job: Job, done: Work) {
+  claim @jobs.get(job.id) == done
+  claim every id, other in old @jobs { id == job.id or @jobs.get(id) == other }
+
+  @jobs[job.id] = done
+}
+
 pub fn entry(id: Str) -> Work { @saved.value.entry(id) }
 
 pub live unfinished_walk_ins = @saved.value.jobs.keys()
   .filter(id => entry(id).stage() != :mended)
   .filter_map(id => jobs.read_ticket(id))
 
-pub fn work_on(job: Job) -> Work { entry(job.id).fitted_to(job.puzzle) }
+pub fn work_on(job: Job) -> Work { @saved.value.work_on(job) }
 
 pub fn change(job: Job, make_change: pure fn(edit Work)) {
   @saved.change(ledger => {
-    var work = ledger.entry(job.id).fitted_to(job.puzzle)
+    var work = ledger.work_on(job)
     make_change(edit work)
-    ledger.jobs[job.id] = work
+    ledger.record(job, work)
   })
 }
 
-pub fn start_over(job: Job) { change(job, it => it = Work {}) }
+pub fn start_over(job: Job) { @saved.change(ledger => ledger.jobs[job.id] = Work {}) }

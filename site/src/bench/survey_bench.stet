@@ -42,7 +42,7 @@ pub view SurveyBench(job: Job) {
     Window.scroll_into_view("remark")
   }
 
-  fn save(marks: [Mark]) { ledger.change(job, it => it.marks = marks) }
+  fn save(marks: [Mark]) { ledger.change(job, it => it.set_marks(marks)) }
 
   // A whole drag is one step to undo.
   fn put(marking: Marking) {

@@ -75,6 +75,14 @@ pub fn Work.fitted_to(self, puzzle: Board) -> Work {
 
 pub fn Work.unmarked(self) -> Int { @marks.count(mark => mark == :blank) }
 
+// Marks that have passed the check are final, even if a tab that hasn't heard of that sends more.
+pub fn Work.set_marks(edit self, marks: [Mark]) {
+  claim @marks == if old @is_surveyed { old @marks } else { marks }
+  claim identical(self, Work { ..old self, marks: @marks })
+
+  if not @is_surveyed { @marks = marks }
+}
+
 // Ends the survey if every mark is right.
 pub fn Work.check_marks(edit self, puzzle: Board) {
   claim @is_surveyed == (old @marks == right_marks(puzzle))
@@ -153,3 +161,15 @@ pub fn Work.has_earned(self, star: Star) -> Bool {
 }
 
 pub fn Work.stars(self) -> Int { Star.all.count(star => @has_earned(star)) }
+
+// A finished survey, a repair and an earned star all stay, and a lost star doesn't come back.
+pub spec fn builds_on(was: Work, now: Work) -> Bool {
+  (if was.is_surveyed { now.is_surveyed and now.marks == was.marks })
+    and (every extra in was.repairs { now.repairs.has(extra) })
+    and (every star: Star {
+      if was.has_earned(star) { now.has_earned(star) }
+    })
+    and (every star: Star {
+      if was.has_lost(star) { now.has_lost(star) }
+    })
+}

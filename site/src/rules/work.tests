@@ -60,3 +60,11 @@ test "a hint isn't free in a survey that has to be done again" {
   work.take_help()
   expect work.stage() == :survey and work.has_had_help
 }
+
+test "marks that come after the survey has ended are ignored" {
+  var work = Work {}
+  work.set_marks(marks_of("### ... ???"))
+  work.check_marks(three_answers())
+  work.set_marks(marks_of("#__ ___ ___"))
+  expect work.fitted_to(three_answers()).stage() == :repair
+}
