@@ -18,6 +18,7 @@ pub type Board {
   pub readonly answers: List<Shading>,
   pub readonly repairs: List<Clue>,
 }
+  claim every printed in @clues { printed.place.fits(@side) }
   // There are two to eight answers, and the list has each of them once.
   claim 2 <= @answers.size <= 8
   claim every shading: Shading { @answers.has(shading) == solves(@side, @clues, shading) }
@@ -37,13 +38,25 @@ pub type Board {
   }
 
 // Why a puzzle can't be taken in.
-pub type Unfit = too_few_answers | too_many_answers | beyond_repair
+pub type Unfit = clue_off_grid | too_few_answers | too_many_answers | beyond_repair
 
 pub fn Board.new(side: Side, take clues: List<Clue>, take tray: List<Kind>) -> Board {
   claim if succeeds {
     result.side == side and result.clues == clues and result.tray == tray
   }
 
+  // A puzzle that keeps the rules is never turned away.
+  claim if clues.all(printed => printed.place.fits(side))
+      and answers_to(side, clues) returns listed
+      and 2 <= listed.size <= 8 {
+    every extra: Clue {
+      if tray.has(extra.place.kind) and extra.place.fits(side) and leaves_one(side, listed, extra) {
+        succeeds
+      }
+    }
+  }
+
+  if clues.any(printed => not printed.place.fits(side)) { fail Unfit.clue_off_grid }
   answers = answers_to(side, clues)
   if answers.size < fewest_answers { fail Unfit.too_few_answers }
   if answers.size > most_answers { fail Unfit.too_many_answers }
@@ -63,6 +76,7 @@ pub fn quota_of(side: Side, printed: Clue) -> Quota {
 // Lists every answer, unless there are more than a board may have.
 pub fn answers_to(side: Side, clues: [Clue]) -> List<Shading> {
   claim are_distinct(result)
+  claim every answer in result { solves(side, clues, answer) }
   claim if result.size <= most_answers {
     every shading: Shading { result.has(shading) == solves(side, clues, shading) }
   }

@@ -29,3 +29,9 @@ test "a board is written as it was read" {
 test "two blanks of one kind give no more repairs than one does" {
   expect read_board("3 / r00=3 r10=0 r20=1 / c c").repairs == three_answers().repairs
 }
+
+// Each of these is true of all three answers, so only its place is at fault.
+test "a puzzle with a clue that's off the grid is turned away" {
+  stray = each("r30=0", "c03=0", "r01=3", "o02=1", "+55=0")
+  expect read_board("3 / r00=3 r10=0 r20=1 {stray} / r c") fails Unfit.clue_off_grid
+}

@@ -25,6 +25,10 @@ pub data Place { kind: Kind, row: Line, column: Line }
 pub data Clue { place: Place, count: Size }
 
 pub fn Place.fits(self, side: Side) -> Bool {
+  // No clue stands off the grid, and a corner has all four of its squares.
+  claim if result { @row < side and @column < side }
+  claim if result and @kind == :corner { @row + 1 < side and @column + 1 < side }
+
   match @kind {
     :row => @row < side and @column == 0
     :column => @row == 0 and @column < side
@@ -56,7 +60,27 @@ pub fn Place.covers(self, side: Side, square: Size) -> Bool {
 
 pub fn all_squares(side: Side) -> List<Size> { List.filled_by(side * side, square => square) }
 
+// Which squares a clue counts, as the page tells the player. This doesn't share `covers`' sums.
+pub spec fn counts(place: Place, row: Int, column: Int) -> Bool {
+  is_near_row = place.row - 1 <= row <= place.row + 1
+  is_near_column = place.column - 1 <= column <= place.column + 1
+  match place.kind {
+    :row => row == place.row
+    :column => column == place.column
+    :corner => (row == place.row or row == place.row + 1)
+      and (column == place.column or column == place.column + 1)
+    :cross => (row == place.row and is_near_column) or (column == place.column and is_near_row)
+    :block => is_near_row and is_near_column
+    :bishop => row + column == place.row + place.column or row - column == place.row - place.column
+  }
+}
+
 pub fn Place.squares(self, side: Side) -> List<Size> {
+  claim result.all_distinct(it => it)
+  claim every square: Size {
+    result.has(square) == (square < side * side and counts(self, square / side, square % side))
+  }
+
   all_squares(side).filter(square => @covers(side, square))
 }
 
