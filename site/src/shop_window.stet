@@ -53,8 +53,14 @@ view Invitation() {
   </div>
 }
 
+fn exhibit_draft() -> Draft {
+  var extra = Draft(exhibit)
+  extra.move_to(Place { kind: :corner, row: 1, column: 1 })
+  extra
+}
+
 view Exhibit() {
-  var extra = Draft.placed(Place { kind: :corner, row: 1, column: 1 })
+  var extra = exhibit_draft()
   var pointed: Place? = none
   live shown = @extra.clue().map(numbered => verdict.survivors(exhibit, numbered))
     else exhibit.answer_numbers()

@@ -3,7 +3,7 @@ import icons { Icon }
 import ../ledger
 import ../rules/board { Board }
 import ../rules/clue { Place }
-import ../rules/draft { Draft }
+import ../rules/draft { Draft, State }
 import ../rules/jobs { Job }
 import ../rules/verdict { Verdict, judge }
 import ../wording
@@ -14,25 +14,20 @@ import ./tray { Punches, Tray }
 import ./verdict_note { VerdictNote }
 import ./workbench { Workbench }
 
-// A job that's been mended opens on its latest repair.
-fn first_draft(job: Job) -> Draft {
-  if ledger.work_on(job).repairs.last() is some(repair) { :tested(repair) } else { :empty }
-}
-
 fn sheets_to_show(puzzle: Board, picked: [Size], outcome: Verdict?) -> List<Size> {
   if not picked.is_empty() { return picked }
   outcome?.witnesses() else puzzle.answer_numbers()
 }
 
-table advice(hinted: Draft) -> Str {
+table advice(hinted: State) -> Str {
   :held(_)   => "This blank can mend it. Find where."
   :placed(_) => "One answer has a count of its own here. Find its number."
   else       => "This clue will do it."
 }
 
 pub view RepairBench(job: Job) {
-  var extra = first_draft(job)
-  var hinted: Draft? = none
+  var extra = Draft.resume(job.puzzle, ledger.work_on(job).repairs)
+  var hinted: State? = none
   var pointed: Place? = none
   var picked: List<Size> = []
   live work = ledger.work_on(job)
@@ -40,17 +35,15 @@ pub view RepairBench(job: Job) {
   live shown = sheets_to_show(job.puzzle, @picked, @outcome)
 
   fn ask_for_hint() {
-    // Another tab may have found the last of them.
-    unfound = job.puzzle.repairs.filter(repair => not @work.repairs.has(repair))
-    @extra.nudge(if unfound.is_empty() { job.puzzle.repairs } else { unfound })
-    @hinted = @extra
+    @extra.nudge(@work.repairs)
+    @hinted = @extra.state
     ledger.change(job, it => it.take_help())
   }
 
   fn test_repair() {
-    (puzzle, finished) = (job.puzzle, @extra.clue() else return)
+    (puzzle, finished) = (job.puzzle, @extra.submit() else return)
     ledger.change(job, it => { _ = it.try_repair(puzzle, finished) })
-    (@extra, @picked, @pointed) = (:tested(finished), [], none)
+    (@picked, @pointed) = ([], none)
     Window.scroll_into_view("verdict")
   }
 
@@ -62,7 +55,7 @@ pub view RepairBench(job: Job) {
         extra={@extra}
         is_fixed={@outcome is some(:mended(_))}
         pointed={edit @pointed}
-        on.place={@extra.move_to(value, job.puzzle.side)}
+        on.place={@extra.move_to(value)}
       />
       <Rack
         puzzle={job.puzzle}
@@ -71,14 +64,14 @@ pub view RepairBench(job: Job) {
         picked={edit @picked}
       />
     </section>
-    if @extra is :tested(tested) and @outcome is some(:mended(survivor)) {
+    if @extra.state is :tested(tested) and @outcome is some(:mended(survivor)) {
       <Receipt
         job={job}
         done={@work}
         extra={tested}
         survivor={survivor}
         on.continue_work={
-          @extra = :empty
+          @extra = Draft(job.puzzle)
           Window.focus("table")
         }
       />
@@ -96,8 +89,8 @@ pub view RepairBench(job: Job) {
           </button>
         </div>
         <div id="verdict" role="status">
-          if @hinted == @extra { <p class="slip">{advice(@extra)}</p> }
-          if @extra is :tested(failed) { <VerdictNote puzzle={job.puzzle} extra={failed}/> }
+          if @hinted == @extra.state { <p class="slip">{advice(@extra.state)}</p> }
+          if @extra.state is :tested(failed) { <VerdictNote puzzle={job.puzzle} extra={failed}/> }
         </div>
         if @outcome is none {
           <p class="aside footnote">

@@ -37,6 +37,11 @@ pub type Board {
     }
   }
 
+// Whether one of the tray's blanks can be put there.
+pub spec fn is_offered(puzzle: Board, place: Place) -> Bool {
+  puzzle.tray.has(place.kind) and place.fits(puzzle.side)
+}
+
 // Why a puzzle can't be taken in.
 pub type Unfit = clue_off_grid | too_few_answers | too_many_answers | beyond_repair
 

@@ -1,5 +1,5 @@
 // Judges an extra clue by the answers that it leaves.
-import ./board { Board, solves }
+import ./board { Board, is_offered, solves }
 import ./clue { Clue, Place, Shading }
 
 // Each number is a position in the board's list of answers.
@@ -56,6 +56,9 @@ pub fn judge(puzzle: Board, extra: Clue) -> Verdict {
 
   // Nobody is left with a board that can't be finished.
   claim if puzzle.repairs.has(extra) { result is :mended(_) }
+
+  // A clue that a player can build is listed if it's accepted, so it's kept when it's saved.
+  claim if is_offered(puzzle, extra.place) and result is :mended(_) { puzzle.repairs.has(extra) }
 
   match survivors(puzzle, extra) {
     [] => :impossible
