@@ -11,13 +11,10 @@ fn complaint(slip: Slip, count: Int) -> Text {
 }
 
 pub view CheckNote(puzzle: Board, marks: [Mark]) {
-  found = survey.slips(puzzle, marks)
-
   <div class="slip bad check">
     <h2>"Not quite."</h2>
-    for slip in Slip.all {
-      count = found.count(((_, kind)) => kind == slip)
-      if count > 0 { <p>{complaint(slip, count)}</p> }
+    for (slip, count) in survey.slip_counts(puzzle, marks) key slip {
+      <p>{complaint(slip, count)}</p>
     }
   </div>
 }

@@ -19,3 +19,8 @@ test "a clue is broken by too many shaded squares or too many clear ones" {
   expect standing([0, 1, 2], 1, marks_of(".??")) == :open
   expect standing([0, 1, 2], 1, marks_of("#..")) == :met
 }
+
+test "a check counts only the kinds of slip that were made" {
+  expect slip_counts(three_answers(), marks_of("### ... ???")).is_empty()
+  expect slip_counts(three_answers(), marks_of("?#? ... ??#")) == [(:guessed, 1), (:overlooked, 2)]
+}

@@ -69,9 +69,34 @@ pub fn judge(puzzle: Board, extra: Clue) -> Verdict {
 
 // The numbers that the answers give at this place, in order and without repeats.
 pub fn possible_tallies(puzzle: Board, place: Place) -> List<Int> {
-  List
-    .filled_by(place.squares(puzzle.side).size + 1, count => count)
-    .filter(count => puzzle.answers.any(answer => place.tally(puzzle.side, answer) == count))
+  claim every shading: Shading {
+    if solves(puzzle.side, puzzle.clues, shading) { result.has(place.tally(puzzle.side, shading)) }
+  }
+
+  claim every count in result {
+    any shading: Shading {
+      solves(puzzle.side, puzzle.clues, shading) and place.tally(puzzle.side, shading) == count
+    }
+  }
+
+  claim every i in 1..result.size { result[i - 1] < result[i] }
+
+  // The explanation never lists the very number that left no answer.
+  claim every count: Size {
+    result.has(count) == (judge(puzzle, Clue { place, count }) != :impossible)
+  }
+
+  given = puzzle.answers.map(answer => place.tally(puzzle.side, answer))
+  var tallies = List<Int>()
+  for count in 0..=place.squares(puzzle.side).size {
+    invariant every earlier: Int {
+      tallies.has(earlier) == (0 <= earlier < count and given.has(earlier))
+    }
+
+    if given.has(count) { tallies.push(count) }
+  }
+
+  tallies
 }
 
 // The answers to show as evidence.

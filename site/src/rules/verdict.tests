@@ -15,3 +15,10 @@ test "a clue that no answer agrees with is impossible" {
   expect judge(three_answers(), extra("c01=3")) == :impossible
   expect judge(three_answers(), extra("r00=0")) == :impossible
 }
+
+test "the numbers that answers give are listed once each, from none of the squares to all" {
+  for (word, expected) in [("r10=1", "0"), ("r00=1", "3"), ("c00=0", "1 2")] {
+    tallies = possible_tallies(three_answers(), extra(word).place)
+    expect tallies.map(count => "{count}").join(" ") == expected
+  }
+}
