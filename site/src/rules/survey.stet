@@ -1,6 +1,6 @@
 // The first half of a job, in which the player says which squares are forced and which aren't.
 import ./board { Board, solves }
-import ./clue { Shading }
+import ./clue { Shading, count_shaded }
 
 pub table Mark | meaning: Str {
   blank        | "unmarked"
@@ -114,11 +114,25 @@ pub spec fn squares_with(puzzle: Board, marks: [Mark], kind: Slip) -> Int {
   range_list(0, marks.size).count(square => is_slip(puzzle, square, marks[square], kind))
 }
 
+// Whether the shading has every color that's been marked.
+pub spec fn bears_out(shading: [Bool], marks: [Mark]) -> Bool {
+  shading.size == marks.size and every square, mark in marks {
+    (if mark == :shaded { shading[square] }) and (if mark == :clear { not shading[square] })
+  }
+}
+
 // How a clue is getting on. It's `met` once all its squares have colors that give its number.
 pub type Standing = open | met | broken
 
 // This goes by the player's marks alone, so it gives nothing away.
 pub fn standing(squares: [Size], count: Int, marks: [Mark]) -> Standing {
+  claim every shading: Shading {
+    if bears_out(shading, marks) {
+      (if result == :broken { count_shaded(squares, shading) != count })
+        and (if result == :met { count_shaded(squares, shading) == count })
+    }
+  }
+
   least = squares.count(square => marks[square] == :shaded)
   most = squares.count(square => marks[square] != :clear)
   if count < least or count > most { :broken } else if least == most { :met } else { :open }
