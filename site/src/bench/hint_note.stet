@@ -20,6 +20,7 @@ pub view HintNote(puzzle: Board, hint: Hint, on.follow) {
     <p>
       match hint {
         :mistake(_, slip) => "The ringed square {complaint(slip)}"
+        :unexplained(_, mark) => "The ringed square is {mark.meaning} in every answer."
         :nothing_forced(_) => "That's as far as logic goes. Whatever is left can go either way."
         :step(step) => <Reasoning clues={puzzle.clues} step={step}/>
       }

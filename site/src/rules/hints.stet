@@ -2,28 +2,60 @@
 import ./board { Board }
 import ./clue
 import ./deduction { Deduction }
-import ./survey { Mark, Slip }
+import ./survey { Mark, Slip, are_right_so_far, is_slip, right_mark, right_marks }
 
 pub type Hint =
   | mistake(square: Size, slip: Slip)
   | step(Deduction)
-  // No deduction is left, and these squares are still unmarked.
+  // All the answers agree on this square, though no deduction shows it.
+  | unexplained(square: Size, mark: Mark)
+  // These squares are still unmarked, and each can go either way.
   | nothing_forced(squares: List<Size>)
+
+// What each kind of hint tells the player, who has made these marks.
+pub spec fn is_true(hint: Hint, puzzle: Board, marks: [Mark]) -> Bool {
+  match hint {
+    :mistake(square, slip) => square < marks.size and is_slip(puzzle, square, marks[square], slip)
+    :step(step) => (every square in step.shaded { awaits(puzzle, marks, square, :shaded) })
+      and (every square in step.clear { awaits(puzzle, marks, square, :clear) })
+    :unexplained(square, mark) => mark != :either and awaits(puzzle, marks, square, mark)
+    :nothing_forced(squares) => (every square in squares { awaits(puzzle, marks, square, :either) })
+      and (every square, mark in marks { mark != :blank or squares.has(square) })
+  }
+}
+
+// The square is unmarked, and this is the mark that it deserves.
+pub spec fn awaits(puzzle: Board, marks: [Mark], square: Size, mark: Mark) -> Bool {
+  square < puzzle.side * puzzle.side
+    and marks.get(square) == :blank
+    and right_mark(puzzle, square) == mark
+}
 
 // Gives none if every mark is right. A mistake comes first, since no reasoning from it is sound.
 pub fn hint_for(puzzle: Board, marks: [Mark]) -> Hint? {
+  claim if result is some(hint) { is_true(hint, puzzle, marks) and hint.squares().size >= 1 }
+  claim (result is none) == (marks == right_marks(puzzle))
+  claim (result is some(:mistake(_, _))) == not are_right_so_far(puzzle, marks)
+
   if survey.slips(puzzle, marks).first() is some((square, slip)) { return :mistake(square, slip) }
   quotas = puzzle.clues.map(printed => board.quota_of(puzzle.side, printed))
-  if deduction.next_step(quotas, marks, :what_if) is some(step) { return :step(step) }
+  if deduction.next_step(quotas, marks, :what_if) is some(step) {
+    prove marks[(step.shaded + step.clear)[0]] == :blank
+    return :step(step)
+  }
 
   unmarked = clue.all_squares(puzzle.side).filter(square => marks[square] == :blank)
+  if unmarked.first_where(square => right_mark(puzzle, square) != :either) is some(square) {
+    return :unexplained(square, right_mark(puzzle, square))
+  }
+
   if unmarked.is_empty() { none } else { :nothing_forced(unmarked) }
 }
 
 // The squares that the hint is about.
 pub fn Hint.squares(self) -> List<Size> {
   match self {
-    :mistake(square, _) => [square]
+    :mistake(square, _) | :unexplained(square, _) => [square]
     :step(step) => step.shaded + step.clear
     :nothing_forced(squares) => squares
   }
@@ -31,11 +63,44 @@ pub fn Hint.squares(self) -> List<Size> {
 
 // Does what the hint says. A mistake is only rubbed out.
 pub fn Hint.follow(self, edit marks: [Mark]) {
+  claim every square, was in old marks {
+    marks[square] == if @squares().has(square) { advised_mark(self, square) } else { was }
+  }
+
   match self {
     :mistake(square, _) => marks[square] = :blank
     :step(step) => step.apply(edit marks)
+    :unexplained(square, mark) => marks[square] = mark
     :nothing_forced(squares) => for square in squares { marks[square] = :either }
   }
+}
+
+pub spec fn advised_mark(hint: Hint, square: Size) -> Mark {
+  match hint {
+    :mistake(_, _) => :blank
+    :step(step) => if step.clear.has(square) { :clear } else { :shaded }
+    :unexplained(_, mark) => mark
+    :nothing_forced(_) => :either
+  }
+}
+
+// Following a hint always changes a mark, and only from wrong to blank or from blank to right. So
+// hints alone finish any survey, in at most two for each square.
+pub fn following_a_hint_helps(puzzle: Board, marks: [Mark]) -> ProofOnly<Bool> {
+  claim result
+
+  hint = hint_for(puzzle, marks) else return proof_only(marks == right_marks(puzzle))
+  var followed = marks.list()
+  hint.follow(edit followed)
+  prove followed[hint.squares()[0]] != marks[hint.squares()[0]]
+  proof_only(
+    followed != marks and every square,
+    was in marks {
+      followed[square] == was
+        or (was == :blank and followed[square] == right_mark(puzzle, square))
+        or (was != right_mark(puzzle, square) and followed[square] == :blank)
+    },
+  )
 }
 
 // Whether the hint is still of use, once the player has changed the mark on `changed`.

@@ -1,6 +1,7 @@
 import random
 import ./jobs
 import ./samples { marks_of, three_answers }
+import ./notation
 
 test "a mistake comes first, then a deduction, and then the flags" {
   puzzle = three_answers()
@@ -25,4 +26,11 @@ test "hints lead to the right marks on every order, from an empty grid or a mudd
 
     expect marks == right
   }
+}
+
+test "a forced square that no deduction finds isn't called unforced" {
+  puzzle = notation.read_board("3 / x11=4 #01=3 #21=5 / r c")
+  expect right_marks(puzzle) == marks_of("?.? ?#? ###")
+  expect hint_for(puzzle, marks_of("___ _#_ ###")) == :unexplained(1, :clear)
+  expect hint_for(puzzle, marks_of("_._ _#_ ###")) == :nothing_forced([0, 2, 3, 5])
 }
