@@ -1,6 +1,7 @@
 // Reasons about a puzzle as a person would. Hints come from here, and so does the promise that a
 // board's forced squares can be found without listing its answers.
 import ./clue { Shading, count_shaded }
+import ./reasons { breaks, colored, is_explained, lacks, left }
 import ./solver { Quota, meets_all }
 import ./survey { Mark, bears_out }
 
@@ -68,6 +69,7 @@ pub fn Deduction.apply(self, edit marks: [Mark]) {
 pub fn next_step(quotas: [Quota], marks: [Mark], hardest: Technique) -> Deduction? {
   proved require every quota in quotas { is_on_grid(quota, marks.size) }
   claim if result is some(found) { is_sound(found, quotas, marks) and is_new(found, marks) }
+  claim if result is some(found) { is_explained(found, quotas, marks) }
 
   if from_one_clue(quotas, marks) is some(step) { return step }
   if hardest == :one_clue { return none }
@@ -85,6 +87,7 @@ fn still_needed(quota: Quota, marks: [Mark]) -> Int {
 // What a clue still asks of its open squares.
 fn remainder(quota: Quota, marks: [Mark]) -> Quota {
   proved require is_on_grid(quota, marks.size)
+  claim result.squares == left(quota, marks) and result.count == lacks(quota, marks)
   claim is_on_grid(result, marks.size)
   claim every square in result.squares { is_open(marks[square]) }
   claim every shading: Shading {
@@ -102,6 +105,7 @@ fn remainder(quota: Quota, marks: [Mark]) -> Quota {
 fn from_one_clue(quotas: [Quota], marks: [Mark]) -> Deduction? {
   proved require every quota in quotas { is_on_grid(quota, marks.size) }
   claim if result is some(found) { is_sound(found, quotas, marks) and is_new(found, marks) }
+  claim if result is some(found) { is_explained(found, quotas, marks) }
 
   for clue, quota in quotas {
     if forced_by(clue, quota, marks) is some(step) { return step }
@@ -113,6 +117,19 @@ fn from_one_clue(quotas: [Quota], marks: [Mark]) -> Deduction? {
 fn forced_by(clue: Size, quota: Quota, marks: [Mark]) -> Deduction? {
   proved require is_on_grid(quota, marks.size)
   claim if result is some(found) { is_new(found, marks) }
+  claim if result is some(found) {
+    if lacks(quota, marks) == 0 {
+      found.reason == :satisfied(clue)
+        and found.clear == left(quota, marks)
+        and found.shaded.is_empty()
+    } else {
+      found.reason == :starved(clue)
+        and found.shaded == left(quota, marks)
+        and found.clear.is_empty()
+        and lacks(quota, marks) == found.shaded.size
+    }
+  }
+
   claim every shading: Shading {
     if result is some(found) and meets(quota, shading) and bears_out(shading, marks) {
       is_true_of(found, shading)
@@ -136,6 +153,7 @@ fn forced_by(clue: Size, quota: Quota, marks: [Mark]) -> Deduction? {
 fn from_two_clues(quotas: [Quota], marks: [Mark]) -> Deduction? {
   proved require every quota in quotas { is_on_grid(quota, marks.size) }
   claim if result is some(found) { is_sound(found, quotas, marks) and is_new(found, marks) }
+  claim if result is some(found) { is_explained(found, quotas, marks) }
 
   rests = quotas.map(quota => remainder(quota, marks))
   for needy, first in rests {
@@ -151,6 +169,8 @@ fn from_overlap(needy: Size, first: Quota, limiter: Size, second: Quota) -> Dedu
   proved require first.squares.all_distinct(it => it) and second.squares.all_distinct(it => it)
   claim if result is some(found) {
     found.shaded.size + found.clear.size >= 1
+      and found.reason == :overlap(needy, first.count, limiter, second.count)
+      and first.count - second.count == found.shaded.size
       and found.shaded == first.squares.filter(square => not second.squares.has(square))
       and found.clear == second.squares.filter(square => not first.squares.has(square))
   }
@@ -181,6 +201,7 @@ const longest_chain = 3
 fn from_what_if(quotas: [Quota], marks: [Mark]) -> Deduction? {
   proved require every quota in quotas { is_on_grid(quota, marks.size) }
   claim if result is some(found) { is_sound(found, quotas, marks) and is_new(found, marks) }
+  claim if result is some(found) { is_explained(found, quotas, marks) }
 
   for length in 2..=longest_chain {
     for square, mark in marks {
@@ -195,8 +216,9 @@ fn from_what_if(quotas: [Quota], marks: [Mark]) -> Deduction? {
 
 fn try_both_ways(quotas: [Quota], marks: [Mark], square: Size, length: Size) -> Deduction? {
   proved require every quota in quotas { is_on_grid(quota, marks.size) }
-  proved require square < marks.size and is_open(marks[square])
+  proved require square < marks.size and is_open(marks[square]) and length <= longest_chain
   claim if result is some(found) { is_sound(found, quotas, marks) and is_new(found, marks) }
+  claim if result is some(found) { is_explained(found, quotas, marks) }
 
   var supposed = marks.list()
   supposed[square] = :shaded
@@ -218,11 +240,21 @@ fn refute(quotas: [Quota], marks: [Mark], chain: [Size], length: Size) -> Reason
     }
   }
 
+  claim if result is some(reason) {
+    reason is :dead_end(whole, broken)
+      and whole.size == length
+      and chain.size <= length
+      and whole[..chain.size] == chain
+      and breaks(quotas, marks, whole[chain.size..], broken)
+  }
+
   if chain.size == length { return :dead_end(chain, try first_broken(quotas, marks)) }
   for clue, quota in quotas {
     step = forced_by(clue, quota, marks) else continue
     var next = marks.list()
     step.apply(edit next)
+    prove next
+      == colored(marks, left(quota, marks), if lacks(quota, marks) == 0 { :clear } else { :shaded })
     if refute(quotas, next, chain + [clue], length) is some(reason) { return reason }
   }
 

@@ -2,6 +2,7 @@
 import ./board { Board }
 import ./clue
 import ./deduction { Deduction }
+import ./reasons { is_explained }
 import ./survey { Mark, Slip, are_right_so_far, is_slip, right_mark, right_marks }
 
 pub type Hint =
@@ -36,6 +37,9 @@ pub fn hint_for(puzzle: Board, marks: [Mark]) -> Hint? {
   claim if result is some(hint) { is_true(hint, puzzle, marks) and hint.squares().size >= 1 }
   claim (result is none) == (marks == right_marks(puzzle))
   claim (result is some(:mistake(_, _))) == not are_right_so_far(puzzle, marks)
+  claim if result is some(:step(step)) {
+    is_explained(step, puzzle.clues.map(printed => board.quota_of(puzzle.side, printed)), marks)
+  }
 
   if survey.slips(puzzle, marks).first() is some((square, slip)) { return :mistake(square, slip) }
   quotas = puzzle.clues.map(printed => board.quota_of(puzzle.side, printed))
