@@ -1,6 +1,7 @@
 import random
-import ./jobs
+import ./jobs { Job, Ticket }
 import ./samples { marks_of, three_answers }
+import ./setter { Grade }
 import ./notation
 
 test "a mistake comes first, then a deduction, and then the flags" {
@@ -11,21 +12,48 @@ test "a mistake comes first, then a deduction, and then the flags" {
   expect hint_for(puzzle, marks_of("### ... ???")) is none
 }
 
+// The shop's own boards can be reasoned out from any start, so no hint goes unexplained.
+fn expect_hints_to_finish(job: Job, start: [Mark]) {
+  right = right_marks(job.puzzle)
+  var marks = start.list()
+  while hint_for(job.puzzle, marks) is some(hint) {
+    expect hint is not :unexplained(_, _)
+    is_supposition = hint is :step(step) and step.reason is :dead_end(_, _)
+    expect job.grade == :master or not is_supposition
+
+    hint.follow(edit marks)
+    expect hint.squares().all(square => marks[square] == :blank or marks[square] == right[square])
+  }
+
+  expect marks == right
+}
+
+// Marks more and more of the grid, both at random and rightly.
+fn expect_hints_to_finish_from_anywhere(id: Str, seed: Int) {
+  job = jobs.find(id) else panic("no such job")
+  right = right_marks(job.puzzle)
+  var rng = random.new(seed)
+  for tenths in 0..10 {
+    muddled =
+      right.map(_ => if rng.below(10) < tenths { Mark.all[rng.below(4)] } else { Mark.blank })
+    expect_hints_to_finish(job, muddled)
+  }
+
+  for tenths in 1..10 {
+    begun = right.map(mark => if rng.below(10) < tenths { mark } else { Mark.blank })
+    expect_hints_to_finish(job, begun)
+  }
+}
+
 test "hints lead to the right marks on every order, from an empty grid or a muddled one" {
   set_time_limit(120s)
-  puzzle = (jobs.find("{each(1..=18)}") else panic("no such order")).puzzle
-  right = survey.right_marks(puzzle)
-  var rng = random.new(1)
-  for tenths in 0..10 {
-    var marks =
-      right.map(_ => if rng.below(10) < tenths { Mark.all[rng.below(4)] } else { Mark.blank })
-    while hint_for(puzzle, marks) is some(hint) {
-      hint.follow(edit marks)
-      expect hint.squares().all(square => marks[square] == :blank or marks[square] == right[square])
-    }
+  expect_hints_to_finish_from_anywhere("{each(1..=18)}", 1)
+}
 
-    expect marks == right
-  }
+test "hints lead to the right marks on walk-ins of every grade, however they're begun" {
+  set_time_limit(240s)
+  ticket = Ticket { grade: each(Grade.all), number: each(10_000..10_012) }
+  expect_hints_to_finish_from_anywhere(ticket.id(), ticket.number)
 }
 
 test "a forced square that no deduction finds isn't called unforced" {
@@ -33,4 +61,12 @@ test "a forced square that no deduction finds isn't called unforced" {
   expect right_marks(puzzle) == marks_of("?.? ?#? ###")
   expect hint_for(puzzle, marks_of("___ _#_ ###")) == :unexplained(1, :clear)
   expect hint_for(puzzle, marks_of("_._ _#_ ###")) == :nothing_forced([0, 2, 3, 5])
+}
+
+test "a hint stays only while the player is marking its own squares" {
+  row = Hint.step(Deduction { reason: :starved(0), shaded: [0, 1, 2] })
+  expect row.outlasts(0, marks_of("#__ ___ ___"))
+  expect not row.outlasts(2, marks_of("### ___ ___"))
+  expect not row.outlasts(3, marks_of("___ .__ ___"))
+  expect not Hint.mistake(0, :reversed).outlasts(0, marks_of("#__ ___ ___"))
 }
