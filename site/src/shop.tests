@@ -1,5 +1,7 @@
 import test_tabs { css, open_tab, wait }
-import ./player { drawn_marks, enter_marks, open_cracker_repair, open_job, square, try_corner }
+import ./player {
+  cracker_marks, drawn_marks, enter_marks, open_cracker_repair, open_job, square, try_corner,
+}
 
 with test_tabs
 
@@ -59,6 +61,26 @@ test "starting over asks first" {
   expect tab.count(css(".receipt")) == 1
   for step in ["Start over", "Rub it all out"] { tab.click(step) }
   expect drawn_marks(tab) == "____ ____ ____ ____"
+}
+
+test "a lost star outlasts a reload, and starting over gives it back and spares other jobs" {
+  other = open_job("1")
+  other.press_in(square(0), "s")
+  tab = open_cracker_repair()
+  try_corner(tab, 2)
+  tab.reload()
+  wait(1s)
+  try_corner(tab, 3)
+  expect tab.texts(css(".missed")) == ["Missed: Repair right first time"]
+
+  for step in ["Start over", "Rub it all out"] { tab.click(step) }
+  enter_marks(tab, cracker_marks)
+  tab.click("Check my marks")
+  try_corner(tab, 1)
+  expect tab.is_visible("You've found 1 of this tray's 2 repairs.")
+  expect tab.count(css(".missed")) == 0
+  wait(1s)
+  expect drawn_marks(other) == "#___ ____ ____ ____"
 }
 
 test "a walk-in can be left, found again and mended" {

@@ -1,5 +1,5 @@
 import test_tabs { css }
-import ../player { drawn_area, drawn_marks, open_job, square }
+import ../player { cracker_marks, drawn_area, drawn_marks, enter_marks, open_job, square }
 
 with test_tabs
 
@@ -54,4 +54,45 @@ test "a what-if hint supposes the color that turns out to be wrong" {
   expect tab.texts(css(".hint p"))[0].contains("7 can't be met. So it's clear.")
   tab.click("Mark it for me")
   expect tab.name_of(square(35)) == "row 6, column 6: clear"
+}
+
+test "a hint's words agree with the marks that it makes" {
+  (start, words, end) = each(
+    ("_.", "is forced, but the other way.", "____ ____ ____ ____"),
+    ("#", "isn't forced. Another answer has it the other way.", "____ ____ ____ ____"),
+    (
+      "_",
+      "is shaded. The overlap fills the second, so the rest of that is clear.",
+      "____ ___# ____ __._",
+    ),
+    (
+      "_#__ ___# __._ __._",
+      "That fills the second clue, so what it has left elsewhere is clear.",
+      "_#__ ___# __._ ._._",
+    ),
+    (
+      "_#__ _._# #_._ ._._",
+      "can only reach its number if what it has left is shaded.",
+      "_##_ _.## #_._ ._._",
+    ),
+    ("_##. _.## #_._ ._._", "Whatever is left can go either way.", cracker_marks),
+  )
+
+  tab = open_job("6")
+  enter_marks(tab, start)
+  tab.click("Hint")
+  expect tab.texts(css(".hint p"))[0].ends_with(words)
+  tab.click(css(".hint button"))
+  expect drawn_marks(tab) == end
+}
+
+test "a what-if hint can suppose that a square is clear, and gives its chain in order" {
+  tab = open_job("16")
+  enter_marks(tab, "______ ______ ___##_ #__.._ _#_.._ _.____")
+  tab.click("Hint")
+  expect tab.texts(css(".hint p")) == [
+    "Suppose the ringed square were clear. Fill in 3 , then 7 , and 3 can't be met. So it's shaded.",
+  ]
+  tab.click("Mark it for me")
+  expect tab.name_of(square(9)) == "row 2, column 4: shaded"
 }
