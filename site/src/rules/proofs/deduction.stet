@@ -22,7 +22,11 @@ proof fn widest_gap_settles_the_rest(first: [Size], second: [Size], shading: [Bo
   }
 
   overlap_cancels(first, second, shading)
+
+  // The gap needs the first clue's own squares to give their most.
   all_or_none(first.filter(square => not second.has(square)), shading)
+
+  // It needs the second's to give their least.
   all_or_none(second.filter(square => not first.has(square)), shading)
 }
 
@@ -45,7 +49,9 @@ proof fn overlap_cancels(first: [Size], second: [Size], shading: [Bool]) {
       - count_shaded(second.filter(square => not first.has(square)), shading)
 
   splits_at_overlap(first, second, shading)
-  splits_at_overlap(second, first, shading)
+  splits_at_overlap(second, first, shading)  // The same goes for the other clue.
+
+  // The overlap has as many shaded squares, whichever clue lists them.
   pigeonhole(
     shaded_in_both(first, second, shading),
     it => it,
