@@ -19,30 +19,59 @@ It's written in Stet, whose pages are experimental. It has only been tried in Ch
 
 ### Proved
 
-The claims are in site/src/rules. "Answer" means any shading of the grid that meets the clues, and not just one that the search happened to find.
+The claims are in site/src/rules, app.stet and ledger.stet. "Answer" means any shading of the grid that meets the clues, and not just one that the search happened to find.
 
+**Boards**
+
+- Each kind of clue counts the squares that it should, and a board's printed clues fit its grid.
 - Every board has two to eight answers. Its list has each of them once, and nothing else.
-- Every board has a repair that's in its tray and fits its grid, and its list of those repairs misses none.
-- A clue is accepted exactly when it leaves one answer. If it's refused, either the verdict names two different answers that survive it, or none survives.
-- A square counts as forced exactly when all the answers agree on it, and a check passes exactly when every mark is right.
-- Saved work gets a job past the survey only if its marks are right, and keeps only the repairs that hold.
-- Trying another repair never takes away a repair or a star, and a hint never takes away a star that's been earned.
+- Every board has a repair that's in its tray and fits its grid. Its list of those has each of them once.
+- A puzzle that keeps these rules is never turned away.
 
-The proofs are about calls that return. They share the code's definition of which squares a clue counts.
+**The survey**
+
+- A square counts as forced exactly when all the answers agree on it, and a check passes exactly when every mark is right.
+- A failed check counts each kind of wrong mark exactly, and a full grid never fails with nothing to report.
+- A hint is true of the marks that it was asked about. A wrong mark comes first, and is rightly described. A square that a hint colors is forced that way, and the rest are called unforced only if they are.
+- A deduction's reason is true too: its clues, their numbers, and each step of a supposition, which has at most three.
+- There's a hint until every mark is right. Following it changes some mark, and only from wrong to blank or from blank to right.
+
+**The repair**
+
+- The clue that a player builds is from the tray and fits the grid. Any such blank and place can be chosen.
+- A clue is accepted exactly when it leaves one answer. If it's refused, either the verdict names two different answers that survive it, or none survives.
+- The numbers that explain why none survives are just those that the answers give there, in order and once each.
+- A repair's hint can be finished as a repair, and as a new one while there is one.
+
+**Saved work and stars**
+
+- Saved work gets a job past the survey exactly when it had passed and its marks are right.
+- A saved repair is kept exactly when it's in the tray, fits the grid and leaves one answer, and is kept once. So the count of found repairs is full exactly when they've all been found. Saved marks are kept as they are. The exception is work for another size of grid, which loses its marks and repairs.
+- A failed check, a failed repair and a hint each cost their own star and no other, and the last two are free once the job is mended. Loading saved work never gives back a lost star.
+- No handler takes away a finished survey, a repair or an earned star, or gives back a lost star, except by starting over. That needs a yes in a dialog.
+
+### Where the proofs stop
+
+- They're about calls that return, and don't rule out a panic or a search that never ends.
+- They share the code's definition of where a clue may stand. It's proved only that this is on the grid.
+- They end at the values that the views are given. Nothing proves that a view passes a rule its own job's board and marks, or shows what comes back.
+- The claims on handlers rely on Stet's experimental model of a page. They cover what `ledger.change` records, and not its trip through the browser's storage. If two tabs save within a few milliseconds, one change can be lost.
+- The stars and stamps on the shelves trust what's saved. It's only fitted to its board on the bench.
 
 ### Only tested
 
-- That definition, for each kind of clue.
-- That a puzzle which keeps those rules isn't turned away, so that all the orders open, and that the setter finishes a walk-in.
-- That hints are true, and lead to every forced square by one clue, two clues or a supposition of at most three steps. Only master boards need suppositions.
-- That no repair is counted twice.
-- All that the page draws and says, its handlers, and saving. The stars and stamps on the shelves trust what's saved.
+- That all the orders open, that the setter finishes a walk-in, and that each board suits its grade.
+- That a deduction can be found for every forced square, and that only master boards need suppositions. This is tried on all the orders and 36 walk-ins, from empty, partly right and muddled grids.
+- That a clue may stand everywhere that it should, and that it fades or turns red whenever it should.
+- How long a hint stays on the page.
+- All that the page draws and says, the rest of what its handlers do, and saving. No page test reaches the hint that gives no reason, since no known job needs it.
 
 ## Decided here
 
 - The transparencies wait until the whole survey is right. A failed check says how many marks are wrong, and a hint says where.
+- If no deduction is left but a forced square is, the hint gives that square's color with no reason.
 - A tray has three blanks, and some may be no use. The new clue may stand where one is printed already.
-- A job has three stars: for a first check that passes, a first repair that holds, and no hints. An unfinished grid isn't checked. Once a job is mended, misses and hints are free.
+- A job has three stars: for a first check that passes, a first repair that holds, and no hints. An unfinished grid isn't checked. Once a job is mended, misses and hints are free. Only starting over gives back a lost star.
 - A drag only changes squares that are like the one where it began.
 - The page looks the same in light and dark mode.
 
@@ -51,6 +80,7 @@ The proofs are about calls that return. They share the code's definition of whic
 | In site/src | What it has |
 |-|-|
 | rules/ | Clues, the solver, boards, verdicts, hints, the setter and the orders, with no vars or views |
+| rules/reasons.stet, rules/proofs/ | What a hint's reason has to mean, and the lemmas behind the deductions |
 | drawing/ | The SVG: grids, badges and transparencies |
 | bench/ | The two stages of a job |
 | shop.stet, shop_window.stet | The first screen |
