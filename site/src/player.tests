@@ -1,10 +1,24 @@
 // What the page tests do again and again.
+import json
 import test_tabs { BrowserTab, css, open_tab, wait }
+import ./ledger { Ledger }
+import ./rules/work { Work }
 
 pub fn open_job(id: Str) -> BrowserTab {
   tab = open_tab("/?job={id}")
   wait(1s)
   tab
+}
+
+// Saves work as another tab would. A tab that's frozen, or in the back/forward cache, doesn't hear.
+pub fn save_elsewhere(tab: BrowserTab, id: Str, done: Work, is_heard: Bool = true) {
+  var saved = saved_ledger(tab)
+  saved.jobs[id] = done
+  tab.store(:local, "repair-shop", json.encode(saved), is_heard: is_heard)
+}
+
+pub fn saved_ledger(tab: BrowserTab) -> Ledger {
+  json.decode<Ledger>(tab.stored(:local, "repair-shop") else return Ledger {})
 }
 
 pub fn square(number: Int) -> Text { css("#square-{number}") }
