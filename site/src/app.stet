@@ -11,7 +11,7 @@ import ./shop { Shop }
 const config = site.Config { base: "./" }
 
 // No handler takes away what a player has won, or gives back a star that they've lost.
-claim before ledger.Ledger.record(saved, job, now) { work.builds_on(saved.work_on(job), now) }
+claim before ledger.Ledger.record(saved, job, _, now) { work.builds_on(saved.work_on(job), now) }
 
 // The only other way to change saved work is to start over, which the player has to agree to.
 claim never uses Storage.set except [ledger.change, ledger.start_over]

@@ -20,7 +20,9 @@ pub fn Ledger.work_on(self, job: Job) -> Work {
   @entry(job.id).fitted_to(job.puzzle)
 }
 
-fn Ledger.record(edit self, job: Job, done: Work) {
+fn Ledger.record(edit self, job: Job, seen: Work, done: Work) {
+  // Nobody replaces work that they haven't seen.
+  proved require @work_on(job) == seen
   claim @jobs.get(job.id) == done
   claim every id, other in old @jobs { id == job.id or @jobs.get(id) == other }
 
@@ -36,10 +38,11 @@ pub live unfinished_walk_ins = @saved.value.jobs.keys()
 pub fn work_on(job: Job) -> Work { @saved.value.work_on(job) }
 
 pub fn change(job: Job, make_change: pure fn(edit Work)) {
+  seen = work_on(job)
   @saved.change(ledger => {
     var work = ledger.work_on(job)
     make_change(edit work)
-    ledger.record(job, work)
+    ledger.record(job, seen, work)
   })
 }
 

@@ -1,9 +1,9 @@
-import test_tabs
+import test_tabs { BrowserTab, css }
 import ./player {
   cracker_marks, drawn_marks, enter_marks, open_cracker_repair, open_job, save_elsewhere,
   saved_ledger, square, try_corner,
 }
-import ./rules/samples { marks_of }
+import ./rules/samples { extra, marks_of }
 
 with test_tabs
 
@@ -29,4 +29,41 @@ test "a repair isn't saved into a job that another tab has started over" {
   save_elsewhere(tab, "6", Work {}, is_heard: false)
   try_corner(tab, 3)
   expect saved_ledger(tab).jobs["6"].repairs == []
+}
+
+fn expect_press_to_spare(tab: BrowserTab, control: Str, newer: Work) {
+  save_elsewhere(tab, "6", newer, is_heard: false)
+  tab.press_in(control, "enter")
+  expect saved_ledger(tab).jobs["6"] == newer
+}
+
+test "whatever is pressed in a survey that's behind, the tab only catches up" {
+  tab = open_job("6")
+  enter_marks(tab, "#_.")
+  tab.click("Undo")
+  control =
+    each(square(9), "Undo", "Redo", "Wipe", "Flag the rest", "Hint", "Rub it out", "Check my marks")
+  if control == "Rub it out" { tab.click("Hint") }
+  if control == "Check my marks" { tab.click("Flag the rest") }
+
+  // The other tab may have changed the marks, or only lost a star.
+  marks = each("_##. ____ ____ ___?", drawn_marks(tab))
+  expect_press_to_spare(tab, control, Work { marks: marks_of(marks), has_failed_check: true })
+  expect drawn_marks(tab) == marks
+  if control != "Rub it out" { expect tab.count(css("#remark .slip")) == 0 }
+}
+
+test "a repair that's behind gives no hint, verdict or receipt that wasn't saved" {
+  tab = open_cracker_repair()
+  for step in ["Corner", "Place at rows 2–3, columns 1–2", "Number {each(2, 3)}"] {
+    tab.click(step)
+  }
+
+  control = each("Hint", "Test the repair")
+  newer = Work { marks: marks_of(cracker_marks), is_surveyed: true, repairs: [extra("o10=1")] }
+  expect_press_to_spare(tab, control, newer)
+  expect tab.count(css("#verdict .slip, .receipt")) == 0
+
+  tab.press_in(control, "enter")
+  expect tab.count(css("#verdict .slip, .receipt")) == 1
 }
