@@ -49,6 +49,7 @@ The claims are in site/src/rules, app.stet and ledger.stet. "Answer" means any s
 - A saved repair is kept exactly when it's in the tray, fits the grid and leaves one answer, and is kept once. So the count of found repairs is full exactly when they've all been found. Saved marks are kept as they are. The exception is work for another size of grid, which loses its marks and repairs.
 - A failed check, a failed repair and a hint each cost their own star and no other, and the last two are free once the job is mended. Loading saved work never gives back a lost star.
 - No handler takes away a finished survey, a repair or an earned star, or gives back a lost star, except by starting over. That needs a yes in a dialog.
+- A mark, a check, a hint or a repair is only recorded if the job's newest saved work is what this tab had read.
 
 ### Where the proofs stop
 
@@ -72,6 +73,7 @@ The claims are in site/src/rules, app.stet and ledger.stet. "Answer" means any s
 - If no deduction is left but a forced square is, the hint gives that square's color with no reason.
 - A tray has three blanks, and some may be no use. The new clue may stand where one is printed already.
 - A job has three stars: for a first check that passes, a first repair that holds, and no hints. An unfinished grid isn't checked. Once a job is mended, misses and hints are free. Only starting over gives back a lost star.
+- If a tab has missed another's change to its job, its next press only brings it up to date.
 - A drag only changes squares that are like the one where it began.
 - The page looks the same in light and dark mode.
 

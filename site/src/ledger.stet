@@ -37,12 +37,16 @@ pub live unfinished_walk_ins = @saved.value.jobs.keys()
 
 pub fn work_on(job: Job) -> Work { @saved.value.work_on(job) }
 
-pub fn change(job: Job, make_change: pure fn(edit Work)) {
+// Returns false if another tab has changed this job, and this one hadn't heard. Then the work stays
+// as it is, and this tab catches up.
+pub fn change(job: Job, make_change: pure fn(edit Work)) -> Bool {
   seen = work_on(job)
   @saved.change(ledger => {
     var work = ledger.work_on(job)
+    if work != seen { return false }
     make_change(edit work)
     ledger.record(job, seen, work)
+    true
   })
 }
 

@@ -67,3 +67,15 @@ test "a repair that's behind gives no hint, verdict or receipt that wasn't saved
   tab.press_in(control, "enter")
   expect tab.count(css("#verdict .slip, .receipt")) == 1
 }
+
+test "a tab that can't save isn't taken for one that's behind" {
+  tab = open_job("6")
+  tab.press_in(square(0), "s")
+  tab.set_storage_full(true)
+  enter_marks(tab, cracker_marks)
+  tab.click("Check my marks")
+  try_corner(tab, 2)
+  tab.set_storage_full(false)
+  try_corner(tab, 3)
+  expect saved_ledger(tab).jobs["6"].stars() == 2
+}

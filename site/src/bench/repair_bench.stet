@@ -35,15 +35,16 @@ pub view RepairBench(job: Job) {
   live shown = sheets_to_show(job.puzzle, @picked, @outcome)
 
   fn ask_for_hint() {
+    if not ledger.change(job, it => it.take_help()) { return }
     @extra.nudge(@work.repairs)
     @hinted = @extra.state
-    ledger.change(job, it => it.take_help())
   }
 
   fn test_repair() {
-    (puzzle, finished) = (job.puzzle, @extra.submit() else return)
-    ledger.change(job, it => { _ = it.try_repair(puzzle, finished) })
-    (@picked, @pointed) = ([], none)
+    var submitted = copy @extra
+    (puzzle, finished) = (job.puzzle, submitted.submit() else return)
+    if not ledger.change(job, it => { _ = it.try_repair(puzzle, finished) }) { return }
+    (@extra, @picked, @pointed) = (submitted, [], none)
     Window.scroll_into_view("verdict")
   }
 

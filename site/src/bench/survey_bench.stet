@@ -42,7 +42,7 @@ pub view SurveyBench(job: Job) {
     Window.scroll_into_view("remark")
   }
 
-  fn save(marks: [Mark]) { ledger.change(job, it => it.set_marks(marks)) }
+  fn save(marks: [Mark]) { _ = ledger.change(job, it => it.set_marks(marks)) }
 
   // A whole drag is one step to undo.
   fn put(marking: Marking) {
@@ -78,14 +78,14 @@ pub view SurveyBench(job: Job) {
     }
 
     puzzle = job.puzzle
-    ledger.change(job, it => it.check_marks(puzzle))
+    _ = ledger.change(job, it => it.check_marks(puzzle))
     if not @work.is_surveyed { @remark = :not_quite }
   }
 
   fn ask_for_hint() {
     if hints.hint_for(job.puzzle, @work.marks) is some(given) {
       @remark = :hint(given)
-      ledger.change(job, it => it.take_help())
+      _ = ledger.change(job, it => it.take_help())
     } else {
       check()
     }

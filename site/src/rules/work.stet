@@ -75,7 +75,7 @@ pub fn Work.fitted_to(self, puzzle: Board) -> Work {
 
 pub fn Work.unmarked(self) -> Int { @marks.count(mark => mark == :blank) }
 
-// Marks that have passed the check are final, even if a tab that hasn't heard of that sends more.
+// Marks that have passed the check are final.
 pub fn Work.set_marks(edit self, marks: [Mark]) {
   claim @marks == if old @is_surveyed { old @marks } else { marks }
   claim identical(self, Work { ..old self, marks: @marks })
