@@ -42,6 +42,16 @@ test "two tabs share a job, and Undo in one spares the other's marks" {
   expect drawn_marks(second) == "#___ _.__ ____ ____"
 }
 
+test "a wipe can still be undone after another tab has marked another job" {
+  (tab, other) = (open_job("1"), open_job("2"))
+  enter_marks(tab, "###. ....")
+  tab.click("Wipe")
+  other.press_in(square(0), "s")
+  wait(1s)
+  tab.click("Undo")
+  expect drawn_marks(tab) == "###. .... ____ ____"
+}
+
 test "a player can go on when the browser can't save" {
   tab = open_job("1")
   tab.set_storage_full(true)
