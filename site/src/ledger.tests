@@ -1,4 +1,4 @@
-import test_tabs { BrowserTab, css }
+import test_tabs { BrowserTab, css, open_tab, wait }
 import ./player {
   cracker_marks, drawn_marks, enter_marks, open_cracker_repair, open_job, save_elsewhere,
   saved_ledger, square, try_corner,
@@ -78,4 +78,22 @@ test "a tab that can't save isn't taken for one that's behind" {
   tab.set_storage_full(false)
   try_corner(tab, 3)
   expect saved_ledger(tab).jobs["6"].stars() == 2
+}
+
+// Two browsers play the same game, and in one of them other work is saved after every press.
+test "work on another job makes no difference to this one, at any point of a survey" {
+  (alone, disturbed) = (open_tab("/?job=6", browser: "alone"), open_job("6"))
+  is_heard = each(true, false)
+  game = [
+    square(0), "Check my marks", "Hint", "Rub it out", "Undo", "Redo", "Flag the rest",
+    "Check my marks", "Wipe", "Undo", "Undo",
+  ]
+  for turn, control in game {
+    for tab in [alone, disturbed] { tab.press_in(control, "enter") }
+    save_elsewhere(disturbed, "apprentice-{turn}", Work { has_had_help: true }, is_heard: is_heard)
+    wait(1s)
+    expect disturbed.screen() == alone.screen()
+  }
+
+  expect saved_ledger(disturbed).jobs.size == game.size + 1
 }
