@@ -7,10 +7,7 @@ import ./rules/work { Work }
 pub data Ledger { jobs: Map<Text, Work> = Map() }
 Ledger is Json
 
-// This counts the times that another tab has changed the ledger.
-pub var outside_changes = 0
-
-live saved = storage.slot("repair-shop", Ledger {}, on.outside_change: { @outside_changes += 1 })
+live saved = storage.slot("repair-shop", Ledger {})
 
 fn Ledger.entry(self, id: Str) -> Work { @jobs.get(id) else Work {} }
 

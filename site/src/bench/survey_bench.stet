@@ -9,6 +9,7 @@ import ../rules/clue { Kind }
 import ../rules/hints { Hint }
 import ../rules/jobs { Job }
 import ../rules/survey { Mark }
+import ../rules/work { Work }
 import ./check_note { CheckNote }
 import ./commands { Command, Pen }
 import ./hint_note { HintNote }
@@ -23,13 +24,16 @@ pub view SurveyBench(job: Job) {
   var history = undo.History<List<Mark>>.new()
   var remark = Remark.nothing
   var listener = shortcuts.Listener()
+  var left_here = ledger.work_on(job)  // The work as this tab last left it.
   live work = ledger.work_on(job)
   live hint: Hint? = if @remark is :hint(given) { given } else { none }
 
   // Undo mustn't rub out what was done in another tab.
   task forget_history {
-    restart on ledger.outside_changes
+    restart on @work
 
+    if @work == @left_here { return }
+    @left_here = @work
     @history.clear()
     @remark = :nothing
   }
@@ -42,7 +46,11 @@ pub view SurveyBench(job: Job) {
     Window.scroll_into_view("remark")
   }
 
-  fn save(marks: [Mark]) { _ = ledger.change(job, it => it.set_marks(marks)) }
+  fn change(make_change: pure fn(edit Work)) {
+    if ledger.change(job, make_change) { @left_here = @work }
+  }
+
+  fn save(marks: [Mark]) { change(it => it.set_marks(marks)) }
 
   // A whole drag is one step to undo.
   fn put(marking: Marking) {
@@ -78,14 +86,14 @@ pub view SurveyBench(job: Job) {
     }
 
     puzzle = job.puzzle
-    _ = ledger.change(job, it => it.check_marks(puzzle))
+    change(it => it.check_marks(puzzle))
     if not @work.is_surveyed { @remark = :not_quite }
   }
 
   fn ask_for_hint() {
     if hints.hint_for(job.puzzle, @work.marks) is some(given) {
       @remark = :hint(given)
-      _ = ledger.change(job, it => it.take_help())
+      change(it => it.take_help())
     } else {
       check()
     }
