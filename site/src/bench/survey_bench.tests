@@ -14,6 +14,19 @@ test "Undo takes back a whole drag, and Redo brings it back" {
   expect drawn_marks(tab) == "____ .... ____ ___#"
 }
 
+test "a drag that goes on after an Undo can be undone by itself" {
+  tab = open_job("1")
+  tab.click(square(15))
+  tab.hover(square(0))
+  tab.pointer_down()
+  tab.press("ctrl+z")
+  tab.point_at(square(2), 20.0, 20.0)
+  tab.pointer_up()
+  expect drawn_marks(tab) == "_##_ ____ ____ ___#"
+  tab.press("ctrl+z")
+  expect drawn_marks(tab) == "____ ____ ____ ___#"
+}
+
 test "Wipe and Flag the rest can be undone, and doing either twice is one step" {
   tab = open_job("1")
   tab.press_in(square(0), "s")
