@@ -27,6 +27,27 @@ test "a drag that goes on after an Undo can be undone by itself" {
   expect drawn_marks(tab) == "____ ____ ____ ___#"
 }
 
+test "whatever changes the grid during a drag, the rest of the drag is one more step" {
+  set_time_limit(120s)
+  (tab, other) = (open_job("1"), open_job("1"))
+  tab.press_in(square(15), "f")
+  tab.hover(square(0))
+  tab.pointer_down()
+  match each("Undo", "Wipe", "a key", "another tab") {
+    "a key" => tab.press_in(square(9), "c")
+    "another tab" => other.press_in(square(9), "c")
+    button => tab.press_in(button, "enter")
+  }
+
+  wait(1s)
+  interrupted = drawn_marks(tab)
+  tab.point_at(square(2), 20.0, 20.0)
+  tab.pointer_up()
+  expect drawn_marks(tab)[1..3] == "##"
+  tab.click("Undo")
+  expect drawn_marks(tab) == interrupted
+}
+
 test "Wipe and Flag the rest can be undone, and doing either twice is one step" {
   tab = open_job("1")
   tab.press_in(square(0), "s")
