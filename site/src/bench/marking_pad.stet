@@ -9,7 +9,8 @@ import ../rules/survey { Mark }
 import ../wording
 import ./arrows
 
-pub data Marking { square: Size, mark: Mark, continues_drag: Bool = false }
+// The marks of one drag share its number. A mark that's made by a key has none.
+pub data Marking { square: Size, mark: Mark, drag: Int? = none }
 
 // A drag that's under way. It only changes squares that are like the one where it began, so it can
 // pass over finished work.
@@ -25,6 +26,7 @@ table mark_for_key(key: Str) -> Mark? {
 
 pub view MarkingPad(puzzle: Board, marks: [Mark], pen: Mark, hint: Hint?, on.mark: Marking) {
   var stroke: Stroke? = none
+  var drags = 0
   var cursor: Size = 0
   var pointed: Clue? = none
 
@@ -46,7 +48,8 @@ pub view MarkingPad(puzzle: Board, marks: [Mark], pen: Mark, hint: Hint?, on.mar
     mark = toggled(square, if event.button == 2 { :clear } else { pen })
     last = layout.middle(puzzle.side, square)
     @stroke = Stroke { pointer: event.id, replaces: marks[square], mark, last }
-    on.mark(Marking { square, mark })
+    @drags += 1
+    on.mark(Marking { square, mark, drag: @drags })
   }
 
   fn move(event: PointerEvent) {
@@ -57,7 +60,7 @@ pub view MarkingPad(puzzle: Board, marks: [Mark], pen: Mark, hint: Hint?, on.mar
     @stroke = Stroke { ..held, last: point }
     for square in layout.squares_along(puzzle.side, held.last, point) {
       if marks[square] == held.replaces {
-        on.mark(Marking { square, mark: held.mark, continues_drag: true })
+        on.mark(Marking { square, mark: held.mark, drag: @drags })
       }
     }
   }

@@ -22,6 +22,7 @@ type Remark = nothing | unfinished | not_quite | hint(Hint)
 pub view SurveyBench(job: Job) {
   var pen = Pen.shade
   var history = undo.History<List<Mark>>.new()
+  var latest_drag: Int? = none  // The drag that made the latest step, if one did.
   var remark = Remark.nothing
   var listener = shortcuts.Listener()
   var left_here = ledger.work_on(job)  // The work as this tab last left it.
@@ -35,6 +36,7 @@ pub view SurveyBench(job: Job) {
     if @work == @left_here { return }
     @left_here = @work
     @history.clear()
+    @latest_drag = none
     @remark = :nothing
   }
 
@@ -52,11 +54,12 @@ pub view SurveyBench(job: Job) {
 
   fn save(marks: [Mark]) { change(it => it.set_marks(marks)) }
 
-  // A whole drag is one step to undo.
+  // A whole drag is one step to undo, unless something else changes the grid on the way.
   fn put(marking: Marking) {
     var marks = copy @work.marks
     if marks[marking.square] == marking.mark { return }
-    if not marking.continues_drag { @history.record(marks) }
+    if marking.drag is none or marking.drag != @latest_drag { @history.record(marks) }
+    @latest_drag = marking.drag
     marks[marking.square] = marking.mark
     save(marks)
     if @hint?.outlasts(marking.square, marks) != true { @remark = :nothing }
@@ -75,6 +78,7 @@ pub view SurveyBench(job: Job) {
 
     if marks == @work.marks { return }
     save(marks)
+    @latest_drag = none
     @remark = :nothing
   }
 
