@@ -1,7 +1,9 @@
 import test_tabs { css, open_tab, wait }
 import ./player {
-  cracker_marks, drawn_marks, enter_marks, open_cracker_repair, open_job, square, try_corner,
+  cracker_marks, drawn_marks, enter_marks, open_cracker_repair, open_job, save_elsewhere, square,
+  try_corner,
 }
+import ./rules/samples { extra, marks_of }
 
 with test_tabs
 
@@ -52,6 +54,15 @@ test "the shop's invitation passes over an order that's mended" {
   }
 
   expect tab.is_visible("Open job 2")
+}
+
+// Every answer has three in its first row, so that clue mends nothing.
+test "a saved repair that doesn't hold earns no stamp, and its order isn't passed over" {
+  tab = open_tab("/")
+  marks = marks_of("###. .... ##.. ??.?")
+  save_elsewhere(tab, "1", Work { marks, is_surveyed: true, repairs: [extra("r00=3")] })
+  expect tab.texts(css("[href='?job=1'] :is(.stamp, .aside)")) == ["Begun"]
+  expect tab.texts(css(".invitation")) == ["Open job 1"]
 }
 
 test "starting over asks first" {
