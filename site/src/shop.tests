@@ -65,6 +65,31 @@ test "a saved repair that doesn't hold earns no stamp, and its order isn't passe
   expect tab.texts(css(".invitation")) == ["Open job 1"]
 }
 
+test "the shelves agree with the bench, whatever is saved" {
+  set_time_limit(120s)
+  done = Work {
+    marks: marks_of(each("###. .... ##.. ??.?", "###. .... ##.. ??.#", "#")),
+    is_surveyed: each(true, false),
+    // These are a repair, a clue that leaves every answer, and one that's not in the tray.
+    repairs: each("", "c03=1", "r00=3", "+33=1").words().list().map(extra),
+    has_had_help: true,
+  }
+
+  tab = open_job("1")
+  save_elsewhere(tab, "1", done)
+  tab.reload()
+  wait(1s)
+  (receipts, stars) = (tab.count(css(".receipt")), tab.count(css(".star.earned")))
+  marks = if tab.count(css(".pad")) == 1 { drawn_marks(tab) } else { "###. .... ##.. ??.?" }
+
+  tab.click("All jobs")
+  expect (tab.count(css(".stamp")), tab.count(css(".star.earned"))) == (receipts, stars)
+  expect drawn_marks(tab, within: "[href='?job=1']") == marks
+  expect tab.is_visible("Begun") == (receipts == 0 and marks.has('#'))
+  expect tab.texts(css(".invitation > *")).join(", ")
+    == if receipts == 1 { "Open job 2, 1 of 18 mended · 2 of 54 stars" } else { "Open job 1" }
+}
+
 test "starting over asks first" {
   tab = open_cracker_repair()
   try_corner(tab, 3)
