@@ -57,7 +57,7 @@ The claims are in site/src/rules, app.stet and ledger.stet. "Answer" means any s
 - They share the code's definitions of when a clue's number is met, which is only tested, and of where a clue may stand, which is only proved to be on the grid.
 - They end at the values that the views are given. Nothing proves that a view passes a rule its own job's board and marks, or shows what comes back.
 - The claims on handlers rely on Stet's experimental model of a page. They cover what `ledger.change` records, and not its trip through the browser's storage. If two tabs save within a few milliseconds, one change can be lost.
-- The stars and stamps on the shelves trust what's saved. It's only fitted to its board on the bench.
+- Whether a walk-in is listed as unfinished trusts what's saved, since its board is only set on the bench.
 
 ### Only tested
 

@@ -1,15 +1,15 @@
 // The ways to get a job onto the bench, other than picking one from a shelf.
 import router
 import ./ledger
-import ./rules/jobs { Ticket }
-import ./rules/orders { Order, order_book }
+import ./rules/jobs { Job, Ticket }
+import ./rules/orders { order_book }
 import ./rules/setter { Grade }
 
 // The first order after `current` that isn't mended, going round to the start of the book.
-pub fn next_order(current: Str) -> Order? {
+pub fn next_order(current: Str) -> Job? {
   start = order_book.find_where(order => order.id == current).map(at => at + 1) else 0
   (order_book[start..] + order_book[..start]).first_where(
-    order => ledger.entry(order.id).stage() != :mended
+    order => ledger.work_on(order).stage() != :mended
   )
 }
 

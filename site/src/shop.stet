@@ -3,7 +3,8 @@ import ./drawing/grid { Drawing, Lines, Marks, PrintedClue }
 import ./drawing/stars { StarIcon }
 import ./ledger
 import ./next_job
-import ./rules/orders { Order, order_book }
+import ./rules/jobs { Job }
+import ./rules/orders { order_book }
 import ./rules/setter { Grade }
 import ./rules/work { Star, Work }
 import ./shop_window { ShopWindow }
@@ -33,22 +34,22 @@ view Shelf(grade: Grade) {
       </button>
     </header>
     <ul>
-      for order in order_book if order.grade == grade { <li><OrderCard order={order}/></li> }
+      for order in order_book if order.grade == grade key order.id {
+        <li><OrderCard order={order}/></li>
+      }
     </ul>
   </section>
 }
 
-view OrderCard(order: Order) {
-  (side, done) = (order.print.side, ledger.entry(order.id))
+view OrderCard(order: Job) {
+  (side, done) = (order.puzzle.side, ledger.work_on(order))
 
   <a class="order paper" href="?job={order.id}">
     <span class="top"><span class="eyebrow">"No. {order.id}"</span><Progress done={done}/></span>
     <Drawing side={side} aria-hidden="true">
-      if done.marks.size == side * side {
-        <Marks side={side} marks={done.marks} clues={order.print.clues}/>
-      }
+      <Marks side={side} marks={done.marks} clues={order.puzzle.clues}/>
       <Lines side={side}/>
-      for i, printed in order.print.clues key i { <PrintedClue printed={printed}/> }
+      for i, printed in order.puzzle.clues key i { <PrintedClue printed={printed}/> }
     </Drawing>
     <h3>{order.title}</h3>
     if done.stage() == :mended { <span class="stamp">"Mended"</span> }

@@ -36,8 +36,8 @@ pub view ShopWindow() {
 }
 
 view Invitation() {
-  mended = order_book.count(order => ledger.entry(order.id).stage() == :mended)
-  stars = order_book.sum(order => ledger.entry(order.id).stars())
+  mended = order_book.count(order => ledger.work_on(order).stage() == :mended)
+  stars = order_book.sum(order => ledger.work_on(order).stars())
 
   <div class="invitation">
     if next_job.next_order("") is some(order) {

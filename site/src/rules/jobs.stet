@@ -8,9 +8,7 @@ pub data Job { id: Text, grade: Grade, title: Text, note: Text, puzzle: Board }
 
 pub fn find(id: Str) -> Job? {
   if read_ticket(id) is some(ticket) { return walk_in(ticket) }
-  order = try order_book.first_where(order => order.id == id)
-  puzzle = order.print.solve() catch _ { panic("an order breaks the shop's rules") }
-  Job { id, grade: order.grade, title: order.title, note: order.note, puzzle }
+  order_book.first_where(order => order.id == id)
 }
 
 // A walk-in is set on the spot, from its grade and its ticket's number.

@@ -40,19 +40,12 @@ pub fn read_clue(word: Str) -> Clue? {
   Clue { place, count: try count.to_digit(10) }
 }
 
-// A puzzle as it's printed, before anyone has solved it.
-pub data Print { side: Side, clues: List<Clue>, tray: List<Kind> }
-
-pub fn Print.solve(self) -> Board { Board(@side, @clues, @tray) }
-
-pub fn read_print(text: Str) -> Print {
+pub fn read_board(text: Str) -> Board {
   [size, clues, tray] = text.split('/').list() else fail Misprint { text }
   number = size.trim().to_int() else fail Misprint { text: size }
-  Print {
-    side: Side.of(number) else fail Misprint { text: size },
-    clues: clues.words().list().map(word => read_clue(word) else fail Misprint { text: word }),
-    tray: tray.words().list().map(word => read_kind(word) else fail Misprint { text: word }),
-  }
+  Board(
+    Side.of(number) else fail Misprint { text: size },
+    clues.words().list().map(word => read_clue(word) else fail Misprint { text: word }),
+    tray.words().list().map(word => read_kind(word) else fail Misprint { text: word }),
+  )
 }
-
-pub fn read_board(text: Str) -> Board { read_print(text).solve() }

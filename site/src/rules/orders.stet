@@ -1,15 +1,15 @@
-// The shop's order book. Its puzzles were picked from the setter's work.
-import ./notation { Print }
+// The shop's order book. Its puzzles were picked from the setter's work, and are solved as the page
+// is built.
+import ./jobs { Job }
+import ./notation
 import ./setter { Grade }
 
-pub data Order { key id: Text, grade: Grade, title: Text, note: Text, print: Print }
-
-fn order(id: Int, grade: Grade, title: Str, note: Str, written: Str) -> Order {
-  print = notation.read_print(written) catch _ { panic("an order has a misprint") }
-  Order { id: "{id}", grade, title, note, print }
+fn order(id: Int, grade: Grade, title: Str, note: Str, written: Str) -> Job {
+  puzzle = notation.read_board(written) catch _ { panic("an order breaks the shop's rules") }
+  Job { id: "{id}", grade, title, note, puzzle }
 }
 
-pub const order_book: List<Order> = [
+pub const order_book: List<Job> = [
   order(
     1,
     :apprentice,
