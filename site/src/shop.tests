@@ -140,6 +140,15 @@ test "a walk-in can be left, found again and mended" {
   expect tab.is_visible("Take a walk-in")
 }
 
+test "a walk-in can still be found after another of its grade has been begun" {
+  for id in ["apprentice-10001", "apprentice-10002"] { open_job(id).press_in(square(0), "s") }
+  tab = open_tab("/")
+  expect tab.texts(css(".shelf header a")) == ["Finish walk-in 10001", "Finish walk-in 10002"]
+  tab.click("Finish walk-in 10001")
+  wait(1s)
+  expect tab.texts(css("h1")) == ["Walk-in 10001"]
+}
+
 test "an address that names no job leads back to the shop" {
   tab = open_job("19")
   expect tab.is_visible("We have no such job.")
