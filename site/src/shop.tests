@@ -1,8 +1,9 @@
-import test_tabs { css, open_tab, wait }
+import test_tabs { css, open_blank_tab, open_tab, wait }
 import ./player {
   cracker_marks, drawn_marks, enter_marks, open_cracker_repair, open_job, save_elsewhere, square,
   try_corner,
 }
+import ./rules/jobs { Ticket }
 import ./rules/samples { extra, marks_of }
 
 with test_tabs
@@ -147,6 +148,35 @@ test "a walk-in can still be found after another of its grade has been begun" {
   tab.click("Finish walk-in 10001")
   wait(1s)
   expect tab.texts(css("h1")) == ["Walk-in 10001"]
+}
+
+type Headway = wiped | begun | surveyed | mended
+
+// The shelves don't set a walk-in's board, so any marks and any repair will do.
+table work_at(headway: Headway) -> Work {
+  :wiped    => Work { marks: marks_of("__") }
+  :begun    => Work { marks: marks_of("_#") }
+  :surveyed => Work { marks: marks_of("?#"), is_surveyed: true }
+  :mended   => Work { marks: marks_of("?#"), is_surveyed: true, repairs: [extra("r00=1")] }
+}
+
+test "each shelf links to just those of its walk-ins that have work to finish" (
+  walk_ins: [(Grade, Headway); 8],
+) {
+  set_time_limit(240s)
+  tab = open_blank_tab()
+  var expected = List<Ticket>()
+  for number, (grade, headway) in walk_ins {
+    ticket = Ticket { grade, number }
+    save_elsewhere(tab, ticket.id(), work_at(headway))
+    if headway is :begun | :surveyed { expected.push(ticket) }
+  }
+
+  tab.visit("/")
+  for grade in Grade.all {
+    expect tab.texts(css("[aria-label={grade.title}] header a"))
+      == expected.filter(it => it.grade == grade).map(it => "Finish walk-in {it.number}")
+  }
 }
 
 test "an address that names no job leads back to the shop" {
