@@ -28,7 +28,7 @@ fn Ledger.record(edit self, job: Job, seen: Work, done: Work) {
 
 // A walk-in's board is too slow to set for a link, so this alone goes by work that isn't fitted.
 pub live unfinished_walk_ins = @saved.value.jobs.keys()
-  .filter(id => @saved.value.entry(id).stage() != :mended)
+  .filter(id => @saved.value.entry(id).is_begun() and @saved.value.entry(id).stage() != :mended)
   .filter_map(id => jobs.read_ticket(id))
 
 pub fn work_on(job: Job) -> Work { @saved.value.work_on(job) }

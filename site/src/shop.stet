@@ -22,7 +22,7 @@ view Shelf(grade: Grade) {
     <header>
       <h2>{grade.title}</h2>
       <p>"{grade.side} × {grade.side}, with {grade.fewest} to {grade.most} answers"</p>
-      if ledger.unfinished_walk_ins.last_where(ticket => ticket.grade == grade) is some(ticket) {
+      for i, ticket in ledger.unfinished_walk_ins if ticket.grade == grade key i {
         <a href="?job={ticket.id()}">"Finish walk-in {ticket.number}"</a>
       }
       <button
@@ -61,7 +61,7 @@ view Progress(done: Work) {
     <span class="stars" role="img" aria-label="{done.stars()} of {Star.all.size} stars">
       for i in 0..Star.all.size { <StarIcon is_earned={i < done.stars()}/> }
     </span>
-  } else if done.unmarked() < done.marks.size {
+  } else if done.is_begun() {
     <span class="aside">"Begun"</span>
   }
 }

@@ -75,6 +75,8 @@ pub fn Work.fitted_to(self, puzzle: Board) -> Work {
 
 pub fn Work.unmarked(self) -> Int { @marks.count(mark => mark == :blank) }
 
+pub fn Work.is_begun(self) -> Bool { @unmarked() < @marks.size }
+
 // Marks that have passed the check are final.
 pub fn Work.set_marks(edit self, marks: [Mark]) {
   claim @marks == if old @is_surveyed { old @marks } else { marks }
