@@ -1,5 +1,7 @@
 import test_tabs { css, wait }
-import ../player { drawn_area, open_cracker_repair, open_job, sheets_on_table, try_corner }
+import ../player {
+  drawn_area, enter_marks, open_cracker_repair, open_job, sheets_on_table, try_corner,
+}
 
 with test_tabs
 
@@ -120,4 +122,17 @@ test "a hint is still true after another tab has found the last repair" {
   wait(1s)
   first.click("Hint")
   expect first.attribute("Corner", "aria-pressed") == "true"
+}
+
+// Order 3 has nine repairs, and only one of them is a row.
+test "a hint doesn't come back to recommend a blank that has no repair left" {
+  tab = open_job("3")
+  enter_marks(tab, "?#?? .#?? ...# .#.#")
+  for step in ["Check my marks", "Hint"] { tab.click(step) }
+  expect tab.texts(css("#verdict .slip")) == ["This blank can mend it. Find where."]
+  for step in ["Place at row 2", "Number 1", "Test the repair", "Find another", "Row"] {
+    tab.click(step)
+  }
+
+  expect tab.texts(css("#verdict .slip")) == []
 }
