@@ -136,3 +136,27 @@ test "a hint doesn't come back to recommend a blank that has no repair left" {
 
   expect tab.texts(css("#verdict .slip")) == []
 }
+
+test "every kind of hint is spent once its repair is found, here or in another tab" {
+  (tab, other) = (open_job("3"), open_job("3"))
+  enter_marks(tab, "?#?? .#?? ...# .#.#")
+  tab.click("Check my marks")
+  for _ in 0..each(1, 2, 3) { tab.click("Hint") }
+  wait(1s)
+  expect tab.count(css("#verdict .slip")) == 1
+
+  steps = ["Column", "Row", "Place at row 2", "Number 1"]
+  finder = if each(true, false) { tab } else { other }
+  for step in steps { finder.click(step) }
+  for step in ["Test the repair", "Find another"] { finder.click(step) }
+  wait(1s)
+  always(
+    () => tab.count(css("#verdict .slip")) == 0,
+    () => {
+      for step in steps { tab.click(step) }
+    },
+  )
+
+  tab.click("Hint")
+  expect tab.count(css("#verdict .slip")) == 1 and tab.attribute("Column", "aria-pressed") == "true"
+}
