@@ -34,6 +34,13 @@ pub view RepairBench(job: Job) {
   live outcome = @extra.tested_clue().map(tested => judge(job.puzzle, tested))
   live shown = sheets_to_show(job.puzzle, @picked, @outcome)
 
+  // The repair that a hint led to may be the one that has just been found.
+  task forget_hint {
+    restart on @work.repairs
+
+    @hinted = none
+  }
+
   fn ask_for_hint() {
     if not ledger.change(job, it => it.take_help()) { return }
     @extra.nudge(@work.repairs)
