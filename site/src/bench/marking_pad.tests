@@ -82,6 +82,19 @@ test "pointing at a clue shows the squares that it counts" {
   expect tab.count(css(".pad .wash")) == 0
 }
 
+test "a key shows the squares that a clue counts" {
+  tab = open_job("1")
+  tab.press_in(square(15), "n")
+  expect tab.count(css(".pad .wash")) == 1
+  expect drawn_area(tab, ".pad .wash") == [12, 13, 14, 15]
+
+  // The outline stays while the player works inside it.
+  for key in ["left", "c"] { tab.press(key) }
+  expect drawn_area(tab, ".pad .wash") == [12, 13, 14, 15]
+  tab.press("up")
+  expect tab.count(css(".pad .wash")) == 0
+}
+
 test "a drag that's let go off the paper is over" {
   tab = open_job("1")
   tab.drag(square(3), css("h1"))
