@@ -1,5 +1,6 @@
 import test_tabs { css, wait }
 import ../player { drawn_area, drawn_marks, open_job, square }
+import ../rules/jobs
 
 with test_tabs
 
@@ -93,6 +94,23 @@ test "a key shows the squares that a clue counts" {
   expect drawn_area(tab, ".pad .wash") == [12, 13, 14, 15]
   tab.press("up")
   expect tab.count(css(".pad .wash")) == 0
+}
+
+// Order 13 has clues of all six kinds.
+test "from any square, the keys outline each clue that counts it, and then none" {
+  set_time_limit(120s)
+  puzzle = jobs.find("13")?.puzzle else panic("no such order")
+  areas = puzzle.clues.map(printed => printed.place.squares(6).map(it => Int(it)))
+  tab = open_job("13")
+  for number in 0..36 {
+    for area in areas.filter(it => it.has(number)) {
+      tab.press_in(square(number), "n")
+      expect drawn_area(tab, ".pad .wash", side: 6) == area
+    }
+
+    tab.press_in(square(number), "n")
+    expect tab.count(css(".pad .wash")) == 0
+  }
 }
 
 test "a drag that's let go off the paper is over" {
