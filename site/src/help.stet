@@ -47,7 +47,8 @@ view Controls() {
   </p>
   <p>
     "On the grid, the arrow keys move, " <kbd>"S"</kbd> " shades, " <kbd>"C"</kbd> " clears, "
-    <kbd>"F"</kbd> " flags and " <kbd>"Delete"</kbd> " rubs out."
+    <kbd>"F"</kbd> " flags and " <kbd>"Delete"</kbd> " rubs out. "
+    <kbd>"N"</kbd> " outlines the next clue that counts your square."
   </p>
   <shortcuts.Sheet commands={commands.keys}/>
 }

@@ -34,6 +34,18 @@ pub view MarkingPad(puzzle: Board, marks: [Mark], pen: Mark, hint: Hint?, on.mar
     @pointed = puzzle.clues.first_where(printed => layout.is_on_badge(point, printed.place))
   }
 
+  // Goes through the clues that count this square, and then points to none.
+  fn point_to_next(square: Size) {
+    counting = puzzle.clues.filter(printed => printed.place.covers(puzzle.side, square))
+    next = counting.find_where(printed => @pointed == printed).map(at => at + 1) else 0
+    @pointed = counting.get(next)
+  }
+
+  fn arrive_at(square: Size) {
+    @cursor = square
+    if @pointed?.place.covers(puzzle.side, square) == false { @pointed = none }
+  }
+
   fn point_of(event: PointerEvent) -> Point {
     layout.from_screen(puzzle.side, event.x, event.y, event.width)
   }
@@ -69,6 +81,8 @@ pub view MarkingPad(puzzle: Board, marks: [Mark], pen: Mark, hint: Hint?, on.mar
     if event.ctrl or event.meta or event.alt { return }
     if arrows.step(event.key, square, puzzle.side, marks.size) is some(next) {
       Window.focus("square-{next}")
+    } else if event.key is "n" | "N" {
+      point_to_next(square)
     } else {
       on.mark(Marking { square, mark: mark_for_key(event.key) else return })
     }
@@ -99,7 +113,7 @@ pub view MarkingPad(puzzle: Board, marks: [Mark], pen: Mark, hint: Hint?, on.mar
           class="plain"
           aria-label="{wording.square_name(puzzle.side, square)}: {mark.meaning}"
           tabindex={if square == @cursor { 0 } else { -1 }}
-          on.focus={@cursor = square}
+          on.focus={arrive_at(square)}
           on.pointerdown={press(square, event)}
           on.keydown={type_key(square, event)}
           on.click={
