@@ -71,7 +71,7 @@ view Spots(kind: Kind, side: Side, chosen: Place?, edit pointed: Place?, on.plac
 
   fn type_key(event: KeyEvent) {
     width = @spots.count(place => place.row == 0)
-    next = arrows.step(event.key, @cursor, width, @spots.size) else return
+    next = arrows.step(event, @cursor, width, @spots.size) else return
     event.prevent_default()
     Window.focus("spot-{next}")
   }

@@ -79,7 +79,7 @@ pub view MarkingPad(puzzle: Board, marks: [Mark], pen: Mark, hint: Hint?, on.mar
 
   fn type_key(square: Size, event: KeyEvent) {
     if event.ctrl or event.meta or event.alt { return }
-    if arrows.step(event.key, square, puzzle.side, marks.size) is some(next) {
+    if arrows.step(event, square, puzzle.side, marks.size) is some(next) {
       Window.focus("square-{next}")
     } else if event.key is "n" | "N" {
       point_to_next(square)
