@@ -97,3 +97,12 @@ test "work on another job makes no difference to this one, at any point of a sur
 
   expect saved_ledger(disturbed).jobs.size == game.size + 1
 }
+
+test "one job that can't be read doesn't cost the others their work" {
+  tab = open_cracker_repair()
+  try_corner(tab, 3)
+  whole = json.encode(saved_ledger(tab))
+  tab.store(:local, "repair-shop", whole.replace(`"jobs":{`, `"jobs":{"2":{"marks":["pencil"]},`))
+  tab.visit("/")
+  expect tab.texts(css(".invitation span")) == ["1 of 18 mended · 3 of 54 stars"]
+}
