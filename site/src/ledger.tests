@@ -106,3 +106,36 @@ test "one job that can't be read doesn't cost the others their work" {
   tab.visit("/")
   expect tab.texts(css(".invitation span")) == ["1 of 18 mended · 3 of 54 stars"]
 }
+
+test "however a job is damaged, the next save keeps the others, and a copy of the old text" {
+  set_time_limit(120s)
+  done = Work {
+    marks: marks_of(cracker_marks),
+    is_surveyed: true,
+    repairs: [extra("o10=3")],
+    has_had_help: true,
+  }
+
+  sound = json.encode(done)
+  (part, damage) = each(
+    (`"shaded"`, `"pencil"`),
+    (`"corner"`, `"knight"`),
+    (`"row":1`, `"row":6`),
+    (`"count":3`, `"count":-1`),
+    (`,"count":3`, ""),
+    ("true", "1"),
+    (sound[..], "null"),
+    (sound[..], "[]"),
+  )
+
+  text =
+    `{"jobs":{"6":A,"2":B,"3":A}}`.replace("A", sound).replace("B", sound.replace(part, damage))
+  expect json.try_decode<Ledger>(text) is none
+  tab = open_job("1")
+  tab.store(:local, "repair-shop", text)
+  tab.press_in(square(0), "s")
+  kept = saved_ledger(tab).jobs
+  expect kept.keys() == ["6", "3", "1"]
+  expect kept["6"] == done and kept["3"] == done
+  expect tab.stored(:local, "repair-shop.replaced") == text
+}
