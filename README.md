@@ -74,6 +74,7 @@ The claims are in site/src/rules, app.stet and ledger.stet. "Answer" means any s
 - A tray has three blanks, and some may be no use. The new clue may stand where one is printed already.
 - A job has three stars: for a first check that passes, a first repair that holds, and no hints. An unfinished grid isn't checked. Once a job is mended, misses and hints are free. Only starting over gives back a lost star.
 - A shelf links to each of its walk-ins that has marks and isn't mended. Wiping one takes it off.
+- A saved job that can't be read starts afresh, stars and all, and the others are kept. The old text stays in the browser's storage, under "repair-shop.replaced".
 - If a tab has missed another's change to its job, its next press only brings it up to date.
 - A drag only changes squares that are like the one where it began.
 - The page looks the same in light and dark mode.

@@ -7,7 +7,23 @@ import ./rules/work { Work }
 pub data Ledger { jobs: Map<Text, Work> = Map() }
 Ledger is Json
 
-live saved = storage.slot("repair-shop", Ledger {})
+data RawLedger { jobs: Map<Text, json.RawJson> }
+RawLedger is Json
+
+live saved = storage.slot("repair-shop", Ledger {}, from_text: read_ledger)
+
+// A job that can't be read is left out, so that it doesn't take the others with it.
+fn read_ledger(text: Str) -> Ledger? {
+  // Stet only checks a Ledger's layout against saved/ if it's read whole.
+  if json.try_decode<Ledger>(text) is some(whole) { return whole }
+
+  var ledger = Ledger {}
+  for id, raw in (try json.try_decode<RawLedger>(text)).jobs {
+    ledger.jobs[id] = json.try_decode<Work>(raw.text()) else continue
+  }
+
+  ledger
+}
 
 fn Ledger.entry(self, id: Str) -> Work { @jobs.get(id) else Work {} }
 
