@@ -23,7 +23,7 @@ The claims are in site/src/rules, app.stet and ledger.stet. "Answer" means any s
 
 **Boards**
 
-- Each kind of clue counts the squares that it should, and a board's printed clues fit its grid.
+- Each kind of clue counts the squares that it should, is met only by its exact number, and may stand just where it should. A board's printed clues fit its grid.
 - Every board has two to eight answers. Its list has each of them once, and nothing else.
 - Every board has a repair that's in its tray and fits its grid. Its list of those has each of them once.
 - A puzzle that keeps these rules is never turned away.
@@ -39,7 +39,7 @@ The claims are in site/src/rules, app.stet and ledger.stet. "Answer" means any s
 **The repair**
 
 - The clue that a player builds is from the tray and fits the grid. Any such blank and place can be chosen.
-- A clue is accepted exactly when it leaves one answer. If it's refused, either the verdict names two different answers that survive it, or none survives.
+- A clue is accepted exactly when it leaves one answer. If it's refused, either the verdict names two different answers that survive it, or none survives. The answers that it picks as evidence are the first two that survive.
 - The numbers that explain why none survives are just those that the answers give there, in order and once each.
 - A repair's hint can be finished as a repair, and as a new one while there is one.
 
@@ -49,12 +49,12 @@ The claims are in site/src/rules, app.stet and ledger.stet. "Answer" means any s
 - A saved repair is kept exactly when it's in the tray, fits the grid and leaves one answer, and is kept once. So the count of found repairs is full exactly when they've all been found. Saved marks are kept as they are. The exception is work for another size of grid, which loses its marks and repairs.
 - A failed check, a failed repair and a hint each cost their own star and no other, and the last two are free once the job is mended. Loading saved work never gives back a lost star.
 - No handler takes away a finished survey, a repair or an earned star, or gives back a lost star, except by starting over. That needs a yes in a dialog.
+- Recording a job's work, or rubbing it out, changes no other job's.
 - A mark, a check, a hint or a repair is only recorded if the job's newest saved work is what this tab had read.
 
 ### Where the proofs stop
 
 - They're about calls that return, and don't rule out a panic or a search that never ends.
-- They share the code's definitions of when a clue's number is met, which is only tested, and of where a clue may stand, which is only proved to be on the grid.
 - They end at the values that the views are given. Nothing proves that a view passes a rule its own job's board and marks, or shows what comes back.
 - The claims on handlers rely on Stet's experimental model of a page. They cover what `ledger.change` records, and not its trip through the browser's storage. If two tabs save within a few milliseconds, one change can be lost.
 - Whether a walk-in is listed as unfinished trusts what's saved, since its board is only set on the bench.
@@ -63,7 +63,7 @@ The claims are in site/src/rules, app.stet and ledger.stet. "Answer" means any s
 
 - That all the orders open, that the setter finishes a walk-in, and that each board suits its grade.
 - That a deduction can be found for every forced square, and that only master boards need suppositions. This is tried on all the orders and 36 walk-ins, from empty, partly right and muddled grids.
-- That a clue may stand everywhere that it should, and that it fades or turns red whenever it should.
+- That a clue fades or turns red whenever it should.
 - How long a hint stays on the page.
 - All that the page draws and says, the rest of what its handlers do, and saving. No page test reaches the hint that gives no reason, since no known job needs it.
 

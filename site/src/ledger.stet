@@ -33,13 +33,24 @@ pub fn Ledger.work_on(self, job: Job) -> Work {
   @entry(job.id).fitted_to(job.puzzle)
 }
 
+spec fn spares_others(was: Ledger, now: Ledger, job: Job) -> Bool {
+  every id: Text { id == job.id or now.jobs.get(id) == was.jobs.get(id) }
+}
+
 fn Ledger.record(edit self, job: Job, seen: Work, done: Work) {
   // Nobody replaces work that they haven't seen.
   proved require @work_on(job) == seen
   claim @jobs.get(job.id) == done
-  claim every id, other in old @jobs { id == job.id or @jobs.get(id) == other }
+  claim spares_others(old self, self, job)
 
   @jobs[job.id] = done
+}
+
+fn Ledger.rub_out(edit self, job: Job) {
+  claim @entry(job.id) == Work {}
+  claim spares_others(old self, self, job)
+
+  @jobs[job.id] = Work {}
 }
 
 // A walk-in's board is too slow to set for a link, so this alone goes by work that isn't fitted.
@@ -62,4 +73,4 @@ pub fn change(job: Job, make_change: pure fn(edit Work)) -> Bool {
   })
 }
 
-pub fn start_over(job: Job) { @saved.change(ledger => ledger.jobs[job.id] = Work {}) }
+pub fn start_over(job: Job) { @saved.change(ledger => ledger.rub_out(job)) }

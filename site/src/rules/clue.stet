@@ -29,6 +29,16 @@ pub fn Place.fits(self, side: Side) -> Bool {
   claim if result { @row < side and @column < side }
   claim if result and @kind == :corner { @row + 1 < side and @column + 1 < side }
 
+  // Each row and column has one place, and the other kinds may stand wherever they're on the grid.
+  claim if @row < side and @column < side {
+    result == match @kind {
+      :row => @column == 0
+      :column => @row == 0
+      :corner => @row + 1 < side and @column + 1 < side
+      else => true
+    }
+  }
+
   match @kind {
     :row => @row < side and @column == 0
     :column => @row == 0 and @column < side
@@ -96,6 +106,15 @@ pub fn Place.tally(self, side: Side, shading: [Bool]) -> Int {
 
 pub fn Clue.holds(self, side: Side, shading: [Bool]) -> Bool {
   @place.tally(side, shading) == @count
+}
+
+// Every claim about answers rests on `holds`, so this pins it to what the page tells the player.
+pub proof fn holds_when_exact(printed: Clue, side: Side, shading: [Bool]) {
+  spec shaded = range_list(0, side * side).count(square => {
+    counts(printed.place, square / side, square % side) and shading.get(square) == true
+  })
+
+  claim printed.holds(side, shading) == (shaded == printed.count)
 }
 
 // Everywhere that a clue of this kind can stand, in reading order.

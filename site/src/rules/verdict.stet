@@ -60,6 +60,9 @@ pub fn judge(puzzle: Board, extra: Clue) -> Verdict {
   // A clue that a player can build is listed if it's accepted, so it's kept when it's saved.
   claim if is_offered(puzzle, extra.place) and result is :mended(_) { puzzle.repairs.has(extra) }
 
+  // The evidence is the first two survivors, or as many as there are.
+  claim result.witnesses() == survivors(puzzle, extra).first_items(2)
+
   match survivors(puzzle, extra) {
     [] => :impossible
     [only] => :mended(only)

@@ -20,6 +20,9 @@ Work is Json
 pub type Stage = survey | repair | mended
 
 pub fn Work.stage(self) -> Stage {
+  // The answers stay hidden until the survey has passed.
+  claim (result == :survey) == not @is_surveyed
+
   if not @is_surveyed { :survey } else if @repairs.is_empty() { :repair } else { :mended }
 }
 
