@@ -54,7 +54,7 @@ The claims are in site/src/rules, app.stet and ledger.stet. "Answer" means any s
 
 ### Where the proofs stop
 
-- They're about calls that return, and don't rule out a panic or a search that never ends.
+- Solving a board, finding a hint for a survey, judging a clue and fitting saved work are proved to end, and the last two never to panic. The other claims are about calls that return. The setter tries random boards until one suits, and isn't proved to end.
 - They end at the values that the views are given. Nothing proves that a view passes a rule its own job's board and marks, or shows what comes back.
 - The claims on handlers rely on Stet's experimental model of a page. They cover what `ledger.change` records, and not its trip through the browser's storage. If two tabs save within a few milliseconds, one change can be lost.
 - Whether a walk-in is listed as unfinished trusts what's saved, since its board is only set on the bench.

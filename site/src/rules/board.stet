@@ -46,6 +46,7 @@ pub spec fn is_offered(puzzle: Board, place: Place) -> Bool {
 pub type Unfit = clue_off_grid | too_few_answers | too_many_answers | beyond_repair
 
 pub fn Board.new(side: Side, take clues: List<Clue>, take tray: List<Kind>) -> Board {
+  claim terminates
   claim if succeeds {
     result.side == side and result.clues == clues and result.tray == tray
   }

@@ -234,6 +234,8 @@ fn try_both_ways(quotas: [Quota], marks: [Mark], square: Size, length: Size) -> 
 // can be found.
 fn refute(quotas: [Quota], marks: [Mark], chain: [Size], length: Size) -> Reason? {
   proved require every quota in quotas { is_on_grid(quota, marks.size) }
+  proved require chain.size <= length
+  decreases length - chain.size
   claim if result is not none {
     every shading: Shading {
       not (meets_all(quotas, marks.size, shading) and bears_out(shading, marks))

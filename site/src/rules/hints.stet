@@ -34,6 +34,7 @@ pub spec fn awaits(puzzle: Board, marks: [Mark], square: Size, mark: Mark) -> Bo
 
 // Gives none if every mark is right. A mistake comes first, since no reasoning from it is sound.
 pub fn hint_for(puzzle: Board, marks: [Mark]) -> Hint? {
+  claim terminates
   claim if result is some(hint) { is_true(hint, puzzle, marks) and hint.squares().size >= 1 }
   claim (result is none) == (marks == right_marks(puzzle))
   claim (result is some(:mistake(_, _))) == not are_right_so_far(puzzle, marks)

@@ -31,6 +31,7 @@ pub fn solve(quotas: [Quota], size: Size, limit: Size) -> List<Shading> {
 
 // The answers that agree with `partial`, in which a square that's still open is none.
 fn completions(quotas: [Quota], limit: Size, partial: [Bool?]) -> List<Shading> {
+  decreases partial.count(choice => choice is none)
   claim every answer in result {
     meets_all(quotas, partial.size, answer) and agrees(answer, partial)
   }

@@ -30,6 +30,8 @@ pub fn survivors(puzzle: Board, extra: Clue) -> List<Size> {
 
 // These claims are about every shading of the grid, and not only those on the board's list.
 pub fn judge(puzzle: Board, extra: Clue) -> Verdict {
+  claim terminates
+  claim never panics
   claim if result is :mended(survivor) {
     survivor < puzzle.answers.size and every shading: Shading {
       survives(puzzle, extra, shading) == (shading == puzzle.answers[survivor])

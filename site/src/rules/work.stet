@@ -46,6 +46,8 @@ pub proof fn full_count_has_every_repair(found: [Clue], puzzle: Board) {
 // Saved work may have been edited, or be for a board that has since changed. This keeps only what's
 // true of the board on the bench.
 pub fn Work.fitted_to(self, puzzle: Board) -> Work {
+  claim terminates
+  claim never panics
   claim result.marks.size == puzzle.side * puzzle.side
   claim if result.is_surveyed { result.marks == right_marks(puzzle) }
   claim every extra in result.repairs { judge(puzzle, extra) is :mended(_) }
