@@ -15,6 +15,14 @@ It's written in Stet, whose pages are experimental. It has only been tried in Ch
     stet test           # some tests need Chromium
     stet release        # writes the site to site/dist, which works from any folder
 
+## Questions for the owner
+
+- Is it enough to keep work in the browser's local storage? If two tabs save within a few milliseconds, one change can be lost, and a browser that's killed can lose its last minute. `storage.records` would outlast a crash and keep jobs apart, but everyone's saved work would have to be moved.
+- Should Wipe ask first? It can be undone, but only until the player reloads or leaves the job.
+- If an order's board is ever changed, should its stamp stay? Today the job has to be done again, unless the old marks and repair are still right. Work for another size of grid is dropped.
+- Should a clue's outline show while a hint is open? Today only the hint's own outlines do, so those in a supposition's chain can't be seen until it goes.
+- Should the player's clue be smaller? On a flagged square it can cover some of the sheets' letters, though the rack still shows every answer.
+
 ## The rules that it keeps
 
 ### Proved
@@ -47,7 +55,7 @@ The claims are in site/src/rules, app.stet and ledger.stet. "Answer" means any s
 
 - Saved work gets a job past the survey exactly when it had passed and its marks are right.
 - A saved repair is kept exactly when it's in the tray, fits the grid and leaves one answer, and is kept once. So the count of found repairs is full exactly when they've all been found. Saved marks are kept as they are. The exception is work for another size of grid, which loses its marks and repairs.
-- A failed check, a failed repair and a hint each cost their own star and no other, and the last two are free once the job is mended. Loading saved work never gives back a lost star.
+- A failed check, a failed repair and a hint each cost their own star and no other, and the last two are free once the job is mended. Loading saved work that can be read never gives back a lost star.
 - No handler takes away a finished survey, a repair or an earned star, or gives back a lost star, except by starting over. That needs a yes in a dialog.
 - Recording a job's work, or rubbing it out, changes no other job's.
 - A mark, a check, a hint or a repair is only recorded if the job's newest saved work is what this tab had read.
@@ -55,17 +63,17 @@ The claims are in site/src/rules, app.stet and ledger.stet. "Answer" means any s
 ### Where the proofs stop
 
 - Solving a board, finding a hint for a survey, judging a clue and fitting saved work are proved to end, and the last two never to panic. The other claims are about calls that return. The setter tries random boards until one suits, and isn't proved to end.
-- They end at the values that the views are given. Nothing proves that a view passes a rule its own job's board and marks, or shows what comes back.
-- The claims on handlers rely on Stet's experimental model of a page. They cover what `ledger.change` records, and not its trip through the browser's storage. If two tabs save within a few milliseconds, one change can be lost.
+- They end at the values that the views are given. Nothing proves that a view calls a rule, passes it its own job's board and marks, or shows what comes back. So it's only tested that each hint and miss on the page is charged, and that what a tab had read is what it was showing.
+- The claims on handlers rely on Stet's experimental model of a page. They cover what `ledger.change` records, and not its trip through the browser's storage.
 - Whether a walk-in is listed as unfinished trusts what's saved, since its board is only set on the bench.
 
 ### Only tested
 
-- That all the orders open, that the setter finishes a walk-in, and that each board suits its grade.
+- That the setter finishes a walk-in, and that each board suits its grade.
 - That a deduction can be found for every forced square, and that only master boards need suppositions. This is tried on all the orders and 36 walk-ins, from empty, partly right and muddled grids.
 - That a clue fades or turns red whenever it should.
 - How long a hint stays on the page.
-- All that the page draws and says, the rest of what its handlers do, and saving. No page test reaches the hint that gives no reason, since no known job needs it.
+- All that the page draws and says, the rest of what its handlers do, saving, and reading a damaged ledger. No page test reaches the hint that gives no reason, since no known job needs it.
 
 ## Decided here
 
