@@ -15,14 +15,6 @@ It's written in Stet, whose pages are experimental. It has only been tried in Ch
     stet test           # some tests need Chromium
     stet release        # writes the site to site/dist, which works from any folder
 
-## Questions for the owner
-
-- Is it enough to keep work in the browser's local storage? If two tabs save within a few milliseconds, one change can be lost, and a browser that's killed can lose its last minute. `storage.records` would outlast a crash and keep jobs apart, but everyone's saved work would have to be moved.
-- Should Wipe ask first? It can be undone, but only until the player reloads or leaves the job.
-- If an order's board is ever changed, should its stamp stay? Today the job has to be done again, unless the old marks and repair are still right. Work for another size of grid is dropped.
-- Should a clue's outline show while a hint is open? Today only the hint's own outlines do, so those in a supposition's chain can't be seen until it goes.
-- Should the player's clue be smaller? On a flagged square it can cover some of the sheets' letters, though the rack still shows every answer.
-
 ## The rules that it keeps
 
 ### Proved
@@ -86,6 +78,16 @@ The claims are in site/src/rules, app.stet and ledger.stet. "Answer" means any s
 - If a tab has missed another's change to its job, its next press only brings it up to date.
 - A drag only changes squares that are like the one where it began.
 - The page looks the same in light and dark mode.
+- Work is kept in the browser's local storage, which is enough. If two tabs save within a few milliseconds, one change can be lost, and a browser that's killed can lose its last minute.
+- Wipe doesn't ask first, since Undo is beside it. It can only be undone until the player reloads or leaves the job, or another tab changes that job.
+- If an order's board changes, its stamp stays only if the saved marks and repair are still right. Otherwise the job has to be done again. Work for another size of grid is dropped.
+
+**Seeing what a clue counts**
+
+- Pointing at a printed clue outlines its squares, and so does N, whether or not a hint is open. So does pointing at, tapping or focusing a clue's picture in a hint's words. The latest of these wins.
+- Meanwhile the hint's own outlines give way, and its words, rings and clue colors stay. They come back when the pointer or the focus leaves, when N has gone past the last clue, or on a tap elsewhere in the words. A new hint always opens with its own outlines.
+- Looking at a clue in those ways never changes a mark, closes the hint or costs a star. A tap on one of the grid's squares still marks it.
+- The squares shown for a clue are exactly those that it counts.
 
 ## The code
 
