@@ -73,12 +73,14 @@ pub fn enter_marks(tab: BrowserTab, marks: Str) {
 // Its only repairs are on the corner in rows 2–3 and columns 1–2, which counts 2, 3, 1 and 2.
 pub const cracker_marks = "?##. ?.## #?.? .?.?"
 
-pub fn open_cracker_repair() -> BrowserTab {
-  tab = open_job("6")
-  enter_marks(tab, cracker_marks)
+pub fn open_repair(id: Str, marks: Str) -> BrowserTab {
+  tab = open_job(id)
+  enter_marks(tab, marks)
   tab.click("Check my marks")
   tab
 }
+
+pub fn open_cracker_repair() -> BrowserTab { open_repair("6", cracker_marks) }
 
 pub fn sheets_on_table(tab: BrowserTab) -> Text {
   tab.texts(css(".lettering:not(.lifted) .tab")).join("")
@@ -88,4 +90,42 @@ pub fn try_corner(tab: BrowserTab, count: Int) {
   for step in ["Corner", "Place at rows 2–3, columns 1–2", "Number {count}", "Test the repair"] {
     tab.click(step)
   }
+}
+
+// The middle of each straight line in a path that has only M, h, v and q.
+fn middles_of_lines(path: Str) -> List<(Int, Int)> {
+  var spaced: Text = path.replace("-", " -")
+  for command in ["M", "h", "v", "q"] { spaced = spaced.replace(command, ";{command} ") }
+
+  var x = 0, y = 0, middles = List<(Int, Int)>()
+  for part in spaced.split(';').list()[1..] {
+    numbers = part[1..].words().list().map(word => word.to_int() else panic("can't read {part}"))
+    (right, down) = match (part[0], numbers[..]) {
+      ('M', [to_x, to_y]) => (to_x - x, to_y - y)
+      ('h', [length]) => (length, 0)
+      ('v', [length]) => (0, length)
+      ('q', [_, _, end_x, end_y]) => (end_x, end_y)
+      else => panic("can't read {part}")
+    }
+
+    if part[0] is 'h' | 'v' { middles.push((x + right / 2, y + down / 2)) }
+    (x, y) = (x + right, y + down)
+  }
+
+  middles
+}
+
+// The squares that have `at_least` of a clue's lines in them or along their sides. A line between
+// two squares is seen as part of both.
+pub fn lined_squares(tab: BrowserTab, within: Str, side: Int, at_least: Int = 1) -> List<Int> {
+  middles = middles_of_lines(tab.attribute(css("{within} .edge"), "d") else panic("no path"))
+  List.filled_by(side * side, number => Int(number)).filter(number => {
+    (left, top) = (number % side * 100, number / side * 100)
+    middles.count(((x, y)) => left <= x <= left + 100 and top <= y <= top + 100) >= at_least
+  })
+}
+
+// Numbers squares that are given by row and column, counting from 1 as a player does.
+pub fn numbered(side: Int, squares: [(Int, Int)]) -> List<Int> {
+  squares.map(((row, column)) => (row - 1) * side + column - 1)
 }
