@@ -1,5 +1,5 @@
 import test_tabs { css, wait }
-import ../player { drawn_area, drawn_marks, open_job, square }
+import ../player { drawn_area, drawn_marks, lined_squares, open_job, square }
 import ../rules/jobs
 
 with test_tabs
@@ -106,6 +106,9 @@ test "from any square, the keys outline each clue that counts it, and then none"
     for area in areas.filter(it => it.has(number)) {
       tab.press_in(square(number), "n")
       expect drawn_area(tab, ".pad .wash", side: 6) == area
+
+      // No other square is so fenced in that it looks counted.
+      expect lined_squares(tab, ".pad", 6, at_least: 3).all(fenced => area.has(fenced))
     }
 
     tab.press_in(square(number), "n")
