@@ -18,9 +18,6 @@
 /* One sheet needs no letters. */
 .single :global(.signature) { opacity: 0; transition: opacity 0.6s }
 
-/* A wash of color would pass for one more sheet. */
-.light-table :global(.wash) { opacity: 0 }
-
 .spot {
   position: absolute;
   height: auto;

@@ -1,6 +1,6 @@
 // The puzzle under its pile of transparencies, with a spot wherever the chosen blank can go.
 import ../drawing/badge { Badge }
-import ../drawing/grid { Drawing, Lines, PrintedClue, Region }
+import ../drawing/grid { Drawing, Frames, Lines, PrintedClue }
 import ../drawing/layout { margin }
 import ../drawing/sheets { CommonInk, Stack }
 import ../rules/board { Board }
@@ -28,7 +28,7 @@ pub view LightTable(
         <Stack puzzle={puzzle} shown={shown}/>
       </g>
       if (@pointed else extra.place()) is some(place) {
-        <Region side={side} place={place} color={:red}/>
+        <Frames side={side} place={place}/>
       }
       for i, printed in puzzle.clues key i {
         <g class="old" class.elbowed={extra.place()?.shares_spot(printed.place) == true}>

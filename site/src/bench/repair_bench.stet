@@ -103,6 +103,7 @@ pub view RepairBench(job: Job) {
         if @outcome is none {
           <p class="aside footnote">
             "Each answer is a tinted sheet, with its letter on the flagged squares that it shades. "
+            "Red frames and dots show what your clue counts. "
             "Pick sheets under the table to see them by themselves."
           </p>
         }

@@ -1,6 +1,7 @@
 import test_tabs { css, wait }
 import ../player {
-  drawn_area, enter_marks, open_cracker_repair, open_job, sheets_on_table, try_corner,
+  drawn_area, enter_marks, lined_squares, open_cracker_repair, open_job, sheets_on_table,
+  try_corner,
 }
 
 with test_tabs
@@ -49,8 +50,8 @@ test "a blank is chosen, placed and numbered, and every sheet shows what it woul
   tab.click("Number 2")
   expect tab.texts(css(".new")) == ["2"]
   expect tab.attribute(css(".new"), "transform") == "translate(100 200)"
-  expect drawn_area(tab, ".light-table .wash") == [4, 5, 8, 9]
-  expect drawn_area(tab, ".rack [data-sheet=C] .wash") == [4, 5, 8, 9]
+  expect lined_squares(tab, ".light-table", 4) == [4, 5, 8, 9]
+  expect lined_squares(tab, ".rack svg[data-sheet=C]", 4) == [4, 5, 8, 9]
 }
 
 test "a clue that's moved keeps its number if it can, and another blank starts afresh" {
@@ -69,7 +70,7 @@ test "a clue that's moved keeps its number if it can, and another blank starts a
   tab.click("Place at row 1, column 1")
   expect tab.texts(css(".new")) == ["?"]
   tab.click("Column")
-  expect tab.count(css(".new, .punches, .wash")) == 0
+  expect tab.count(css(".new, .punches, .edge")) == 0
 }
 
 test "a clue can be placed by the keys, even where one is printed already" {

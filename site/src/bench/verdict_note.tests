@@ -1,5 +1,5 @@
 import test_tabs { css }
-import ../player { drawn_area, open_cracker_repair, sheets_on_table, try_corner }
+import ../player { drawn_area, lined_squares, open_cracker_repair, sheets_on_table, try_corner }
 
 with test_tabs
 
@@ -13,6 +13,7 @@ test "a clue that leaves two answers shows them both" {
   expect sheets_on_table(tab) == "AD"
   expect drawn_area(tab, ".verdict figure:nth-child(1) .own") == [4, 11, 13]
   expect drawn_area(tab, ".verdict figure:nth-child(2) .own") == [0, 9, 15]
+  expect lined_squares(tab, ".verdict figure:nth-child(2)", 4) == [4, 5, 8, 9]
   expect tab.texts(css(".rack .caption")) == ["A has 2", "B has 3", "C has 1", "D has 2"]
   expect tab.texts(css(".ruled-out .caption")) == ["B has 3", "C has 1"]
 }

@@ -14,12 +14,14 @@
 
 [data-color="blue"] { --highlight: var(--blue) }
 [data-color="violet"] { --highlight: var(--violet) }
-[data-color="red"] { --highlight: var(--red) }
+.frames { --highlight: var(--red); --region-width: 5px }
+.dots { --highlight: var(--red); --region-width: 36px }
 
 .wash { fill: var(--highlight); opacity: 0.12 }
 .halo, .edge { fill: none; stroke-linecap: round }
 .halo { stroke: #fff; stroke-width: calc(var(--region-width, 6px) * 1.7) }
 .edge { stroke: var(--highlight); stroke-width: var(--region-width, 6px) }
+.dots .halo { stroke-width: 54px }
 
 /* The second outline is dashed, so that the first shows through wherever they run together. */
 [data-color="violet"] .halo { display: none }

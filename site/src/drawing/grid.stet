@@ -15,18 +15,39 @@ pub view Lines(side: Side) {
   <rect class="frame" width={side * cell} height={side * cell}/>
 }
 
-pub type Highlight = blue | violet | red
+pub type Highlight = blue | violet
 
-// Outlines the squares that a clue counts.
+// Outlines the squares that a clue counts, in the survey.
 pub view Region(side: Side, place: Place, color: Highlight) {
   squares = place.squares(side)
-  outline = layout.outline_path(side, squares)
+
+  // A line round the outside of a Bishop's squares would also fence in those between them.
+  outline = if place.kind == :bishop {
+    layout.frames_path(side, squares)
+  } else {
+    layout.outline_path(side, squares)
+  }
 
   <g class="region" data-color={color.name}>
     <path class="wash" d={layout.area_path(side, squares)}/>
-    <path class="halo" d={outline}/>
-    <path class="edge" d={outline}/>
+    <Edge path={outline}/>
   </g>
+}
+
+// Frames each square that the player's clue counts. A wash would pass for one more sheet.
+pub view Frames(side: Side, place: Place) {
+  <g class="frames"><Edge path={layout.frames_path(side, place.squares(side))}/></g>
+}
+
+// The same for a small sheet, where frames would run together and hide the shading.
+pub view Dots(side: Side, place: Place) {
+  <g class="dots"><Edge path={layout.dots_path(side, place.squares(side))}/></g>
+}
+
+// The halo lets a line show on any square.
+view Edge(path: Str) {
+  <path class="halo" d={path}/>
+  <path class="edge" d={path}/>
 }
 
 pub view PrintedClue(printed: Clue, standing: Standing = :open, color: Highlight? = none) {

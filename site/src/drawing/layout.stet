@@ -90,6 +90,19 @@ pub fn outline_path(side: Side, squares: [Size]) -> Text {
   path
 }
 
+// An SVG path with a rounded frame inside each square, so that no line is shared with a neighbor.
+pub fn frames_path(side: Side, squares: [Size]) -> Text {
+  squares
+    .map(square => top_left(side, square))
+    .map(at => "M{at.x + 24} {at.y + 8}h52q16 0 16 16v52q0 16-16 16h-52q-16 0-16-16v-52q0-16 16-16")
+    .join("")
+}
+
+// An SVG path with a point in the middle of each square, which a round pen draws as a dot.
+pub fn dots_path(side: Side, squares: [Size]) -> Text {
+  squares.map(square => middle(side, square)).map(at => "M{at.x} {at.y}h0").join("")
+}
+
 pub fn is_on_badge(point: Point, place: Place) -> Bool {
   center = center_of(place)
   reach = if place.kind is :row | :column { cell / 3 } else { cell / 4 }

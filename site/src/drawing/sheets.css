@@ -35,6 +35,5 @@
 .lettering text { fill: #fff; font: 700 16px var(--font-sans); text-anchor: middle }
 .tab text { font-size: 26px }
 
-.thumbnail { --region-width: 16px; display: block; width: 100%; height: auto }
-.thumbnail :global(.wash) { opacity: 0 }
+.thumbnail { display: block; width: 100%; height: auto }
 .own { fill: var(--deep-tint) }

@@ -3,7 +3,7 @@ import ../rules/board { Board }
 import ../rules/clue { Place, all_squares }
 import ../rules/survey
 import ../wording { letter }
-import ./grid { Lines, Region }
+import ./grid { Dots, Lines }
 import ./layout { cell }
 
 // The squares that every answer shades.
@@ -88,7 +88,7 @@ pub view Thumbnail(puzzle: Board, answer: Size, place: Place?) {
     <path class="own" d={layout.area_path(puzzle.side, own)}/>
     <Lines side={puzzle.side}/>
     if place is some(counted) {
-      <Region side={puzzle.side} place={counted} color={:red}/>
+      <Dots side={puzzle.side} place={counted}/>
     }
   </svg>
 }
