@@ -1,4 +1,4 @@
-import test_tabs { css }
+import test_tabs { BoundingBox, BrowserTab, css }
 import ../player { cracker_marks, lined_squares, numbered, open_repair, sheets_on_table }
 import ../rules/clue
 import ../rules/jobs
@@ -38,4 +38,79 @@ test "wherever a blank is held, the red is on just the squares that it counts" {
       expect lined_squares(tab, ".rack svg[data-sheet={sheet}]", puzzle.side) == counted
     }
   }
+}
+
+// A square with rounded corners, which may be as round as a disc.
+data Shape { x: F64, y: F64, half_width: F64, half_height: F64, radius: F64 }
+
+fn shape_in(box: BoundingBox, is_round: Bool) -> Shape {
+  (half_width, half_height) = (box.width / 2.0, box.height / 2.0)
+  radius = if is_round { half_width } else { 0.0 }
+  Shape { x: box.x + half_width, y: box.y + half_height, half_width, half_height, radius }
+}
+
+fn Shape.overlaps(self, other: Shape) -> Bool {
+  radii = @radius + other.radius
+  across = (@x - other.x).abs() - @half_width - other.half_width + radii
+  down = (@y - other.y).abs() - @half_height - other.half_height + radii
+  if across < 0.0 or down < 0.0 { return max(across, down) < radii }
+  across * across + down * down < radii * radii
+}
+
+fn shapes(tab: BrowserTab, selector: Str, is_round: Bool) -> List<Shape> {
+  if tab.count(css(selector)) == 0 { return [] }
+  tab.bounding_boxes(css(selector)).map(box => shape_in(box, is_round))
+}
+
+// How many of the table's letters and clues run into another, as the browser lays them out.
+fn collisions(tab: BrowserTab) -> Int {
+  // Only a Corner's badge has an arc. Each of the others is given its whole box.
+  drawn = shapes(tab, ".signature circle, .light-table .clue-badge [d*=a]", is_round: true)
+    + shapes(tab, ".tab path, .light-table .clue-badge path:not([d*=a])", is_round: false)
+  drawn.count(shape => drawn.count(other => shape.overlaps(other)) > 1)
+}
+
+// The letters on a square of order 16. Its row and column count from 1.
+fn letters_on(tab: BrowserTab, row: Int, column: Int) -> Text {
+  spot = shape_in(tab.bounding_box("Place at row {row}, column {column}"), is_round: false)
+  "ABCDEFGH".chars.list()
+    .map(name => "{name}")
+    .filter(name => {
+      shapes(tab, "[data-sheet={name}] .signature text", is_round: false).any(letter => {
+        spot.overlaps(Shape { ..letter, half_width: 0.0, half_height: 0.0 })
+      })
+    })
+    .join("")
+}
+
+// Nothing slides, so that each thing can be measured at once.
+fn open_still(id: Str, marks: Str, width: Int) -> BrowserTab {
+  tab = open_repair(id, marks)
+  tab.set_reduced_motion(true)
+  tab.resize(width, 800)
+  tab
+}
+
+test "a clue that's placed on a printed one leaves both of them and every letter readable" {
+  set_time_limit(120s)
+  tab = open_still("16", professor_marks, each(1280, 390))
+  for step in ["Bishop", "Place at row 5, column 1", "Number 4"] { tab.click(step) }
+  expect letters_on(tab, 5, 1) == "ABCDFG" and letters_on(tab, 1, 5) == "CDEFGH"
+  expect tab.texts(css(".new, .elbowed")) == ["3", "4"]
+  expect collisions(tab) == 0
+  tab.click("Test the repair")
+  expect tab.is_visible("8 answers still stand.")
+}
+
+test "so does a clue that's only held there" {
+  set_time_limit(120s)
+  tab = open_still("16", professor_marks, each(1280, 390))
+  tab.click("Block")
+  tab.hover("Place at row 4, column 2")
+  expect letters_on(tab, 4, 2) == "ABCEFH"
+  expect collisions(tab) == 0
+  expect tab.texts(css(".hovering, .elbowed")) == ["7", "?"]
+  tab.click("Place at row 4, column 2")
+  expect tab.texts(css(".new, .elbowed")) == ["7", "?"]
+  expect collisions(tab) == 0
 }
