@@ -35,7 +35,7 @@ pub fn drawn_marks(tab: BrowserTab, within: Str = ".pad", side: Int = 4) -> Text
   text
 }
 
-table symbol_of(mark: Str) -> Str {
+pub table symbol_of(mark: Str) -> Str {
   "shaded" => "#"
   "clear"  => "."
   "either" => "?"

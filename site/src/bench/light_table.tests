@@ -1,7 +1,8 @@
 import test_tabs { BoundingBox, BrowserTab, css }
-import ../player { cracker_marks, lined_squares, numbered, open_repair, sheets_on_table }
+import ../player { cracker_marks, lined_squares, numbered, open_repair, sheets_on_table, symbol_of }
 import ../rules/clue
 import ../rules/jobs
+import ../rules/survey
 import ../wording
 
 with test_tabs
@@ -113,4 +114,36 @@ test "so does a clue that's only held there" {
   tab.click("Place at row 4, column 2")
   expect tab.texts(css(".new, .elbowed")) == ["7", "?"]
   expect collisions(tab) == 0
+}
+
+// Between them, these trays put every kind of blank on a printed clue.
+test "wherever a clue is placed and the next is held, no letter or clue runs into another" {
+  set_time_limit(240s)
+  id = each("1", "13", "16")
+  puzzle = jobs.find(id)?.puzzle else panic("no such order")
+  marks = survey.right_marks(puzzle).map(mark => "{symbol_of(mark.name)}").join("")
+  tab = open_still(id, marks, 390)
+  for kind in puzzle.tray {
+    tab.click(kind.title)
+    for place in clue.places(kind, puzzle.side) {
+      spot = "Place at {wording.place_name(place)}"
+      tab.hover(spot)
+      expect collisions(tab) == 0
+
+      // No room is made by shrinking a number or a letter until it can't be read.
+      expect tab.bounding_boxes(css(".light-table text")).all(box => box.height >= 8.0)
+      tab.click(spot)
+    }
+
+    expect collisions(tab) == 0
+  }
+}
+
+// That takes in the red frames, the dotted spots, the focus ring and whatever is added later.
+test "nothing on the table is drawn after the letters" {
+  tab = open_repair("16", professor_marks)
+  for step in ["Bishop", "Place at row 5, column 1"] { tab.click(step) }
+  tab.focus("Place at row 1, column 5")
+  expect tab.count(css(".light-table .lettering")) == 8
+  expect tab.count(css(".light-table :is(.lettering, :has(.lettering)) ~ :not(.lettering)")) == 0
 }
