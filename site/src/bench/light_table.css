@@ -10,10 +10,19 @@
 
 @keyframes switch-on { from { filter: brightness(0.6) } }
 
-/* The printed clues have done their work, and shrink to leave room for the sheets' letters. One
-   also steps aside if the new clue wants its spot. */
-.old :global(.clue-badge) { scale: 0.68; transition: translate 0.2s, scale 0.2s }
-.old.elbowed :global(.clue-badge) { scale: 0.55; translate: 36px 0 }
+.seated :global(.clue-badge) {
+  translate: var(--right) var(--down);
+  scale: var(--size);
+  transition: translate 0.2s, scale 0.2s;
+}
+
+/* Two badges on one spot are small, so their numbers fill more of them. */
+.shared :global(.clue-badge text) { font-size: 34px; translate: 0 2px }
+
+/* The player's clue is small, so a glow picks it out from the red frames. */
+.seated :global(.extra) { filter: drop-shadow(0 0 3px var(--brass)) drop-shadow(0 0 3px var(--brass)) }
+
+.letters { position: absolute; inset: 0; pointer-events: none }
 
 /* One sheet needs no letters. */
 .single :global(.signature) { opacity: 0; transition: opacity 0.6s }
@@ -40,4 +49,6 @@
 }
 
 .hovering { opacity: 0.75 }
-.spot:focus-visible { outline: 3px solid var(--red); outline-offset: -8px }
+
+/* A red ring would be lost among the frames. */
+.spot:focus-visible { outline: 3px solid var(--blue); outline-offset: -3px }

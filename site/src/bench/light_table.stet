@@ -2,7 +2,8 @@
 import ../drawing/badge { Badge }
 import ../drawing/grid { Drawing, Frames, Lines, PrintedClue }
 import ../drawing/layout { margin }
-import ../drawing/sheets { CommonInk, Stack }
+import ../drawing/seating
+import ../drawing/sheets { CommonInk, Letters, Stack }
 import ../rules/board { Board }
 import ../rules/clue { Kind, Place, Side }
 import ../rules/draft { Draft }
@@ -31,21 +32,16 @@ pub view LightTable(
         <Frames side={side} place={place}/>
       }
       for i, printed in puzzle.clues key i {
-        <g class="old" class.elbowed={extra.place()?.shares_spot(printed.place) == true}>
+        is_shared = [@pointed, extra.place()].any(it => it?.shares_spot(printed.place) == true)
+        <Seated kind={printed.place.kind} is_extra={false} is_shared={is_shared}>
           <PrintedClue printed={printed}/>
-        </g>
+        </Seated>
       }
       if @pointed is some(place) and extra.place() != place {
-        at = layout.center_of(place)
-        <g class="hovering" transform="translate({at.x} {at.y})">
-          <Badge kind={place.kind} count={none} is_extra/>
-        </g>
+        <ExtraClue class="hovering" puzzle={puzzle} place={place} count={none}/>
       }
       if extra.place() is some(place) {
-        at = layout.center_of(place)
-        <g class="new" transform="translate({at.x} {at.y})">
-          <Badge kind={place.kind} count={extra.clue()?.count} is_extra/>
-        </g>
+        <ExtraClue class="new" puzzle={puzzle} place={place} count={extra.clue()?.count}/>
       }
     </Drawing>
     if not is_fixed and extra.kind() is some(kind) {
@@ -58,7 +54,37 @@ pub view LightTable(
         on.place={on.place(value)}
       />
     }
+    // This comes last, so that nothing can hide a letter.
+    <div class="letters" aria-hidden="true">
+      <Drawing side={side}><Letters puzzle={puzzle} shown={shown}/></Drawing>
+    </div>
   </div>
+}
+
+view ExtraClue(puzzle: Board, place: Place, count: Size?, ...g) {
+  at = layout.center_of(place)
+  is_shared = puzzle.clues.any(printed => place.shares_spot(printed.place))
+
+  <g transform="translate({at.x} {at.y})" ...>
+    <Seated kind={place.kind} is_extra is_shared={is_shared}>
+      <Badge kind={place.kind} count={count} is_extra/>
+    </Seated>
+  </g>
+}
+
+// Fits the badge that's in it between the letters.
+view Seated(kind: Kind, is_extra: Bool, is_shared: Bool, children: view()) {
+  seat = seating.seat(kind, is_extra, is_shared)
+
+  <g
+    class="seated"
+    class.shared={is_shared}
+    style.--right="{seat.right}px"
+    style.--down="{seat.down}px"
+    style.--size="{seat.percent}%"
+  >
+    children()
+  </g>
 }
 
 // A blank is placed by a click, or by letting go of one that was dragged from the tray.
@@ -82,7 +108,7 @@ view Spots(kind: Kind, side: Side, chosen: Place?, edit pointed: Place?, on.plac
       <button
         id="spot-{i}"
         class="plain spot"
-        class.beckoning={chosen is none}
+        class.beckoning={chosen is none and @pointed != place}
         aria-label="Place at {wording.place_name(place)}"
         aria-pressed={chosen == place}
         tabindex={if i == @cursor { 0 } else { -1 }}

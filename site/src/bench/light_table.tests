@@ -97,7 +97,7 @@ test "a clue that's placed on a printed one leaves both of them and every letter
   tab = open_still("16", professor_marks, each(1280, 390))
   for step in ["Bishop", "Place at row 5, column 1", "Number 4"] { tab.click(step) }
   expect letters_on(tab, 5, 1) == "ABCDFG" and letters_on(tab, 1, 5) == "CDEFGH"
-  expect tab.texts(css(".new, .elbowed")) == ["3", "4"]
+  expect tab.texts(css(".shared")) == ["3", "4"]
   expect collisions(tab) == 0
   tab.click("Test the repair")
   expect tab.is_visible("8 answers still stand.")
@@ -110,9 +110,9 @@ test "so does a clue that's only held there" {
   tab.hover("Place at row 4, column 2")
   expect letters_on(tab, 4, 2) == "ABCEFH"
   expect collisions(tab) == 0
-  expect tab.texts(css(".hovering, .elbowed")) == ["7", "?"]
+  expect tab.texts(css(".shared")) == ["7", "?"]
   tab.click("Place at row 4, column 2")
-  expect tab.texts(css(".new, .elbowed")) == ["7", "?"]
+  expect tab.texts(css(".shared")) == ["7", "?"]
   expect collisions(tab) == 0
 }
 

@@ -24,7 +24,7 @@ test "each answer is drawn as a transparency, and again in the rack" {
 
 test "a sheet signs its own squares, and names them for a screen reader" {
   tab = open_cracker_repair()
-  for position in ["76 124", "176 224", "376 324"] {
+  for position in ["61 112", "161 212", "361 312"] {
     expect tab.texts(css(".signature[transform='translate({position})']")) == ["B"]
   }
 
@@ -79,7 +79,7 @@ test "a clue can be placed by the keys, even where one is printed already" {
   tab.focus(css("#spot-0"))
   for key in ["down", "down", "down", "right", "enter"] { tab.press(key) }
   expect tab.attribute(css(".new"), "transform") == "translate(200 300)"
-  expect tab.name_of(css(".elbowed .printed")) == "corner clue 1 at rows 3–4, columns 2–3"
+  expect tab.name_of(css(".shared .printed")) == "corner clue 1 at rows 3–4, columns 2–3"
 }
 
 test "a blank can be dragged to its place, and one that's dropped elsewhere stays in hand" {

@@ -94,7 +94,7 @@ pub fn outline_path(side: Side, squares: [Size]) -> Text {
 pub fn frames_path(side: Side, squares: [Size]) -> Text {
   squares
     .map(square => top_left(side, square))
-    .map(at => "M{at.x + 24} {at.y + 8}h52q16 0 16 16v52q0 16-16 16h-52q-16 0-16-16v-52q0-16 16-16")
+    .map(at => "M{at.x + 36} {at.y + 8}h28q28 0 28 28v28q0 28-28 28h-28q-28 0-28-28v-28q0-28 28-28")
     .join("")
 }
 

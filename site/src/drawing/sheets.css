@@ -31,7 +31,7 @@
 }
 
 .lettering path, .lettering circle { fill: var(--deep-tint) }
-.lettering circle { stroke: #fff; stroke-width: 1.5 }
+.lettering circle { stroke: #fff }
 .lettering text { fill: #fff; font: 700 16px var(--font-sans); text-anchor: middle }
 .tab text { font-size: 26px }
 

@@ -5,6 +5,7 @@ import ../rules/survey
 import ../wording { letter }
 import ./grid { Dots, Lines }
 import ./layout { cell }
+import ./seating
 
 // The squares that every answer shades.
 fn common_squares(puzzle: Board) -> List<Size> {
@@ -36,27 +37,25 @@ pub view Stack(puzzle: Board, shown: [Size]) {
         <path d={layout.area_path(puzzle.side, own_squares(puzzle, answer))}/>
       </g>
     }
-    // The letters go over all the films, or the upper ones would dim the lower ones' letters.
-    for answer in puzzle.answer_numbers() {
-      <g
-        class="sheet lettering"
-        class.lifted={not shown.has(answer)}
-        data-sheet={letter(answer)}
-        style.--order={answer}
-      >
-        <Lettering puzzle={puzzle} answer={answer}/>
-      </g>
-    }
   </g>
 }
 
-// Each sheet signs its squares at its own point of the compass, so that no letter hides another.
-const signature_offsets = [
-  (-26, -26), (0, -36), (26, -26), (36, 0), (26, 26), (0, 36), (-26, 26), (-36, 0),
-]
+// The letters are apart from the films, so that they can be drawn over everything else.
+pub view Letters(puzzle: Board, shown: [Size]) {
+  for answer in puzzle.answer_numbers() {
+    <g
+      class="sheet lettering"
+      class.lifted={not shown.has(answer)}
+      data-sheet={letter(answer)}
+      style.--order={answer}
+    >
+      <Lettering puzzle={puzzle} answer={answer}/>
+    </g>
+  }
+}
 
 view Lettering(puzzle: Board, answer: Size) {
-  (right, down) = signature_offsets[answer * signature_offsets.size / puzzle.answers.size]
+  offset = seating.letter_offset(answer, puzzle.answers.size)
 
   <g class="tab" transform="translate({puzzle.side * cell + 12} {answer * 56})">
     <path d="M0 0h32q10 0 10 10v30q0 10-10 10H0z"/>
@@ -64,8 +63,8 @@ view Lettering(puzzle: Board, answer: Size) {
   </g>
   for square in own_squares(puzzle, answer) {
     at = layout.middle(puzzle.side, square)
-    <g class="signature" transform="translate({at.x + right} {at.y + down})">
-      <circle r="12"/>
+    <g class="signature" transform="translate({at.x + offset.x} {at.y + offset.y})">
+      <circle r={F64(seating.letter_radius) - 0.5} stroke-width="1"/>
       <text y="6">{letter(answer)}</text>
     </g>
   }
