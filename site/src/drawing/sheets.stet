@@ -55,15 +55,13 @@ pub view Letters(puzzle: Board, shown: [Size]) {
 }
 
 view Lettering(puzzle: Board, answer: Size) {
-  offset = seating.letter_offset(answer, puzzle.answers.size)
-
   <g class="tab" transform="translate({puzzle.side * cell + 12} {answer * 56})">
     <path d="M0 0h32q10 0 10 10v30q0 10-10 10H0z"/>
     <text x="21" y="34">{letter(answer)}</text>
   </g>
   for square in own_squares(puzzle, answer) {
-    at = layout.middle(puzzle.side, square)
-    <g class="signature" transform="translate({at.x + offset.x} {at.y + offset.y})">
+    at = seating.letter_at(puzzle.side, square, answer, puzzle.answers.size)
+    <g class="signature" transform="translate({at.x} {at.y})">
       <circle r={F64(seating.letter_radius) - 0.5} stroke-width="1"/>
       <text y="6">{letter(answer)}</text>
     </g>
