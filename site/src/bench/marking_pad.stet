@@ -3,11 +3,11 @@
 import ../drawing/layout { Point }
 import ../drawing/survey_drawing { SurveyDrawing }
 import ../rules/board { Board }
-import ../rules/clue { Clue }
 import ../rules/hints { Hint }
 import ../rules/survey { Mark }
 import ../wording
 import ./arrows
+import ./look { Look }
 
 // The marks of one drag share its number. A mark that's made by a key has none.
 pub data Marking { square: Size, mark: Mark, drag: Int? = none }
@@ -24,26 +24,39 @@ table mark_for_key(key: Str) -> Mark? {
   else                    => none
 }
 
-pub view MarkingPad(puzzle: Board, marks: [Mark], pen: Mark, hint: Hint?, on.mark: Marking) {
+pub view MarkingPad(
+  puzzle: Board,
+  marks: [Mark],
+  pen: Mark,
+  hint: Hint?,
+  edit looking: Look?,
+  on.mark: Marking,
+) {
   var stroke: Stroke? = none
   var drags = 0
   var cursor: Size = 0
-  var pointed: Clue? = none
 
   fn point_to(point: Point) {
-    @pointed = puzzle.clues.first_where(printed => layout.is_on_badge(point, printed.place))
+    @looking = puzzle.clues
+      .first_where(printed => layout.is_on_badge(point, printed.place))
+      .map(printed => Look { printed, way: :pointer })
   }
 
   // Goes through the clues that count this square, and then points to none.
   fn point_to_next(square: Size) {
     counting = puzzle.clues.filter(printed => printed.place.covers(puzzle.side, square))
-    next = counting.find_where(printed => @pointed == printed).map(at => at + 1) else 0
-    @pointed = counting.get(next)
+    next = counting.find_where(printed => @looking?.printed == printed).map(at => at + 1) else 0
+    @looking = counting.get(next).map(printed => Look { printed, way: :key })
   }
 
   fn arrive_at(square: Size) {
     @cursor = square
-    if @pointed?.place.covers(puzzle.side, square) == false { @pointed = none }
+    if @looking?.printed.place.covers(puzzle.side, square) == false { @looking = none }
+  }
+
+  // A hint has its outlines back when the focus leaves the grid. An arrow moves the cursor first.
+  fn leave(square: Size) {
+    if hint is not none and square == @cursor and @looking?.way == :key { @looking = none }
   }
 
   fn point_of(event: PointerEvent) -> Point {
@@ -77,9 +90,16 @@ pub view MarkingPad(puzzle: Board, marks: [Mark], pen: Mark, hint: Hint?, on.mar
     }
   }
 
+  // A finger's outline stays when it's lifted, but not in place of a hint that it's following.
+  fn release(event: PointerEvent) {
+    if event.touch and @stroke is not none and hint is not none { @looking = none }
+    @stroke = none
+  }
+
   fn type_key(square: Size, event: KeyEvent) {
     if event.ctrl or event.meta or event.alt { return }
     if arrows.step(event, square, puzzle.side, marks.size) is some(next) {
+      @cursor = next
       Window.focus("square-{next}")
     } else if event.key is "n" | "N" {
       point_to_next(square)
@@ -94,12 +114,12 @@ pub view MarkingPad(puzzle: Board, marks: [Mark], pen: Mark, hint: Hint?, on.mar
     class="pad paper"
     on.pointerdown={point_to(point_of(event))}
     on.pointermove={move(event)}
-    on.pointerleave={if not event.touch { @pointed = none }}
-    on.pointerup={@stroke = none}
+    on.pointerleave={if not event.touch { @looking = none }}
+    on.pointerup={release(event)}
     on.pointercancel={@stroke = none}
     on.contextmenu.prevent={}
   >
-    <SurveyDrawing puzzle={puzzle} marks={marks} pointed={@pointed} hint={hint}/>
+    <SurveyDrawing puzzle={puzzle} marks={marks} pointed={@looking?.printed} hint={hint}/>
     <div
       class="squares"
       role="group"
@@ -114,6 +134,7 @@ pub view MarkingPad(puzzle: Board, marks: [Mark], pen: Mark, hint: Hint?, on.mar
           aria-label="{wording.square_name(puzzle.side, square)}: {mark.meaning}"
           tabindex={if square == @cursor { 0 } else { -1 }}
           on.focus={arrive_at(square)}
+          on.blur={leave(square)}
           on.pointerdown={press(square, event)}
           on.keydown={type_key(square, event)}
           on.click={

@@ -13,6 +13,7 @@ import ../rules/work { Work }
 import ./check_note { CheckNote }
 import ./commands { Command, Pen }
 import ./hint_note { HintNote }
+import ./look { Look }
 import ./marking_pad { Marking, MarkingPad }
 import ./workbench { Workbench }
 
@@ -24,6 +25,7 @@ pub view SurveyBench(job: Job) {
   var history = undo.History<List<Mark>>.new()
   var latest_drag: Int? = none  // The drag that made the latest step, if one did.
   var remark = Remark.nothing
+  var looking: Look? = none
   var listener = shortcuts.Listener()
   var left_here = ledger.work_on(job)  // The work as this tab last left it.
   live work = ledger.work_on(job)
@@ -97,6 +99,7 @@ pub view SurveyBench(job: Job) {
   fn ask_for_hint() {
     if hints.hint_for(job.puzzle, @work.marks) is some(given) {
       @remark = :hint(given)
+      @looking = none
       change(it => it.take_help())
     } else {
       check()
@@ -113,6 +116,7 @@ pub view SurveyBench(job: Job) {
         marks={@work.marks}
         pen={@pen.mark}
         hint={@hint}
+        looking={edit @looking}
         on.mark={put(value)}
       />
       <Pens pen={edit @pen}/>

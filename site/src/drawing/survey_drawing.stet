@@ -16,11 +16,12 @@ pub view SurveyDrawing(puzzle: Board, marks: [Mark], pointed: Clue?, hint: Hint?
   <Drawing side={side} role="group" aria-label="Clues">
     <Marks side={side} marks={marks} clues={puzzle.clues}/>
     <Lines side={side}/>
-    if hint is some(shown) {
-      <HintOutlines puzzle={puzzle} hint={shown}/>
-    } else if pointed is some(printed) {
+    if pointed is some(printed) {
       <Region side={side} place={printed.place} color={:blue}/>
+    } else if hint is some(shown) {
+      <HintOutlines puzzle={puzzle} hint={shown}/>
     }
+    if hint is some(shown) { <Rings side={side} squares={shown.squares()}/> }
     for i, printed in puzzle.clues key i {
       standing = survey.standing(printed.place.squares(side), printed.count, marks)
       <PrintedClue printed={printed} standing={standing} color={color_of(i, hint)}/>
@@ -39,5 +40,4 @@ view HintOutlines(puzzle: Board, hint: Hint) {
   if helpers is [position] {
     <Region side={puzzle.side} place={puzzle.clues[position].place} color={:violet}/>
   }
-  <Rings side={puzzle.side} squares={hint.squares()}/>
 }

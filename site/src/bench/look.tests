@@ -1,0 +1,108 @@
+import test_tabs { BrowserTab, css, open_tab }
+import ../player { drawn_area, drawn_marks, numbered, open_job, square }
+
+with test_tabs
+
+// What three of order 18's clues count.
+const column_five = numbered(6, [(1, 5), (2, 5), (3, 5), (4, 5), (5, 5), (6, 5)])
+const block = numbered(6, [(3, 5), (3, 6), (4, 5), (4, 6), (5, 5), (5, 6)])
+const bishop = numbered(6, [(1, 2), (2, 3), (3, 4), (3, 6), (4, 5), (5, 4), (5, 6), (6, 3)])
+
+fn at(row: Int, column: Int) -> Text { square((row - 1) * 6 + column - 1) }
+
+// It supposes that (1,2) is shaded, fills in the Bishop and the Block, and breaks column 5.
+fn open_third_hint() -> BrowserTab {
+  tab = open_job("18")
+  for step in ["Hint", "Mark it for me", "Hint", "Mark it for me", "Hint"] { tab.click(step) }
+  tab
+}
+
+// This fails unless there's just one outline.
+fn outlined(tab: BrowserTab) -> List<Int> { drawn_area(tab, ".pad .wash", side: 6) }
+
+fn both_outlined(tab: BrowserTab) -> List<List<Int>> {
+  ["blue", "violet"].map(color => drawn_area(tab, "[data-color={color}] .wash", side: 6))
+}
+
+// What looking at a clue has to leave alone: the words, the ring, the colors and the saved work.
+fn all_but_outlines(tab: BrowserTab) -> (List<Text>, Int, Int, Text?) {
+  (
+    tab.texts(css(".hint p, .pad .printed[data-color=blue]")),
+    tab.count(css(".ring[cx='150'][cy='50']")),
+    tab.count(css(".pad .printed[data-color=violet]")),
+    tab.stored(:local, "repair-shop"),
+  )
+}
+
+test "a hint's outlines give way to a clue that's pointed at" {
+  tab = open_third_hint()
+  before = all_but_outlines(tab)
+  expect before.0.size == 2 and before.1 == 1 and before.2 == 2
+  expect outlined(tab) == column_five
+  tab.hover(at(4, 5))
+  expect outlined(tab) == bishop and all_but_outlines(tab) == before
+  tab.hover(each(at(4, 4), css("h1")))
+  expect outlined(tab) == column_five and all_but_outlines(tab) == before
+}
+
+test "N goes through a square's clues, and then back to the hint's outlines" {
+  tab = open_third_hint()
+  before = all_but_outlines(tab)
+  for area in [block, bishop, column_five, block] {
+    tab.press_in(at(3, 6), "n")
+    expect outlined(tab) == area and all_but_outlines(tab) == before
+  }
+}
+
+test "N's outline lasts while the focus is on the clue's squares" {
+  tab = open_third_hint()
+  tab.press_in(at(3, 6), "n")
+  for key in ["right", "down", "left", "up"] { tab.press(key) }
+  expect outlined(tab) == block
+  tab.press(each("up", "tab"))
+  expect outlined(tab) == column_five
+}
+
+test "both of a hint's outlines give way, and both come back" {
+  tab = open_job("6")
+  tab.click("Hint")
+  tab.press_in(square(0), "n")
+  expect drawn_area(tab, ".pad .wash") == [0, 4, 8, 12]
+  for _ in 0..2 { tab.press("n") }
+  expect drawn_area(tab, "[data-color=blue] .wash") == [7, 10, 11, 15]
+  expect drawn_area(tab, "[data-color=violet] .wash") == [10, 11, 14, 15]
+}
+
+// The first hint is about two clues.
+test "a new hint opens with only its own outlines" {
+  (tab, plain) = (open_job("18"), open_tab("/?job=18", browser: "another"))
+  tab.press_in(at(3, 6), "n")
+  tab.press("tab")
+  expect outlined(tab) == block
+  for either in [tab, plain] { either.press_in("Hint", "enter") }
+  expect both_outlined(tab) == both_outlined(plain)
+
+  // So does the same hint, if it's asked for again.
+  tab.hover(at(4, 5))
+  expect outlined(tab) == bishop
+  tab.press("enter")
+  expect both_outlined(tab) == both_outlined(plain)
+}
+
+// The hint clears row 2, and a Corner is printed at the top right of (2,2).
+test "a finger that follows a hint leaves its outlines, and one in the margin looks at a clue" {
+  tab = open_job("1")
+  tab.resize(390, 844)
+  tab.click("Hint")
+  tab.click("Clear")
+  tab.finger_down(square(5), 58.0, 8.0)
+  expect drawn_area(tab, ".pad .wash") == [1, 2, 5, 6]
+  tab.finger_up()
+  expect drawn_marks(tab) == "____ _.__ ____ ____" and tab.count(css(".hint")) == 1
+  expect drawn_area(tab, ".pad .wash") == [4, 5, 6, 7]
+
+  tab.press_in(square(0), "n")
+  tab.tap(css("[aria-label='column clue 1 at column 3']"))
+  expect drawn_area(tab, ".pad .wash") == [2, 6, 10, 14]
+  expect drawn_marks(tab) == "____ _.__ ____ ____" and tab.count(css(".hint")) == 1
+}
