@@ -86,7 +86,7 @@ The claims are in site/src/rules, app.stet and ledger.stet. "Answer" means any s
 
 - Pointing at a printed clue outlines its squares, and so does N, whether or not a hint is open. So does pointing at, tapping or focusing a clue's picture in a hint's words. The latest of these wins.
 - Meanwhile the hint's own outlines give way, and its words, rings and clue colors stay. They come back when the pointer or the focus leaves, when N has gone past the last clue, or on a tap elsewhere in the words. A new hint always opens with its own outlines.
-- Looking at a clue in those ways never changes a mark, closes the hint or costs a star. A tap on one of the grid's squares still marks it.
+- Looking at a clue in those ways never changes a mark, closes the hint or costs a star. A tap on one of the grid's squares still marks it, and if the hint outlasts that mark, its outlines are back once the finger lifts.
 - The squares shown for a clue are exactly those that it counts. The player's clue puts a red frame inside each on the light table, and a red dot on the small sheets. In the survey a clue has one outline and a wash, but a Bishop frames its squares one by one.
 - No clue or outline hides a sheet's letter, on any board, wherever the player's clue is placed or previewed. The letters stand along the top and bottom of a square, in reading order, and are drawn over everything else. A sheet by itself has none.
 - The player's clue is red and glows. On a printed clue's spot the two shrink and stand side by side, so that both shapes and both numbers can be read.

@@ -43,7 +43,7 @@ view Controls() {
   <h3>"Marking"</h3>
   <p>
     "Click or drag to use a pen, and do it again to rub out. A right-click clears. "
-    "Point at a clue to see its squares."
+    "Point at a clue to see its squares. In a hint's words, you can tap it too."
   </p>
   <p>
     "On the grid, the arrow keys move, " <kbd>"S"</kbd> " shades, " <kbd>"C"</kbd> " clears, "

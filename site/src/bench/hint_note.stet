@@ -1,11 +1,12 @@
 // Puts a hint into words. Each clue is shown in the color that it has on the grid.
-import ../drawing/grid { ClueIcon }
+import ../drawing/grid { ClueIcon, Highlight }
 import ../rules/board { Board }
 import ../rules/clue { Clue }
 import ../rules/deduction { Deduction }
 import ../rules/hints { Hint }
 import ../rules/survey { Slip }
 import ../wording
+import ./look { Look }
 
 table complaint(slip: Slip) -> Str {
   :reversed   => "is forced, but the other way."
@@ -13,16 +14,16 @@ table complaint(slip: Slip) -> Str {
   :overlooked => "is flagged, but it's the same in every answer."
 }
 
-pub view HintNote(puzzle: Board, hint: Hint, on.follow) {
+pub view HintNote(puzzle: Board, hint: Hint, edit looking: Look?, on.follow) {
   names = hint.squares().map(square => wording.square_name(puzzle.side, square)).join("; ")
 
-  <div class="slip hint">
+  <div class="slip hint" on.click={@looking = none}>
     <p>
       match hint {
         :mistake(_, slip) => "The ringed square {complaint(slip)}"
         :unexplained(_, mark) => "The ringed square is {mark.meaning} in every answer."
         :nothing_forced(_) => "That's as far as logic goes. Whatever is left can go either way."
-        :step(step) => <Reasoning clues={puzzle.clues} step={step}/>
+        :step(step) => <Reasoning clues={puzzle.clues} step={step} looking={edit @looking}/>
       }
     </p>
     <span class="sr-only">"Ringed: {names}."</span>
@@ -32,21 +33,21 @@ pub view HintNote(puzzle: Board, hint: Hint, on.follow) {
   </div>
 }
 
-view Reasoning(clues: [Clue], step: Deduction) {
+view Reasoning(clues: [Clue], step: Deduction, edit looking: Look?) {
   match step.reason {
     :satisfied(only) => {
-      <ClueIcon printed={clues[only]} color={:blue}/>
+      <Picture printed={clues[only]} color={:blue} looking={edit @looking}/>
       " needs no more shading, so what it has left is clear."
     }
     :starved(only) => {
-      <ClueIcon printed={clues[only]} color={:blue}/>
+      <Picture printed={clues[only]} color={:blue} looking={edit @looking}/>
       " can only reach its number if what it has left is shaded."
     }
     :overlap(needy, needed, limiter, allowed) => {
-      <ClueIcon printed={clues[needy]} color={:blue}/>
+      <Picture printed={clues[needy]} color={:blue} looking={edit @looking}/>
       " still needs {needed}, "
       if step.shaded.is_empty() { "all from squares that it shares with " } else { "but " }
-      <ClueIcon printed={clues[limiter]} color={:violet}/>
+      <Picture printed={clues[limiter]} color={:violet} looking={edit @looking}/>
       {overlap_ending(step, allowed)}
     }
     :dead_end(chain, broken) => {
@@ -58,13 +59,37 @@ view Reasoning(clues: [Clue], step: Deduction) {
       "Suppose the ringed square were {wrong}. Fill in "
       for i, link in chain key i {
         if i > 0 { ", then " }
-        <ClueIcon printed={clues[link]} color={:violet}/>
+        <Picture printed={clues[link]} color={:violet} looking={edit @looking}/>
       }
       ", and "
-      <ClueIcon printed={clues[broken]} color={:blue}/>
+      <Picture printed={clues[broken]} color={:blue} looking={edit @looking}/>
       " can't be met. So it's {right}."
     }
   }
+}
+
+// A clue in the words. It outlines its squares when it's pointed at, tapped or focused.
+view Picture(printed: Clue, color: Highlight, edit looking: Look?) {
+  live own = Look { printed, way: :hint_words }
+
+  fn look_away() {
+    if @looking == @own { @looking = none }
+  }
+
+  // It waits for the pointer to move, since a new hint may open under one that's resting.
+  <button
+    class="plain picture"
+    on.pointermove={if not event.touch { @looking = @own }}
+    on.pointerleave={if not event.touch { look_away() }}
+    on.focus={@looking = @own}
+    on.blur={look_away()}
+    on.click={
+      event.stop_propagation()
+      @looking = @own
+    }
+  >
+    <ClueIcon printed={printed} color={color}/>
+  </button>
 }
 
 fn overlap_ending(step: Deduction, allowed: Int) -> Text {

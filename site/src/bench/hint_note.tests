@@ -82,7 +82,7 @@ test "a hint's words agree with the marks that it makes" {
   enter_marks(tab, start)
   tab.click("Hint")
   expect tab.texts(css(".hint p"))[0].ends_with(words)
-  tab.click(css(".hint button"))
+  tab.click(css(".hint > button"))
   expect drawn_marks(tab) == end
 }
 

@@ -1,4 +1,4 @@
-import test_tabs { BrowserTab, css, open_tab }
+import test_tabs { BrowserTab, css, open_tab, wait }
 import ../player { drawn_area, drawn_marks, numbered, open_job, square }
 
 with test_tabs
@@ -9,6 +9,8 @@ const block = numbered(6, [(3, 5), (3, 6), (4, 5), (4, 6), (5, 5), (5, 6)])
 const bishop = numbered(6, [(1, 2), (2, 3), (3, 4), (3, 6), (4, 5), (5, 4), (5, 6), (6, 3)])
 
 fn at(row: Int, column: Int) -> Text { square((row - 1) * 6 + column - 1) }
+
+fn picture(kind: Str) -> Text { css(".hint button:has([aria-label^={kind}])") }
 
 // It supposes that (1,2) is shaded, fills in the Bishop and the Block, and breaks column 5.
 fn open_third_hint() -> BrowserTab {
@@ -105,4 +107,106 @@ test "a finger that follows a hint leaves its outlines, and one in the margin lo
   tab.tap(css("[aria-label='column clue 1 at column 3']"))
   expect drawn_area(tab, ".pad .wash") == [2, 6, 10, 14]
   expect drawn_marks(tab) == "____ _.__ ____ ____" and tab.count(css(".hint")) == 1
+}
+
+test "a picture in the words outlines its clue for as long as the pointer or the focus is on it" {
+  tab = open_third_hint()
+  before = all_but_outlines(tab)
+  tab.hover(picture("bishop"))
+  expect outlined(tab) == bishop
+  tab.click(picture("block"))
+  expect outlined(tab) == block
+  tab.hover(css("h1"))
+  expect outlined(tab) == column_five
+
+  tab.focus("Check my marks")
+  for (key, area) in [("tab", bishop), ("tab", block), ("enter", block), ("space", block)] {
+    tab.press(key)
+    expect outlined(tab) == area and all_but_outlines(tab) == before
+  }
+
+  expect tab.name_of(picture("block")) == "block clue 3 at row 4, column 6"
+  for step in [at(1, 3), css("h1")] { tab.hover(step) }
+  expect outlined(tab) == block
+  tab.focus("Mark it for me")
+  expect outlined(tab) == column_five
+}
+
+test "on a phone, a tap on a picture outlines its clue, and a tap elsewhere in the words ends that" {
+  set_time_limit(120s)
+  tab = open_third_hint()
+  tab.resize(390, 844)
+  before = all_but_outlines(tab)
+  for _ in 0..2 {
+    tab.tap(picture("block"))
+    expect outlined(tab) == block and all_but_outlines(tab) == before
+  }
+
+  // The whole grid is on the screen with the picture.
+  expect tab.bounding_box(css(".squares")).y >= 0.0
+  tab.finger_down(css(".hint p"), 20.0, 8.0)
+  tab.finger_up()
+  expect outlined(tab) == column_five and all_but_outlines(tab) == before
+
+  for step in [picture("block"), "Mark it for me"] { tab.tap(step) }
+  expect tab.name_of(at(1, 2)) == "row 1, column 2: clear" and tab.count(css(".pad .wash")) == 0
+
+  plain = open_job("18")
+  plain.click("Hint")
+  tab.tap("Hint")
+  expect tab.count(css(".pad .wash")) == plain.count(css(".pad .wash"))
+  expect tab.attribute(css(".region[data-color=blue] .wash"), "d")
+    == plain.attribute(css(".region[data-color=blue] .wash"), "d")
+}
+
+test "a picture's outline goes with its hint, and doesn't come back under a resting pointer" {
+  tab = open_third_hint()
+  tab.hover(picture("bishop"))
+  tab.press("ctrl+z")
+  expect tab.count(css(".hint, .pad .wash")) == 0
+  tab.press("ctrl+shift+z")
+  tab.press_in("Hint", "enter")
+  wait(1s)
+  expect tab.bounding_box(picture("bishop")).overlaps(tab.bounding_box(css(".picture:hover")))
+  expect outlined(tab) == column_five
+}
+
+type Glance = point | point_at_picture | focus_picture | click_picture | key | click_words | leave
+
+// Gives the squares that have to be outlined afterward, if they don't depend on what came before.
+fn glance(tab: BrowserTab, way: Glance) -> List<Int>? {
+  match way {
+    :point => tab.hover(at(4, 5))
+    :point_at_picture => tab.hover(picture("block"))
+    :focus_picture => for step in ["Mark it for me", picture("bishop")] { tab.focus(step) }
+    :click_picture => tab.click(picture("block"))
+    :key => tab.press_in(at(3, 6), "n")
+    :click_words => {
+      tab.point_at(css(".hint p"), 20.0, 8.0)
+      tab.click(css(".hint p"))
+    }
+    :leave => tab.hover(css("h1"))
+  }
+
+  match way {
+    :point | :focus_picture => bishop
+    :point_at_picture | :click_picture => block
+    :click_words => column_five
+    :key | :leave => none
+  }
+}
+
+test "whichever way of looking follows another, the latest wins and nothing else changes" {
+  set_time_limit(120s)
+  tab = open_third_hint()
+  before = all_but_outlines(tab)
+  for first in Glance.all {
+    for second in Glance.all {
+      for way in [first, second] {
+        if glance(tab, way) is some(area) { expect outlined(tab) == area }
+        expect [bishop, block, column_five].has(outlined(tab))
+        expect all_but_outlines(tab) == before
+      }
+    }
+  }
 }

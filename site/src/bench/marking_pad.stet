@@ -37,9 +37,16 @@ pub view MarkingPad(
   var cursor: Size = 0
 
   fn point_to(point: Point) {
-    @looking = puzzle.clues
-      .first_where(printed => layout.is_on_badge(point, printed.place))
-      .map(printed => Look { printed, way: :pointer })
+    if puzzle.clues.first_where(it => layout.is_on_badge(point, it.place)) is some(printed) {
+      @looking = Look { printed, way: :pointer }
+    } else {
+      point_away()
+    }
+  }
+
+  // A picture in the hint's words keeps its outline while the pointer merely crosses the grid.
+  fn point_away() {
+    if @looking?.way != :hint_words { @looking = none }
   }
 
   // Goes through the clues that count this square, and then points to none.
@@ -114,7 +121,7 @@ pub view MarkingPad(
     class="pad paper"
     on.pointerdown={point_to(point_of(event))}
     on.pointermove={move(event)}
-    on.pointerleave={if not event.touch { @looking = none }}
+    on.pointerleave={if not event.touch { point_away() }}
     on.pointerup={release(event)}
     on.pointercancel={@stroke = none}
     on.contextmenu.prevent={}

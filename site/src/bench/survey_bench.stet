@@ -42,6 +42,13 @@ pub view SurveyBench(job: Job) {
     @remark = :nothing
   }
 
+  // A picture that's removed isn't told that the pointer or the focus has left it.
+  task forget_picture {
+    restart on @hint
+
+    if @looking?.way == :hint_words { @looking = none }
+  }
+
   // On a phone, a remark may come below the edge of the screen.
   task show_remark {
     run while @remark != :nothing
@@ -141,6 +148,7 @@ pub view SurveyBench(job: Job) {
           :hint(given) => <HintNote
             puzzle={job.puzzle}
             hint={given}
+            looking={edit @looking}
             on.follow={run(:follow(given))}
           />
         }
