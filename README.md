@@ -19,7 +19,7 @@ It's written in Stet, whose pages are experimental. It has only been tried in Ch
 
 ### Proved
 
-The claims are in site/src/rules, app.stet and ledger.stet. "Answer" means any shading of the grid that meets the clues, and not just one that the search happened to find.
+The claims are in site/src/rules, drawing/seating.stet, app.stet and ledger.stet. "Answer" means any shading of the grid that meets the clues, and not just one that the search happened to find.
 
 **Boards**
 
@@ -43,6 +43,11 @@ The claims are in site/src/rules, app.stet and ledger.stet. "Answer" means any s
 - The numbers that explain why none survives are just those that the answers give there, in order and once each.
 - A repair's hint can be finished as a repair, and as a new one while there is one.
 
+**Room on the light table**
+
+- On any board, each letter's disc is given a place inside its own square, clear of the other sheets' letters and of the room that's given to any clue.
+- Two clues on one spot are given room that doesn't overlap, and the player's is no smaller.
+
 **Saved work and stars**
 
 - Saved work gets a job past the survey exactly when it had passed and its marks are right.
@@ -56,6 +61,7 @@ The claims are in site/src/rules, app.stet and ledger.stet. "Answer" means any s
 
 - Solving a board, finding a hint for a survey, judging a clue and fitting saved work are proved to end, and the last two never to panic. The other claims are about calls that return. The setter tries random boards until one suits, and isn't proved to end.
 - They end at the values that the views are given. Nothing proves that a view calls a rule, passes it its own job's board and marks, or shows what comes back. So it's only tested that each hint and miss on the page is charged, and that what a tab had read is what it was showing.
+- The claims about room take each badge's size as given. That the drawing keeps to that room, and that the letters are drawn last, is only tested. Chromium measures every place for every blank on three orders, at 390 pixels wide.
 - The claims on handlers rely on Stet's experimental model of a page. They cover what `ledger.change` records, and not its trip through the browser's storage.
 - Whether a walk-in is listed as unfinished trusts what's saved, since its board is only set on the bench.
 
@@ -65,6 +71,7 @@ The claims are in site/src/rules, app.stet and ledger.stet. "Answer" means any s
 - That a deduction can be found for every forced square, and that only master boards need suppositions. This is tried on all the orders and 36 walk-ins, from empty, partly right and muddled grids.
 - That a clue fades or turns red whenever it should.
 - How long a hint stays on the page.
+- That the outlines, frames and dots are on just the squares that a clue counts, which clue is outlined, and that looking at one changes nothing else.
 - All that the page draws and says, the rest of what its handlers do, saving, and reading a damaged ledger. No page test reaches the hint that gives no reason, since no known job needs it.
 
 ## Decided here
@@ -84,7 +91,7 @@ The claims are in site/src/rules, app.stet and ledger.stet. "Answer" means any s
 
 **Seeing what a clue counts**
 
-- Pointing at a printed clue outlines its squares, and so does N, whether or not a hint is open. So does pointing at, tapping or focusing a clue's picture in a hint's words. The latest of these wins.
+- Pointing at a printed clue outlines its squares, and so does N, whether or not a hint is open. So does pointing at, tapping or focusing a clue's picture in a hint's words. The latest of these wins, and its outline is blue.
 - Meanwhile the hint's own outlines give way, and its words, rings and clue colors stay. They come back when the pointer or the focus leaves, when N has gone past the last clue, or on a tap elsewhere in the words. A new hint always opens with its own outlines.
 - Looking at a clue in those ways never changes a mark, closes the hint or costs a star. A tap on one of the grid's squares still marks it, and if the hint outlasts that mark, its outlines are back once the finger lifts.
 - The squares shown for a clue are exactly those that it counts. The player's clue puts a red frame inside each on the light table, and a red dot on the small sheets. In the survey a clue has one outline and a wash, but a Bishop frames its squares one by one.
@@ -97,7 +104,7 @@ The claims are in site/src/rules, app.stet and ledger.stet. "Answer" means any s
 |-|-|
 | rules/ | Clues, the solver, boards, verdicts, hints, the setter and the orders, with no vars or views |
 | rules/reasons.stet, rules/proofs/ | What a hint's reason has to mean, and the lemmas behind the deductions |
-| drawing/ | The SVG: grids, badges and transparencies |
+| drawing/ | The SVG: grids, badges and transparencies, and the room that each gets on the light table |
 | bench/ | The two stages of a job |
 | shop.stet, shop_window.stet | The first screen |
 | ledger.stet | Saved work, whose layout is recorded in saved/ |
