@@ -134,7 +134,7 @@ test "a walk-in can be left, found again and mended" {
 
   while tab.count(css(".punches [aria-pressed=true]")) == 0 {
     tab.click("Hint")
-    if tab.count(css(".hint button")) == 1 { tab.click(css(".hint button")) }
+    if tab.count(css(".hint > button")) == 1 { tab.click(css(".hint > button")) }
   }
 
   tab.click("Test the repair")
