@@ -48,6 +48,9 @@
   opacity: 0.75;
 }
 
+/* The ring would cross the preview. It's only hidden, since a tap is lost if what it touched goes. */
+.pointed::after { opacity: 0 }
+
 .hovering { opacity: 0.75 }
 
 /* A red ring would be lost among the frames. */

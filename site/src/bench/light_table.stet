@@ -108,7 +108,8 @@ view Spots(kind: Kind, side: Side, chosen: Place?, edit pointed: Place?, on.plac
       <button
         id="spot-{i}"
         class="plain spot"
-        class.beckoning={chosen is none and @pointed != place}
+        class.beckoning={chosen is none}
+        class.pointed={@pointed == place}
         aria-label="Place at {wording.place_name(place)}"
         aria-pressed={chosen == place}
         tabindex={if i == @cursor { 0 } else { -1 }}

@@ -1,4 +1,4 @@
-import test_tabs { BoundingBox, BrowserTab, css }
+import test_tabs { BoundingBox, BrowserTab, css, wait }
 import ../player { cracker_marks, lined_squares, numbered, open_repair, sheets_on_table, symbol_of }
 import ../rules/clue
 import ../rules/jobs
@@ -146,4 +146,15 @@ test "nothing on the table is drawn after the letters" {
   tab.focus("Place at row 1, column 5")
   expect tab.count(css(".light-table .lettering")) == 8
   expect tab.count(css(".light-table :is(.lettering, :has(.lettering)) ~ :not(.lettering)")) == 0
+}
+
+test "one tap places a blank on a phone, and another moves it" {
+  tab = open_repair("11", wedding_marks)
+  tab.resize(390, 844)
+  tab.tap("Bishop")
+  for (spot, position) in [("row 2, column 3", "250 150"), ("row 4, column 5", "450 350")] {
+    wait(1s)
+    tab.tap("Place at {spot}")
+    expect tab.attribute(css(".new"), "transform") == "translate({position})"
+  }
 }
