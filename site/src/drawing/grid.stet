@@ -23,7 +23,7 @@ pub view Region(side: Side, place: Place, color: Highlight) {
 
   // A line round the outside of a Bishop's squares would also fence in those between them.
   outline = if place.kind == :bishop {
-    layout.frames_path(side, squares)
+    layout.frames_path(side, squares, radius: 4)
   } else {
     layout.outline_path(side, squares)
   }
@@ -34,9 +34,10 @@ pub view Region(side: Side, place: Place, color: Highlight) {
   </g>
 }
 
-// Frames each square that the player's clue counts. A wash would pass for one more sheet.
+// Frames each square that the player's clue counts. A wash would pass for one more sheet. The
+// frames are round enough to leave room for a Corner between them.
 pub view Frames(side: Side, place: Place) {
-  <g class="frames"><Edge path={layout.frames_path(side, place.squares(side))}/></g>
+  <g class="frames"><Edge path={layout.frames_path(side, place.squares(side), radius: 28)}/></g>
 }
 
 // The same for a small sheet, where frames would run together and hide the shading.

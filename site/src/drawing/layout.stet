@@ -91,10 +91,13 @@ pub fn outline_path(side: Side, squares: [Size]) -> Text {
 }
 
 // An SVG path with a rounded frame inside each square, so that no line is shared with a neighbor.
-pub fn frames_path(side: Side, squares: [Size]) -> Text {
+pub fn frames_path(side: Side, squares: [Size], radius: Int) -> Text {
+  inset = 8
+  (run, r) = (cell - 2 * (inset + radius), radius)
+  frame = "h{run}q{r} 0 {r} {r}v{run}q0 {r}-{r} {r}h-{run}q-{r} 0-{r}-{r}v-{run}q0-{r} {r}-{r}"
   squares
     .map(square => top_left(side, square))
-    .map(at => "M{at.x + 36} {at.y + 8}h28q28 0 28 28v28q0 28-28 28h-28q-28 0-28-28v-28q0-28 28-28")
+    .map(at => "M{at.x + inset + radius} {at.y + inset}{frame}")
     .join("")
 }
 
