@@ -98,6 +98,21 @@ The claims are in site/src/rules, drawing/seating.stet, app.stet and ledger.stet
 - No clue or outline hides a sheet's letter, on any board, wherever the player's clue is placed or previewed. The letters stand along the top and bottom of a square, in reading order, and are drawn over everything else. A sheet by itself has none.
 - The player's clue is red and glows. On a printed clue's spot the two shrink and stand side by side, so that both shapes and both numbers can be read.
 
+**Tracing paper**
+
+- "Trace" or T lays paper over the survey's grid. Shaded and clear marks show through and can't be changed. Any other square, flagged or not, can be pencilled shaded or clear. "Lift", or T again, throws the pencil away.
+- Pencil is never a mark. Whatever is traced, "Lift" leaves the marks and the stars as they were, and the marks' Undo and Redo too.
+- The square that has been pencilled longest is the supposition. Changing a square's color keeps its turn, rubbing it out loses it, and Undo gives it back.
+- Clues fade and turn red by marks and pencil together. Undo, Redo and Wipe work on the pencil alone. Flagging, checking and new hints wait until the paper is lifted, and a Flag pen that's in hand shades meanwhile.
+- Laying the paper by hand closes an open hint. Laying or lifting it ends a drag.
+- To a drag on the paper, a flagged square is like an unmarked one. A drag that begins on a shaded or clear mark does nothing.
+- "Rule it out" is offered just while a clue is red that the marks alone don't break. It lifts the paper and marks the supposition with the other color, right or wrong, as one step to undo. Undo doesn't bring the paper back.
+- A hint that makes a supposition has "Trace it", unless its ringed square has since been given a color. That lays the paper with the supposition and the hint's steps on it, which isn't a step to undo. The words stay until the pencil changes or is lifted, or the page is reloaded, and meanwhile "Rule it out" stands in them in place of "Mark it for me".
+- "Keep this answer" is offered just while the paper is down, every square has a color and every clue is met. Kept answers are numbered from 1 in the order that they were kept, and a repeat is only named. They stay until the job is started over, and the light table's small sheets show which they were.
+- Every kept answer meets every clue and is kept once, even if saved work was edited. A square has the sign that it goes both ways just where two of them differ. With the paper lifted, "Flag what differs" flags just those squares, as one step to undo.
+- The paper gives nothing away. Without a hint, what it shows and offers follows from the printed numbers and what the player has drawn.
+- Tracing is free. The paper, its pencil and the kept answers are saved with the job, by the same rules for two tabs as marks are. Saved pencil is dropped if it's off the grid, on a shaded or clear mark, or on a square that's pencilled already. The shelves go by marks alone.
+
 ## The code
 
 | In site/src | What it has |
