@@ -3,9 +3,11 @@ import json { Json }
 import ./board { Board }
 import ./clue { Clue, has_no_repeats, without_repeats }
 import ./survey { Mark, right_marks }
+import ./tracing { Paper, lies_on }
 import ./verdict { Verdict, judge }
 
-// `repairs` has the extra clues that were accepted, oldest first.
+// `repairs` has the extra clues that were accepted, oldest first. `paper` is none unless tracing
+// paper is down.
 pub data Work {
   marks: List<Mark> = [],
   is_surveyed: Bool = false,
@@ -13,6 +15,7 @@ pub data Work {
   has_failed_check: Bool = false,
   has_failed_repair: Bool = false,
   has_had_help: Bool = false,
+  paper: Paper? = none,
 }
 
 Work is Json
@@ -66,15 +69,26 @@ pub fn Work.fitted_to(self, puzzle: Board) -> Work {
   claim if is_same_size and are_different_repairs(@repairs, puzzle) { result.repairs == @repairs }
   claim every star: Star { result.has_lost(star) == @has_lost(star) }
 
-  size = puzzle.side * puzzle.side
-  if @marks.size != size {
-    return Work { ..self, marks: List.filled(size, Mark.blank), is_surveyed: false, repairs: [] }
+  // The paper is only down during a survey, and comes back as it was unless it has been edited.
+  claim (result.paper is not none)
+    == (@paper is not none and is_same_size and not result.is_surveyed)
+  claim if result.paper is some(sheet) { lies_on(sheet, result.marks) }
+  claim if @paper is some(saved) and result.paper is some(sheet) and lies_on(saved, @marks) {
+    sheet == saved
   }
 
+  size = puzzle.side * puzzle.side
+  if @marks.size != size {
+    marks = List.filled(size, Mark.blank)
+    return Work { ..self, marks, is_surveyed: false, repairs: [], paper: none }
+  }
+
+  is_surveyed = @is_surveyed and @marks == right_marks(puzzle)
   Work {
     ..self,
-    is_surveyed: @is_surveyed and @marks == right_marks(puzzle),
+    is_surveyed,
     repairs: without_repeats(@repairs.filter(extra => puzzle.repairs.has(extra))),
+    paper: if is_surveyed { none } else { @paper?.fitted_to(@marks) },
   }
 }
 
@@ -82,20 +96,35 @@ pub fn Work.unmarked(self) -> Int { @marks.count(mark => mark == :blank) }
 
 pub fn Work.is_begun(self) -> Bool { @unmarked() < @marks.size }
 
-// Marks that have passed the check are final.
+pub fn Work.is_tracing(self) -> Bool { @paper is not none }
+
+// Marks that have passed the check are final, and those under the paper can't be reached.
 pub fn Work.set_marks(edit self, marks: [Mark]) {
-  claim @marks == if old @is_surveyed { old @marks } else { marks }
+  claim @marks == if old @is_surveyed or old @is_tracing() { old @marks } else { marks }
   claim identical(self, Work { ..old self, marks: @marks })
 
-  if not @is_surveyed { @marks = marks }
+  if not @is_surveyed and not @is_tracing() { @marks = marks }
 }
 
-// Ends the survey if every mark is right.
-pub fn Work.check_marks(edit self, puzzle: Board) {
-  claim @is_surveyed == (old @marks == right_marks(puzzle))
-  claim @marks == old @marks and @repairs == old @repairs
-  claim loses_only(old self, self, :clean_survey, not @is_surveyed)
+// Lays the paper, changes what's on it, or lifts it if `sheet` is none.
+pub fn Work.set_paper(edit self, sheet: Paper?) {
+  claim identical(self, Work { ..old self, paper: sheet })
 
+  @paper = sheet
+}
+
+// Ends the survey if every mark is right. A check waits until the paper is lifted.
+pub fn Work.check_marks(edit self, puzzle: Board) {
+  claim if old @is_tracing() {
+    identical(self, old self)
+  } else {
+    @is_surveyed == (old @marks == right_marks(puzzle))
+  }
+
+  claim @marks == old @marks and @repairs == old @repairs
+  claim loses_only(old self, self, :clean_survey, not @is_surveyed and not old @is_tracing())
+
+  if @is_tracing() { return }
   @is_surveyed = @marks == right_marks(puzzle)
   if not @is_surveyed { @has_failed_check = true }
 }
@@ -129,15 +158,15 @@ pub fn Work.try_repair(edit self, puzzle: Board, extra: Clue) -> Verdict {
   outcome
 }
 
-// Help is free once the puzzle is mended.
+// Help is free once the puzzle is mended. There's none to pay for while the paper is down.
 pub fn Work.take_help(edit self) {
   claim identical(self, Work { ..old self, has_had_help: @has_had_help })
-  claim loses_only(old self, self, :unaided, old @stage() != :mended)
+  claim loses_only(old self, self, :unaided, old @stage() != :mended and not old @is_tracing())
   claim every star: Star {
     if old @has_earned(star) { @has_earned(star) }
   }
 
-  if @stage() != :mended { @has_had_help = true }
+  if @stage() != :mended and not @is_tracing() { @has_had_help = true }
 }
 
 pub table Star | title: Str {

@@ -1,4 +1,5 @@
 import ./samples { extra, marks_of, three_answers }
+import ./tracing
 
 test "a job goes from the survey to the repair, and each slip costs its own star" {
   puzzle = three_answers()
@@ -67,4 +68,34 @@ test "marks that come after the survey has ended are ignored" {
   work.check_marks(three_answers())
   work.set_marks(marks_of("#__ ___ ___"))
   expect work.fitted_to(three_answers()).stage() == :repair
+}
+
+fn shaded(squares: [Size]) -> Paper {
+  Paper { pencil: squares.map(square => tracing.Pencilled { square, is_shaded: true }) }
+}
+
+test "marks, checks and hints wait until the paper is lifted" {
+  before = Work { marks: marks_of(each("### ... ???", "### ... ??#")) }
+  var work = copy before
+  work.set_paper(shaded([6]))
+  work.set_marks(marks_of("___ ___ ___"))
+  work.check_marks(three_answers())
+  work.take_help()
+  work.set_paper(none)
+  expect work == before
+}
+
+test "saved pencil is dropped if it's off the grid, on a color, or there already" {
+  saved = Work { marks: marks_of("#.? ___ ___"), paper: shaded([0, 9, 5, 1, 2, 5]) }
+  expect saved.fitted_to(three_answers()).paper == shaded([5, 2])
+}
+
+test "saved paper is lifted if the survey is over, or was for another size of grid" {
+  saved = Work {
+    marks: marks_of(each("### ... ???", "____")),
+    is_surveyed: true,
+    paper: shaded([]),
+  }
+
+  expect saved.fitted_to(three_answers()).paper is none
 }
