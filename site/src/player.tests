@@ -35,6 +35,44 @@ pub fn drawn_marks(tab: BrowserTab, within: Str = ".pad", side: Int = 4) -> Text
   text
 }
 
+// Reads the drawn pencil in the same way. The supposition is "S" if it's shaded and "C" if it's
+// clear.
+pub fn drawn_pencil(tab: BrowserTab, side: Int = 4) -> Text {
+  var text = ""
+  for number in 0..side * side {
+    if number > 0 and number % side == 0 { text.add(" ") }
+    here = ".pad .tracing > [transform='translate({number % side * 100 + 50} {number / side * 100 + 50})']"
+    if tab.count(css(here)) == 0 {
+      text.add("_")
+    } else {
+      color = tab.attribute(css("{here} .sketch"), "data-pencil") else panic("it has no color")
+      stands_out = tab.count(css("{here} .emphasis")) == 1
+      text.add(if stands_out { color[..1].upper_ascii() } else { symbol_of(color) })
+    }
+  }
+
+  text
+}
+
+// Presses a key in each of these squares, which are given by row and column.
+pub fn press_at(tab: BrowserTab, key: Str, squares: [(Int, Int)], side: Int = 4) {
+  for number in numbered(side, squares) { tab.press_in(square(number), key) }
+}
+
+// The names of the clues that are "met" or "broken".
+pub fn clues_that_are(tab: BrowserTab, standing: Str) -> List<Text> {
+  all = tab.count(css(".pad .printed"))
+  List
+    .filled_by(all, i => css(".pad .drawing > :nth-last-child({all - i})"))
+    .filter(printed => tab.attribute(printed, "data-standing") == standing)
+    .map(printed => tab.name_of(printed))
+}
+
+pub fn reload(tab: BrowserTab) {
+  tab.reload()
+  wait(1s)
+}
+
 pub table symbol_of(mark: Str) -> Str {
   "shaded" => "#"
   "clear"  => "."

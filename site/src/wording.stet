@@ -1,8 +1,19 @@
 // How the page names squares and clues. People count rows and columns from 1.
 import ./rules/clue { Clue, Place, Side }
+import ./rules/survey { Mark }
+import ./rules/tracing { Paper }
 
 pub fn square_name(side: Side, square: Size) -> Text {
   "row {square / side + 1}, column {square % side + 1}"
+}
+
+// What's on a square, for a screen reader.
+pub fn square_state(square: Size, mark: Mark, paper: Paper?) -> Text {
+  color = paper?.color_at(square) else :blank
+  if color == :blank { return mark.meaning }
+  under = if mark == :either { "flagged, " } else { "" }
+  role = if paper?.supposition()?.square == square { ", your supposition" } else { "" }
+  "{under}pencilled {color.meaning}{role}"
 }
 
 pub fn place_name(place: Place) -> Text {

@@ -5,6 +5,7 @@ import ../drawing/survey_drawing { SurveyDrawing }
 import ../rules/board { Board }
 import ../rules/hints { Hint }
 import ../rules/survey { Mark }
+import ../rules/tracing { Paper, takes_pencil }
 import ../wording
 import ./arrows
 import ./look { Look }
@@ -27,6 +28,7 @@ table mark_for_key(key: Str) -> Mark? {
 pub view MarkingPad(
   puzzle: Board,
   marks: [Mark],
+  paper: Paper?,
   pen: Mark,
   hint: Hint?,
   edit looking: Look?,
@@ -35,6 +37,14 @@ pub view MarkingPad(
   var stroke: Stroke? = none
   var drags = 0
   var cursor: Size = 0
+  live is_tracing = paper is not none
+
+  // A drag that began in pencil mustn't go on as marks, or the other way round.
+  task end_stroke {
+    restart on @is_tracing
+
+    @stroke = none
+  }
 
   fn point_to(point: Point) {
     if puzzle.clues.first_where(it => layout.is_on_badge(point, it.place)) is some(printed) {
@@ -70,16 +80,20 @@ pub view MarkingPad(
     layout.from_screen(puzzle.side, event.x, event.y, event.width)
   }
 
+  // What a pen would draw over, which on the paper is just the pencil.
+  fn drawn_on(square: Size) -> Mark { paper?.color_at(square) else marks[square] }
+
   // A second touch of the same pen rubs its mark out.
   fn toggled(square: Size, mark: Mark) -> Mark {
-    if marks[square] == mark { :blank } else { mark }
+    if drawn_on(square) == mark { :blank } else { mark }
   }
 
   fn press(square: Size, event: PointerEvent) {
     if event.button is not 0 | 2 { return }
+    if @is_tracing and not takes_pencil(marks, square) { return }
     mark = toggled(square, if event.button == 2 { :clear } else { pen })
     last = layout.middle(puzzle.side, square)
-    @stroke = Stroke { pointer: event.id, replaces: marks[square], mark, last }
+    @stroke = Stroke { pointer: event.id, replaces: drawn_on(square), mark, last }
     @drags += 1
     on.mark(Marking { square, mark, drag: @drags })
   }
@@ -91,7 +105,7 @@ pub view MarkingPad(
     if held.pointer != event.id { return }
     @stroke = Stroke { ..held, last: point }
     for square in layout.squares_along(puzzle.side, held.last, point) {
-      if marks[square] == held.replaces {
+      if drawn_on(square) == held.replaces {
         on.mark(Marking { square, mark: held.mark, drag: @drags })
       }
     }
@@ -126,7 +140,13 @@ pub view MarkingPad(
     on.pointercancel={@stroke = none}
     on.contextmenu.prevent={}
   >
-    <SurveyDrawing puzzle={puzzle} marks={marks} pointed={@looking?.printed} hint={hint}/>
+    <SurveyDrawing
+      puzzle={puzzle}
+      marks={marks}
+      paper={paper}
+      pointed={@looking?.printed}
+      hint={hint}
+    />
     <div
       class="squares"
       role="group"
@@ -138,7 +158,7 @@ pub view MarkingPad(
         <button
           id="square-{square}"
           class="plain"
-          aria-label="{wording.square_name(puzzle.side, square)}: {mark.meaning}"
+          aria-label="{wording.square_name(puzzle.side, square)}: {wording.square_state(square, mark, paper)}"
           tabindex={if square == @cursor { 0 } else { -1 }}
           on.focus={arrive_at(square)}
           on.blur={leave(square)}

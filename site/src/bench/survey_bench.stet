@@ -4,25 +4,29 @@ import extra/undo
 import widgets/shortcuts
 import ../drawing/grid { MarkIcon }
 import ../drawing/legend { Legend }
+import ../drawing/pencil { PencilIcon }
 import ../ledger
 import ../rules/clue { Kind }
 import ../rules/hints { Hint }
 import ../rules/jobs { Job }
 import ../rules/survey { Mark }
+import ../rules/tracing { Paper }
 import ../rules/work { Work }
 import ./check_note { CheckNote }
-import ./commands { Command, Pen }
+import ./commands { Command, Pen, Revision }
 import ./hint_note { HintNote }
 import ./look { Look }
 import ./marking_pad { Marking, MarkingPad }
+import ./paper_note { PaperNote }
 import ./workbench { Workbench }
 
-// What the shop has last said about the marks. It goes when they change.
+// What the shop has last said about the marks or the pencil. It goes when they change.
 type Remark = nothing | unfinished | not_quite | hint(Hint)
 
 pub view SurveyBench(job: Job) {
   var pen = Pen.shade
   var history = undo.History<List<Mark>>.new()
+  var pencil_history = undo.History<Paper>.new()
   var latest_drag: Int? = none  // The drag that made the latest step, if one did.
   var remark = Remark.nothing
   var looking: Look? = none
@@ -30,6 +34,7 @@ pub view SurveyBench(job: Job) {
   var left_here = ledger.work_on(job)  // The work as this tab last left it.
   live work = ledger.work_on(job)
   live hint: Hint? = if @remark is :hint(given) { given } else { none }
+  live pen_in_hand = if @pen == :flag and @work.is_tracing() { Pen.shade } else { @pen }
 
   // Undo mustn't rub out what was done in another tab.
   task forget_history {
@@ -38,6 +43,7 @@ pub view SurveyBench(job: Job) {
     if @work == @left_here { return }
     @left_here = @work
     @history.clear()
+    @pencil_history.clear()
     @latest_drag = none
     @remark = :nothing
   }
@@ -63,21 +69,55 @@ pub view SurveyBench(job: Job) {
 
   fn save(marks: [Mark]) { change(it => it.set_marks(marks)) }
 
+  // Whatever was said or dragged before this belongs to the old paper.
+  fn save_paper(paper: Paper?) {
+    change(it => it.set_paper(paper))
+    @latest_drag = none
+    @remark = :nothing
+  }
+
+  fn lay_or_lift(paper: Paper?) {
+    save_paper(paper)
+    @pencil_history.clear()
+  }
+
   // A whole drag is one step to undo, unless something else changes the grid on the way.
-  fn put(marking: Marking) {
+  fn begins_step(marking: Marking) -> Bool { marking.drag is none or marking.drag != @latest_drag }
+
+  fn put_mark(marking: Marking) {
     var marks = copy @work.marks
     if marks[marking.square] == marking.mark { return }
-    if marking.drag is none or marking.drag != @latest_drag { @history.record(marks) }
+    if begins_step(marking) { @history.record(marks) }
     @latest_drag = marking.drag
     marks[marking.square] = marking.mark
     save(marks)
     if @hint?.outlasts(marking.square, marks) != true { @remark = :nothing }
   }
 
+  fn put_pencil(marking: Marking, before: Paper) {
+    var sheet = copy before
+    sheet.draw(@work.marks, marking.square, marking.mark)
+    if sheet == before { return }
+    if begins_step(marking) { @pencil_history.record(before) }
+    save_paper(sheet)
+    @latest_drag = marking.drag
+  }
+
   fn run(command: Command) {
-    var marks = copy @work.marks
     match command {
-      :pick(chosen) => @pen = chosen
+      :pick(chosen) => if chosen != :flag or not @work.is_tracing() { @pen = chosen }
+      :trace_or_lift => lay_or_lift(if @work.is_tracing() { none } else { Paper {} })
+      :revise(revision) => if @work.paper is some(sheet) {
+        revise_pencil(revision, sheet)
+      } else {
+        revise_marks(revision)
+      }
+    }
+  }
+
+  fn revise_marks(revision: Revision) {
+    var marks = copy @work.marks
+    match revision {
       :undo => @history.undo(edit marks)
       :redo => @history.redo(edit marks)
       :wipe => @history.change(edit marks, it => it.fill(:blank))
@@ -89,6 +129,18 @@ pub view SurveyBench(job: Job) {
     save(marks)
     @latest_drag = none
     @remark = :nothing
+  }
+
+  fn revise_pencil(revision: Revision, before: Paper) {
+    var sheet = copy before
+    match revision {
+      :undo => @pencil_history.undo(edit sheet)
+      :redo => @pencil_history.redo(edit sheet)
+      :wipe => @pencil_history.change(edit sheet, it => it.pencil.clear())
+      :flag_the_rest | :follow(_) => {}
+    }
+
+    if sheet != before { save_paper(sheet) }
   }
 
   // An unfinished grid isn't checked, so it costs no star.
@@ -121,23 +173,37 @@ pub view SurveyBench(job: Job) {
       <MarkingPad
         puzzle={job.puzzle}
         marks={@work.marks}
-        pen={@pen.mark}
+        paper={@work.paper}
+        pen={@pen_in_hand.mark}
         hint={@hint}
         looking={edit @looking}
-        on.mark={put(value)}
+        on.mark={
+          if @work.paper is some(sheet) { put_pencil(value, sheet) } else { put_mark(value) }
+        }
       />
-      <Pens pen={edit @pen}/>
+      <Pens in_hand={@pen_in_hand} is_tracing={@work.is_tracing()} on.run={run(value)}/>
     </section>
     <section class="tools paper" aria-label="Tools" tabindex="-1">
-      <p>
-        "Shade or clear each square that's the same in " <em>"every"</em>
-        " answer. Flag the ones that can go either way."
-      </p>
-      <Edits can_undo={@history.can_undo()} can_redo={@history.can_redo()} on.run={run(value)}/>
-      <div class="decisions">
-        <button on.click={ask_for_hint()}><Icon name={icons.lightbulb}/>"Hint"</button>
-        <button class="primary" on.click={check()}>"Check my marks"</button>
-      </div>
+      if @work.paper is some(sheet) {
+        <PaperNote side={job.puzzle.side} sheet={sheet}/>
+      } else {
+        <p>
+          "Shade or clear each square that's the same in " <em>"every"</em>
+          " answer. Flag the ones that can go either way."
+        </p>
+      }
+      <Edits
+        is_tracing={@work.is_tracing()}
+        can_undo={if @work.is_tracing() { @pencil_history.can_undo() } else { @history.can_undo() }}
+        can_redo={if @work.is_tracing() { @pencil_history.can_redo() } else { @history.can_redo() }}
+        on.revise={run(:revise(value))}
+      />
+      if not @work.is_tracing() {
+        <div class="decisions">
+          <button on.click={ask_for_hint()}><Icon name={icons.lightbulb}/>"Hint"</button>
+          <button class="primary" on.click={check()}>"Check my marks"</button>
+        </div>
+      }
       <div id="remark" role="status">
         match @remark {
           :nothing => {}
@@ -149,7 +215,7 @@ pub view SurveyBench(job: Job) {
             puzzle={job.puzzle}
             hint={given}
             looking={edit @looking}
-            on.follow={run(:follow(given))}
+            on.follow={run(:revise(:follow(given)))}
           />
         }
       </div>
@@ -158,13 +224,13 @@ pub view SurveyBench(job: Job) {
   </Workbench>
 }
 
-view Edits(can_undo: Bool, can_redo: Bool, on.run: Command) {
+view Edits(is_tracing: Bool, can_undo: Bool, can_redo: Bool, on.revise: Revision) {
   <div class="edits">
     <button
       class="small icon"
       aria-label="Undo"
       aria-disabled={not can_undo}
-      on.click={on.run(:undo)}
+      on.click={on.revise(:undo)}
     >
       <Icon name={icons.undo_2}/>
     </button>
@@ -172,24 +238,38 @@ view Edits(can_undo: Bool, can_redo: Bool, on.run: Command) {
       class="small icon"
       aria-label="Redo"
       aria-disabled={not can_redo}
-      on.click={on.run(:redo)}
+      on.click={on.revise(:redo)}
     >
       <Icon name={icons.redo_2}/>
     </button>
-    <button class="small" on.click={on.run(:wipe)}><Icon name={icons.eraser}/>"Wipe"</button>
-    <button class="small" on.click={on.run(:flag_the_rest)}>
-      <Icon name={icons.flag}/>"Flag the rest"
-    </button>
+    <button class="small" on.click={on.revise(:wipe)}><Icon name={icons.eraser}/>"Wipe"</button>
+    if not is_tracing {
+      <button class="small" on.click={on.revise(:flag_the_rest)}>
+        <Icon name={icons.flag}/>"Flag the rest"
+      </button>
+    }
   </div>
 }
 
-view Pens(edit pen: Pen) {
-  <div class="pens" role="group" aria-label="Pens">
+view Pens(in_hand: Pen, is_tracing: Bool, on.run: Command) {
+  <div class="pens" role="group" aria-label="Pens and paper">
     for choice in Pen.all {
-      <button aria-pressed={choice == @pen} on.click={@pen = choice}>
-        <MarkIcon mark={choice.mark}/>
+      <button
+        aria-pressed={choice == in_hand}
+        aria-disabled={is_tracing and choice == :flag}
+        on.click={on.run(:pick(choice))}
+      >
+        if is_tracing and choice != :flag {
+          <PencilIcon is_shaded={choice == :shade}/>
+        } else {
+          <MarkIcon mark={choice.mark}/>
+        }
         {choice.label}
       </button>
     }
+    <button class="trace" on.click={on.run(:trace_or_lift)}>
+      <Icon name={icons.layers_2}/>
+      if is_tracing { "Lift" } else { "Trace" }
+    </button>
   </div>
 }

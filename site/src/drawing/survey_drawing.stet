@@ -1,21 +1,28 @@
-// The puzzle with the player's marks on it, and whatever a hint or the pointer picks out.
+// The puzzle with the player's marks and pencil on it, and whatever a hint or the pointer picks
+// out.
 import ../rules/board { Board }
 import ../rules/clue { Clue }
 import ../rules/hints { Hint }
 import ../rules/survey { Mark }
+import ../rules/tracing { Paper }
 import ./grid { Drawing, Highlight, Lines, Marks, PrintedClue, Region, Rings }
+import ./pencil { TracingPaper }
 
 fn color_of(position: Size, hint: Hint?) -> Highlight? {
   (main, helpers) = (try hint).clues()
   if main == position { :blue } else if helpers.has(position) { :violet } else { none }
 }
 
-pub view SurveyDrawing(puzzle: Board, marks: [Mark], pointed: Clue?, hint: Hint?) {
+pub view SurveyDrawing(puzzle: Board, marks: [Mark], paper: Paper?, pointed: Clue?, hint: Hint?) {
   side = puzzle.side
+  colors = paper?.over(marks) else marks.list()
 
   <Drawing side={side} role="group" aria-label="Clues">
     <Marks side={side} marks={marks} clues={puzzle.clues}/>
     <Lines side={side}/>
+    if paper is some(sheet) {
+      <TracingPaper side={side} sheet={sheet} clues={puzzle.clues}/>
+    }
     if pointed is some(printed) {
       <Region side={side} place={printed.place} color={:blue}/>
     } else if hint is some(shown) {
@@ -23,7 +30,7 @@ pub view SurveyDrawing(puzzle: Board, marks: [Mark], pointed: Clue?, hint: Hint?
     }
     if hint is some(shown) { <Rings side={side} squares={shown.squares()}/> }
     for i, printed in puzzle.clues key i {
-      standing = survey.standing(printed.place.squares(side), printed.count, marks)
+      standing = survey.standing(printed.place.squares(side), printed.count, colors)
       <PrintedClue printed={printed} standing={standing} color={color_of(i, hint)}/>
     }
   </Drawing>

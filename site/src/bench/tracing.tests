@@ -1,0 +1,164 @@
+import test_tabs { BrowserTab, css, wait }
+import ../player {
+  clues_that_are, drawn_area, drawn_marks, drawn_pencil, enter_marks, open_job, press_at, reload,
+  save_elsewhere, saved_ledger, square,
+}
+import ../rules/samples { marks_of }
+import ../rules/tracing { Paper, Pencilled }
+import ../rules/work { Work }
+
+with test_tabs
+
+const nothing = "____ ____ ____ ____"
+
+fn open_traced(marks: Str) -> BrowserTab {
+  tab = open_job("6")
+  enter_marks(tab, marks)
+  tab.click("Trace")
+  tab
+}
+
+test "marks show through the paper and can't be changed, and Lift throws the pencil away" {
+  tab = open_traced("____ ____ ____ ##__")
+  expect clues_that_are(tab, "broken") == ["row clue 1 at row 4", "cross clue 1 at row 4, column 2"]
+  press_at(tab, "s", [(1, 1)])
+  expect not tab.is_visible("Rule it out")
+  for key in ["c", "delete", "enter", "f"] { press_at(tab, key, [(4, 1)]) }
+  tab.click(square(12))
+  tab.right_click(square(12))
+  press_at(tab, "f", [(1, 1), (2, 2)])
+  expect (drawn_marks(tab), drawn_pencil(tab)) == ("____ ____ ____ ##__", "S___ ____ ____ ____")
+
+  tab.click("Lift")
+  expect drawn_marks(tab) == "____ ____ ____ ##__" and tab.count(css(".tracing")) == 0
+  tab.click("Trace")
+  expect drawn_pencil(tab) == nothing and tab.count(css(".tracing")) == 1
+  tab.click("Undo")
+  expect (drawn_marks(tab), drawn_pencil(tab)) == ("____ ____ ____ ##__", nothing)
+}
+
+test "the pens pencil, a second touch rubs out, and a screen reader tells pencil from a mark" {
+  tab = open_traced("?#__")
+  for number in [3, 0, 2, 3] { tab.click(square(number)) }
+  tab.right_click(square(4))
+  tab.right_click(square(0))
+  expect drawn_pencil(tab) == "C_#_ .___ ____ ____"
+  expect [0, 1, 2, 3].map(number => tab.name_of(square(number))) == [
+    "row 1, column 1: flagged, pencilled clear, your supposition",
+    "row 1, column 2: shaded",
+    "row 1, column 3: pencilled shaded",
+    "row 1, column 4: unmarked",
+  ]
+  expect tab.is_visible("You're supposing that row 1, column 1 is clear.")
+}
+
+test "a drag pencils over flags, spares marks and other pencil, and is one step to undo" {
+  tab = open_traced("_?._ #___")
+  press_at(tab, "c", [(2, 3), (3, 2)])
+  for row in 0..3 { tab.drag(square(row * 4), square(row * 4 + 3)) }
+  expect drawn_pencil(tab) == "##_# __C_ #.## ____"
+  tab.click("Undo")
+  expect drawn_pencil(tab) == "##_# __C_ _.__ ____"
+}
+
+test "a drag ends when the paper is laid or lifted" {
+  set_time_limit(120s)
+  (tab, other) = (open_job("6"), open_job("6"))
+  began_in_pencil = each(true, false)
+  if began_in_pencil { tab.press("t") }
+  tab.hover(square(0))
+  tab.pointer_down()
+  if each(true, false) { tab.press("t") } else { other.press("t") }
+  wait(1s)
+  tab.point_at(square(2), 20.0, 20.0)
+  tab.pointer_up()
+  expect drawn_marks(tab) == if began_in_pencil { nothing } else { "#___ ____ ____ ____" }
+  expect drawn_pencil(tab) == nothing
+}
+
+test "Undo, Redo and Wipe work on the pencil alone, and the marks' own steps wait under it" {
+  tab = open_job("6")
+  enter_marks(tab, "#.?")
+  for key in ["ctrl+z", "t"] { tab.press(key) }
+  expect ["Undo", "Redo"].all(button => tab.attribute(button, "aria-disabled") == "true")
+  press_at(tab, "s", [(3, 3), (2, 2)])
+  press_at(tab, "delete", [(3, 3)])
+  for (button, pencil) in [
+    ("Wipe", nothing),
+    ("Undo", "____ _S__ ____ ____"),
+    ("Undo", "____ _#__ __S_ ____"),
+    ("Redo", "____ _S__ ____ ____"),
+  ] {
+    tab.click(button)
+    expect (drawn_marks(tab), drawn_pencil(tab)) == ("#.__ ____ ____ ____", pencil)
+  }
+
+  for key in ["t", "ctrl+shift+z"] { tab.press(key) }
+  expect drawn_marks(tab) == "#.?_ ____ ____ ____"
+}
+
+test "flagging, checking and hints wait until the paper is lifted" {
+  tab = open_job("6")
+  waiting = ["Flag the rest", "Hint", "Check my marks"]
+  for button in ["Hint", "Flag", "Trace"] { tab.click(button) }
+  expect not waiting.any(button => tab.is_visible(button)) and tab.count(css(".hint, .ring")) == 0
+  tab.click(square(0))
+  for key in ["2", "3"] { tab.press(key) }
+  tab.click(square(1))
+  expect drawn_pencil(tab) == "S.__ ____ ____ ____"
+  tab.click("Lift")
+  expect waiting.all(button => tab.is_visible(button))
+}
+
+test "clues go by marks and pencil together, and can still be looked at" {
+  tab = open_traced("____ ____ ____ #.__")
+  press_at(tab, "c", [(4, 3), (4, 4)])
+  expect clues_that_are(tab, "met") == ["row clue 1 at row 4"]
+  tab.press_in(square(12), "n")
+  expect drawn_area(tab, ".pad .wash") == [12, 13, 14, 15]
+  tab.click("Lift")
+  expect clues_that_are(tab, "met") == []
+}
+
+test "the paper outlasts a reload, and another tab's Undo spares its pencil" {
+  (first, second) = (open_traced("#"), open_job("6"))
+  press_at(first, "c", [(3, 3)])
+  wait(1s)
+  press_at(second, "s", [(1, 2)])
+  wait(1s)
+  first.press("ctrl+z")
+  reload(second)
+  for tab in [first, second] { expect drawn_pencil(tab) == "_#__ ____ __C_ ____" }
+}
+
+test "whatever is pressed on paper that's behind, the tab only catches up" {
+  tab = open_traced("#")
+  press_at(tab, "s", [(2, 2), (2, 3)])
+  tab.click("Undo")
+  other_paper = Paper { pencil: [Pencilled { square: 15, is_shaded: false }] }
+  newer = Work { marks: marks_of("#___ ____ ____ ____"), paper: each(none, some(other_paper)) }
+  save_elsewhere(tab, "6", newer, is_heard: false)
+  tab.press_in(each(square(9), "Undo", "Redo", "Wipe", "Lift"), "enter")
+  expect saved_ledger(tab).jobs["6"] == newer
+  expect drawn_pencil(tab) == if newer.is_tracing() { "____ ____ ____ ___C" } else { nothing }
+}
+
+test "work from before there was paper loads as it was" {
+  tab = open_job("6")
+  marks = marks_of("#.?_ ____ ____ ____").map(mark => `"` + mark.name + `"`).join(",")
+  old_text = `{"jobs":{"6":{"marks":[M],"is_surveyed":false,"repairs":[],"has_failed_check":true,"has_failed_repair":false,"has_had_help":false}}}`
+  tab.store(:local, "repair-shop", old_text.replace("M", marks))
+  reload(tab)
+  expect drawn_marks(tab) == "#.?_ ____ ____ ____" and tab.is_visible("Trace")
+  tab.click("Trace")
+  expect saved_ledger(tab).jobs["6"].has_failed_check
+}
+
+test "the shelves go by marks, and not by pencil" {
+  tab = open_job(each("apprentice-10001", "6"))
+  tab.click("Trace")
+  press_at(tab, "s", [(1, 1)])
+  tab.click("All jobs")
+  expect tab.count(css(".shelf header a, .order .aside, .tracing")) == 0
+  expect drawn_marks(tab, within: "[href='?job=6']") == nothing
+}
