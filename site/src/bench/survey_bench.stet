@@ -17,7 +17,7 @@ import ./commands { Command, Pen, Revision }
 import ./hint_note { HintNote }
 import ./look { Look }
 import ./marking_pad { Marking, MarkingPad }
-import ./paper_note { PaperNote }
+import ./paper_note { Offer, PaperNote }
 import ./workbench { Workbench }
 
 // What the shop has last said about the marks or the pencil. It goes when they change.
@@ -35,6 +35,7 @@ pub view SurveyBench(job: Job) {
   live work = ledger.work_on(job)
   live hint: Hint? = if @remark is :hint(given) { given } else { none }
   live pen_in_hand = if @pen == :flag and @work.is_tracing() { Pen.shade } else { @pen }
+  live offer: Offer? = if @work.can_rule_out(job.puzzle) { :rule_out } else { none }
 
   // Undo mustn't rub out what was done in another tab.
   task forget_history {
@@ -101,6 +102,14 @@ pub view SurveyBench(job: Job) {
     if begins_step(marking) { @pencil_history.record(before) }
     save_paper(sheet)
     @latest_drag = marking.drag
+  }
+
+  fn rule_out() {
+    (puzzle, before) = (job.puzzle, copy @work.marks)
+    change(it => it.rule_out(puzzle))
+    if @work.marks != before { @history.record(before) }
+    @pencil_history.clear()
+    @remark = :nothing
   }
 
   fn run(command: Command) {
@@ -185,7 +194,7 @@ pub view SurveyBench(job: Job) {
     </section>
     <section class="tools paper" aria-label="Tools" tabindex="-1">
       if @work.paper is some(sheet) {
-        <PaperNote side={job.puzzle.side} sheet={sheet}/>
+        <PaperNote side={job.puzzle.side} sheet={sheet} offer={@offer} on.rule_out={rule_out()}/>
       } else {
         <p>
           "Shade or clear each square that's the same in " <em>"every"</em>

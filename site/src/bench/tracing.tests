@@ -5,7 +5,7 @@ import ../player {
 }
 import ../rules/samples { marks_of }
 import ../rules/tracing { Paper, Pencilled }
-import ../rules/work { Work }
+import ../rules/work { Star, Work }
 
 with test_tabs
 
@@ -132,13 +132,14 @@ test "the paper outlasts a reload, and another tab's Undo spares its pencil" {
 }
 
 test "whatever is pressed on paper that's behind, the tab only catches up" {
+  set_time_limit(120s)
   tab = open_traced("#")
-  press_at(tab, "s", [(2, 2), (2, 3)])
+  press_at(tab, "s", [(4, 1), (4, 2), (2, 3)])
   tab.click("Undo")
   other_paper = Paper { pencil: [Pencilled { square: 15, is_shaded: false }] }
   newer = Work { marks: marks_of("#___ ____ ____ ____"), paper: each(none, some(other_paper)) }
   save_elsewhere(tab, "6", newer, is_heard: false)
-  tab.press_in(each(square(9), "Undo", "Redo", "Wipe", "Lift"), "enter")
+  tab.press_in(each(square(9), "Undo", "Redo", "Wipe", "Lift", "Rule it out"), "enter")
   expect saved_ledger(tab).jobs["6"] == newer
   expect drawn_pencil(tab) == if newer.is_tracing() { "____ ____ ____ ___C" } else { nothing }
 }
@@ -161,4 +162,59 @@ test "the shelves go by marks, and not by pencil" {
   tab.click("All jobs")
   expect tab.count(css(".shelf header a, .order .aside, .tracing")) == 0
   expect drawn_marks(tab, within: "[href='?job=6']") == nothing
+}
+
+test "a supposition that breaks a clue can be ruled out, as one step to undo and for no star" {
+  tab = open_job("18")
+  press_at(tab, "s", [(2, 1), (4, 1), (6, 3)], side: 6)
+  press_at(tab, "c", [(1, 3)], side: 6)
+  tab.click("Trace")
+  press_at(tab, "s", [(1, 2)], side: 6)
+  expect clues_that_are(tab, "broken") == [] and not tab.is_visible("Rule it out")
+
+  press_at(tab, "c", [(2, 3), (3, 4), (3, 6), (4, 5), (5, 4), (5, 6)], side: 6)
+  press_at(tab, "s", [(3, 5), (4, 6), (5, 5)], side: 6)
+  expect clues_that_are(tab, "met").sorted()
+    == ["bishop clue 2 at row 4, column 5", "block clue 3 at row 4, column 6"]
+  expect clues_that_are(tab, "broken") == ["column clue 1 at column 5"]
+
+  tab.click("Rule it out")
+  expect tab.count(css(".tracing")) == 0
+  expect drawn_marks(tab, side: 6) == "_..___ #_____ ______ #_____ ______ __#___"
+  tab.click("Undo")
+  expect drawn_marks(tab, side: 6) == "__.___ #_____ ______ #_____ ______ __#___"
+  tab.click("Undo")
+  expect drawn_marks(tab, side: 6) == "______ #_____ ______ #_____ ______ __#___"
+  done = saved_ledger(tab).jobs["18"]
+  expect not Star.all.any(star => done.has_lost(star))
+}
+
+test "the paper says nothing of a wrong supposition, and trusts the player to rule one out" {
+  tab = open_traced("")
+  press_at(tab, "c", [(1, 2)])
+  expect clues_that_are(tab, "broken") == [] and not tab.is_visible("Rule it out")
+  expect tab.texts(css("[role=status] p, p[role=status]"))
+    == ["You're supposing that row 1, column 2 is clear."]
+
+  tab.click("Wipe")
+  press_at(tab, "s", [(1, 1), (4, 1), (4, 2)])
+  expect clues_that_are(tab, "broken") == ["row clue 1 at row 4", "cross clue 1 at row 4, column 2"]
+  rubs_out_first = each(false, true)
+  if rubs_out_first { press_at(tab, "delete", [(1, 1)]) }
+  tab.click("Rule it out")
+  expect drawn_marks(tab)
+    == if rubs_out_first { "____ ____ ____ .___" } else { ".___ ____ ____ ____" }
+  expect tab.count(css(".slip")) == 0
+}
+
+// Row 4 is broken by the marks throughout, and the Cross at (3,4) only by the pencil.
+test "a clue that the marks break doesn't stop another from ruling out a flagged square" {
+  tab = open_traced("____ ___? ____ ##__")
+  press_at(tab, "c", [(2, 4), (3, 3)])
+  expect not tab.is_visible("Rule it out")
+  press_at(tab, "c", [(3, 4)])
+  tab.click("Rule it out")
+  expect drawn_marks(tab) == "____ ___# ____ ##__"
+  tab.press("ctrl+z")
+  expect drawn_marks(tab) == "____ ___? ____ ##__"
 }

@@ -1,6 +1,7 @@
 // Tracing paper, on which the player tries colors without marking them. Nothing here is given a
 // board's answers, so the paper can't give one away.
-import ./survey { Mark }
+import ./clue { Clue, Shading, Side }
+import ./survey { Mark, Standing, bears_out }
 
 pub data Pencilled { square: Size, is_shaded: Bool }
 
@@ -88,4 +89,35 @@ pub fn Paper.fitted_to(self, marks: [Mark]) -> Paper {
   }
 
   Paper { pencil }
+}
+
+fn standing_of(printed: Clue, side: Side, colors: [Mark]) -> Standing {
+  survey.standing(printed.place.squares(side), printed.count, colors)
+}
+
+// The clue has too many shaded squares, or too few that aren't clear.
+pub spec fn is_red(printed: Clue, side: Side, colors: [Mark]) -> Bool {
+  counted = printed.place.squares(side)
+  counted.count(square => colors[square] == :shaded) > printed.count
+    or counted.count(square => colors[square] != :clear) < printed.count
+}
+
+// Whether the pencil breaks a clue that the marks alone don't.
+pub fn Paper.is_dead_end(self, side: Side, clues: [Clue], marks: [Mark]) -> Bool {
+  claim result == any printed in clues {
+    is_red(printed, side, @over(marks)) and not is_red(printed, side, marks)
+  }
+
+  // There's then something to rule out, and no answer has all the colors that are showing.
+  claim if result { @supposition() is not none }
+  claim every shading: Shading {
+    if result and bears_out(shading, @over(marks)) {
+      any printed in clues { not printed.holds(side, shading) }
+    }
+  }
+
+  colors = @over(marks)
+  clues.any(printed => {
+    standing_of(printed, side, colors) == :broken and standing_of(printed, side, marks) != :broken
+  })
 }

@@ -113,6 +113,41 @@ pub fn Work.set_paper(edit self, sheet: Paper?) {
   @paper = sheet
 }
 
+pub fn Work.can_rule_out(self, puzzle: Board) -> Bool {
+  @paper?.is_dead_end(puzzle.side, puzzle.clues, @marks) == true
+}
+
+// Lifts the paper, and marks the supposition with the other color. It trusts the player's
+// reasoning.
+pub fn Work.rule_out(edit self, puzzle: Board) {
+  claim identical(self, Work { ..old self, marks: @marks, paper: @paper })
+  claim if old @can_rule_out(puzzle) {
+    rules_out(old self, self)
+  } else {
+    identical(self, old self)
+  }
+
+  if not @can_rule_out(puzzle) { return }
+  wrong = @paper?.supposition() else panic("a dead end has pencil")
+  @marks[wrong.square] = if wrong.is_shaded { :clear } else { :shaded }
+  @paper = none
+}
+
+// The paper is gone, the oldest pencil's square has the other color, and no other mark has changed.
+pub spec fn rules_out(was: Work, now: Work) -> Bool {
+  oldest = was.paper?.pencil.first() else return false
+  now.paper is none and now.marks.size == was.marks.size and every square, mark in was.marks {
+    now.marks[square]
+      == if square != oldest.square {
+        mark
+      } else if oldest.is_shaded {
+        Mark.clear
+      } else {
+        Mark.shaded
+      }
+  }
+}
+
 // Ends the survey if every mark is right. A check waits until the paper is lifted.
 pub fn Work.check_marks(edit self, puzzle: Board) {
   claim if old @is_tracing() {
