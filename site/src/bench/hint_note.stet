@@ -14,7 +14,17 @@ table complaint(slip: Slip) -> Str {
   :overlooked => "is flagged, but it's the same in every answer."
 }
 
-pub view HintNote(puzzle: Board, hint: Hint, edit looking: Look?, on.follow) {
+// A hint `is_traced` while the paper has its supposition and its steps.
+pub view HintNote(
+  puzzle: Board,
+  hint: Hint,
+  can_trace: Bool,
+  is_traced: Bool,
+  edit looking: Look?,
+  on.follow,
+  on.trace,
+  on.rule_out,
+) {
   names = hint.squares().map(square => wording.square_name(puzzle.side, square)).join("; ")
 
   <div class="slip hint" on.click={@looking = none}>
@@ -27,9 +37,22 @@ pub view HintNote(puzzle: Board, hint: Hint, edit looking: Look?, on.follow) {
       }
     </p>
     <span class="sr-only">"Ringed: {names}."</span>
-    <button class="small" on.click={on.follow()}>
-      if hint is :mistake(_, _) { "Rub it out" } else { "Mark it for me" }
+    <button
+      class="small"
+      class.primary={is_traced}
+      on.click={if is_traced { on.rule_out() } else { on.follow() }}
+    >
+      if is_traced {
+        "Rule it out"
+      } else if hint is :mistake(_, _) {
+        "Rub it out"
+      } else {
+        "Mark it for me"
+      }
     </button>
+    if can_trace and not is_traced {
+      <button class="small" on.click={on.trace()}>"Trace it"</button>
+    }
   </div>
 }
 

@@ -35,7 +35,14 @@ pub view SurveyBench(job: Job) {
   live work = ledger.work_on(job)
   live hint: Hint? = if @remark is :hint(given) { given } else { none }
   live pen_in_hand = if @pen == :flag and @work.is_tracing() { Pen.shade } else { @pen }
-  live offer: Offer? = if @work.can_rule_out(job.puzzle) { :rule_out } else { none }
+  live traced_hint = @hint?.traced(job.puzzle, @work.marks)
+
+  // While a traced hint is open, it has "Rule it out" in its own words.
+  live offer: Offer? = if @work.can_rule_out(job.puzzle) and @hint is none {
+    :rule_out
+  } else {
+    none
+  }
 
   // Undo mustn't rub out what was done in another tab.
   task forget_history {
@@ -102,6 +109,12 @@ pub view SurveyBench(job: Job) {
     if begins_step(marking) { @pencil_history.record(before) }
     save_paper(sheet)
     @latest_drag = marking.drag
+  }
+
+  // The hint's words stay for as long as the paper shows just what they say.
+  fn trace_hint(given: Hint) {
+    lay_or_lift(@traced_hint else return)
+    @remark = :hint(given)
   }
 
   fn rule_out() {
@@ -223,8 +236,12 @@ pub view SurveyBench(job: Job) {
           :hint(given) => <HintNote
             puzzle={job.puzzle}
             hint={given}
+            can_trace={@traced_hint is not none}
+            is_traced={@work.is_tracing()}
             looking={edit @looking}
             on.follow={run(:revise(:follow(given)))}
+            on.trace={trace_hint(given)}
+            on.rule_out={rule_out()}
           />
         }
       </div>

@@ -4,6 +4,7 @@ import ../player {
   save_elsewhere, saved_ledger, square,
 }
 import ../rules/samples { marks_of }
+import ../rules/survey { Mark }
 import ../rules/tracing { Paper, Pencilled }
 import ../rules/work { Star, Work }
 
@@ -217,4 +218,64 @@ test "a clue that the marks break doesn't stop another from ruling out a flagged
   expect drawn_marks(tab) == "____ ___# ____ ##__"
   tab.press("ctrl+z")
   expect drawn_marks(tab) == "____ ___? ____ ##__"
+}
+
+// It supposes that (1,2) is shaded, fills in the Bishop and the Block, and breaks column 5.
+fn open_third_hint() -> BrowserTab {
+  tab = open_job("18")
+  for step in ["Hint", "Mark it for me", "Hint", "Mark it for me", "Hint"] { tab.click(step) }
+  tab
+}
+
+const traced_third_hint = "_S____ __.___ ___.#. ____.# ___.#. ______"
+
+test "a hint's supposition can be traced and ruled out, even after a reload" {
+  tab = open_third_hint()
+  (words, before) = (tab.texts(css(".hint p")), saved_ledger(tab).jobs["18"])
+  tab.click("Trace it")
+  expect words.size == 1 and tab.texts(css(".hint p")) == words
+  expect tab.texts(css(".hint > button")) == ["Rule it out"]
+  if each(false, true) { reload(tab) }
+  expect drawn_pencil(tab, side: 6) == traced_third_hint
+  expect clues_that_are(tab, "broken") == ["column clue 1 at column 5"]
+
+  tab.click("Rule it out")
+  marks = "_..___ #_____ ______ #_____ ______ __#___"
+  expect drawn_marks(tab, side: 6) == marks and tab.count(css(".hint, .tracing")) == 0
+  expect saved_ledger(tab).jobs["18"] == Work { ..before, marks: marks_of(marks) }
+}
+
+test "a traced hint's words stay until the pencil changes or is lifted" {
+  tab = open_third_hint()
+  tab.click("Trace it")
+  for (number, key) in [(1, "s"), (1, "f"), (6, "c"), (0, "delete"), (1, "n"), (1, "ctrl+z")] {
+    tab.press_in(square(number), key)
+  }
+
+  expect tab.count(css(".hint")) == 1 and drawn_pencil(tab, side: 6) == traced_third_hint
+  control = each(square(0), square(1), "Wipe", "Lift")
+  tab.press_in(control, "enter")
+  expect tab.count(css(".hint, .ring")) == 0
+  expect tab.is_visible("Rule it out") == (control is not "Wipe" | "Lift")
+}
+
+test "only a supposition can be traced, and only while its square has no color" {
+  other = open_job("6")
+  other.click("Hint")
+  expect other.texts(css(".hint > button")) == ["Mark it for me"]
+
+  tab = open_third_hint()
+  tab.press_in(square(1), "s")
+  expect tab.texts(css(".hint > button")) == ["Mark it for me"]
+  tab.press_in(square(1), "f")
+  tab.click("Trace it")
+  expect drawn_pencil(tab, side: 6) == traced_third_hint
+}
+
+test "a hint isn't traced in a tab that's behind" {
+  tab = open_third_hint()
+  newer = Work { marks: List.filled(36, Mark.blank), paper: each(none, some(Paper {})) }
+  save_elsewhere(tab, "18", newer, is_heard: false)
+  tab.click("Trace it")
+  expect saved_ledger(tab).jobs["18"] == newer and tab.count(css(".hint")) == 0
 }

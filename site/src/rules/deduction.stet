@@ -114,7 +114,8 @@ fn from_one_clue(quotas: [Quota], marks: [Mark]) -> Deduction? {
   none
 }
 
-fn forced_by(clue: Size, quota: Quota, marks: [Mark]) -> Deduction? {
+// What this clue settles by itself, if anything.
+pub fn forced_by(clue: Size, quota: Quota, marks: [Mark]) -> Deduction? {
   proved require is_on_grid(quota, marks.size)
   claim if result is some(found) { is_new(found, marks) }
   claim if result is some(found) {

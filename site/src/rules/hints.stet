@@ -4,6 +4,7 @@ import ./clue
 import ./deduction { Deduction }
 import ./reasons { is_explained }
 import ./survey { Mark, Slip, are_right_so_far, is_slip, right_mark, right_marks }
+import ./tracing { Paper, takes_pencil }
 
 pub type Hint =
   | mistake(square: Size, slip: Slip)
@@ -124,4 +125,24 @@ pub fn Hint.clues(self) -> (Size?, List<Size>) {
     :overlap(needy, _, limiter, _) => (needy, [limiter])
     :dead_end(chain, broken) => (broken, chain)
   }
+}
+
+// The paper with the hint's supposition and its steps pencilled in. It's none if the hint makes no
+// supposition, or if that square has been given a color since.
+pub fn Hint.traced(self, puzzle: Board, marks: [Mark]) -> Paper? {
+  :step(step) = self else return none
+  :dead_end(chain, _) = step.reason else return none
+  supposed = try @squares().first()
+  if not takes_pencil(marks, supposed) { return none }
+
+  var sheet = Paper {}
+  sheet.draw(marks, supposed, if step.shaded.is_empty() { :shaded } else { :clear })
+  for link in chain {
+    quota = board.quota_of(puzzle.side, puzzle.clues[link])
+    forced = try deduction.forced_by(link, quota, sheet.over(marks))
+    for square in forced.shaded { sheet.draw(marks, square, :shaded) }
+    for square in forced.clear { sheet.draw(marks, square, :clear) }
+  }
+
+  sheet
 }

@@ -3,6 +3,7 @@ import ./jobs { Job, Ticket }
 import ./samples { marks_of, three_answers }
 import ./setter { Grade }
 import ./notation
+import ./work { Work }
 
 test "a mistake comes first, then a deduction, and then the flags" {
   puzzle = three_answers()
@@ -10,6 +11,19 @@ test "a mistake comes first, then a deduction, and then the flags" {
   expect hint_for(puzzle, marks_of("#__ ___ ___"))?.squares() == [1, 2]
   expect hint_for(puzzle, marks_of("### ... ?__")) == :nothing_forced([7, 8])
   expect hint_for(puzzle, marks_of("### ... ???")) is none
+}
+
+// The clue that can't be met is red, and ruling out does just what following the hint would.
+fn expect_trace_to_agree(hint: Hint, puzzle: Board, marks: [Mark]) {
+  sheet = hint.traced(puzzle, marks) else panic("it can't be traced")
+  broken = puzzle.clues[hint.clues().0 else panic("it names no clue")]
+  squares = broken.place.squares(puzzle.side)
+  expect survey.standing(squares, broken.count, sheet.over(marks)) == :broken
+
+  var traced = Work { marks, paper: sheet }, followed = marks.list()
+  traced.rule_out(puzzle)
+  hint.follow(edit followed)
+  expect traced == Work { marks: followed }
 }
 
 // The shop's own boards can be reasoned out from any start, so no hint goes unexplained.
@@ -20,6 +34,8 @@ fn expect_hints_to_finish(job: Job, start: [Mark]) {
     expect hint is not :unexplained(_, _)
     is_supposition = hint is :step(step) and step.reason is :dead_end(_, _)
     expect job.grade == :master or not is_supposition
+    expect (hint.traced(job.puzzle, marks) is not none) == is_supposition
+    if is_supposition { expect_trace_to_agree(hint, job.puzzle, marks) }
 
     hint.follow(edit marks)
     expect hint.squares().all(square => marks[square] == :blank or marks[square] == right[square])
