@@ -32,10 +32,17 @@ pub fn clue_name(printed: Clue) -> Text {
 
 pub fn letter(answer: Size) -> Text { "ABCDEFGH"[answer..answer + 1] }
 
+fn square_names(side: Side, squares: [Size]) -> Text {
+  if squares.is_empty() { "none" } else { squares.map(it => square_name(side, it)).join("; ") }
+}
+
 // `own` has the flagged squares that the answer shades.
 pub fn answer_name(side: Side, answer: Size, own: [Size]) -> Text {
-  squares = if own.is_empty() { "none" } else { own.map(it => square_name(side, it)).join("; ") }
-  "Of the flagged squares, answer {letter(answer)} shades {squares}"
+  "Of the flagged squares, answer {letter(answer)} shades {square_names(side, own)}"
+}
+
+pub fn sheet_name(side: Side, number: Int, shaded: [Size]) -> Text {
+  "Sheet {number} shades {square_names(side, shaded)}"
 }
 
 // Gives "1, 2 or 4".

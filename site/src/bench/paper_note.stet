@@ -4,20 +4,33 @@ import ../rules/tracing { Paper }
 import ../wording
 
 // What the player can do with the pencil as it stands, besides lifting it.
-pub type Offer = rule_out
+pub type Offer = rule_out | keep
 
-pub view PaperNote(side: Side, sheet: Paper, offer: Offer?, on.rule_out) {
+// Which sheet the answer on the paper is, once the player has asked to keep it.
+pub data Filing { number: Int, is_repeat: Bool }
+
+pub view PaperNote(side: Side, sheet: Paper, offer: Offer?, filing: Filing?, on.rule_out, on.keep) {
   <div class="paper-note">
     <p role="status">
-      if sheet.supposition() is some(first) {
+      if filing is some(filed) {
+        if filed.is_repeat {
+          "That's sheet {filed.number} already."
+        } else {
+          "Kept as sheet {filed.number}."
+        }
+      } else if offer == :keep {
+        "Every clue is met."
+      } else if sheet.supposition() is some(first) {
         "You're supposing that {wording.square_name(side, first.square)} is {first.color().meaning}."
+        if offer == :rule_out { " A clue can't be met." }
       } else {
         "The tracing paper is down. The first square that you pencil is your supposition."
       }
-      if offer == :rule_out { " A clue can't be met." }
     </p>
     if offer == :rule_out {
       <button class="primary" on.click={on.rule_out()}>"Rule it out"</button>
+    } else if offer == :keep {
+      <button class="primary" on.click={on.keep()}>"Keep this answer"</button>
     }
   </div>
 }

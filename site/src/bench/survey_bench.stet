@@ -15,13 +15,14 @@ import ../rules/work { Work }
 import ./check_note { CheckNote }
 import ./commands { Command, Pen, Revision }
 import ./hint_note { HintNote }
+import ./kept_sheets { KeptSheets }
 import ./look { Look }
 import ./marking_pad { Marking, MarkingPad }
-import ./paper_note { Offer, PaperNote }
+import ./paper_note { Filing, Offer, PaperNote }
 import ./workbench { Workbench }
 
 // What the shop has last said about the marks or the pencil. It goes when they change.
-type Remark = nothing | unfinished | not_quite | hint(Hint)
+type Remark = nothing | unfinished | not_quite | hint(Hint) | filed(Filing)
 
 pub view SurveyBench(job: Job) {
   var pen = Pen.shade
@@ -40,6 +41,8 @@ pub view SurveyBench(job: Job) {
   // While a traced hint is open, it has "Rule it out" in its own words.
   live offer: Offer? = if @work.can_rule_out(job.puzzle) and @hint is none {
     :rule_out
+  } else if @work.traced_answer(job.puzzle) is not none {
+    :keep
   } else {
     none
   }
@@ -68,7 +71,7 @@ pub view SurveyBench(job: Job) {
     run while @remark != :nothing
     restart on @remark
 
-    Window.scroll_into_view("remark")
+    Window.scroll_into_view(if @remark is :filed(_) { "kept" } else { "remark" })
   }
 
   fn change(make_change: pure fn(edit Work)) {
@@ -123,6 +126,15 @@ pub view SurveyBench(job: Job) {
     if @work.marks != before { @history.record(before) }
     @pencil_history.clear()
     @remark = :nothing
+  }
+
+  fn keep_answer() {
+    puzzle = job.puzzle
+    answer = @work.traced_answer(puzzle) else return
+    earlier = @work.kept.find(answer)
+    @remark =
+      :filed(Filing { number: (earlier else @work.kept.size) + 1, is_repeat: earlier is not none })
+    change(it => it.keep_answer(puzzle))
   }
 
   fn run(command: Command) {
@@ -207,7 +219,14 @@ pub view SurveyBench(job: Job) {
     </section>
     <section class="tools paper" aria-label="Tools" tabindex="-1">
       if @work.paper is some(sheet) {
-        <PaperNote side={job.puzzle.side} sheet={sheet} offer={@offer} on.rule_out={rule_out()}/>
+        <PaperNote
+          side={job.puzzle.side}
+          sheet={sheet}
+          offer={@offer}
+          filing={if @remark is :filed(filing) { filing } else { none }}
+          on.rule_out={rule_out()}
+          on.keep={keep_answer()}
+        />
       } else {
         <p>
           "Shade or clear each square that's the same in " <em>"every"</em>
@@ -228,7 +247,7 @@ pub view SurveyBench(job: Job) {
       }
       <div id="remark" role="status">
         match @remark {
-          :nothing => {}
+          :nothing | :filed(_) => {}
           :unfinished => <p class="slip">
             "Mark every square first. You have {@work.unmarked()} to go."
           </p>
@@ -245,6 +264,9 @@ pub view SurveyBench(job: Job) {
           />
         }
       </div>
+      if not @work.kept.is_empty() {
+        <KeptSheets side={job.puzzle.side} answers={@work.kept}/>
+      }
       <Legend kinds={Kind.all.filter(kind => job.puzzle.clues.any(it => it.place.kind == kind))}/>
     </section>
   </Workbench>

@@ -1,13 +1,14 @@
 // What a player has done on one job. This is all that's saved, and the job's stage follows from it.
 import json { Json }
-import ./board { Board }
-import ./clue { Clue, has_no_repeats, without_repeats }
+import ./board { Board, solves }
+import ./clue { Clue, Shading, has_no_repeats, without_repeats }
+import ./kept { answer_in, are_different_answers, true_answers }
 import ./survey { Mark, right_marks }
 import ./tracing { Paper, lies_on }
 import ./verdict { Verdict, judge }
 
 // `repairs` has the extra clues that were accepted, oldest first. `paper` is none unless tracing
-// paper is down.
+// paper is down, and `kept` has the answers that were found on it, oldest first.
 pub data Work {
   marks: List<Mark> = [],
   is_surveyed: Bool = false,
@@ -16,6 +17,7 @@ pub data Work {
   has_failed_repair: Bool = false,
   has_had_help: Bool = false,
   paper: Paper? = none,
+  kept: List<Shading> = [],
 }
 
 Work is Json
@@ -77,10 +79,20 @@ pub fn Work.fitted_to(self, puzzle: Board) -> Work {
     sheet == saved
   }
 
+  // A saved answer is kept exactly when it meets every clue, and is kept once. If they all do, they
+  // keep their numbers.
+  claim are_different_answers(puzzle.side, puzzle.clues, result.kept)
+  claim every shading: Shading {
+    result.kept.has(shading) == (@kept.has(shading) and solves(puzzle.side, puzzle.clues, shading))
+  }
+
+  claim if are_different_answers(puzzle.side, puzzle.clues, @kept) { result.kept == @kept }
+
+  answers = true_answers(puzzle.side, puzzle.clues, @kept)
   size = puzzle.side * puzzle.side
   if @marks.size != size {
     marks = List.filled(size, Mark.blank)
-    return Work { ..self, marks, is_surveyed: false, repairs: [], paper: none }
+    return Work { ..self, marks, is_surveyed: false, repairs: [], paper: none, kept: answers }
   }
 
   is_surveyed = @is_surveyed and @marks == right_marks(puzzle)
@@ -89,6 +101,7 @@ pub fn Work.fitted_to(self, puzzle: Board) -> Work {
     is_surveyed,
     repairs: without_repeats(@repairs.filter(extra => puzzle.repairs.has(extra))),
     paper: if is_surveyed { none } else { @paper?.fitted_to(@marks) },
+    kept: answers,
   }
 }
 
@@ -146,6 +159,27 @@ pub spec fn rules_out(was: Work, now: Work) -> Bool {
         Mark.shaded
       }
   }
+}
+
+// The answer that the marks and the pencil make together, while the paper is down.
+pub fn Work.traced_answer(self, puzzle: Board) -> Shading? {
+  answer_in(puzzle.side, puzzle.clues, (try @paper).over(@marks))
+}
+
+pub fn Work.keep_answer(edit self, puzzle: Board) {
+  claim identical(self, Work { ..old self, kept: @kept })
+  claim if old @traced_answer(puzzle) is some(answer) and not (old @kept).has(answer) {
+    @kept == old @kept + [answer]
+  } else {
+    @kept == old @kept
+  }
+
+  claim if are_different_answers(puzzle.side, puzzle.clues, old @kept) {
+    are_different_answers(puzzle.side, puzzle.clues, @kept)
+  }
+
+  answer = @traced_answer(puzzle) else return
+  if not @kept.has(answer) { @kept.push(answer) }
 }
 
 // Ends the survey if every mark is right. A check waits until the paper is lifted.

@@ -1,0 +1,31 @@
+// The answers that the player has kept. These are in plain ink and in the player's own order, since
+// a sheet's tint or letter would say where it comes among the answers that haven't been found.
+import ../drawing/grid { Lines }
+import ../drawing/layout { cell }
+import ../rules/clue { Shading, Side, all_squares }
+import ../wording
+
+pub view KeptSheets(side: Side, answers: [Shading]) {
+  <section id="kept" class="kept" aria-label="Kept answers">
+    <ol>
+      for i, answer in answers key i {
+        <li><Sheet side={side} number={i + 1} answer={answer}/>"{i + 1}"</li>
+      }
+    </ol>
+  </section>
+}
+
+view Sheet(side: Side, number: Int, answer: [Bool]) {
+  length = side * cell
+  shaded = all_squares(side).filter(square => answer[square])
+
+  <svg
+    viewBox="-4 -4 {length + 8} {length + 8}"
+    role="img"
+    aria-label={wording.sheet_name(side, number, shaded)}
+  >
+    <rect width={length} height={length} fill="#fff"/>
+    <path class="ink" d={layout.area_path(side, shaded)}/>
+    <Lines side={side}/>
+  </svg>
+}

@@ -1,0 +1,109 @@
+import test_tabs { BrowserTab, css, wait }
+import ../player {
+  clues_that_are, drawn_area, drawn_marks, drawn_pencil, enter_marks, open_job, press_at, reload,
+  save_elsewhere, saved_ledger, square,
+}
+import ../rules/clue { Shading }
+import ../rules/samples { marks_of }
+import ../rules/work { Work }
+
+with test_tabs
+
+const begun = "?##. _.## #_._ ._._"
+
+// Order 6's answers are written out in player.tests.
+const answer_a = ".##. #.## #..# .#.."
+const answer_c = "###. ..## #..# .#.."
+
+fn shading_of(text: Str) -> Shading { marks_of(text).map(mark => mark == :shaded) }
+
+// Reads the small sheets that are drawn, in the notation of `drawn_marks`.
+fn drawn_sheets(tab: BrowserTab) -> List<Text> {
+  numbers = tab.texts(css(".kept li"))
+  expect numbers == List.filled_by(numbers.size, i => "{i + 1}")
+  numbers.map(number => {
+    shaded = drawn_area(tab, ".kept li:nth-child({number}) .ink")
+    symbols: List<Text> = List.filled_by(16, at => if shaded.has(at) { "#" } else { "." })
+    symbols.chunks(4).map(row => row.join("")).join(" ")
+  })
+}
+
+fn open_with_a_pencilled() -> BrowserTab {
+  tab = open_job("6")
+  enter_marks(tab, begun)
+  tab.click("Trace")
+  press_at(tab, "c", [(1, 1), (3, 2), (4, 4)])
+  press_at(tab, "s", [(2, 1), (3, 4), (4, 2)])
+  tab
+}
+
+// The paper is lifted, and A and C are sheets 1 and 2.
+fn open_with_two_kept() -> BrowserTab {
+  tab = open_with_a_pencilled()
+  tab.click("Keep this answer")
+  press_at(tab, "s", [(1, 1)])
+  press_at(tab, "c", [(2, 1)])
+  for button in ["Keep this answer", "Lift"] { tab.click(button) }
+  tab
+}
+
+test "an answer is kept once, and the paper stays down to be altered into another" {
+  tab = open_with_a_pencilled()
+  tab.click("Keep this answer")
+  expect drawn_sheets(tab) == [answer_a] and tab.is_visible("Kept as sheet 1.")
+  tab.click("Keep this answer")
+  expect drawn_sheets(tab) == [answer_a] and tab.is_visible("That's sheet 1 already.")
+
+  press_at(tab, "s", [(1, 1)])
+  expect clues_that_are(tab, "broken")
+    == ["column clue 2 at column 1", "corner clue 2 at rows 1–2, columns 1–2"]
+  expect not tab.is_visible("Keep this answer") and not tab.is_visible("That's sheet 1 already.")
+  press_at(tab, "c", [(2, 1)])
+  tab.click("Keep this answer")
+  expect drawn_sheets(tab) == [answer_a, answer_c] and tab.is_visible("Kept as sheet 2.")
+
+  for button in ["Undo", "Undo", "Keep this answer"] { tab.click(button) }
+  expect tab.is_visible("That's sheet 1 already.")
+  tab.click("Lift")
+  expect drawn_marks(tab) == begun and drawn_sheets(tab) == [answer_a, answer_c]
+}
+
+test "an answer can only be kept while the paper is down and every square has a color" {
+  tab = open_job("6")
+  enter_marks(tab, answer_c)
+  expect not tab.is_visible("Keep this answer")
+  tab.click("Trace")
+  expect tab.is_visible("Keep this answer")
+
+  tab.click("Lift")
+  press_at(tab, each("f", "delete"), [(1, 4)])
+  tab.click("Trace")
+  expect not tab.is_visible("Keep this answer")
+  press_at(tab, "c", [(1, 4)])
+  tab.click("Keep this answer")
+  expect tab.name_of(css(".kept [role=img]")).starts_with(
+    "Sheet 1 shades row 1, column 1; row 1, column 2; row 1, column 3; row 2, column 3;"
+  )
+}
+
+test "a saved answer is dropped if it's a repeat, breaks a clue or is for another grid" {
+  tab = open_with_two_kept()
+  edited = [answer_a[..], answer_a, "###. #.## #..# .#..", "{answer_c} ........."].map(shading_of)
+  save_elsewhere(tab, "6", Work { ..saved_ledger(tab).jobs["6"], kept: edited }, is_heard: false)
+  reload(tab)
+  expect drawn_sheets(tab) == [answer_a] and drawn_marks(tab) == begun
+}
+
+test "two tabs share their kept answers, and one that's behind keeps nothing" {
+  tab = open_with_a_pencilled()
+  newer = Work { ..saved_ledger(tab).jobs["6"], kept: [shading_of(answer_c)] }
+  save_elsewhere(tab, "6", newer, is_heard: false)
+  tab.click("Keep this answer")
+  expect saved_ledger(tab).jobs["6"] == newer and tab.is_visible("Every clue is met.")
+
+  other = open_job("6")
+  tab.click("Keep this answer")
+  wait(1s)
+  other.click("Keep this answer")
+  expect drawn_sheets(other) == [answer_c, answer_a] and other.is_visible("That's sheet 2 already.")
+}
