@@ -10,7 +10,7 @@ pub table Pen | label: Str | mark: Mark {
 }
 
 // These change the marks, or else the pencil while the paper is down.
-pub type Revision = undo | redo | wipe | flag_the_rest | follow(Hint)
+pub type Revision = undo | redo | wipe | flag_the_rest | flag_what_differs | follow(Hint)
 
 pub type Command = pick(Pen) | trace_or_lift | revise(Revision)
 

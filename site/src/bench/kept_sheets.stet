@@ -1,17 +1,26 @@
 // The answers that the player has kept. These are in plain ink and in the player's own order, since
 // a sheet's tint or letter would say where it comes among the answers that haven't been found.
-import ../drawing/grid { Lines }
+import icons { Icon }
+import ../drawing/grid { Lines, SignIcon }
 import ../drawing/layout { cell }
 import ../rules/clue { Shading, Side, all_squares }
 import ../wording
 
-pub view KeptSheets(side: Side, answers: [Shading]) {
+pub view KeptSheets(side: Side, answers: [Shading], is_tracing: Bool, on.flag) {
   <section id="kept" class="kept" aria-label="Kept answers">
     <ol>
       for i, answer in answers key i {
         <li><Sheet side={side} number={i + 1} answer={answer}/>"{i + 1}"</li>
       }
     </ol>
+    if answers.size > 1 {
+      <p class="aside"><SignIcon/>" is on each square where your sheets differ."</p>
+      if not is_tracing {
+        <button class="small" on.click={on.flag()}>
+          <Icon name={icons.flag}/>"Flag what differs"
+        </button>
+      }
+    }
   </section>
 }
 

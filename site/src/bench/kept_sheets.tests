@@ -28,6 +28,21 @@ fn drawn_sheets(tab: BrowserTab) -> List<Text> {
   })
 }
 
+// The squares that have the sign, which are the same for the eye and for a screen reader.
+fn signed(tab: BrowserTab) -> List<Int> {
+  told = List
+    .filled_by(16, at => Int(at))
+    .filter(at => tab.name_of(square(at)).ends_with(", goes both ways"))
+  expect tab.count(css(".both-ways")) == told.size
+  for at in told {
+    expect tab.count(
+      css(".both-ways[transform='translate({at % 4 * 100 + 50} {at / 4 * 100 + 88})']")
+    ) == 1
+  }
+
+  told
+}
+
 fn open_with_a_pencilled() -> BrowserTab {
   tab = open_job("6")
   enter_marks(tab, begun)
@@ -51,6 +66,7 @@ test "an answer is kept once, and the paper stays down to be altered into anothe
   tab = open_with_a_pencilled()
   tab.click("Keep this answer")
   expect drawn_sheets(tab) == [answer_a] and tab.is_visible("Kept as sheet 1.")
+  expect signed(tab) == []
   tab.click("Keep this answer")
   expect drawn_sheets(tab) == [answer_a] and tab.is_visible("That's sheet 1 already.")
 
@@ -66,6 +82,7 @@ test "an answer is kept once, and the paper stays down to be altered into anothe
   expect tab.is_visible("That's sheet 1 already.")
   tab.click("Lift")
   expect drawn_marks(tab) == begun and drawn_sheets(tab) == [answer_a, answer_c]
+  expect signed(tab) == [0, 4]
 }
 
 test "an answer can only be kept while the paper is down and every square has a color" {
@@ -92,6 +109,7 @@ test "a saved answer is dropped if it's a repeat, breaks a clue or is for anothe
   save_elsewhere(tab, "6", Work { ..saved_ledger(tab).jobs["6"], kept: edited }, is_heard: false)
   reload(tab)
   expect drawn_sheets(tab) == [answer_a] and drawn_marks(tab) == begun
+  expect signed(tab) == [] and not tab.is_visible("Flag what differs")
 }
 
 test "two tabs share their kept answers, and one that's behind keeps nothing" {
@@ -106,4 +124,36 @@ test "two tabs share their kept answers, and one that's behind keeps nothing" {
   wait(1s)
   other.click("Keep this answer")
   expect drawn_sheets(other) == [answer_c, answer_a] and other.is_visible("That's sheet 2 already.")
+}
+
+test "what differs can be flagged, as one step to undo, and the sheets outlast the marks" {
+  tab = open_with_two_kept()
+  press_at(tab, "s", [(1, 1)])
+  expect signed(tab) == [0, 4]
+  tab.click("Flag what differs")
+  expect drawn_marks(tab) == "?##. ?.## #_._ ._._"
+  tab.click("Undo")
+  expect drawn_marks(tab) == "###. _.## #_._ ._._"
+
+  tab.click("Wipe")
+  reload(tab)
+  expect drawn_marks(tab) == "____ ____ ____ ____"
+  expect drawn_sheets(tab) == [answer_a, answer_c] and signed(tab) == [0, 4]
+  tab.click("Trace")
+  expect signed(tab) == [0, 4] and not tab.is_visible("Flag what differs")
+}
+
+test "keeping the last answer says no more than keeping any other" {
+  tab = open_with_two_kept()
+  tab.click("Trace")
+  for (number, answer) in [(3, "###. ..## ##.. ...#"), (4, ".##. #.## ##.. ...#")] {
+    enter_marks(tab, answer)
+    tab.click("Keep this answer")
+    expect tab.texts(css(".tools p"))
+      == ["Kept as sheet {number}.", "is on each square where your sheets differ."]
+  }
+
+  expect signed(tab) == [0, 4, 9, 11, 13, 15] and tab.count(css("[data-sheet]")) == 0
+  for button in ["Lift", "Check my marks"] { tab.click(button) }
+  expect tab.is_visible("Mark every square first. You have 5 to go.")
 }

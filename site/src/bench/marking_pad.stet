@@ -29,6 +29,7 @@ pub view MarkingPad(
   puzzle: Board,
   marks: [Mark],
   paper: Paper?,
+  both_ways: [Size],
   pen: Mark,
   hint: Hint?,
   edit looking: Look?,
@@ -144,6 +145,7 @@ pub view MarkingPad(
       puzzle={puzzle}
       marks={marks}
       paper={paper}
+      both_ways={both_ways}
       pointed={@looking?.printed}
       hint={hint}
     />
@@ -155,10 +157,12 @@ pub view MarkingPad(
       style.--side={puzzle.side}
     >
       for square, mark in marks key square {
+        state = wording.square_state(square, mark, paper)
+        sign = if both_ways.has(square) { ", goes both ways" } else { "" }
         <button
           id="square-{square}"
           class="plain"
-          aria-label="{wording.square_name(puzzle.side, square)}: {wording.square_state(square, mark, paper)}"
+          aria-label="{wording.square_name(puzzle.side, square)}: {state}{sign}"
           tabindex={if square == @cursor { 0 } else { -1 }}
           on.focus={arrive_at(square)}
           on.blur={leave(square)}

@@ -6,9 +6,10 @@ import ../drawing/grid { MarkIcon }
 import ../drawing/legend { Legend }
 import ../drawing/pencil { PencilIcon }
 import ../ledger
-import ../rules/clue { Kind }
+import ../rules/clue { Kind, all_squares }
 import ../rules/hints { Hint }
 import ../rules/jobs { Job }
+import ../rules/kept { flag_what_differs, goes_both_ways }
 import ../rules/survey { Mark }
 import ../rules/tracing { Paper }
 import ../rules/work { Work }
@@ -36,6 +37,7 @@ pub view SurveyBench(job: Job) {
   live work = ledger.work_on(job)
   live hint: Hint? = if @remark is :hint(given) { given } else { none }
   live pen_in_hand = if @pen == :flag and @work.is_tracing() { Pen.shade } else { @pen }
+  live both_ways = all_squares(job.puzzle.side).filter(square => goes_both_ways(@work.kept, square))
   live traced_hint = @hint?.traced(job.puzzle, @work.marks)
 
   // While a traced hint is open, it has "Rule it out" in its own words.
@@ -156,6 +158,8 @@ pub view SurveyBench(job: Job) {
       :redo => @history.redo(edit marks)
       :wipe => @history.change(edit marks, it => it.fill(:blank))
       :flag_the_rest => @history.change(edit marks, it => survey.flag_the_rest(edit it))
+      :flag_what_differs =>
+        @history.change(edit marks, it => flag_what_differs(@work.kept, edit it))
       :follow(advice) => @history.change(edit marks, it => advice.follow(edit it))
     }
 
@@ -171,7 +175,7 @@ pub view SurveyBench(job: Job) {
       :undo => @pencil_history.undo(edit sheet)
       :redo => @pencil_history.redo(edit sheet)
       :wipe => @pencil_history.change(edit sheet, it => it.pencil.clear())
-      :flag_the_rest | :follow(_) => {}
+      :flag_the_rest | :flag_what_differs | :follow(_) => {}
     }
 
     if sheet != before { save_paper(sheet) }
@@ -208,6 +212,7 @@ pub view SurveyBench(job: Job) {
         puzzle={job.puzzle}
         marks={@work.marks}
         paper={@work.paper}
+        both_ways={@both_ways}
         pen={@pen_in_hand.mark}
         hint={@hint}
         looking={edit @looking}
@@ -265,7 +270,12 @@ pub view SurveyBench(job: Job) {
         }
       </div>
       if not @work.kept.is_empty() {
-        <KeptSheets side={job.puzzle.side} answers={@work.kept}/>
+        <KeptSheets
+          side={job.puzzle.side}
+          answers={@work.kept}
+          is_tracing={@work.is_tracing()}
+          on.flag={run(:revise(:flag_what_differs))}
+        />
       }
       <Legend kinds={Kind.all.filter(kind => job.puzzle.clues.any(it => it.place.kind == kind))}/>
     </section>

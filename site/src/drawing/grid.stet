@@ -107,3 +107,22 @@ pub view Rings(side: Side, squares: [Size]) {
     <circle class="ring" cx={at.x} cy={at.y} r="39"/>
   }
 }
+
+// Says that these squares go both ways. It's along the bottom, where no clue or flag stands.
+pub view Signs(side: Side, squares: [Size]) {
+  for square in squares {
+    at = layout.middle(side, square)
+    <g class="both-ways" transform="translate({at.x} {at.y + 38})"><Sign/></g>
+  }
+}
+
+// It's half shaded and half clear, around (0, 0).
+view Sign() {
+  <rect class="sign-rim" x="-23" y="-11" width="46" height="22" rx="11"/>
+  <path class="sign-shaded" d="M0-7h-12a7 7 0 0 0 0 14h12z"/>
+  <path class="sign-clear" d="M0-7h12a7 7 0 0 1 0 14h-12z"/>
+}
+
+pub view SignIcon() {
+  <svg class="sign-icon" viewBox="-24 -12 48 24" aria-hidden="true"><Sign/></svg>
+}

@@ -5,7 +5,7 @@ import ../rules/clue { Clue }
 import ../rules/hints { Hint }
 import ../rules/survey { Mark }
 import ../rules/tracing { Paper }
-import ./grid { Drawing, Highlight, Lines, Marks, PrintedClue, Region, Rings }
+import ./grid { Drawing, Highlight, Lines, Marks, PrintedClue, Region, Rings, Signs }
 import ./pencil { TracingPaper }
 
 fn color_of(position: Size, hint: Hint?) -> Highlight? {
@@ -13,7 +13,14 @@ fn color_of(position: Size, hint: Hint?) -> Highlight? {
   if main == position { :blue } else if helpers.has(position) { :violet } else { none }
 }
 
-pub view SurveyDrawing(puzzle: Board, marks: [Mark], paper: Paper?, pointed: Clue?, hint: Hint?) {
+pub view SurveyDrawing(
+  puzzle: Board,
+  marks: [Mark],
+  paper: Paper?,
+  both_ways: [Size],
+  pointed: Clue?,
+  hint: Hint?,
+) {
   side = puzzle.side
   colors = paper?.over(marks) else marks.list()
 
@@ -29,6 +36,7 @@ pub view SurveyDrawing(puzzle: Board, marks: [Mark], paper: Paper?, pointed: Clu
       <HintOutlines puzzle={puzzle} hint={shown}/>
     }
     if hint is some(shown) { <Rings side={side} squares={shown.squares()}/> }
+    <Signs side={side} squares={both_ways}/>
     for i, printed in puzzle.clues key i {
       standing = survey.standing(printed.place.squares(side), printed.count, colors)
       <PrintedClue printed={printed} standing={standing} color={color_of(i, hint)}/>

@@ -1,6 +1,6 @@
 // The answers that the player has found on tracing paper. They're judged by the printed clues, and
 // never looked up in a board's list, so nothing here can give another away.
-import ./board { solves }
+import ./board { Board, solves }
 import ./clue { Clue, Shading, Side }
 import ./survey { Mark }
 
@@ -46,4 +46,29 @@ pub fn true_answers(side: Side, clues: [Clue], saved: [Shading]) -> List<Shading
   }
 
   kept
+}
+
+// Whether two of the kept answers differ on this square.
+pub fn goes_both_ways(kept: [Shading], square: Size) -> Bool {
+  claim result == any one in kept {
+    any other in kept { one.get(square) == true and other.get(square) == false }
+  }
+
+  kept.any(answer => answer.get(square) == true) and kept.any(answer => answer.get(square) == false)
+}
+
+// The sign is never on a forced square, so "Flag what differs" can't make a wrong mark.
+pub proof fn signs_are_true(puzzle: Board, kept: [Shading], square: Size) {
+  require are_different_answers(puzzle.side, puzzle.clues, kept), goes_both_ways(kept, square)
+  claim square < puzzle.side * puzzle.side and survey.right_mark(puzzle, square) == :either
+}
+
+pub fn flag_what_differs(kept: [Shading], edit marks: [Mark]) {
+  claim every square, was in old marks {
+    marks[square] == if goes_both_ways(kept, square) { Mark.either } else { was }
+  }
+
+  for square in 0..marks.size {
+    if goes_both_ways(kept, square) { marks[square] = :either }
+  }
 }
