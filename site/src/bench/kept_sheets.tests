@@ -1,7 +1,7 @@
 import test_tabs { BrowserTab, css, wait }
 import ../player {
-  clues_that_are, drawn_area, drawn_marks, drawn_pencil, enter_marks, open_job, press_at, reload,
-  save_elsewhere, saved_ledger, square,
+  cracker_marks, clues_that_are, drawn_area, drawn_marks, drawn_pencil, enter_marks, open_job,
+  press_at, reload, save_elsewhere, saved_ledger, square, try_corner,
 }
 import ../rules/clue { Shading }
 import ../rules/samples { marks_of }
@@ -156,4 +156,20 @@ test "keeping the last answer says no more than keeping any other" {
   expect signed(tab) == [0, 4, 9, 11, 13, 15] and tab.count(css("[data-sheet]")) == 0
   for button in ["Lift", "Check my marks"] { tab.click(button) }
   expect tab.is_visible("Mark every square first. You have 5 to go.")
+}
+
+test "the light table shows which answers were kept, and starting over removes them" {
+  tab = open_with_two_kept()
+  tab.click("Wipe")
+  reload(tab)
+  enter_marks(tab, cracker_marks)
+  tab.click("Check my marks")
+  expect tab.texts(css(".rack .caption")) == ["A", "B", "C", "D"]
+  expect tab.texts(css(".rack button:has(.kept-tag) .caption")) == ["A", "C"]
+  expect tab.name_of(css(".rack button[data-sheet=C]")).ends_with("Kept")
+
+  try_corner(tab, 1)
+  expect tab.count(css(".star.earned")) == 3 and tab.count(css(".kept-tag")) == 2
+  for button in ["Start over", "Rub it all out"] { tab.click(button) }
+  expect tab.count(css(".tracing, .kept")) == 0 and signed(tab) == []
 }

@@ -1,4 +1,4 @@
-.rack { position: relative; display: flex; justify-content: center; gap: 0.4rem; width: 100% }
+.rack { position: relative; display: flex; align-items: start; justify-content: center; gap: 0.4rem; width: 100% }
 
 button {
   display: grid;
@@ -25,6 +25,8 @@ button[aria-pressed="true"] { translate: 0 -4px; box-shadow: 0 0 0 3px var(--bra
   font: 700 0.8rem/1.4rem var(--font-sans);
   text-align: center;
 }
+
+.kept-tag { background: #d5e6f5; color: var(--ink); font: 700 0.75rem/1.2rem var(--font-sans); text-align: center }
 
 @media (width < 40rem) {
   .rack { flex-wrap: wrap }

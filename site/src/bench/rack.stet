@@ -1,11 +1,18 @@
 // Every answer, side by side. Picking some leaves only those on the light table.
 import ../drawing/sheets { Thumbnail }
 import ../rules/board { Board }
-import ../rules/clue { Clue, Place }
+import ../rules/clue { Clue, Place, Shading }
 import ../wording { letter }
 
 // Once a clue has been `tested`, each answer shows its own count of that clue's squares.
-pub view Rack(puzzle: Board, place: Place?, tested: Clue?, edit picked: List<Size>) {
+// `kept` has those that the player found on tracing paper.
+pub view Rack(
+  puzzle: Board,
+  kept: [Shading],
+  place: Place?,
+  tested: Clue?,
+  edit picked: List<Size>,
+) {
   fn toggle(answer: Size) {
     if @picked.has(answer) {
       @picked.retain(other => other != answer)
@@ -28,6 +35,7 @@ pub view Rack(puzzle: Board, place: Place?, tested: Clue?, edit picked: List<Siz
           {letter(answer)}
           if tested is some(extra) { " has {extra.place.tally(puzzle.side, shading)}" }
         </span>
+        if kept.has(shading) { <span class="kept-tag">"Kept"</span> }
       </button>
     }
   </div>

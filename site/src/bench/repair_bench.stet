@@ -67,6 +67,7 @@ pub view RepairBench(job: Job) {
       />
       <Rack
         puzzle={job.puzzle}
+        kept={@work.kept}
         place={@pointed else @extra.place()}
         tested={@extra.tested_clue()}
         picked={edit @picked}
