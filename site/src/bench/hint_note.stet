@@ -4,7 +4,7 @@ import ../rules/board { Board }
 import ../rules/clue { Clue }
 import ../rules/deduction { Deduction }
 import ../rules/hints { Hint }
-import ../rules/survey { Slip }
+import ../rules/survey { Slip, Standing }
 import ../wording
 import ./look { Look }
 
@@ -33,7 +33,12 @@ pub view HintNote(
         :mistake(_, slip) => "The ringed square {complaint(slip)}"
         :unexplained(_, mark) => "The ringed square is {mark.meaning} in every answer."
         :nothing_forced(_) => "That's as far as logic goes. Whatever is left can go either way."
-        :step(step) => <Reasoning clues={puzzle.clues} step={step} looking={edit @looking}/>
+        :step(step) => <Reasoning
+          clues={puzzle.clues}
+          step={step}
+          is_traced={is_traced}
+          looking={edit @looking}
+        />
       }
     </p>
     <span class="sr-only">"Ringed: {names}."</span>
@@ -56,7 +61,7 @@ pub view HintNote(
   </div>
 }
 
-view Reasoning(clues: [Clue], step: Deduction, edit looking: Look?) {
+view Reasoning(clues: [Clue], step: Deduction, is_traced: Bool, edit looking: Look?) {
   match step.reason {
     :satisfied(only) => {
       <Picture printed={clues[only]} color={:blue} looking={edit @looking}/>
@@ -85,14 +90,19 @@ view Reasoning(clues: [Clue], step: Deduction, edit looking: Look?) {
         <Picture printed={clues[link]} color={:violet} looking={edit @looking}/>
       }
       ", and "
-      <Picture printed={clues[broken]} color={:blue} looking={edit @looking}/>
+      <Picture
+        printed={clues[broken]}
+        color={:blue}
+        standing={if is_traced { :broken } else { :open }}
+        looking={edit @looking}
+      />
       " can't be met. So it's {right}."
     }
   }
 }
 
 // A clue in the words. It outlines its squares when it's pointed at, tapped or focused.
-view Picture(printed: Clue, color: Highlight, edit looking: Look?) {
+view Picture(printed: Clue, color: Highlight, edit looking: Look?, standing: Standing = :open) {
   live own = Look { printed, way: :hint_words }
 
   fn look_away() {
@@ -111,7 +121,7 @@ view Picture(printed: Clue, color: Highlight, edit looking: Look?) {
       @looking = @own
     }
   >
-    <ClueIcon printed={printed} color={color}/>
+    <ClueIcon printed={printed} color={color} standing={standing}/>
   </button>
 }
 

@@ -235,6 +235,7 @@ test "a hint's supposition can be traced and ruled out, even after a reload" {
   tab.click("Trace it")
   expect words.size == 1 and tab.texts(css(".hint p")) == words
   expect tab.texts(css(".hint > button")) == ["Rule it out"]
+  expect tab.name_of(css(".hint [data-standing=broken]")) == "column clue 1 at column 5"
   if each(false, true) { reload(tab) }
   expect drawn_pencil(tab, side: 6) == traced_third_hint
   expect clues_that_are(tab, "broken") == ["column clue 1 at column 5"]

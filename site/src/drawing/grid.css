@@ -34,7 +34,6 @@
 .word { --badge-size: 1.8rem; display: inline-flex; margin-block: -0.1rem; vertical-align: middle }
 .ring { fill: none; stroke: #e5421f; stroke-width: 5; stroke-dasharray: 11.3 9.1; stroke-linecap: round }
 
-.sign-rim { fill: #ef7d12 }
-.sign-shaded { fill: var(--ink) }
-.sign-clear { fill: #fff }
+.sign-plate { fill: #b4500a; stroke: #fff; stroke-width: 2 }
+.sign-arrow { fill: #fff }
 .sign-icon { display: inline; width: 2em; height: 1em; vertical-align: -0.15em }

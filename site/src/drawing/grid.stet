@@ -90,12 +90,13 @@ pub view MarkIcon(mark: Mark) {
 }
 
 // A clue as a word in a sentence.
-pub view ClueIcon(printed: Clue, color: Highlight) {
+pub view ClueIcon(printed: Clue, color: Highlight, standing: Standing) {
   <span
     class="printed word"
     role="img"
     aria-label={wording.clue_name(printed)}
     data-color={color.name}
+    data-standing={standing.name}
   >
     <BadgeIcon kind={printed.place.kind} count={printed.count}/>
   </span>
@@ -116,11 +117,10 @@ pub view Signs(side: Side, squares: [Size]) {
   }
 }
 
-// It's half shaded and half clear, around (0, 0).
+// A two-headed arrow, around (0, 0).
 view Sign() {
-  <rect class="sign-rim" x="-23" y="-11" width="46" height="22" rx="11"/>
-  <path class="sign-shaded" d="M0-7h-12a7 7 0 0 0 0 14h12z"/>
-  <path class="sign-clear" d="M0-7h12a7 7 0 0 1 0 14h-12z"/>
+  <rect class="sign-plate" x="-22" y="-10" width="44" height="20" rx="10"/>
+  <path class="sign-arrow" d="M-18 0l11-7v5H7v-5L18 0 7 7V2H-7v5z"/>
 }
 
 pub view SignIcon() {
