@@ -1,5 +1,8 @@
-import test_tabs { css, open_tab, wait }
-import ./player { drawn_marks, open_cracker_repair, open_job, square, try_corner }
+import test_tabs { BrowserTab, css, open_tab, wait }
+import ./player { drawn_marks, open_cracker_repair, open_job, save_elsewhere, square, try_corner }
+import ./rules/jobs
+import ./rules/survey { Mark }
+import ./rules/work { Work }
 
 with test_tabs
 
@@ -21,6 +24,51 @@ test "a hint is brought into view on a phone" {
   tab.click("Hint")
   box = tab.bounding_box(css(".hint"))
   expect box.y + box.height <= 701.0
+}
+
+fn expect_on_phone_with_grid(tab: BrowserTab, buttons: [Str]) {
+  wait(1s)
+  for target in [css(".pad")] + buttons.map(it => Text(it)) {
+    box = tab.bounding_box(target)
+    expect -1.0 <= box.y and box.y + box.height <= 801.0
+    expect 0.0 <= box.x and box.x + box.width <= 390.0
+  }
+}
+
+const paper_buttons: List<Str> = ["Shade", "Clear", "Lift", "Undo", "Redo", "Wipe"]
+
+test "a phone shows the grid with the paper's buttons, when a hint is traced" {
+  set_time_limit(120s)
+  tab = open_job("18")
+  tab.resize(390, 800)
+  for step in ["Hint", "Mark it for me", "Hint", "Mark it for me", "Hint", "Trace it"] {
+    tab.click(step)
+  }
+
+  expect_on_phone_with_grid(tab, paper_buttons + ["Rule it out"])
+  tab.tap(square(35))
+  expect tab.name_of(square(35)) == "row 6, column 6: pencilled shaded"
+  expect_on_phone_with_grid(tab, paper_buttons + ["Rule it out"])
+}
+
+// Order 18 has the most answers that a board may, and a walk-in has the longest note.
+test "a phone shows the grid with the paper's buttons, when every answer is kept" {
+  set_time_limit(240s)
+  id = each("18", "journeyman-10001")
+  answers = jobs.find(id)?.puzzle.answers else panic("no such job")
+  marks = answers[0].map(is_shaded => if is_shaded { Mark.shaded } else { Mark.clear })
+  tab = open_job(id)
+  tab.resize(390, 800)
+  save_elsewhere(tab, id, Work { marks, kept: answers[1..] })
+  tab.click("Trace")
+  expect_on_phone_with_grid(tab, paper_buttons + ["Keep this answer"])
+  tab.click("Keep this answer")
+  expect tab.count(css(".kept li")) == answers.size
+  expect_on_phone_with_grid(tab, paper_buttons + ["Keep this answer", css(".kept")])
+  tab.click("Lift")
+  expect_on_phone_with_grid(tab, ["Trace", "Flag what differs"])
+  tab.resize(340, 640)
+  expect not tab.overflows_horizontally(css("html"))
 }
 
 test "saved work that can't be read doesn't stop play" {

@@ -2,6 +2,7 @@
 import widgets/dialog
 import widgets/shortcuts
 import ./bench/commands
+import ./drawing/grid { SignIcon }
 import ./drawing/legend { Legend }
 import ./rules/clue { Kind }
 
@@ -9,8 +10,8 @@ pub view Help(on.close) {
   <dialog.Dialog class="help paper" aria-label="How to play" on.close={on.close()}>
     <header><h2>"How to play"</h2><button on.click={on.close()}>"Close"</button></header>
     <div class="pages">
-      <div><Rules/><Legend kinds={Kind.all}/></div>
-      <div><Controls/><Scoring/></div>
+      <div><Rules/><Legend kinds={Kind.all}/><Scoring/></div>
+      <div><Controls/><Tracing/></div>
     </div>
   </dialog.Dialog>
 }
@@ -51,4 +52,28 @@ view Controls() {
     <kbd>"N"</kbd> " outlines the next clue that counts your square."
   </p>
   <shortcuts.Sheet commands={commands.keys}/>
+}
+
+view Tracing() {
+  <h3>"Tracing paper"</h3>
+  <p>
+    <b>"Trace"</b>
+    " lays paper over your marks, for free. Pencil any square that you haven't shaded or "
+    "cleared, and the clues count both. "
+    <b>"Lift"</b>
+    " throws the pencil away. Flags, checks and "
+    "new hints wait until then."
+  </p>
+  <p>
+    "The square that's been pencilled longest is your supposition, and has a green frame. If the "
+    "pencil turns a clue red, " <b>"Rule it out"</b> " marks that square with the other color. It "
+    "trusts your reasoning. When a hint supposes something, " <b>"Trace it"</b> " pencils it in."
+  </p>
+  <p>
+    "If every square has a color and every clue is met, you can " <b>"Keep this answer"</b>
+    " and alter it into another. Where two of them differ, "
+    <SignIcon/>
+    " shows that the square goes "
+    "both ways. Lift the paper, and " <b>"Flag what differs"</b> " flags those squares."
+  </p>
 }

@@ -16,3 +16,12 @@ test "the help explains every kind of clue, and its keys work once it's closed" 
   tab.press("2")
   expect tab.attribute("Clear", "aria-pressed") == "true"
 }
+
+test "the help explains the tracing paper, and T doesn't reach the grid behind it" {
+  tab = open_job("1")
+  tab.click("How to play")
+  expect tab.texts(css("dialog h3")).has("Tracing paper")
+  expect tab.has_text(css("dialog dl"), "Lay or lift the tracing paper")
+  for key in ["t", "escape"] { tab.press(key) }
+  expect tab.is_visible("Trace")
+}

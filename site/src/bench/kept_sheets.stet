@@ -8,19 +8,21 @@ import ../wording
 
 pub view KeptSheets(side: Side, answers: [Shading], is_tracing: Bool, on.flag) {
   <section id="kept" class="kept" aria-label="Kept answers">
+    if answers.size > 1 {
+      <div class="differences">
+        <p class="aside"><SignIcon/>" shows where your sheets differ."</p>
+        if not is_tracing {
+          <button class="small" on.click={on.flag()}>
+            <Icon name={icons.flag}/>"Flag what differs"
+          </button>
+        }
+      </div>
+    }
     <ol>
       for i, answer in answers key i {
         <li><Sheet side={side} number={i + 1} answer={answer}/>"{i + 1}"</li>
       }
     </ol>
-    if answers.size > 1 {
-      <p class="aside"><SignIcon/>" is on each square where your sheets differ."</p>
-      if not is_tracing {
-        <button class="small" on.click={on.flag()}>
-          <Icon name={icons.flag}/>"Flag what differs"
-        </button>
-      }
-    }
   </section>
 }
 

@@ -150,7 +150,7 @@ test "keeping the last answer says no more than keeping any other" {
     enter_marks(tab, answer)
     tab.click("Keep this answer")
     expect tab.texts(css(".tools p"))
-      == ["Kept as sheet {number}.", "is on each square where your sheets differ."]
+      == ["Kept as sheet {number}.", "shows where your sheets differ."]
   }
 
   expect signed(tab) == [0, 4, 9, 11, 13, 15] and tab.count(css("[data-sheet]")) == 0

@@ -133,6 +133,7 @@ pub view MarkingPad(
   }
 
   <div
+    id="pad"
     class="pad paper"
     on.pointerdown={point_to(point_of(event))}
     on.pointermove={move(event)}

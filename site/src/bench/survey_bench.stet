@@ -76,6 +76,14 @@ pub view SurveyBench(job: Job) {
     Window.scroll_into_view(if @remark is :filed(_) { "kept" } else { "remark" })
   }
 
+  // A phone has just room for the grid and the paper's buttons together.
+  task show_paper {
+    run while @work.is_tracing()
+
+    Window.scroll_into_view("edits")
+    Window.scroll_into_view("pad")
+  }
+
   fn change(make_change: pure fn(edit Work)) {
     if ledger.change(job, make_change) { @left_here = @work }
   }
@@ -151,6 +159,13 @@ pub view SurveyBench(job: Job) {
     }
   }
 
+  // T works with Shift too, as the grid's letters do. Holding it mustn't flap the paper.
+  fn type_key(event: KeyEvent) {
+    pressed = if event.key == "T" { KeyEvent { ..event, key: "t", shift: false } } else { event }
+    command = @listener.press(pressed, commands.keys) else return
+    if command != :trace_or_lift or not event.repeat { run(command) }
+  }
+
   fn revise_marks(revision: Revision) {
     var marks = copy @work.marks
     match revision {
@@ -203,10 +218,7 @@ pub view SurveyBench(job: Job) {
     }
   }
 
-  <Workbench
-    job={job}
-    on.key={if @listener.press(value, commands.keys) is some(command) { run(command) }}
-  >
+  <Workbench job={job} on.key={type_key(value)}>
     <section class="mat" aria-label="The puzzle" tabindex="-1" autofocus>
       <MarkingPad
         puzzle={job.puzzle}
@@ -283,7 +295,7 @@ pub view SurveyBench(job: Job) {
 }
 
 view Edits(is_tracing: Bool, can_undo: Bool, can_redo: Bool, on.revise: Revision) {
-  <div class="edits">
+  <div id="edits" class="edits">
     <button
       class="small icon"
       aria-label="Undo"

@@ -280,3 +280,32 @@ test "a hint isn't traced in a tab that's behind" {
   tab.click("Trace it")
   expect saved_ledger(tab).jobs["18"] == newer and tab.count(css(".hint")) == 0
 }
+
+// Goes on with Tab until the control has the focus, and presses it.
+fn reach_and_press(tab: BrowserTab, control: Str) {
+  for _ in 0..20 {
+    if not tab.is_focused(control) { tab.press("tab") }
+  }
+
+  expect tab.is_focused(control)
+  tab.press("enter")
+}
+
+test "a supposition can be traced and ruled out by keys alone, and the keys work afterward" {
+  tab = open_job("6")
+  for key in ["t", "tab", "down", "down", "down", "s", "right", "space"] { tab.press(key) }
+  reach_and_press(tab, "Rule it out")
+  expect drawn_marks(tab) == "____ ____ ____ .___"
+  for key in ["ctrl+z", "t"] { tab.press(key) }
+  expect drawn_marks(tab) == nothing and tab.is_visible("Lift")
+}
+
+test "T works once however long it's held, and with Shift as the grid's letters do" {
+  tab = open_job("6")
+  tab.key_down("t")
+  tab.key_repeat("t")
+  tab.key_up("t")
+  expect tab.is_visible("Lift")
+  tab.press("shift+t")
+  expect tab.is_visible("Trace")
+}
