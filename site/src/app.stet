@@ -13,6 +13,12 @@ const config = site.Config { base: "./" }
 // No handler takes away what a player has won, or gives back a star that they've lost.
 claim before ledger.Ledger.record(saved, job, _, now) { work.builds_on(saved.work_on(job), now) }
 
+// No handler lets pencil become a mark, or takes away or renumbers a kept answer.
+claim before ledger.Ledger.record(saved, job, _, now) {
+  work.keeps_pencil_apart(saved.work_on(job), now, job.puzzle)
+    and work.keeps_sheets(saved.work_on(job), now)
+}
+
 // The only other way to change saved work is to start over, which the player has to agree to.
 claim never uses Storage.set except [ledger.change, ledger.start_over]
 claim before ledger.start_over(_) { dialog.confirm returned true }

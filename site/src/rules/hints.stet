@@ -2,9 +2,10 @@
 import ./board { Board }
 import ./clue
 import ./deduction { Deduction }
-import ./reasons { is_explained }
+import ./reasons { breaks, colored, is_explained, lacks, left }
+import ./solver { Quota }
 import ./survey { Mark, Slip, are_right_so_far, is_slip, right_mark, right_marks }
-import ./tracing { Paper, takes_pencil }
+import ./tracing { Paper, Pencilled, is_red, lies_on, takes_pencil }
 
 pub type Hint =
   | mistake(square: Size, slip: Slip)
@@ -130,19 +131,77 @@ pub fn Hint.clues(self) -> (Size?, List<Size>) {
 // The paper with the hint's supposition and its steps pencilled in. It's none if the hint makes no
 // supposition, or if that square has been given a color since.
 pub fn Hint.traced(self, puzzle: Board, marks: [Mark]) -> Paper? {
-  :step(step) = self else return none
-  :dead_end(chain, _) = step.reason else return none
-  supposed = try @squares().first()
-  if not takes_pencil(marks, supposed) { return none }
+  require marks.size == puzzle.side * puzzle.side
 
-  var sheet = Paper {}
-  sheet.draw(marks, supposed, if step.shaded.is_empty() { :shaded } else { :clear })
-  for link in chain {
-    quota = board.quota_of(puzzle.side, puzzle.clues[link])
-    forced = try deduction.forced_by(link, quota, sheet.over(marks))
-    for square in forced.shaded { sheet.draw(marks, square, :shaded) }
-    for square in forced.clear { sheet.draw(marks, square, :clear) }
+  // The clue that can't be met is red, and ruling out the supposition gives what the hint advises.
+  claim if self is :step(step)
+      and step.reason is :dead_end(_, broken)
+      and is_explained(
+        step,
+        puzzle.clues.map(printed => board.quota_of(puzzle.side, printed)),
+        marks,
+      )
+      and takes_pencil(marks, @squares()[0]) {
+    result is some(sheet)
+      and broken < puzzle.clues.size
+      and is_red(puzzle.clues[broken], puzzle.side, sheet.over(marks))
+      and sheet.supposition() is some(first)
+      and first.square == @squares()[0]
+      and first.is_shaded == (advised_mark(self, first.square) == :clear)
   }
 
-  sheet
+  :step(step) = self else return none
+  :dead_end(chain, _) = step.reason else return none
+  square = try @squares().first()
+  if not takes_pencil(marks, square) { return none }
+
+  quotas = puzzle.clues.map(printed => board.quota_of(puzzle.side, printed))
+  supposed = Paper { pencil: [Pencilled { square, is_shaded: step.shaded.is_empty() }] }
+  prove supposed.over(marks) == marks.with_item_at(square, supposed.pencil[0].color())
+  done = try filled_in(supposed, quotas, marks, chain)
+  prove every printed in puzzle.clues {
+    is_red(printed, puzzle.side, done.over(marks))
+      == is_unmet(board.quota_of(puzzle.side, printed), done.over(marks))
+  } by {
+    colors_add_up(printed.place.squares(puzzle.side), done.over(marks))
+  }
+
+  done
+}
+
+// Pencils what each clue of the chain forces, in turn. It's none if one of them forces nothing.
+fn filled_in(sheet: Paper, quotas: [Quota], marks: [Mark], chain: [Size]) -> Paper? {
+  proved require every quota in quotas { deduction.is_on_grid(quota, marks.size) }
+  proved require lies_on(sheet, marks) and sheet.pencil.size >= 1
+  decreases chain.size
+  claim if result is some(done) { done.supposition() == sheet.supposition() }
+  claim every broken: Size {
+    if breaks(quotas, sheet.over(marks), chain, broken) {
+      result is some(done) and breaks(quotas, done.over(marks), [], broken)
+    }
+  }
+
+  link = chain.first() else return sheet
+  forced = try deduction.forced_by(link, quotas[link], sheet.over(marks))
+  is_shaded = forced.clear.is_empty()
+  squares = if is_shaded { forced.shaded } else { forced.clear }
+  next = Paper { pencil: sheet.pencil + squares.map(square => Pencilled { square, is_shaded }) }
+  prove lies_on(next, marks)
+  prove next.over(marks)
+    == colored(sheet.over(marks), squares, if is_shaded { :shaded } else { :clear })
+  filled_in(next, quotas, marks, chain[1..])
+}
+
+// A hint speaks of what a clue lacks, where the grid goes by what it has.
+spec fn is_unmet(quota: Quota, colors: [Mark]) -> Bool {
+  lacks(quota, colors) < 0 or lacks(quota, colors) > left(quota, colors).size
+}
+
+proof fn colors_add_up(squares: [Size], colors: [Mark]) {
+  require every square in squares { square < colors.size }
+  claim squares.count(square => colors.get(square) != :clear)
+    == squares.count(square => colors.get(square) == :shaded)
+      + squares.count(square => colors.get(square) == :blank or colors.get(square) == :either)
+
+  if squares.size > 0 { colors_add_up(squares[1..], colors) }
 }

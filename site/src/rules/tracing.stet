@@ -98,8 +98,8 @@ fn standing_of(printed: Clue, side: Side, colors: [Mark]) -> Standing {
 // The clue has too many shaded squares, or too few that aren't clear.
 pub spec fn is_red(printed: Clue, side: Side, colors: [Mark]) -> Bool {
   counted = printed.place.squares(side)
-  counted.count(square => colors[square] == :shaded) > printed.count
-    or counted.count(square => colors[square] != :clear) < printed.count
+  counted.count(square => colors.get(square) == :shaded) > printed.count
+    or counted.count(square => colors.get(square) != :clear) < printed.count
 }
 
 // Whether the pencil breaks a clue that the marks alone don't.

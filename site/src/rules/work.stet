@@ -2,9 +2,9 @@
 import json { Json }
 import ./board { Board, solves }
 import ./clue { Clue, Shading, has_no_repeats, without_repeats }
-import ./kept { answer_in, are_different_answers, true_answers }
+import ./kept { answer_in, are_different_answers, shows, true_answers }
 import ./survey { Mark, right_marks }
-import ./tracing { Paper, lies_on }
+import ./tracing { Paper, is_red, lies_on }
 import ./verdict { Verdict, judge }
 
 // `repairs` has the extra clues that were accepted, oldest first. `paper` is none unless tracing
@@ -127,6 +127,11 @@ pub fn Work.set_paper(edit self, sheet: Paper?) {
 }
 
 pub fn Work.can_rule_out(self, puzzle: Board) -> Bool {
+  claim result
+    == (@paper is some(sheet) and any printed in puzzle.clues {
+      is_red(printed, puzzle.side, sheet.over(@marks)) and not is_red(printed, puzzle.side, @marks)
+    })
+
   @paper?.is_dead_end(puzzle.side, puzzle.clues, @marks) == true
 }
 
@@ -163,6 +168,13 @@ pub spec fn rules_out(was: Work, now: Work) -> Bool {
 
 // The answer that the marks and the pencil make together, while the paper is down.
 pub fn Work.traced_answer(self, puzzle: Board) -> Shading? {
+  claim every shading: Shading {
+    (result == shading)
+      == (@paper is some(sheet)
+        and shows(sheet.over(@marks), shading)
+        and solves(puzzle.side, puzzle.clues, shading))
+  }
+
   answer_in(puzzle.side, puzzle.clues, (try @paper).over(@marks))
 }
 
@@ -277,4 +289,19 @@ pub spec fn builds_on(was: Work, now: Work) -> Bool {
     and (every star: Star {
       if was.has_lost(star) { now.has_lost(star) }
     })
+}
+
+// While the paper is down, no check passes, no check or hint is charged, and the only change to the
+// marks is to rule out a supposition that has met a dead end.
+pub spec fn keeps_pencil_apart(was: Work, now: Work, puzzle: Board) -> Bool {
+  if was.paper is none { return true }
+  now.is_surveyed == was.is_surveyed
+    and now.has_lost(:clean_survey) == was.has_lost(:clean_survey)
+    and now.has_lost(:unaided) == was.has_lost(:unaided)
+    and (now.marks == was.marks or (was.can_rule_out(puzzle) and rules_out(was, now)))
+}
+
+// Each kept answer stays, under its own number.
+pub spec fn keeps_sheets(was: Work, now: Work) -> Bool {
+  every number, answer in was.kept { now.kept.get(number) == answer }
 }
