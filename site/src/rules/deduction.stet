@@ -93,6 +93,7 @@ fn remainder(quota: Quota, marks: [Mark]) -> Quota {
   claim every shading: Shading {
     if meets(quota, shading) and bears_out(shading, marks) { meets(result, shading) }
   } by {
+    // The marks account for some of the clue's number, and the open squares for the rest.
     remainder_is_met(quota, marks, shading)
   }
 
@@ -136,6 +137,7 @@ pub fn forced_by(clue: Size, quota: Quota, marks: [Mark]) -> Deduction? {
       is_true_of(found, shading)
     }
   } by {
+    // The open squares have to make up just what the clue lacks.
     remainder_is_met(quota, marks, shading)
   }
 
