@@ -105,6 +105,12 @@ pub view SurveyBench(job: Job) {
   // A whole drag is one step to undo, unless something else changes the grid on the way.
   fn begins_step(marking: Marking) -> Bool { marking.drag is none or marking.drag != @latest_drag }
 
+  fn put(marking: Marking) {
+    // One move of a drag can cross several squares, and the first may find that the tab was behind.
+    if @work != @left_here { return }
+    if @work.paper is some(sheet) { put_pencil(marking, sheet) } else { put_mark(marking) }
+  }
+
   fn put_mark(marking: Marking) {
     var marks = copy @work.marks
     if marks[marking.square] == marking.mark { return }
@@ -228,9 +234,7 @@ pub view SurveyBench(job: Job) {
         pen={@pen_in_hand.mark}
         hint={@hint}
         looking={edit @looking}
-        on.mark={
-          if @work.paper is some(sheet) { put_pencil(value, sheet) } else { put_mark(value) }
-        }
+        on.mark={put(value)}
       />
       <Pens in_hand={@pen_in_hand} is_tracing={@work.is_tracing()} on.run={run(value)}/>
     </section>

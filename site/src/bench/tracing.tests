@@ -77,6 +77,18 @@ test "a drag ends when the paper is laid or lifted" {
   expect drawn_pencil(tab) == nothing
 }
 
+// One quick move passes over several squares, and the first of them brings the tab up to date.
+test "a pencil drag makes no marks when it finds that another tab has lifted the paper" {
+  set_time_limit(120s)
+  tab = open_traced("")
+  tab.hover(square(0))
+  tab.pointer_down()
+  save_elsewhere(tab, "6", Work { marks: marks_of(nothing) }, is_heard: false)
+  tab.point_at(square(3), 20.0, 20.0)
+  tab.pointer_up()
+  expect drawn_marks(tab) == nothing and tab.is_visible("Trace")
+}
+
 test "Undo, Redo and Wipe work on the pencil alone, and the marks' own steps wait under it" {
   tab = open_job("6")
   enter_marks(tab, "#.?")
