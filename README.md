@@ -6,7 +6,7 @@ A web page of small shading puzzles that a careless setter left with several ans
 2. **Hold it to the light.** Once the marks are right, the answers appear as overlaid transparencies.
 3. **Mend it.** Take a blank clue from the tray, place it, and give it a number that leaves one answer.
 
-There are eighteen orders in three grades, and walk-ins that are set on the spot. A master walk-in can take a few seconds to set. Each job has an address that can be shared. Hints explain the next deduction, work is saved in the browser, and "How to play" has the keys.
+There are eighteen orders in three grades, and walk-ins that are set on the spot. A master walk-in can take a few seconds to set. Each job has an address that can be shared. Hints explain the next deduction, tracing paper is there for trying a supposition or collecting answers, work is saved in the browser, and "How to play" has the keys.
 
 It's written in Stet, whose pages are experimental. It has only been tried in Chromium.
 
@@ -30,11 +30,21 @@ The claims are in site/src/rules, drawing/seating.stet, app.stet and ledger.stet
 
 **The survey**
 
-- A square counts as forced exactly when all the answers agree on it, and a check passes exactly when every mark is right.
+- A square counts as forced exactly when all the answers agree on it, and with the paper lifted a check passes exactly when every mark is right.
 - A failed check counts each kind of wrong mark exactly, and a full grid never fails with nothing to report.
 - A hint is true of the marks that it was asked about. A wrong mark comes first, and is rightly described. A square that a hint colors is forced that way, and the rest are called unforced only if they are.
 - A deduction's reason is true too: its clues, their numbers, and each step of a supposition, which has at most three.
 - There's a hint until every mark is right. Following it changes some mark, and only from wrong to blank or from blank to right.
+
+**Tracing paper**
+
+- Pencil only goes on a square that has no color, and is never a flag. A newly pencilled square comes last in line to be the supposition, and the others keep their order.
+- Laying, pencilling or lifting the paper changes nothing else in the job. While it's down, no handler passes the survey, charges for a check or a hint, or changes a mark except by ruling out.
+- Ruling out is allowed exactly when a clue is red that the marks alone don't break, and then no answer has all the colors that are showing. It lifts the paper and gives the supposition the other color, and changes nothing else.
+- A hint's supposition can be traced if its square has no color. The clue that can't be met is then red, and the supposition is the opposite of what the hint advises.
+- An answer can be kept exactly when the paper is down, every square has a color and every clue is met. It goes last, unless it's a repeat. No handler takes one away or renumbers it, except by starting over.
+- A square goes both ways exactly when two kept answers differ there, and such a square is never forced. Flagging what differs flags those squares and changes no other.
+- So the paper's offers and the signs are fixed by the printed clues and what the player has drawn.
 
 **The repair**
 
@@ -52,6 +62,7 @@ The claims are in site/src/rules, drawing/seating.stet, app.stet and ledger.stet
 
 - Saved work gets a job past the survey exactly when it had passed and its marks are right.
 - A saved repair is kept exactly when it's in the tray, fits the grid and leaves one answer, and is kept once. So the count of found repairs is full exactly when they've all been found. Saved marks are kept as they are. The exception is work for another size of grid, which loses its marks and repairs.
+- A saved answer is kept exactly when it meets every clue, and is kept once. Answers and pencil that a player could have saved come back as they were, and in order. No pencil is loaded off the grid, on a color or twice on a square.
 - A failed check, a failed repair and a hint each cost their own star and no other, and the last two are free once the job is mended. Loading saved work that can be read never gives back a lost star.
 - No handler takes away a finished survey, a repair or an earned star, or gives back a lost star, except by starting over. That needs a yes in a dialog.
 - Recording a job's work, or rubbing it out, changes no other job's.
@@ -72,6 +83,10 @@ The claims are in site/src/rules, drawing/seating.stet, app.stet and ledger.stet
 - That a clue fades or turns red whenever it should.
 - How long a hint stays on the page.
 - That the outlines, frames and dots are on just the squares that a clue counts, which clue is outlined, and that looking at one changes nothing else.
+- That the page shows the paper's buttons and signs just when the rules above allow, and that its words and small sheets give no answer away.
+- That a traced hint has no pencil but its supposition and its steps.
+- Undo and Redo, on marks and on pencil, and that a drag ends when the paper is laid or lifted.
+- That the grid and the paper's buttons fit a screen of 390 by 800 together. Chromium measures this on order 18 and a walk-in.
 - All that the page draws and says, the rest of what its handlers do, saving, and reading a damaged ledger. No page test reaches the hint that gives no reason, since no known job needs it.
 
 ## Decided here
@@ -100,10 +115,10 @@ The claims are in site/src/rules, drawing/seating.stet, app.stet and ledger.stet
 
 **Tracing paper**
 
-- "Trace" or T lays paper over the survey's grid. Shaded and clear marks show through and can't be changed. Any other square, flagged or not, can be pencilled shaded or clear. "Lift", or T again, throws the pencil away.
+- "Trace" or T lays paper over the survey's grid. Shaded and clear marks show through and can't be changed. Any other square, flagged or not, can be pencilled shaded or clear. "Lift", or T again, throws the pencil away, without asking and for good.
 - Pencil is never a mark. Whatever is traced, "Lift" leaves the marks and the stars as they were, and the marks' Undo and Redo too.
 - The square that has been pencilled longest is the supposition. Changing a square's color keeps its turn, rubbing it out loses it, and Undo gives it back.
-- Clues fade and turn red by marks and pencil together. Undo, Redo and Wipe work on the pencil alone. Flagging, checking and new hints wait until the paper is lifted, and a Flag pen that's in hand shades meanwhile.
+- Clues fade and turn red by marks and pencil together. Undo, Redo and Wipe work on the pencil alone. Flagging, checking and new hints wait until the paper is lifted, and their buttons go meanwhile. If the Flag pen was in hand, the Shade pen stands in for it.
 - Laying the paper by hand closes an open hint. Laying or lifting it ends a drag.
 - To a drag on the paper, a flagged square is like an unmarked one. A drag that begins on a shaded or clear mark does nothing.
 - "Rule it out" is offered just while a clue is red that the marks alone don't break. It lifts the paper and marks the supposition with the other color, right or wrong, as one step to undo. Undo doesn't bring the paper back.
@@ -117,9 +132,9 @@ The claims are in site/src/rules, drawing/seating.stet, app.stet and ledger.stet
 
 | In site/src | What it has |
 |-|-|
-| rules/ | Clues, the solver, boards, verdicts, hints, the setter and the orders, with no vars or views |
+| rules/ | Clues, the solver, boards, verdicts, hints, tracing paper, kept answers, the setter and the orders, with no vars or views |
 | rules/reasons.stet, rules/proofs/ | What a hint's reason has to mean, and the lemmas behind the deductions |
-| drawing/ | The SVG: grids, badges and transparencies, and the room that each gets on the light table |
+| drawing/ | The SVG: grids, badges, pencil and transparencies, and the room that each gets on the light table |
 | bench/ | The two stages of a job |
 | shop.stet, shop_window.stet | The first screen |
 | ledger.stet | Saved work, whose layout is recorded in saved/ |

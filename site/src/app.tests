@@ -1,7 +1,9 @@
 import test_tabs { BrowserTab, css, open_tab, wait }
 import ./player { drawn_marks, open_cracker_repair, open_job, save_elsewhere, square, try_corner }
 import ./rules/jobs
+import ./rules/samples { marks_of }
 import ./rules/survey { Mark }
+import ./rules/tracing { Paper }
 import ./rules/work { Work }
 
 with test_tabs
@@ -89,4 +91,13 @@ test "random play never panics, in either stage" {
   set_time_limit(480s)
   tab = if each(true, false) { open_job("1") } else { open_cracker_repair() }
   tab.run_random_steps(60)
+}
+
+test "random play never panics on tracing paper" {
+  set_time_limit(240s)
+  tab = open_job("6")
+  marks = marks_of("?##. _.## #_._ ._._")
+  answers = jobs.find("6")?.puzzle.answers else panic("no such job")
+  save_elsewhere(tab, "6", Work { marks, paper: Paper {}, kept: answers[..2] })
+  tab.run_random_steps(40)
 }
