@@ -39,7 +39,7 @@ The claims are in site/src/rules, drawing/seating.stet, app.stet and ledger.stet
 **Tracing paper**
 
 - Pencil only goes on a square that has no color, and is never a flag. A newly pencilled square comes last in line to be the supposition, and the others keep their order.
-- Laying, pencilling or lifting the paper changes nothing else in the job. While it's down, no handler passes the survey, charges for a check or a hint, or changes a mark except by ruling out.
+- Laying, pencilling or lifting the paper changes nothing else in the job. While it's down, no handler passes the survey, charges for a check or a hint, or changes a mark except by ruling out or starting over.
 - Ruling out is allowed exactly when a clue is red that the marks alone don't break, and then no answer has all the colors that are showing. It lifts the paper and gives the supposition the other color, and changes nothing else.
 - A hint's supposition can be traced if its square has no color. The clue that can't be met is then red, and the supposition is the opposite of what the hint advises.
 - An answer can be kept exactly when the paper is down, every square has a color and every clue is met. It goes last, unless it's a repeat. No handler takes one away or renumbers it, except by starting over.
