@@ -122,11 +122,19 @@ The claims are in site/src/rules, drawing/seating.stet, app.stet and ledger.stet
 - Laying the paper by hand closes an open hint. Laying or lifting it ends a drag.
 - To a drag on the paper, a flagged square is like an unmarked one. A drag that begins on a shaded or clear mark does nothing.
 - "Rule it out" is offered just while a clue is red that the marks alone don't break. It lifts the paper and marks the supposition with the other color, right or wrong, as one step to undo. Undo doesn't bring the paper back.
-- A hint that makes a supposition has "Trace it", unless its ringed square has since been given a color. That lays the paper with the supposition and the hint's steps on it, which isn't a step to undo. The words stay until the pencil changes or is lifted, or the page is reloaded, and meanwhile "Rule it out" stands in them in place of "Mark it for me".
+- A hint that makes a supposition has "Trace it", unless its ringed square has since been given a color. That lays the paper with the supposition and the hint's steps on it, which isn't a step to undo. The words stay until the pencil changes or is lifted, a sheet is pressed or the page is reloaded, and meanwhile "Rule it out" stands in them in place of "Mark it for me".
 - "Keep this answer" is offered just while the paper is down, every square has a color and every clue is met. Kept answers are numbered from 1 in the order that they were kept, and a repeat is only named. They stay until the job is started over, and the light table's small sheets show which they were.
 - Every kept answer meets every clue and is kept once, even if saved work was edited. A square has the sign that it goes both ways just where two of them differ. With the paper lifted, "Flag what differs" flags just those squares, as one step to undo.
 - The paper gives nothing away. Without a hint, what it shows and offers follows from the printed numbers and what the player has drawn.
 - Tracing is free. The paper, its pencil and the kept answers are saved with the job, by the same rules for two tabs as marks are. Saved pencil is dropped if it's off the grid, on a shaded or clear mark, or on a square that's pencilled already. The shelves go by marks alone.
+
+**Putting a sheet back**
+
+- During the survey, pressing a kept sheet lays the paper if it's lifted, and pencils that answer in reading order on every square that has no color, in place of any other pencil. It's ordinary pencil from then on. An open hint closes, and the whole grid comes into view.
+- That's one step to undo if the paper was down, and none if it was lifted. If the paper already shows that answer, the pencil and its Undo and Redo stay as they are.
+- The page then says which sheet is on the paper, to a screen reader too, until the pencil changes, the paper is lifted or the page is reloaded. Whenever it says so, the grid shows exactly that answer, in every square.
+- Putting a sheet back costs no star, changes no mark, and never adds, drops or renumbers a sheet.
+- A sheet isn't put back if a shaded or clear mark has the other color, since pencil can't cover a mark and the grid wouldn't show that answer. The paper, the pencil and the marks stay as they were, and a note in place of any hint says where the sheet and the marks differ.
 
 ## The code
 
