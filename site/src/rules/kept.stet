@@ -2,7 +2,8 @@
 // never looked up in a board's list, so nothing here can give another away.
 import ./board { Board, solves }
 import ./clue { Clue, Shading, Side }
-import ./survey { Mark }
+import ./survey { Mark, bears_out }
+import ./tracing { Paper, Pencilled, lies_on, takes_pencil }
 
 fn is_answer(side: Side, clues: [Clue], shading: [Bool]) -> Bool {
   shading.size == side * side and clues.all(printed => printed.holds(side, shading))
@@ -46,6 +47,51 @@ pub fn true_answers(side: Side, clues: [Clue], saved: [Shading]) -> List<Shading
   }
 
   kept
+}
+
+// The squares that are marked with the other color than the answer has, in reading order.
+pub fn clashes(answer: [Bool], marks: [Mark]) -> List<Size> {
+  require answer.size == marks.size
+  claim every square: Size {
+    result.has(square)
+      == ((marks.get(square) == :shaded and answer.get(square) == false)
+        or (marks.get(square) == :clear and answer.get(square) == true))
+  }
+
+  claim result.all_distinct(it => it)
+  claim result.is_empty() == bears_out(answer, marks)
+
+  var found = List<Size>()
+  for square, mark in marks {
+    if mark == (if answer[square] { Mark.clear } else { Mark.shaded }) { found.push(square) }
+  }
+
+  found
+}
+
+// Only a wrong mark can stand in a sheet's way.
+pub proof fn clashing_marks_are_wrong(puzzle: Board, answer: Shading, marks: [Mark], square: Size) {
+  require solves(puzzle.side, puzzle.clues, answer), marks.size == answer.size
+  require clashes(answer, marks).has(square)
+  claim square < marks.size and marks[square] != survey.right_mark(puzzle, square)
+}
+
+// Fresh paper, with the answer pencilled on every square that takes pencil.
+pub fn pencilled_over(answer: [Bool], marks: [Mark]) -> Paper {
+  require answer.size == marks.size
+  claim lies_on(result, marks) and is_in_reading_order(result)
+  claim if bears_out(answer, marks) { shows(result.over(marks), answer) }
+
+  var pencil = List<Pencilled>()
+  for square, is_shaded in answer {
+    if takes_pencil(marks, square) { pencil.push(Pencilled { square, is_shaded }) }
+  }
+
+  Paper { pencil }
+}
+
+pub spec fn is_in_reading_order(sheet: Paper) -> Bool {
+  every turn in 1..sheet.pencil.size { sheet.pencil[turn - 1].square < sheet.pencil[turn].square }
 }
 
 // Whether two of the kept answers differ on this square.

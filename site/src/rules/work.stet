@@ -2,8 +2,11 @@
 import json { Json }
 import ./board { Board, solves }
 import ./clue { Clue, Shading, has_no_repeats, without_repeats }
-import ./kept { answer_in, are_different_answers, shows, true_answers }
-import ./survey { Mark, right_marks }
+import ./kept {
+  answer_in, are_different_answers, clashes, is_in_reading_order, pencilled_over, shows,
+  true_answers,
+}
+import ./survey { Mark, bears_out, right_marks }
 import ./tracing { Paper, is_red, lies_on }
 import ./verdict { Verdict, judge }
 
@@ -192,6 +195,45 @@ pub fn Work.keep_answer(edit self, puzzle: Board) {
 
   answer = @traced_answer(puzzle) else return
   if not @kept.has(answer) { @kept.push(answer) }
+}
+
+// Where in `kept` to find the answer that the marks and the pencil make together.
+pub fn Work.sheet_on_paper(self, puzzle: Board) -> Size? {
+  claim if result is some(position) { shows_sheet(self, position) }
+  claim if are_different_answers(puzzle.side, puzzle.clues, @kept) {
+    every position in 0..@kept.size {
+      if shows_sheet(self, position) { result == position }
+    }
+  }
+
+  @kept.find(try @traced_answer(puzzle))
+}
+
+// The paper is down, and every square has just the color that it has on this kept sheet.
+pub spec fn shows_sheet(work: Work, position: Int) -> Bool {
+  work.paper is some(sheet)
+    and work.kept.get(position) is some(answer)
+    and shows(sheet.over(work.marks), answer)
+}
+
+// Pencils a kept answer in place of any other pencil, and lays the paper if it's lifted. Pencil
+// can't cover a mark, so nothing changes if one has the other color.
+pub fn Work.put_back(edit self, puzzle: Board, position: Size) {
+  require position < @kept.size
+  claim identical(self, Work { ..old self, paper: @paper })
+  claim if not bears_out(@kept[position], @marks) or old @sheet_on_paper(puzzle) == position {
+    @paper == old @paper
+  } else {
+    shows_sheet(self, position)
+      and @paper is some(sheet)
+      and lies_on(sheet, @marks)
+      and is_in_reading_order(sheet)
+  }
+
+  answer = @kept[position]
+  if clashes(answer, @marks).is_empty() and @sheet_on_paper(puzzle) != position {
+    @paper = pencilled_over(answer, @marks)
+  }
 }
 
 // Ends the survey if every mark is right. A check waits until the paper is lifted.
