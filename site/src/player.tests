@@ -59,6 +59,16 @@ pub fn press_at(tab: BrowserTab, key: Str, squares: [(Int, Int)], side: Int = 4)
   for number in numbered(side, squares) { tab.press_in(square(number), key) }
 }
 
+// Goes on with Tab until the control has the focus, and presses it.
+pub fn reach_and_press(tab: BrowserTab, control: Str, key: Str = "enter") {
+  for _ in 0..20 {
+    if not tab.is_focused(control) { tab.press("tab") }
+  }
+
+  expect tab.is_focused(control)
+  tab.press(key)
+}
+
 // The names of the clues that are "met" or "broken".
 pub fn clues_that_are(tab: BrowserTab, standing: Str) -> List<Text> {
   all = tab.count(css(".pad .printed"))

@@ -45,6 +45,14 @@ pub fn sheet_name(side: Side, number: Int, shaded: [Size]) -> Text {
   "Sheet {number} shades {square_names(side, shaded)}"
 }
 
+pub fn sheet_is_on_paper(position: Size) -> Text { "Sheet {position + 1} is on the paper." }
+
+// Names the first three squares, and counts the rest.
+pub fn few_square_names(side: Side, squares: [Size]) -> Text {
+  if squares.size <= 3 { return square_names(side, squares) }
+  "{square_names(side, squares[..3])}; and {(squares.size - 3).with_noun("more square", "more squares")}"
+}
+
 // Gives "1, 2 or 4".
 pub fn one_of(numbers: [Int]) -> Text {
   var words = numbers.map(number => "{number}")

@@ -1,10 +1,11 @@
 import test_tabs { BrowserTab, css, wait }
 import ../player {
   cracker_marks, clues_that_are, drawn_area, drawn_marks, drawn_pencil, enter_marks, open_job,
-  press_at, reload, save_elsewhere, saved_ledger, square, try_corner,
+  press_at, reach_and_press, reload, save_elsewhere, saved_ledger, square, try_corner,
 }
 import ../rules/clue { Shading }
 import ../rules/samples { marks_of }
+import ../rules/tracing { Paper }
 import ../rules/work { Work }
 
 with test_tabs
@@ -172,4 +173,174 @@ test "the light table shows which answers were kept, and starting over removes t
   expect tab.count(css(".star.earned")) == 3 and tab.count(css(".kept-tag")) == 2
   for button in ["Start over", "Rub it all out"] { tab.click(button) }
   expect tab.count(css(".tracing, .kept")) == 0 and signed(tab) == []
+}
+
+fn sheet(number: Int) -> Text { "Put sheet {number} on the paper" }
+
+// The marks and the pencil together, in the notation of `drawn_marks`.
+fn drawn_colors(tab: BrowserTab) -> Text {
+  (marks, pencil) = (drawn_marks(tab), drawn_pencil(tab).replace("S", "#").replace("C", "."))
+  List
+    .filled_by(
+      marks.size,
+      at => Text(if pencil[at] == '_' { marks[at..at + 1] } else { pencil[at..at + 1] }),
+    )
+    .join("")
+}
+
+// The sheet that's said to be on the paper, which is the same for the eye and for a screen reader.
+fn told_sheet(tab: BrowserTab) -> Int? {
+  heard = tab.texts(css(".kept [role=status]")).join("")
+  seen = tab.texts(css(".paper-note p")).join("")
+  number = tab.texts(css(".kept [aria-current=true]")).join("").to_int()
+  if number is some(named) {
+    expect heard == "Sheet {named} is on the paper."
+    expect seen == heard or seen == "That's sheet {named} already."
+  } else {
+    expect heard == "" and not seen.contains("is on the paper")
+  }
+
+  number
+}
+
+const pencilled_a = "C___ #___ _._# _#_."
+const pencilled_c = "S___ .___ _._# _#_."
+
+test "pressing a sheet lays the paper with that answer on it, which isn't a step to undo" {
+  tab = open_with_two_kept()
+  before = saved_ledger(tab).jobs["6"]
+  expect tab.count(css(".kept [role=status]")) == 1 and told_sheet(tab) is none
+  tab.click(sheet(1))
+  expect tab.is_visible("Sheet 1 is on the paper.")
+  for button in ["Undo", "Keep this answer", sheet(1)] {
+    expect (drawn_marks(tab), drawn_pencil(tab)) == (begun, pencilled_a)
+    expect clues_that_are(tab, "met").size == tab.count(css(".pad .printed"))
+    expect told_sheet(tab) == 1 and drawn_sheets(tab) == [answer_a, answer_c]
+    tab.click(button)
+  }
+
+  expect tab.texts(css(".paper-note p")) == ["Sheet 1 is on the paper."]
+  tab.click("Lift")
+  expect told_sheet(tab) is none and saved_ledger(tab).jobs["6"] == before
+}
+
+test "a sheet can be altered into another, and putting one back over that is one step to undo" {
+  tab = open_with_two_kept()
+  tab.click(sheet(1))
+  press_at(tab, "s", [(3, 2), (4, 4)])
+  press_at(tab, "c", [(3, 4), (4, 2)])
+  expect told_sheet(tab) is none and tab.is_visible("Every clue is met.")
+  tab.click("Keep this answer")
+  expect tab.is_visible("Kept as sheet 3.") and signed(tab) == [0, 4, 9, 11, 13, 15]
+
+  tab.click(sheet(2))
+  expect drawn_colors(tab) == answer_c and told_sheet(tab) == 2
+  tab.click("Undo")
+  expect drawn_colors(tab) == ".##. #.## ##.. ...#" and told_sheet(tab) is none
+  tab.click("Redo")
+  expect drawn_colors(tab) == answer_c and told_sheet(tab) is none
+}
+
+test "a sheet replaces the pencil and the supposition, and Undo brings them back" {
+  tab = open_with_two_kept()
+  tab.click("Trace")
+  press_at(tab, "s", [(4, 4)])
+  tab.click(sheet(2))
+  expect drawn_pencil(tab) == pencilled_c
+  tab.click("Undo")
+  expect drawn_pencil(tab) == "____ ____ ____ ___S"
+}
+
+test "a sheet that's showing already is only named, and leaves Undo and Redo as they were" {
+  tab = open_with_two_kept()
+  tab.click("Trace")
+  press_at(tab, "c", [(4, 4), (3, 2), (1, 1)])
+  press_at(tab, "s", [(2, 1), (3, 4), (4, 2)])
+  has_wiped = each(false, true)
+  if has_wiped {
+    for button in ["Wipe", "Undo"] { tab.click(button) }
+  }
+
+  expect told_sheet(tab) is none
+  tab.click(sheet(1))
+  expect told_sheet(tab) == 1 and drawn_pencil(tab) == ".___ #___ _._# _#_C"
+  expect tab.attribute("Redo", "aria-disabled") == "{not has_wiped}"
+  tab.click("Undo")
+  expect drawn_pencil(tab) == ".___ #___ _._# ___C"
+}
+
+test "a sheet is put back by keys alone, closes a hint, and is saved as any pencil is" {
+  tab = open_with_two_kept()
+  for button in ["Wipe", "Hint"] { tab.click(button) }
+  expect tab.count(css(".hint")) == 1
+  reach_and_press(tab, sheet(2), key: each("enter", "space"))
+  expect tab.count(css(".hint, .ring")) == 0 and tab.is_focused(sheet(2))
+  expect drawn_pencil(tab) == "S##. ..## #..# .#.." and told_sheet(tab) == 2
+
+  reload(tab)
+  expect drawn_pencil(tab) == "S##. ..## #..# .#.." and told_sheet(tab) is none
+  expect drawn_sheets(tab) == [answer_a, answer_c] and signed(tab) == [0, 4]
+}
+
+test "a sheet is named until the pencil changes, and not again when it's changed back" {
+  tab = open_with_two_kept()
+  tab.click(sheet(1))
+  for (number, key) in [(0, "c"), (0, "f"), (1, "c"), (0, "n"), (0, "2"), (0, "ctrl+shift+z")] {
+    tab.press_in(square(number), key)
+  }
+
+  expect told_sheet(tab) == 1
+  tab.press_in(each(square(4), "Wipe"), "enter")
+  expect told_sheet(tab) is none
+  tab.click("Undo")
+  expect drawn_pencil(tab) == pencilled_a and told_sheet(tab) is none
+}
+
+test "a sheet is refused where a mark has the other color, and the rest stays as it was" {
+  tab = open_with_two_kept()
+  press_at(tab, "s", [(1, 1)])
+  is_down = each(false, true)
+  if is_down { tab.click(sheet(2)) }
+  before = saved_ledger(tab).jobs["6"]
+  tab.click(sheet(1))
+  expect tab.texts(css("#remark .clash")) == [
+    "Sheet 1 can't be put back, since pencil can't cover a mark. Your marks have the other color at row 1, column 1.",
+  ]
+  expect saved_ledger(tab).jobs["6"] == before and before.is_tracing() == is_down
+  expect told_sheet(tab) == if is_down { some(2) } else { none }
+
+  if is_down { tab.click("Lift") }
+  for button in ["Flag what differs", sheet(1)] { tab.click(button) }
+  expect drawn_colors(tab) == answer_a and told_sheet(tab) == 1 and tab.count(css(".clash")) == 0
+}
+
+test "a refusal names three squares, and counts the rest" {
+  tab = open_with_two_kept()
+  enter_marks(tab, "#..# .")
+  for (number, ending) in [(2, "row 1, column 4."), (1, "row 1, column 3; and 2 more squares.")] {
+    tab.click(sheet(number))
+    expect tab.texts(css(".clash")).join("").ends_with(ending)
+  }
+}
+
+test "a sheet that's pressed in a tab that's behind only brings it up to date" {
+  tab = open_with_two_kept()
+  if each(false, true) { tab.click(sheet(1)) }
+  seen = saved_ledger(tab).jobs["6"]
+  newer = Work { ..seen, marks: marks_of(answer_a), paper: Paper {}, kept: seen.kept[..each(1, 2)] }
+  save_elsewhere(tab, "6", newer, is_heard: false)
+  tab.click(sheet(each(1, 2)))
+  expect saved_ledger(tab).jobs["6"] == newer and drawn_marks(tab) == answer_a
+  expect told_sheet(tab) is none and tab.count(css(".clash")) == 0
+  expect tab.attribute("Undo", "aria-disabled") == "true"
+}
+
+test "a sheet is no longer named once another tab has changed the pencil" {
+  first = open_with_two_kept()
+  first.click(sheet(1))
+  second = open_job("6")
+  second.click(sheet(2))
+  wait(1s)
+  expect drawn_pencil(first) == pencilled_c
+  expect told_sheet(first) is none and told_sheet(second) == 2
 }

@@ -9,7 +9,15 @@ pub type Offer = rule_out | keep
 // Which sheet the answer on the paper is, once the player has asked to keep it.
 pub data Filing { number: Int, is_repeat: Bool }
 
-pub view PaperNote(side: Side, sheet: Paper, offer: Offer?, filing: Filing?, on.rule_out, on.keep) {
+pub view PaperNote(
+  side: Side,
+  sheet: Paper,
+  offer: Offer?,
+  filing: Filing?,
+  named_sheet: Size?,
+  on.rule_out,
+  on.keep,
+) {
   <div class="paper-note">
     <p role="status">
       if filing is some(filed) {
@@ -18,6 +26,9 @@ pub view PaperNote(side: Side, sheet: Paper, offer: Offer?, filing: Filing?, on.
         } else {
           "Kept as sheet {filed.number}."
         }
+      } else if named_sheet is some(position) {
+        // A screen reader hears this from the kept sheets.
+        <span aria-hidden="true">{wording.sheet_is_on_paper(position)}</span>
       } else if offer == :keep {
         "Every clue is met."
       } else if sheet.supposition() is some(first) {

@@ -9,21 +9,21 @@ import ../ledger
 import ../rules/clue { Kind, all_squares }
 import ../rules/hints { Hint }
 import ../rules/jobs { Job }
-import ../rules/kept { flag_what_differs, goes_both_ways }
+import ../rules/kept { clashes, flag_what_differs, goes_both_ways }
 import ../rules/survey { Mark }
 import ../rules/tracing { Paper }
 import ../rules/work { Work }
 import ./check_note { CheckNote }
 import ./commands { Command, Pen, Revision }
 import ./hint_note { HintNote }
-import ./kept_sheets { KeptSheets }
+import ./kept_sheets { ClashNote, KeptSheets }
 import ./look { Look }
 import ./marking_pad { Marking, MarkingPad }
 import ./paper_note { Filing, Offer, PaperNote }
 import ./workbench { Workbench }
 
 // What the shop has last said about the marks or the pencil. It goes when they change.
-type Remark = nothing | unfinished | not_quite | hint(Hint) | filed(Filing)
+type Remark = nothing | unfinished | not_quite | hint(Hint) | filed(Filing) | clash(position: Size)
 
 pub view SurveyBench(job: Job) {
   var pen = Pen.shade
@@ -31,6 +31,7 @@ pub view SurveyBench(job: Job) {
   var pencil_history = undo.History<Paper>.new()
   var latest_drag: Int? = none  // The drag that made the latest step, if one did.
   var remark = Remark.nothing
+  var names_sheet = false  // A sheet has been put back, and the paper hasn't changed since.
   var looking: Look? = none
   var listener = shortcuts.Listener()
   var left_here = ledger.work_on(job)  // The work as this tab last left it.
@@ -39,6 +40,9 @@ pub view SurveyBench(job: Job) {
   live pen_in_hand = if @pen == :flag and @work.is_tracing() { Pen.shade } else { @pen }
   live both_ways = all_squares(job.puzzle.side).filter(square => goes_both_ways(@work.kept, square))
   live traced_hint = @hint?.traced(job.puzzle, @work.marks)
+
+  // This is read off the grid, so the page can't name a sheet that isn't showing.
+  live named_sheet = if @names_sheet { @work.sheet_on_paper(job.puzzle) } else { none }
 
   // While a traced hint is open, it has "Rule it out" in its own words.
   live offer: Offer? = if @work.can_rule_out(job.puzzle) and @hint is none {
@@ -59,6 +63,7 @@ pub view SurveyBench(job: Job) {
     @pencil_history.clear()
     @latest_drag = none
     @remark = :nothing
+    @names_sheet = false
   }
 
   // A picture that's removed isn't told that the pointer or the focus has left it.
@@ -95,6 +100,7 @@ pub view SurveyBench(job: Job) {
     change(it => it.set_paper(paper))
     @latest_drag = none
     @remark = :nothing
+    @names_sheet = false
   }
 
   fn lay_or_lift(paper: Paper?) {
@@ -151,6 +157,24 @@ pub view SurveyBench(job: Job) {
     @remark =
       :filed(Filing { number: (earlier else @work.kept.size) + 1, is_repeat: earlier is not none })
     change(it => it.keep_answer(puzzle))
+  }
+
+  fn put_back(position: Size) {
+    (puzzle, before) = (job.puzzle, copy @work.paper)
+    change(it => it.put_back(puzzle, position))
+    if @work != @left_here { return }  // The tab was behind, and has only caught up.
+    if @work.sheet_on_paper(puzzle) != position {
+      @remark = :clash(position)
+      return
+    }
+
+    if @work.paper != before {
+      if before is some(sheet) { @pencil_history.record(sheet) } else { @pencil_history.clear() }
+      @latest_drag = none
+    }
+
+    @remark = :nothing
+    @names_sheet = true
   }
 
   fn run(command: Command) {
@@ -245,6 +269,7 @@ pub view SurveyBench(job: Job) {
           sheet={sheet}
           offer={@offer}
           filing={if @remark is :filed(filing) { filing } else { none }}
+          named_sheet={@named_sheet}
           on.rule_out={rule_out()}
           on.keep={keep_answer()}
         />
@@ -273,6 +298,13 @@ pub view SurveyBench(job: Job) {
             "Mark every square first. You have {@work.unmarked()} to go."
           </p>
           :not_quite => <CheckNote puzzle={job.puzzle} marks={@work.marks}/>
+          :clash(position) => if @work.kept.get(position) is some(answer) {
+            <ClashNote
+              side={job.puzzle.side}
+              position={position}
+              squares={clashes(answer, @work.marks)}
+            />
+          }
           :hint(given) => <HintNote
             puzzle={job.puzzle}
             hint={given}
@@ -290,6 +322,8 @@ pub view SurveyBench(job: Job) {
           side={job.puzzle.side}
           answers={@work.kept}
           is_tracing={@work.is_tracing()}
+          named_sheet={@named_sheet}
+          on.put_back={put_back(value)}
           on.flag={run(:revise(:flag_what_differs))}
         />
       }

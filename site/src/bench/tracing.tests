@@ -1,7 +1,7 @@
 import test_tabs { BrowserTab, css, wait }
 import ../player {
-  clues_that_are, drawn_area, drawn_marks, drawn_pencil, enter_marks, open_job, press_at, reload,
-  save_elsewhere, saved_ledger, square,
+  clues_that_are, drawn_area, drawn_marks, drawn_pencil, enter_marks, open_job, press_at,
+  reach_and_press, reload, save_elsewhere, saved_ledger, square,
 }
 import ../rules/samples { marks_of }
 import ../rules/survey { Mark }
@@ -291,16 +291,6 @@ test "a hint isn't traced in a tab that's behind" {
   save_elsewhere(tab, "18", newer, is_heard: false)
   tab.click("Trace it")
   expect saved_ledger(tab).jobs["18"] == newer and tab.count(css(".hint")) == 0
-}
-
-// Goes on with Tab until the control has the focus, and presses it.
-fn reach_and_press(tab: BrowserTab, control: Str) {
-  for _ in 0..20 {
-    if not tab.is_focused(control) { tab.press("tab") }
-  }
-
-  expect tab.is_focused(control)
-  tab.press("enter")
 }
 
 test "a supposition can be traced and ruled out by keys alone, and the keys work afterward" {
