@@ -1,10 +1,13 @@
 import test_tabs { BrowserTab, css, open_tab, wait }
-import ./player { drawn_marks, open_cracker_repair, open_job, save_elsewhere, square, try_corner }
+import ./player {
+  drawn_marks, drawn_pencil, enter_marks, open_cracker_repair, open_job, save_elsewhere,
+  saved_ledger, square, try_corner,
+}
 import ./rules/jobs
 import ./rules/samples { marks_of }
 import ./rules/survey { Mark }
 import ./rules/tracing { Paper }
-import ./rules/work { Work }
+import ./rules/work { Star, Work }
 
 with test_tabs
 
@@ -71,6 +74,49 @@ test "a phone shows the grid with the paper's buttons, when every answer is kept
   expect_on_phone_with_grid(tab, ["Trace", "Flag what differs"])
   tab.resize(340, 640)
   expect not tab.overflows_horizontally(css("html"))
+}
+
+fn tap_first_sheet_from_foot(tab: BrowserTab) {
+  tab.scroll_by(css("html"), 0.0, 2000.0)
+  wait(1s)
+  expect tab.bounding_box(css(".pad")).y < -1.0
+  tab.tap("Put sheet 1 on the paper")
+}
+
+test "a sheet that's tapped on a phone brings the whole grid into view, each time" {
+  set_time_limit(240s)
+  tab = open_job("18")
+  tab.resize(390, 800)
+  enter_marks(tab, "?..?.# #?.?.? ?...?? ####.# ?##.?? #?#?.?")
+  tab.click("Trace")
+  enter_marks(tab, ".....# ##.#.. .....# ####.# .##.#. ###...")
+  for button in ["Keep this answer", "Lift"] { tab.click(button) }
+
+  // The paper is lifted, then wiped, and then shows that answer already.
+  for wipes in [true, false, false] {
+    tap_first_sheet_from_foot(tab)
+    expect_on_phone_with_grid(tab, paper_buttons + [css(".paper-note")])
+    expect drawn_pencil(tab, side: 6) == "C__.__ _#_#_. .___.# ______ .___#. _#_._."
+    expect tab.is_visible("Sheet 1 is on the paper.")
+    if wipes { tab.click("Wipe") }
+  }
+
+  for button in ["Lift", "Check my marks"] { tab.click(button) }
+  done = saved_ledger(tab).jobs["18"]
+  expect done.is_surveyed and not Star.all.any(star => done.has_lost(star))
+}
+
+test "a phone shows the grid with the reason that a sheet is refused, each time" {
+  set_time_limit(240s)
+  answers = jobs.find("18")?.puzzle.answers else panic("no such job")
+  marks = answers[0].map(is_shaded => if is_shaded { Mark.clear } else { Mark.shaded })
+  tab = open_job("18")
+  tab.resize(390, 800)
+  save_elsewhere(tab, "18", Work { marks, paper: each(none, some(Paper {})), kept: answers })
+  for _ in 0..2 {
+    tap_first_sheet_from_foot(tab)
+    expect_on_phone_with_grid(tab, [css(".clash")])
+  }
 }
 
 test "saved work that can't be read doesn't stop play" {

@@ -76,4 +76,8 @@ view Tracing() {
     " shows that the square goes "
     "both ways. Lift the paper, and " <b>"Flag what differs"</b> " flags those squares."
   </p>
+  <p>
+    "Press a kept sheet to put that answer back on the paper, in place of any pencil. Pencil can't "
+    "cover a mark, so first rub out or flag any that has the other color."
+  </p>
 }

@@ -22,6 +22,7 @@ test "the help explains the tracing paper, and T doesn't reach the grid behind i
   tab.click("How to play")
   expect tab.texts(css("dialog h3")).has("Tracing paper")
   expect tab.has_text(css("dialog dl"), "Lay or lift the tracing paper")
+  expect tab.has_text(css("dialog"), "Press a kept sheet to put that answer back on the paper")
   for key in ["t", "escape"] { tab.press(key) }
   expect tab.is_visible("Trace")
 }

@@ -81,10 +81,14 @@ pub view SurveyBench(job: Job) {
     Window.scroll_into_view(if @remark is :filed(_) { "kept" } else { "remark" })
   }
 
-  // A phone has just room for the grid and the paper's buttons together.
-  task show_paper {
+  task show_laid_paper {
     run while @work.is_tracing()
 
+    show_paper()
+  }
+
+  // A phone has just room for the grid and the paper's buttons together.
+  fn show_paper() {
     Window.scroll_into_view("edits")
     Window.scroll_into_view("pad")
   }
@@ -162,9 +166,11 @@ pub view SurveyBench(job: Job) {
   fn put_back(position: Size) {
     (puzzle, before) = (job.puzzle, copy @work.paper)
     change(it => it.put_back(puzzle, position))
+    show_paper()
     if @work != @left_here { return }  // The tab was behind, and has only caught up.
     if @work.sheet_on_paper(puzzle) != position {
       @remark = :clash(position)
+      Window.scroll_into_view("remark")  // It may have been said already, and scrolled away.
       return
     }
 
