@@ -44,6 +44,9 @@ The claims are in site/src/rules, drawing/seating.stet, app.stet and ledger.stet
 - A hint's supposition can be traced if its square has no color. The clue that can't be met is then red, and the supposition is the opposite of what the hint advises.
 - An answer can be kept exactly when the paper is down, every square has a color and every clue is met. It goes last, unless it's a repeat. No handler takes one away or renumbers it, except by starting over.
 - A square goes both ways exactly when two kept answers differ there, and such a square is never forced. Flagging what differs flags those squares and changes no other.
+- A kept sheet can be put back exactly when no mark has the other color, and such a mark is always a wrong one. Marks and pencil together then make that answer in every square. The pencil is in reading order, unless the paper showed that answer already, and then it stays as it was.
+- Putting a sheet back changes nothing but the paper: no star, no mark and no sheet. A refusal changes nothing at all.
+- The sheet that's worked out to be on the paper is exactly the one whose answer the marks and the pencil make. That the page's words name that sheet, and for how long, is only tested.
 - So the paper's offers and the signs are fixed by the printed clues and what the player has drawn.
 
 **The repair**
@@ -85,8 +88,9 @@ The claims are in site/src/rules, drawing/seating.stet, app.stet and ledger.stet
 - That the outlines, frames and dots are on just the squares that a clue counts, which clue is outlined, and that looking at one changes nothing else.
 - That the page shows the paper's buttons and signs just when the rules above allow, and that its words and small sheets give no answer away.
 - That a traced hint has no pencil but its supposition and its steps.
-- Undo and Redo, on marks and on pencil, and that a drag ends when the paper is laid or lifted.
-- That the grid and the paper's buttons fit a screen of 390 by 800 together. Chromium measures this on order 18 and a walk-in.
+- That pressing a sheet puts that sheet back and does no more than the rules below say, by mouse, touch and keys, and the words of a refusal. What a screen reader is told is tested as text, and not with a real one.
+- Undo and Redo, on marks, on pencil and on a sheet that's put back, and that a drag ends when the paper is laid or lifted.
+- That the grid and the paper's buttons fit a screen of 390 by 800 together. Chromium measures this on order 18 and a walk-in, and on order 18 after a sheet is tapped.
 - All that the page draws and says, the rest of what its handlers do, saving, and reading a damaged ledger. No page test reaches the hint that gives no reason, since no known job needs it.
 
 ## Decided here
@@ -132,9 +136,9 @@ The claims are in site/src/rules, drawing/seating.stet, app.stet and ledger.stet
 
 - During the survey, pressing a kept sheet lays the paper if it's lifted, and pencils that answer in reading order on every square that has no color, in place of any other pencil. It's ordinary pencil from then on. An open hint closes, and the whole grid comes into view.
 - That's one step to undo if the paper was down, and none if it was lifted. If the paper already shows that answer, the pencil and its Undo and Redo stay as they are.
-- The page then says which sheet is on the paper, to a screen reader too, until the pencil changes, the paper is lifted or the page is reloaded. Whenever it says so, the grid shows exactly that answer, in every square.
+- The page then says which sheet is on the paper, to a screen reader too, until the pencil changes, the paper is lifted or the page is reloaded, and that sheet is gold meanwhile. Undo and Redo don't bring the words back. Whenever it says so, the grid shows exactly that answer, in every square.
 - Putting a sheet back costs no star, changes no mark, and never adds, drops or renumbers a sheet.
-- A sheet isn't put back if a shaded or clear mark has the other color, since pencil can't cover a mark and the grid wouldn't show that answer. The paper, the pencil and the marks stay as they were, and a note in place of any hint says where the sheet and the marks differ.
+- A sheet isn't put back if a shaded or clear mark has the other color, since pencil can't cover a mark and the grid wouldn't show that answer. The paper, the pencil and the marks stay as they were, and a note in place of any hint says where the sheet and the marks differ. It names three squares at most, and counts the rest. On a screen that's too short for both, that note is shown and not the whole grid.
 
 ## The code
 

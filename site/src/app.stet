@@ -19,6 +19,13 @@ claim before ledger.Ledger.record(saved, job, _, now) {
     and work.keeps_sheets(saved.work_on(job), now)
 }
 
+// No change that lays the paper or pencils on it also touches a star, a mark or a sheet.
+claim before ledger.Ledger.record(_, _, seen, now) {
+  if now.paper is not none and now.paper != seen.paper {
+    now == work.Work { ..seen, paper: now.paper }
+  }
+}
+
 // The only other way to change saved work is to start over, which the player has to agree to.
 claim never uses Storage.set except [ledger.change, ledger.start_over]
 claim before ledger.start_over(_) { dialog.confirm returned true }
