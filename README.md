@@ -26,11 +26,12 @@ The claims are in site/src/rules, drawing/seating.stet, app.stet and ledger.stet
 - Each kind of clue counts the squares that it should, is met only by its exact number, and may stand just where it should. A board's printed clues fit its grid.
 - Every board has two to eight answers. Its list has each of them once, and nothing else.
 - Every board has a repair that's in its tray and fits its grid. Its list of those has each of them once.
-- A puzzle that keeps these rules is never turned away.
+- Any puzzle that keeps these rules is accepted as a board.
 
 **The survey**
 
-- A square counts as forced exactly when all the answers agree on it, and with the paper lifted a check passes exactly when every mark is right.
+- A square counts as forced exactly when all the answers agree on it.
+- With the paper lifted, a check passes exactly when every mark is right.
 - A failed check counts each kind of wrong mark exactly, and a full grid never fails with nothing to report.
 - A hint is true of the marks that it was asked about. A wrong mark comes first, and is rightly described. A square that a hint colors is forced that way, and the rest are called unforced only if they are.
 - A deduction's reason is true too: its clues, their numbers, and each step of a supposition, which has at most three.
@@ -38,45 +39,48 @@ The claims are in site/src/rules, drawing/seating.stet, app.stet and ledger.stet
 
 **Tracing paper**
 
-- Pencil only goes on a square that has no color, and is never a flag. A newly pencilled square comes last in line to be the supposition, and the others keep their order.
-- Laying, pencilling or lifting the paper changes nothing else in the job. While it's down, no handler passes the survey, charges for a check or a hint, or changes a mark except by ruling out or starting over.
-- Ruling out is allowed exactly when a clue is red that the marks alone don't break, and then no answer has all the colors that are showing. It lifts the paper and gives the supposition the other color, and changes nothing else.
+- Pencil only goes on a square that has no color, and is never a flag. Squares stay in the order that they were pencilled, and the first is the supposition.
+- Laying, pencilling or lifting the paper changes nothing else in the job. While it's down, the survey can't pass, no check or hint costs a star, and only ruling out or starting over can change a mark.
+- Ruling out is allowed exactly when a clue is red that the marks alone don't break, and then no answer has all the colors that are showing. It lifts the paper, marks the supposition with the other color, and changes nothing else. That mark can be wrong, if the player guessed at other squares.
 - A hint's supposition can be traced if its square has no color. The clue that can't be met is then red, and the supposition is the opposite of what the hint advises.
-- An answer can be kept exactly when the paper is down, every square has a color and every clue is met. It goes last, unless it's a repeat. No handler takes one away or renumbers it, except by starting over.
-- A square goes both ways exactly when two kept answers differ there, and such a square is never forced. Flagging what differs flags those squares and changes no other.
+- An answer can be kept exactly when the paper is down, every square has a color and every clue is met. It becomes the last sheet, unless it's a repeat. Only starting over takes a sheet away, and nothing renumbers one.
+- A square gets the sign that it goes both ways exactly when two kept answers differ there, and such a square is never forced. Flagging what differs flags those squares and changes no other.
 - A kept sheet can be put back exactly when no mark has the other color, and such a mark is always a wrong one. Marks and pencil together then make that answer in every square. The pencil is in reading order, unless the paper showed that answer already, and then it stays as it was.
-- Putting a sheet back changes nothing but the paper: no star, no mark and no sheet. A refusal changes nothing at all.
-- The sheet that's worked out to be on the paper is exactly the one whose answer the marks and the pencil make. That the page's words name that sheet, and for how long, is only tested.
-- So the paper's offers and the signs are fixed by the printed clues and what the player has drawn.
+- Putting a sheet back changes nothing but the paper: no star, no mark and no sheet. A refusal leaves the paper as it was too.
+- A sheet counts as being on the paper exactly when the marks and the pencil make its answer. When the page says so, and for how long, is only tested.
+- Whether a player can rule out or keep an answer, and where the signs go, depend only on the printed clues and what they've drawn.
 
 **The repair**
 
 - The clue that a player builds is from the tray and fits the grid. Any such blank and place can be chosen.
-- A clue is accepted exactly when it leaves one answer. If it's refused, either the verdict names two different answers that survive it, or none survives. The answers that it picks as evidence are the first two that survive.
-- The numbers that explain why none survives are just those that the answers give there, in order and once each.
-- A repair's hint can be finished as a repair, and as a new one while there is one.
+- A clue is accepted exactly when it leaves one answer. If it leaves more, the verdict names the first two, which are different. If it leaves none, the verdict says so.
+- When none is left, the numbers that explain why are just the answers' own counts of those squares, in order and once each.
+- A hint always leads toward a repair, and toward one that the player hasn't found if any is left.
 
 **Room on the light table**
 
 - On any board, each letter's disc is given a place inside its own square, clear of the other sheets' letters and of the room that's given to any clue.
-- Two clues on one spot are given room that doesn't overlap, and the player's is no smaller.
+- Two clues on one spot are given room that doesn't overlap, and the player's is no smaller. This is proved for two of the same kind. For different kinds, such as a Bishop on a Cross, it's only tested.
 
 **Saved work and stars**
 
-- Saved work gets a job past the survey exactly when it had passed and its marks are right.
-- A saved repair is kept exactly when it's in the tray, fits the grid and leaves one answer, and is kept once. So the count of found repairs is full exactly when they've all been found. Saved marks are kept as they are. The exception is work for another size of grid, which loses its marks and repairs.
+These rules are about saved work that can be read. A job that can't be read starts afresh, and so does every job if the saved text is cut short.
+
+- A saved job opens past the survey exactly when it had passed and its marks are right.
+- A saved repair is kept exactly when it's in the tray, fits the grid and leaves one answer, and is kept once. So the receipt's count is full exactly when every repair has been found.
+- Saved marks come back as they were. But work for another size of grid loses its marks, pencil and repairs.
 - A saved answer is kept exactly when it meets every clue, and is kept once. Answers and pencil that a player could have saved come back as they were, and in order. No pencil is loaded off the grid, on a color or twice on a square.
-- A failed check, a failed repair and a hint each cost their own star and no other, and the last two are free once the job is mended. Loading saved work that can be read never gives back a lost star.
-- No handler takes away a finished survey, a repair or an earned star, or gives back a lost star, except by starting over. That needs a yes in a dialog.
-- Recording a job's work, or rubbing it out, changes no other job's.
-- A mark, a check, a hint or a repair is only recorded if the job's newest saved work is what this tab had read.
+- A failed check, a failed repair and a hint each cost their own star and no other, and the last two are free once the job is mended. Loading saved work never gives back a lost star.
+- Only starting over can take away a finished survey, a repair or an earned star, or give back a lost star. It needs a yes in a dialog.
+- Saving a job's work, or starting it over, changes no other job's.
+- A mark, pencil, a check, a hint or a repair is only saved if this tab had read the job's newest work. Starting over has no such guard, and can rub out another tab's newer work.
 
 ### Where the proofs stop
 
+- They cover what the game works out, and not the page around it. It's only tested that a tap or a key reaches the right rule, job and square, and that the page shows the result. That includes charging for each hint and miss, and a tab showing the work that it has read.
 - Solving a board, finding a hint for a survey, judging a clue and fitting saved work are proved to end, and the last two never to panic. The other claims are about calls that return. The setter tries random boards until one suits, and isn't proved to end.
-- They end at the values that the views are given. Nothing proves that a view calls a rule, passes it its own job's board and marks, or shows what comes back. So it's only tested that each hint and miss on the page is charged, and that what a tab had read is what it was showing.
 - The claims about room take each badge's size as given. That the drawing keeps to that room, and that the letters are drawn last, is only tested. Chromium measures every place for every blank on three orders, at 390 pixels wide.
-- The claims on handlers rely on Stet's experimental model of a page. They cover what `ledger.change` records, and not its trip through the browser's storage.
+- The rules about all that a player can do, such as "only starting over", rely on Stet's experimental model of a page. They cover what `ledger.change` records, and not its trip through the browser's storage.
 - Whether a walk-in is listed as unfinished trusts what's saved, since its board is only set on the bench.
 
 ### Only tested
