@@ -1,0 +1,63 @@
+// A finger or a mouse that goes by places on the screen, as a person's does, and so doesn't follow
+// a control that moves.
+import test_tabs { BrowserTab, css, open_blank_tab, wait }
+
+pub type Hand = finger | mouse
+
+// In pixels, from the screen's top left corner.
+pub data Aim { x: F64, y: F64 }
+
+pub fn Aim.moved(self, right: F64, down: F64) -> Aim { Aim { x: @x + right, y: @y + down } }
+
+pub fn open_for(hand: Hand, width: Int, height: Int, id: Str) -> BrowserTab {
+  tab = open_blank_tab()
+  if hand == :finger { tab.add_touch_screen() }
+  tab.resize(width, height)
+  tab.visit("/?job={id}")
+  wait(1s)
+  tab
+}
+
+pub fn scroll_page(tab: BrowserTab, down: F64) {
+  tab.scroll_by(css("html"), 0.0, down)
+  wait(1s)
+}
+
+pub fn scroll_to_foot(tab: BrowserTab) { scroll_page(tab, 5000.0) }
+
+pub fn middle_of(tab: BrowserTab, target: Str) -> Aim {
+  box = tab.bounding_box(target)
+  Aim { x: box.x + box.width / 2.0, y: box.y + box.height / 2.0 }
+}
+
+fn on_page(tab: BrowserTab, aim: Aim) -> Aim {
+  page = tab.bounding_box(css("html"))
+  aim.moved(-page.x, -page.y)
+}
+
+pub fn Hand.press(self, tab: BrowserTab, aim: Aim) {
+  Aim { x, y } = on_page(tab, aim)
+  if self == :finger {
+    tab.finger_down(css("html"), x, y)
+  } else {
+    tab.point_at(css("html"), x, y)
+    tab.pointer_down()
+  }
+}
+
+pub fn Hand.slide(self, tab: BrowserTab, aim: Aim) {
+  Aim { x, y } = on_page(tab, aim)
+  if self == :finger { tab.finger_move(css("html"), x, y) } else { tab.point_at(css("html"), x, y) }
+}
+
+pub fn Hand.lift(self, tab: BrowserTab) {
+  if self == :finger { tab.finger_up() } else { tab.pointer_up() }
+}
+
+// Presses the target's middle, slides to the right, and lifts.
+pub fn Hand.brush(self, tab: BrowserTab, target: Str, pixels: F64) {
+  aim = middle_of(tab, target)
+  @press(tab, aim)
+  @slide(tab, aim.moved(pixels, 0.0))
+  @lift(tab)
+}
