@@ -1,5 +1,5 @@
-import test_tabs { css }
-import ../hand { Hand, open_for, scroll_to_foot }
+import test_tabs { BoundingBox, css }
+import ../hand { Aim, Hand, open_for, scroll_page, scroll_to_foot }
 import ../player { drawn_marks, drawn_pencil, enter_marks, square }
 
 with test_tabs
@@ -42,4 +42,72 @@ test "a tap that closes a refusal pencils just its own square" {
   scroll_to_foot(tab)
   Hand.finger.brush(tab, square(31), 1.0)
   expect drawn_pencil(tab, side: 6) == "{five_bare_rows} _S____"
+}
+
+type Percent = Int where 0 <= it <= 99
+
+// A place on the screen, or in a square, as a share of its width and its height.
+data Share { across: Percent, down: Percent }
+
+fn Share.within(self, box: BoundingBox) -> Aim {
+  Aim {
+    x: (box.x + box.width * (F64(@across) + 0.5) / 100.0).round(),
+    y: (box.y + box.height * (F64(@down) + 0.5) / 100.0).round(),
+  }
+}
+
+// Whether it's in the box, once that has grown by so many pixels on each side.
+fn is_in(aim: Aim, box: BoundingBox, grown: F64) -> Bool {
+  box.x - grown <= aim.x <= box.x + box.width + grown
+    and box.y - grown <= aim.y <= box.y + box.height + grown
+}
+
+fn straight_line(from: Aim, to: Aim) -> List<Aim> {
+  List.filled_by(
+    1001,
+    i => from.moved((to.x - from.x) * F64(i) / 1000.0, (to.y - from.y) * F64(i) / 1000.0),
+  )
+}
+
+type Motion = tremble | slide(to: Share) | scroll_up | scroll_down
+
+test "however the page moves, a stroke marks the squares that it goes to, and none that it misses" (
+  hand: Hand,
+  start: Share,
+  has_hint: Bool,
+  motions: [Motion; 3],
+) {
+  set_time_limit(480s)
+  screen = BoundingBox { x: 0.0, y: 0.0, width: 820.0, height: 1180.0 }
+  tab = open_for(hand, 820, 1180, "18")
+  if has_hint { tab.click("Hint") }
+  scroll_to_foot(tab)
+  boxes = tab.bounding_boxes(css(".squares button"))
+  var aim = start.within(boxes[18 + (start.across + start.down) % 18])
+  var stops: List<Aim> = [aim], path: List<Aim> = [aim]
+  hand.press(tab, aim)
+  for motion in motions {
+    if motion is :scroll_up | :scroll_down {
+      scroll_page(tab, if motion == :scroll_up { -130.0 } else { 130.0 })
+    }
+
+    next = if motion is :slide(to) { to.within(screen) } else { aim.moved(1.0, 0.0) }
+    hand.slide(tab, next)
+    path.append(straight_line(aim, next))
+    stops.push(next)
+    aim = next
+  }
+
+  hand.lift(tab)
+
+  // The drawing's unit is about a pixel here, so the squares' very edges are left open.
+  marks = drawn_marks(tab, side: 6).replace(" ", "")
+  for number, box in boxes {
+    if stops.any(it => is_in(it, box, -box.width / 10.0)) { expect marks[number] == '#' }
+    if not path.any(it => is_in(it, box, 2.5)) { expect marks[number] == '_' }
+  }
+
+  if motions.all(motion => motion is not :slide(_)) {
+    expect marks.bytes.count(it => it == '#') == 1
+  }
 }
