@@ -1,6 +1,6 @@
 // The grid that the player marks, by pointer or by keys. A layer of unseen buttons lies over the
 // drawing, one to a square.
-import ../drawing/layout { Point }
+import ../drawing/layout { Footing, Point }
 import ../drawing/survey_drawing { SurveyDrawing }
 import ../rules/board { Board }
 import ../rules/hints { Hint }
@@ -14,8 +14,16 @@ import ./look { Look }
 pub data Marking { square: Size, mark: Mark, drag: Int? = none }
 
 // A drag that's under way. It only changes squares that are like the one where it began, so it can
-// pass over finished work.
-data Stroke { pointer: Int, replaces: Mark, mark: Mark, last: Point }
+// pass over finished work. It goes by where the grid stood at the press, since the page may jump
+// when a note closes.
+data Stroke {
+  pointer: Int,
+  replaces: Mark,
+  mark: Mark,
+  footing: Footing,
+  first: Point,
+  last: Point,
+}
 
 table mark_for_key(key: Str) -> Mark? {
   "s" or "S"              => :shaded
@@ -93,17 +101,28 @@ pub view MarkingPad(
     if event.button is not 0 | 2 { return }
     if @is_tracing and not takes_pencil(marks, square) { return }
     mark = toggled(square, if event.button == 2 { :clear } else { pen })
-    last = layout.middle(puzzle.side, square)
-    @stroke = Stroke { pointer: event.id, replaces: drawn_on(square), mark, last }
+    (left, top) = (event.client_x - event.x, event.client_y - event.y)
+    footing = layout.footing(puzzle.side, square, left, top, event.width)
+    first = footing.point_at(event.client_x, event.client_y)
+    @stroke = Stroke {
+      pointer: event.id,
+      replaces: drawn_on(square),
+      mark,
+      footing,
+      first,
+      last: first,
+    }
+
     @drags += 1
     on.mark(Marking { square, mark, drag: @drags })
   }
 
   fn move(event: PointerEvent) {
-    point = point_of(event)
-    point_to(point)
+    point_to(point_of(event))
     held = @stroke else return
     if held.pointer != event.id { return }
+    point = held.footing.point_at(event.client_x, event.client_y)
+    if held.last == held.first and layout.is_within_tap(held.first, point) { return }
     @stroke = Stroke { ..held, last: point }
     for square in layout.squares_along(puzzle.side, held.last, point) {
       if drawn_on(square) == held.replaces {

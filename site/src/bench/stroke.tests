@@ -44,6 +44,27 @@ test "a tap that closes a refusal pencils just its own square" {
   expect drawn_pencil(tab, side: 6) == "{five_bare_rows} _S____"
 }
 
+test "a tap that slides over the edge of its square marks no other, but a drag does" {
+  set_time_limit(120s)
+  tab = open_for(:finger, 390, 800, "18")
+  (pixels, first_row) = each((2.0, "#_____"), (8.0, "##____"))
+  tab.finger_down(square(0), 47.0, 24.0)
+  tab.finger_move(square(0), 47.0 + pixels, 24.0)
+  tab.finger_up()
+  expect drawn_marks(tab, side: 6) == "{first_row} {five_bare_rows}"
+}
+
+test "a quick drag is a straight line from the press, even to a place that's off the paper" {
+  set_time_limit(120s)
+  tab = open_for(:mouse, 1280, 800, "1")
+  width = tab.bounding_box(square(0)).width
+  tab.point_at(square(0), 2.0, 2.0)
+  tab.pointer_down()
+  tab.point_at(square(0), 8.0 * width, 1.8 * width)
+  tab.pointer_up()
+  expect drawn_marks(tab) == "#### ____ ____ ____"
+}
+
 type Percent = Int where 0 <= it <= 99
 
 // A place on the screen, or in a square, as a share of its width and its height.

@@ -24,6 +24,32 @@ pub fn from_screen(side: Side, x: F64, y: F64, width: F64) -> Point {
   }
 }
 
+// Where a grid stood on the screen at one moment: its top left corner, and the width of a square.
+pub data Footing { left: F64, top: F64, square_width: F64 }
+
+// Works that out from one square's corner and width.
+pub fn footing(side: Side, square: Size, left: F64, top: F64, square_width: F64) -> Footing {
+  Footing {
+    left: left - F64(square % side) * square_width,
+    top: top - F64(square / side) * square_width,
+    square_width,
+  }
+}
+
+// Converts a position on the screen, however far from the drawing it is.
+pub fn Footing.point_at(self, x: F64, y: F64) -> Point {
+  Point { x: @units(x - @left), y: @units(y - @top) }
+}
+
+fn Footing.units(self, pixels: F64) -> Int {
+  (pixels * F64(cell) / @square_width).floor().to_int() else panic("a pressed square has a width")
+}
+
+// A tap may slide a little, even over the edge of its square.
+pub fn is_within_tap(from: Point, to: Point) -> Bool {
+  max((to.x - from.x).abs(), (to.y - from.y).abs()) < cell / 10
+}
+
 pub fn square_at(side: Side, point: Point) -> Size? {
   if not (0 <= point.x < side * cell and 0 <= point.y < side * cell) { return none }
   point.y / cell * side + point.x / cell
