@@ -30,28 +30,42 @@ pub fn middle_of(tab: BrowserTab, target: Str) -> Aim {
   Aim { x: box.x + box.width / 2.0, y: box.y + box.height / 2.0 }
 }
 
-fn on_page(tab: BrowserTab, aim: Aim) -> Aim {
-  page = tab.bounding_box(css("html"))
-  aim.moved(-page.x, -page.y)
+// The test driver measures from an element, and an open dialog is the only one that it can reach.
+fn on_page(tab: BrowserTab, aim: Aim) -> (Text, F64, F64) {
+  surface = css(if tab.count(css("dialog")) > 0 { "dialog" } else { "html" })
+  box = tab.bounding_box(surface)
+  (surface, aim.x - box.x, aim.y - box.y)
 }
 
 pub fn Hand.press(self, tab: BrowserTab, aim: Aim) {
-  Aim { x, y } = on_page(tab, aim)
+  (surface, x, y) = on_page(tab, aim)
   if self == :finger {
-    tab.finger_down(css("html"), x, y)
+    tab.finger_down(surface, x, y)
   } else {
-    tab.point_at(css("html"), x, y)
+    tab.point_at(surface, x, y)
     tab.pointer_down()
   }
 }
 
 pub fn Hand.slide(self, tab: BrowserTab, aim: Aim) {
-  Aim { x, y } = on_page(tab, aim)
-  if self == :finger { tab.finger_move(css("html"), x, y) } else { tab.point_at(css("html"), x, y) }
+  (surface, x, y) = on_page(tab, aim)
+  if self == :finger { tab.finger_move(surface, x, y) } else { tab.point_at(surface, x, y) }
 }
 
 pub fn Hand.lift(self, tab: BrowserTab) {
   if self == :finger { tab.finger_up() } else { tab.pointer_up() }
+}
+
+pub fn Hand.tap(self, tab: BrowserTab, aim: Aim) {
+  @press(tab, aim)
+  @lift(tab)
+}
+
+pub fn Hand.tap_twice(self, tab: BrowserTab, target: Str, gap: Duration) {
+  aim = middle_of(tab, target)
+  @tap(tab, aim)
+  wait(gap)
+  @tap(tab, aim)
 }
 
 // Presses the target's middle, slides to the right, and lifts.
