@@ -1,8 +1,12 @@
-import test_tabs { css, wait }
-import ./hand { Hand, middle_of, open_for, scroll_page, scroll_to_foot }
+import test_tabs { BoundingBox, BrowserTab, css, wait }
+import ./hand { Aim, Hand, middle_of, open_for, scroll_page, scroll_to_foot }
 import ./player {
-  cracker_marks, drawn_marks, drawn_pencil, enter_marks, saved_ledger, square, try_corner,
+  cracker_marks, drawn_marks, drawn_pencil, enter_marks, save_elsewhere, saved_ledger, square,
+  try_corner,
 }
+import ./rules/jobs
+import ./rules/samples { extra, marks_of }
+import ./rules/work { Work }
 
 with test_tabs
 
@@ -54,4 +58,72 @@ test "a double tap on Rub it all out marks nothing" {
   wait(1s)
   Hand.finger.tap_twice(tab, "Rub it all out", 150ms)
   expect drawn_marks(tab) == "____ ____ ____ ____"
+}
+
+table Device | hand: Hand | width: Int | height: Int {
+  phone      | :finger    | 390        | 800
+  tablet     | :finger    | 820        | 1180
+  sideways   | :finger    | 915        | 332
+  laptop     | :mouse     | 1024       | 700
+}
+
+// Each is reached from order 6, with its marks right and its answers kept.
+table Scene | is_mended: Bool | steps: Str {
+  shop      | false           | "All jobs"
+  note      | false           | "Wipe; Hint"
+  paper     | false           | "Put sheet 1 on the paper"
+  help      | false           | "How to play"
+  verdict   | true            | "Find another; Corner; Place at rows 2–3, columns 1–2; Number 2; Test the repair"
+  question  | true            | "Start over"
+}
+
+fn set_scene(tab: BrowserTab, scene: Scene) {
+  kept = jobs.find("6")?.puzzle.answers else panic("no such job")
+  repairs = if scene.is_mended { [extra("o10=3")].list() } else { [] }
+  done = Work { marks: marks_of(cracker_marks), is_surveyed: scene.is_mended, repairs, kept }
+  save_elsewhere(tab, "6", done)
+  tab.visit("/?job=6")
+  wait(1s)
+  for step in scene.steps.split_text("; ") { tab.press_in(step, "enter") }
+  wait(1s)
+  if tab.count(css("dialog")) == 0 { scroll_to_foot(tab) }
+}
+
+// One square, spot, number or card stands for the rest of its row or its shelf.
+fn controls_of(tab: BrowserTab) -> List<BoundingBox> {
+  if tab.count(css("dialog")) > 0 { return tab.bounding_boxes(css("dialog button")) }
+  tab.bounding_boxes(
+    css(
+      "main :is(a, button):not(:is(.squares > *, .spot, .punches > *):not(:last-child), li + li *)"
+    )
+  )
+}
+
+// The grid that can be pressed, if there's one.
+fn grid_box(tab: BrowserTab) -> BoundingBox? {
+  grid = css(".bench :is(.pad, .light-table)")
+  if tab.count(grid) == 0 or tab.count(css("dialog")) > 0 { return none }
+  tab.bounding_box(grid)
+}
+
+test "whatever press brings a grid up or moves it, a second one there changes nothing" {
+  set_time_limit(240s)
+  (scene, device) = (each(Scene.all), each(Device.all))
+  tab = open_for(device.hand, device.width, device.height, "6")
+  set_scene(tab, scene)
+  for control in 0..controls_of(tab).size {
+    set_scene(tab, scene)
+    if controls_of(tab)[control].y < 0.0 { scroll_page(tab, controls_of(tab)[control].y - 10.0) }
+    (box, grid) = (controls_of(tab)[control], grid_box(tab))
+    aim = Aim { x: box.x + box.width / 2.0, y: box.y + box.height / 2.0 }
+    if not 0.0 < aim.y < F64(device.height) { continue }
+    device.hand.tap(tab, aim)
+    wait(300ms)
+    if grid_box(tab) is none or grid_box(tab) == grid { continue }
+
+    before = (tab.screen(), saved_ledger(tab))
+    device.hand.tap(tab, aim.moved(3.0, 0.0))
+    wait(1s)
+    expect (tab.screen(), saved_ledger(tab)) == before
+  }
 }
