@@ -94,6 +94,7 @@ These rules are about saved work that can be read. A job that can't be read star
 - That a traced hint has no pencil but its supposition and its steps.
 - That pressing a sheet puts that sheet back and does no more than the rules below say, by mouse, touch and keys, and the words of a refusal. What a screen reader is told is tested as text, and not with a real one.
 - That a tap or a drag changes only squares that were pressed or dragged over. Chromium tries random strokes by finger and by mouse, while a hint closes or the page is scrolled.
+- That the second half of a double press is ignored just when it should be. Chromium presses each kind of control twice, in six scenes on four screens.
 - Undo and Redo, on marks, on pencil and on a sheet that's put back, and that a drag ends when the paper is laid or lifted.
 - That the grid and the paper's buttons fit a screen of 390 by 800 together. Chromium measures this on order 18 and a walk-in, and on order 18 after a sheet is tapped.
 - All that the page draws and says, the rest of what its handlers do, saving, and reading a damaged ledger. No page test reaches the hint that gives no reason, since no known job needs it.
@@ -108,6 +109,7 @@ These rules are about saved work that can be read. A job that can't be read star
 - A saved job that can't be read starts afresh, stars and all, and the others are kept. The old text stays in the browser's storage, under "repair-shop.replaced".
 - If a tab has missed another's change to its job, its next press only brings it up to date.
 - A drag only changes squares that are like the one where it began. It goes by where the squares stood at the press, however the page moves meanwhile. A press that slides by less than a tenth of a square is a tap, and changes just its own square.
+- For half a second after a press brings a grid up or moves it, another press at the same spot does nothing to that grid. The same spot is within 20 pixels, the light table is a grid too, and closing a dialog brings up the grid behind it. A button that's now at that spot, such as Wipe or Hint, ignores the press too, unless a key or another spot was pressed in between. Keys, and presses elsewhere, work at once.
 - The page looks the same in light and dark mode.
 - Work is kept in the browser's local storage, which is enough. If two tabs save within a few milliseconds, one change can be lost, and a browser that's killed can lose its last minute.
 - Wipe doesn't ask first, since Undo is beside it. It can only be undone until the player reloads or leaves the job, or another tab changes that job.
@@ -154,6 +156,7 @@ These rules are about saved work that can be read. A job that can't be read star
 | drawing/ | The SVG: grids, badges, pencil and transparencies, and the room that each gets on the light table |
 | bench/ | The two stages of a job |
 | shop.stet, shop_window.stet | The first screen |
+| double_press.stet | The half second in which a spot takes no second press |
 | ledger.stet | Saved work, whose layout is recorded in saved/ |
 
 A walk-in is saved as its seed, so a change to the setter changes people's boards. A test in rules/jobs.tests watches for that.

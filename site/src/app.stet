@@ -2,6 +2,7 @@
 import router
 import site
 import widgets/dialog
+import ./double_press
 import ./ledger
 import ./rules/work
 import ./bench/bench { Bench }
@@ -31,5 +32,7 @@ claim never uses Storage.set except [ledger.change, ledger.start_over]
 claim before ledger.start_over(_) { dialog.confirm returned true }
 
 view Page() {
+  task ignore_double_presses { double_press.listen() }
+
   if router.query("job") is some(id) { <Bench key={id} id={id}/> } else { <Room><Shop/></Room> }
 }

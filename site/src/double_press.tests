@@ -48,6 +48,14 @@ test "a double tap on Trace pencils nothing" {
   expect tab.is_visible("Lift")
 }
 
+test "a double tap on Trace doesn't lift the paper, if the grid moves but Trace is still there" {
+  set_time_limit(120s)
+  tab = open_for(:finger, 390, 800, "18")
+  scroll_page(tab, tab.bounding_box(css(".pad")).y + 10.0)
+  Hand.finger.tap_twice(tab, "Trace", 150ms)
+  expect tab.is_visible("Lift")
+}
+
 test "a double tap on Rub it all out marks nothing" {
   set_time_limit(120s)
   tab = open_for(:finger, 820, 1180, "6")
@@ -58,6 +66,75 @@ test "a double tap on Rub it all out marks nothing" {
   wait(1s)
   Hand.finger.tap_twice(tab, "Rub it all out", 150ms)
   expect drawn_marks(tab) == "____ ____ ____ ____"
+}
+
+// Opens order 2 with a click on its card, which is then over the grid's (3,2).
+fn click_card_over_square() -> (BrowserTab, Aim) {
+  tab = open_for(:mouse, 1280, 800, "2")
+  tab.click("All jobs")
+  card = css(".order[href='?job=2']")
+  scroll_page(tab, middle_of(tab, card).y - 400.0)
+  aim = middle_of(tab, card)
+  Hand.mouse.tap(tab, aim)
+  (tab, aim)
+}
+
+test "the spot takes no press for half a second, however often it's pressed" {
+  set_time_limit(120s)
+  (tab, aim) = click_card_over_square()
+  for gap in [0ms, 200ms, 250ms] {
+    wait(gap)
+    Hand.mouse.tap(tab, aim)
+  }
+
+  expect drawn_marks(tab) == "____ ____ ____ ____"
+  wait(150ms)
+  Hand.mouse.tap(tab, aim)
+  expect drawn_marks(tab) == "____ ____ _#__ ____"
+}
+
+test "keys and presses elsewhere work at once, and don't end the pause" {
+  set_time_limit(120s)
+  (tab, aim) = click_card_over_square()
+  wait(100ms)
+  Hand.mouse.tap(tab, aim)
+  tab.press_in(square(0), "enter")
+  tab.click(square(10))
+  Hand.mouse.tap(tab, aim.moved(0.0, 19.0))
+  expect drawn_marks(tab) == "#___ ____ __#_ ____"
+  Hand.mouse.tap(tab, aim.moved(0.0, 21.0))
+  expect drawn_marks(tab) == "#___ ____ _##_ ____"
+}
+
+test "a double click on a card doesn't reach the button that comes under it" {
+  set_time_limit(120s)
+  tab = open_for(:mouse, 1280, 800, "6")
+  enter_marks(tab, "#.?")
+  (before, aim) = (saved_ledger(tab), middle_of(tab, each("Wipe", "Flag the rest", "Hint")))
+  tab.click("All jobs")
+  scroll_page(tab, middle_of(tab, css(".order[href='?job=5']")).y - aim.y)
+  for gap in [150ms, 1s] {
+    Hand.mouse.tap(tab, aim)
+    wait(gap)
+  }
+
+  expect tab.count(css(".pad")) == 1 and saved_ledger(tab) == before
+}
+
+// The first tap closes a hint. On the wide screen the page then jumps, but the mat is pinned.
+test "two quick taps on a square that stays put mark it and rub it out" {
+  set_time_limit(120s)
+  (hand, width, height, down) =
+    each((Hand.finger, 390, 800, -5000.0), (Hand.mouse, 1024, 500, 5000.0))
+  tab = open_for(hand, width, height, "18")
+  tab.click("Hint")
+  scroll_page(tab, down)
+  before = tab.bounding_box(square(14))
+  hand.tap_twice(tab, square(14), 150ms)
+  expect tab.bounding_box(square(14)) == before
+  expect tab.name_of(square(14)) == "row 3, column 3: unmarked"
+  tab.press("ctrl+z")
+  expect tab.name_of(square(14)) == "row 3, column 3: shaded"
 }
 
 table Device | hand: Hand | width: Int | height: Int {

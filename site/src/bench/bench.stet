@@ -20,7 +20,7 @@ pub view Bench(id: Text) {
 
   match @delivery {
     :on_its_way => <Room>
-      <main class="notice slow" role="status">"Fetching it from the back room…"</main>
+      <main id="fetching" class="notice slow" role="status">"Fetching it from the back room…"</main>
     </Room>
     :unknown => <Room>
       <main class="notice">
