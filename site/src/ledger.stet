@@ -46,7 +46,8 @@ fn Ledger.record(edit self, job: Job, seen: Work, done: Work) {
   @jobs[job.id] = done
 }
 
-fn Ledger.rub_out(edit self, job: Job) {
+fn Ledger.rub_out(edit self, job: Job, seen: Work) {
+  proved require @work_on(job) == seen
   claim @entry(job.id) == Work {}
   claim spares_others(old self, self, job)
 
@@ -73,4 +74,7 @@ pub fn change(job: Job, make_change: pure fn(edit Work)) -> Bool {
   })
 }
 
-pub fn start_over(job: Job) { @saved.change(ledger => ledger.rub_out(job)) }
+pub fn start_over(job: Job) {
+  seen = work_on(job)
+  @saved.change(ledger => ledger.rub_out(job, seen))
+}

@@ -3,7 +3,8 @@ import ../player {
   drawn_marks, enter_marks, open_cracker_repair, open_job, reload, save_elsewhere, saved_ledger,
   square, try_corner,
 }
-import ../rules/samples { marks_of }
+import ../rules/jobs
+import ../rules/samples { extra, marks_of }
 import ../rules/work { Work }
 
 with test_tabs
@@ -58,4 +59,40 @@ test "a change to another job doesn't stop a yes, and outlasts it" {
   expect drawn_marks(tab) == "____ ____ ____ ____"
   reload(other)
   expect drawn_marks(other) == "#___ ____ ____ ____"
+}
+
+// What another tab may have made of the job, by going on with it or by starting it over.
+fn changes_to(mended: Work) -> List<Work> {
+  answers = jobs.find("6")?.puzzle.answers else panic("no such job")
+  [
+    Work { ..mended, repairs: mended.repairs + [extra("o10=1")] },
+    Work { ..mended, repairs: [extra("o10=1")] },
+    Work { ..mended, repairs: [] },
+    Work { ..mended, has_had_help: true },
+    Work { ..mended, kept: answers[..1] },
+    Work { marks: mended.marks },
+    Work { marks: marks_of("____ ____ ____ ____"), kept: answers[..1] },
+  ]
+}
+
+test "however and whenever the job has changed, a yes rubs out nothing and the tab catches up" {
+  set_time_limit(120s)
+  tab = open_mended()
+  newer = each(changes_to(saved_ledger(tab).jobs["6"]))
+  (is_asked_first, is_heard) = each((true, true), (true, false), (false, false))
+  if is_asked_first { tab.click("Start over") }
+  save_elsewhere(tab, "6", newer, is_heard: is_heard)
+  if not is_asked_first { tab.click("Start over") }
+  wait(1s)
+  tab.click("Rub it all out")
+  expect saved_ledger(tab).jobs["6"] == newer
+
+  // A receipt may stay on any repair that's still there, so that one is only counted.
+  shown = tab.texts(css(".mat, .receipt li, .others, .steps, .kept"))
+  reload(tab)
+  if newer.repairs.size == 2 {
+    expect shown.has("You've found every repair in the tray.")
+  } else {
+    expect shown == tab.texts(css(".mat, .receipt li, .others, .steps, .kept"))
+  }
 }
