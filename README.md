@@ -73,7 +73,8 @@ These rules are about saved work that can be read. A job that can't be read star
 - A failed check, a failed repair and a hint each cost their own star and no other, and the last two are free once the job is mended. Loading saved work never gives back a lost star.
 - Only starting over can take away a finished survey, a repair or an earned star, or give back a lost star. It needs a yes in a dialog.
 - Saving a job's work, or starting it over, changes no other job's.
-- A mark, pencil, a check, a hint or a repair is only saved if this tab had read the job's newest work. Starting over has no such guard, and can rub out another tab's newer work.
+- A mark, pencil, a check, a hint or a repair is only saved if this tab had read the job's newest work.
+- Starting over only rubs a job out if its newest work is just what the page passes as seen. That this is the work that was showing when it asked, and that a yes then does rub it out, is only tested.
 
 ### Where the proofs stop
 
@@ -107,7 +108,8 @@ These rules are about saved work that can be read. A job that can't be read star
 - A job has three stars: for a first check that passes, a first repair that holds, and no hints. An unfinished grid isn't checked. Once a job is mended, misses and hints are free. Only starting over gives back a lost star.
 - A shelf links to each of its walk-ins that has marks and isn't mended. Wiping one takes it off.
 - A saved job that can't be read starts afresh, stars and all, and the others are kept. The old text stays in the browser's storage, under "repair-shop.replaced".
-- If a tab has missed another's change to its job, its next press only brings it up to date.
+- If a tab has missed another's change to its job, its next press only brings it up to date. "Start over" still asks, and then it's the yes that does so.
+- A yes to starting over rubs out nothing if the job's work differs from what the tab showed when it asked, and the tab then shows the newer work. A change to another job is no obstacle.
 - A drag only changes squares that are like the one where it began. It goes by where the squares stood at the press, however the page moves meanwhile. A press that slides by less than a tenth of a square is a tap, and changes just its own square.
 - For half a second after a press brings a grid up or moves it, another press at the same spot does nothing to that grid. The same spot is within 20 pixels, the light table is a grid too, and closing a dialog brings up the grid behind it. A button that's now at that spot, such as Wipe or Hint, ignores the press too, unless a key or another spot was pressed in between. Keys, and presses elsewhere, work at once.
 - The page looks the same in light and dark mode.

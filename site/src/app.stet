@@ -29,7 +29,7 @@ claim before ledger.Ledger.record(_, _, seen, now) {
 
 // The only other way to change saved work is to start over, which the player has to agree to.
 claim never uses Storage.set except [ledger.change, ledger.start_over]
-claim before ledger.start_over(_) { dialog.confirm returned true }
+claim before ledger.start_over(_, _) { dialog.confirm returned true }
 
 view Page() {
   task ignore_double_presses { double_press.listen() }

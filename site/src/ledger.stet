@@ -74,7 +74,8 @@ pub fn change(job: Job, make_change: pure fn(edit Work)) -> Bool {
   })
 }
 
-pub fn start_over(job: Job) {
-  seen = work_on(job)
-  @saved.change(ledger => ledger.rub_out(job, seen))
+// `seen` is the work that the player agreed to lose. If the job has any other by now, that stays,
+// and this tab catches up.
+pub fn start_over(job: Job, seen: Work) {
+  @saved.change(ledger => if ledger.work_on(job) == seen { ledger.rub_out(job, seen) })
 }

@@ -36,27 +36,29 @@ pub view Receipt(job: Job, done: Work, extra: Clue, survivor: Size, on.continue_
         <p>"You've found every repair in the tray."</p>
       }
     </div>
-    <Departure job={job}/>
+    <Departure job={job} done={done}/>
   </section>
 }
 
-view Departure(job: Job) {
-  action start_over() {
+view Departure(job: Job, done: Work) {
+  // `seen` is the work as it was shown at the press, since it may change while the question is
+  // open.
+  action start_over(seen: Work) {
     skip if running
 
-    detail = "Your marks, repairs and stars for this job will be rubbed out."
+    detail = "Your marks, kept answers, repairs and stars for this job will be rubbed out."
     if await dialog.confirm(
       "Start this job over?",
       detail: detail,
       accept: "Rub it all out",
       is_destructive: true,
     ) {
-      ledger.start_over(job)
+      ledger.start_over(job, seen)
     }
   }
 
   <div class="decisions">
-    <button on.click={start_over()}>"Start over"</button>
+    <button on.click={start_over(done)}>"Start over"</button>
     if jobs.read_ticket(job.id) is none and next_job.next_order(job.id) is some(order) {
       <a class="button primary" href="?job={order.id}">"Next job"</a>
     } else {

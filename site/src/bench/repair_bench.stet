@@ -41,6 +41,15 @@ pub view RepairBench(job: Job) {
     @hinted = none
   }
 
+  // Another tab may have started the job over and come this far again, without this repair.
+  task drop_old_receipt {
+    restart on @work.repairs
+
+    if @outcome is some(:mended(_)) and not @work.repairs.any(it => @extra.tested_clue() == it) {
+      (@extra, @picked) = (Draft.resume(job.puzzle, @work.repairs), [])
+    }
+  }
+
   fn ask_for_hint() {
     if not ledger.change(job, it => it.take_help()) { return }
     @extra.nudge(@work.repairs)
