@@ -1,7 +1,7 @@
-import test_tabs { css, open_blank_tab, open_tab, wait }
+import test_tabs { BrowserTab, css, open_blank_tab, open_tab, wait }
 import ./player {
-  cracker_marks, drawn_marks, enter_marks, open_cracker_repair, open_job, save_elsewhere, square,
-  try_corner,
+  cracker_marks, drawn_marks, enter_marks, open_cracker_repair, open_job, reload, save_elsewhere,
+  square, try_corner,
 }
 import ./rules/jobs { Ticket }
 import ./rules/samples { extra, marks_of }
@@ -148,6 +148,37 @@ test "a walk-in can still be found after another of its grade has been begun" {
   tab.click("Finish walk-in 10001")
   wait(1s)
   expect tab.texts(css("h1")) == ["Walk-in 10001"]
+}
+
+// Goes to the shop and back.
+fn links_on_shelves(tab: BrowserTab) -> List<Text> {
+  tab.click("All jobs")
+  links = tab.texts(css(".shelf header a"))
+  tab.back()
+  wait(1s)
+  links
+}
+
+test "a walk-in is on its shelf while it has pencil or a kept answer, but not for bare paper" {
+  set_time_limit(120s)
+  tab = open_job("apprentice-12345")
+  tab.click("Trace")
+  expect links_on_shelves(tab) == []
+  enter_marks(tab, ".")
+  expect links_on_shelves(tab) == ["Finish walk-in 12345"]
+  tab.click("Lift")
+  expect links_on_shelves(tab) == []
+
+  tab.click("Trace")
+  enter_marks(tab, ".#.. .... ..## .##.")
+  for button in ["Keep this answer", "Lift"] { tab.click(button) }
+  expect links_on_shelves(tab) == ["Finish walk-in 12345"]
+  enter_marks(tab, "#")
+  for button in ["Wipe", "All jobs"] { tab.click(button) }
+  reload(tab)
+  tab.click("Finish walk-in 12345")
+  wait(1s)
+  expect tab.count(css(".kept li")) == 1
 }
 
 type Headway = wiped | begun | surveyed | mended

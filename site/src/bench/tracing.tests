@@ -168,12 +168,14 @@ test "work from before there was paper loads as it was" {
   expect saved_ledger(tab).jobs["6"].has_failed_check
 }
 
-test "the shelves go by marks, and not by pencil" {
-  tab = open_job(each("apprentice-10001", "6"))
+test "pencil begins a job, but isn't drawn on its card" {
+  (id, notice) = each(("apprentice-10001", "Finish walk-in 10001"), ("6", "Begun"))
+  tab = open_job(id)
   tab.click("Trace")
   press_at(tab, "s", [(1, 1)])
   tab.click("All jobs")
-  expect tab.count(css(".shelf header a, .order .aside, .tracing")) == 0
+  expect tab.texts(css(".shelf header a, .order .aside")) == [notice]
+  expect tab.count(css(".tracing")) == 0
   expect drawn_marks(tab, within: "[href='?job=6']") == nothing
 }
 
