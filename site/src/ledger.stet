@@ -1,8 +1,8 @@
 // The player's work on every job, which is saved in the browser at each change.
 import json { Json }
 import storage
-import ./rules/jobs { Job }
-import ./rules/work { Work }
+import ./rules/jobs { Job, Ticket }
+import ./rules/work { Work, has_nothing_drawn }
 
 pub data Ledger { jobs: Map<Text, Work> = Map() }
 Ledger is Json
@@ -55,9 +55,19 @@ fn Ledger.rub_out(edit self, job: Job, seen: Work) {
 }
 
 // A walk-in's board is too slow to set for a link, so this alone goes by work that isn't fitted.
-pub live unfinished_walk_ins = @saved.value.jobs.keys()
-  .filter(id => @saved.value.entry(id).is_begun() and @saved.value.entry(id).stage() != :mended)
-  .filter_map(id => jobs.read_ticket(id))
+fn Ledger.unfinished_walk_ins(self) -> List<Ticket> {
+  claim every ticket: Ticket {
+    result.has(ticket) == any id, done in @jobs {
+      jobs.read_ticket(id) == ticket and not has_nothing_drawn(done) and done.stage() != :mended
+    }
+  }
+
+  @jobs.keys()
+    .filter(id => @entry(id).is_begun() and @entry(id).stage() != :mended)
+    .filter_map(id => jobs.read_ticket(id))
+}
+
+pub live unfinished_walk_ins = @saved.value.unfinished_walk_ins()
 
 pub fn work_on(job: Job) -> Work { @saved.value.work_on(job) }
 

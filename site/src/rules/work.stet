@@ -110,7 +110,18 @@ pub fn Work.fitted_to(self, puzzle: Board) -> Work {
 
 pub fn Work.unmarked(self) -> Int { @marks.count(mark => mark == :blank) }
 
-pub fn Work.is_begun(self) -> Bool { @unmarked() < @marks.size }
+// There's no mark, no pencil and no kept answer, though bare paper may be down.
+pub spec fn has_nothing_drawn(work: Work) -> Bool {
+  work.marks.all(mark => mark == :blank)
+    and (work.paper is none or work.paper == Paper {})
+    and work.kept == []
+}
+
+pub fn Work.is_begun(self) -> Bool {
+  claim result == not has_nothing_drawn(self)
+
+  @unmarked() < @marks.size
+}
 
 pub fn Work.is_tracing(self) -> Bool { @paper is not none }
 
