@@ -72,6 +72,7 @@ These rules are about saved work that can be read. A job that can't be read star
 - A saved answer is kept exactly when it meets every clue, and is kept once. Answers and pencil that a player could have saved come back as they were, and in order. No pencil is loaded off the grid, on a color or twice on a square.
 - A failed check, a failed repair and a hint each cost their own star and no other, and the last two are free once the job is mended. Loading saved work never gives back a lost star.
 - Only starting over can take away a finished survey, a repair or an earned star, or give back a lost star. It needs a yes in a dialog.
+- A job counts as begun exactly when it has a mark, pencil or a kept answer, and the list of unfinished walk-ins has just those that are begun and not mended. Reading a walk-in's grade and number from its name, and putting its link on the right shelf, are only tested.
 - Saving a job's work, or starting it over, changes no other job's.
 - A mark, pencil, a check, a hint or a repair is only saved if this tab had read the job's newest work.
 - Starting over only rubs a job out if its newest work is just what the page passes as seen. That this is the work that was showing when it asked, and that a yes then does rub it out, is only tested.
@@ -106,7 +107,7 @@ These rules are about saved work that can be read. A job that can't be read star
 - If no deduction is left but a forced square is, the hint gives that square's color with no reason.
 - A tray has three blanks, and some may be no use. The new clue may stand where one is printed already.
 - A job has three stars: for a first check that passes, a first repair that holds, and no hints. An unfinished grid isn't checked. Once a job is mended, misses and hints are free. Only starting over gives back a lost star.
-- A shelf links to each of its walk-ins that has marks and isn't mended. Wiping one takes it off.
+- A job is begun if it has a mark, any pencil or a kept answer, and bare paper doesn't count. Until it's mended, an order's card then says "Begun", and a walk-in has a link on its shelf. So Wipe only takes a walk-in off when none of those is left.
 - A saved job that can't be read starts afresh, stars and all, and the others are kept. The old text stays in the browser's storage, under "repair-shop.replaced".
 - If a tab has missed another's change to its job, its next press only brings it up to date. "Start over" still asks, and then it's the yes that does so.
 - A yes to starting over rubs out nothing if the job's work differs from what the tab showed when it asked, and the tab then shows the newer work. A change to another job is no obstacle.
@@ -139,7 +140,7 @@ These rules are about saved work that can be read. A job that can't be read star
 - "Keep this answer" is offered just while the paper is down, every square has a color and every clue is met. Kept answers are numbered from 1 in the order that they were kept, and a repeat is only named. They stay until the job is started over, and the light table's small sheets show which they were.
 - Every kept answer meets every clue and is kept once, even if saved work was edited. A square has the sign that it goes both ways just where two of them differ. With the paper lifted, "Flag what differs" flags just those squares, as one step to undo.
 - The paper gives nothing away. Without a hint, what it shows and offers follows from the printed numbers and what the player has drawn.
-- Tracing is free. The paper, its pencil and the kept answers are saved with the job, by the same rules for two tabs as marks are. Saved pencil is dropped if it's off the grid, on a shaded or clear mark, or on a square that's pencilled already. The shelves go by marks alone.
+- Tracing is free. The paper, its pencil and the kept answers are saved with the job, by the same rules for two tabs as marks are. Saved pencil is dropped if it's off the grid, on a shaded or clear mark, or on a square that's pencilled already. An order's card draws the marks alone.
 
 **Putting a sheet back**
 

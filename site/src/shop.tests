@@ -5,6 +5,7 @@ import ./player {
 }
 import ./rules/jobs { Ticket }
 import ./rules/samples { extra, marks_of }
+import ./rules/tracing { Paper, Pencilled }
 
 with test_tabs
 
@@ -181,14 +182,17 @@ test "a walk-in is on its shelf while it has pencil or a kept answer, but not fo
   expect tab.count(css(".kept li")) == 1
 }
 
-type Headway = wiped | begun | surveyed | mended
+type Headway = wiped | bare_paper | begun | pencilled | kept | surveyed | mended
 
 // The shelves don't set a walk-in's board, so any marks and any repair will do.
 table work_at(headway: Headway) -> Work {
-  :wiped    => Work { marks: marks_of("__") }
-  :begun    => Work { marks: marks_of("_#") }
-  :surveyed => Work { marks: marks_of("?#"), is_surveyed: true }
-  :mended   => Work { marks: marks_of("?#"), is_surveyed: true, repairs: [extra("r00=1")] }
+  :wiped      => Work { marks: marks_of("__") }
+  :bare_paper => Work { marks: marks_of("__"), paper: Paper {} }
+  :pencilled  => Work { paper: Paper { pencil: [Pencilled { square: 0, is_shaded: false }] } }
+  :kept       => Work { marks: marks_of("__"), kept: [[true, false]] }
+  :begun      => Work { marks: marks_of("_#") }
+  :surveyed   => Work { marks: marks_of("?#"), is_surveyed: true }
+  :mended     => Work { marks: marks_of("?#"), is_surveyed: true, repairs: [extra("r00=1")] }
 }
 
 test "each shelf links to just those of its walk-ins that have work to finish" (
@@ -200,7 +204,7 @@ test "each shelf links to just those of its walk-ins that have work to finish" (
   for number, (grade, headway) in walk_ins {
     ticket = Ticket { grade, number }
     save_elsewhere(tab, ticket.id(), work_at(headway))
-    if headway is :begun | :surveyed { expected.push(ticket) }
+    if headway is :begun | :pencilled | :kept | :surveyed { expected.push(ticket) }
   }
 
   tab.visit("/")

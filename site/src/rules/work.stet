@@ -120,7 +120,7 @@ pub spec fn has_nothing_drawn(work: Work) -> Bool {
 pub fn Work.is_begun(self) -> Bool {
   claim result == not has_nothing_drawn(self)
 
-  @unmarked() < @marks.size
+  @unmarked() < @marks.size or @paper?.supposition() is not none or not @kept.is_empty()
 }
 
 pub fn Work.is_tracing(self) -> Bool { @paper is not none }
