@@ -1,8 +1,9 @@
 import test_tabs { BrowserTab, css, wait }
-import ../hand { open_for, scroll_to_foot }
+import ../hand { open_for, scroll_page, scroll_to_foot }
 import ../player { save_elsewhere }
 import ../rules/jobs
 import ../rules/samples { marks_of }
+import ../rules/survey { Mark }
 import ../rules/work { Work }
 
 with test_tabs
@@ -25,4 +26,25 @@ test "a sheet that's tapped on a phone held sideways brings every square into vi
   wait(1s)
   expect tab.is_visible("Sheet 1 is on the paper.")
   expect cut_off(tab, ".squares", height) == 0.0
+}
+
+// The orders have each size of grid, and the mat is pinned at the two greater widths.
+test "on any screen that's tall enough, a sheet brings the grid into view, or else its refusal" {
+  set_time_limit(240s)
+  (id, width, is_refused) = (each("6", "12", "18"), each(667, 915, 1280), each(false, true))
+  answers = jobs.find(id)?.puzzle.answers else panic("no such job")
+  marks = answers[0].map(is_shaded => if is_refused and is_shaded { Mark.clear } else { :blank })
+  tab = open_for(:finger, width, 300, id)
+  least = tab.bounding_box(css(".squares")).height.ceil().to_int() else panic("it has no height")
+  for spare in [1, 25, 60, 90, 300] {
+    tab.resize(width, least + spare)
+    for (sheets, down) in [(1, 5000.0), (answers.size, 5000.0), (answers.size, -5000.0)] {
+      save_elsewhere(tab, id, Work { marks, kept: answers[..sheets] })
+      tab.focus("Put sheet 1 on the paper")
+      scroll_page(tab, down)
+      tab.press("enter")
+      wait(1s)
+      expect cut_off(tab, if is_refused { ".clash" } else { ".squares" }, least + spare) < 1.0
+    }
+  }
 }
