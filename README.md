@@ -99,6 +99,7 @@ These rules are about saved work that can be read. A job that can't be read star
 - That the second half of a double press is ignored just when it should be. Chromium presses each kind of control twice, in six scenes on four screens.
 - Undo and Redo, on marks, on pencil and on a sheet that's put back, and that a drag ends when the paper is laid or lifted.
 - That the grid and the paper's buttons fit a screen of 390 by 800 together. Chromium measures this on order 18 and a walk-in, and on order 18 after a sheet is tapped.
+- That a sheet brings every square into view on a short screen, or else its refusal. Chromium measures each size of grid, at three widths and five heights.
 - All that the page draws and says, the rest of what its handlers do, saving, and reading a damaged ledger. No page test reaches the hint that gives no reason, since no known job needs it.
 
 ## Decided here
@@ -144,7 +145,7 @@ These rules are about saved work that can be read. A job that can't be read star
 
 **Putting a sheet back**
 
-- During the survey, pressing a kept sheet lays the paper if it's lifted, and pencils that answer in reading order on every square that has no color, in place of any other pencil. It's ordinary pencil from then on. An open hint closes, and the whole grid comes into view.
+- During the survey, pressing a kept sheet lays the paper if it's lifted, and pencils that answer in reading order on every square that has no color, in place of any other pencil. It's ordinary pencil from then on. An open hint closes, and the whole grid comes into view, on any screen that's tall enough for its squares and however many sheets there are.
 - That's one step to undo if the paper was down, and none if it was lifted. If the paper already shows that answer, the pencil and its Undo and Redo stay as they are.
 - The page then says which sheet is on the paper, to a screen reader too, until the pencil changes, the paper is lifted or the page is reloaded, and that sheet is gold meanwhile. Undo and Redo don't bring the words back. Whenever it says so, the grid shows exactly that answer, in every square.
 - Putting a sheet back costs no star, changes no mark, and never adds, drops or renumbers a sheet.

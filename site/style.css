@@ -97,12 +97,13 @@ h1, h2, h3, p, figure { margin: 0 }
 
 /* A cutting mat. */
 .mat {
+  --mat-padding: clamp(0.4rem, 2vw, 1.25rem);
   display: grid;
   grid-template-columns: 100%;
   justify-items: center;
   align-content: center;
   gap: 1rem;
-  padding: clamp(0.4rem, 2vw, 1.25rem);
+  padding: var(--mat-padding);
   border-radius: 14px;
   background:
     linear-gradient(#ffffff12 1px, transparent 0) 0 0 / 28px 28px,

@@ -1,4 +1,4 @@
-.pad { position: relative; width: min(100%, max(22rem, 100svh - 12rem)) }
+.pad { position: relative; width: min(100%, max(var(--smallest-pad), 100svh - 12rem)) }
 
 .squares {
   position: absolute;

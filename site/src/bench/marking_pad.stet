@@ -170,6 +170,7 @@ pub view MarkingPad(
       hint={hint}
     />
     <div
+      id="squares"
       class="squares"
       role="group"
       aria-label="Squares"

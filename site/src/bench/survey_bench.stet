@@ -87,10 +87,12 @@ pub view SurveyBench(job: Job) {
     show_paper()
   }
 
-  // A phone has just room for the grid and the paper's buttons together.
+  // A phone has just room for the grid and the paper's buttons together. Held sideways, it may
+  // only have room for the squares.
   fn show_paper() {
     Window.scroll_into_view("edits")
     Window.scroll_into_view("pad")
+    Window.scroll_into_view("squares")
   }
 
   fn change(make_change: pure fn(edit Work)) {
