@@ -14,18 +14,19 @@ fn cut_off(tab: BrowserTab, selector: Str, height: Int) -> F64 {
   max(-box.y, 0.0) + max(box.y + box.height - F64(height), 0.0)
 }
 
-test "a sheet that's tapped on a phone held sideways brings every square into view" {
+test "a sheet that's tapped on a phone held sideways brings every square and clue into view" {
   set_time_limit(120s)
   (width, height) = each((915, 332), (932, 330))
   answers = jobs.find("18")?.puzzle.answers else panic("no such job")
   marks = marks_of("?..?.# #?.?.? ?...?? ####.# ?##.?? #?#?.?")
   tab = open_for(:finger, width, height, "18")
-  save_elsewhere(tab, "18", Work { marks, kept: answers[..each(3, 6, 8)] })
+  save_elsewhere(tab, "18", Work { marks, kept: answers[..each(1, 3, 6, 8)] })
   scroll_to_foot(tab)
   tab.tap("Put sheet 1 on the paper")
   wait(1s)
   expect tab.is_visible("Sheet 1 is on the paper.")
   expect cut_off(tab, ".squares", height) == 0.0
+  expect tab.bounding_boxes(css(".pad .printed")).all(box => box.y >= 0.0)
 }
 
 // The orders have each size of grid, and the mat is pinned at the two greater widths.
