@@ -75,7 +75,7 @@ These rules are about saved work that can be read. A job that can't be read star
 - A job counts as begun exactly when it has a mark, pencil or a kept answer, and the list of unfinished walk-ins has just those that are begun and not mended. Reading a walk-in's grade and number from its name, and putting its link on the right shelf, are only tested.
 - Saving a job's work, or starting it over, changes no other job's.
 - A mark, pencil, a check, a hint or a repair is only saved if this tab had read the job's newest work.
-- Starting over only rubs a job out if its newest work is just what the page passes as seen. That this is the work that was showing when it asked, and that a yes then does rub it out, is only tested.
+- Starting over only rubs a job out if its newest work matches a copy that the tab hands in. It's only tested that this copy is the work that was showing when the tab asked, and that a yes then does rub it out.
 
 ### Where the proofs stop
 

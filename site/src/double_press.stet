@@ -35,9 +35,9 @@ pub fn listen() {
   window.on_pointerup(event => hear(event, @ignored_pointer == event.pointer_id), capture: true)
   window.on_keydown(_ => @latest_spot = none, capture: true)
 
-  // Only a key or a screen reader clicks without a press.
+  // A click ends its press. One with no count is a key's or a screen reader's, and had no press.
   window.on_click(
-    event => if event.detail > 0 { hear(event, @ignored_pointer is not none) },
+    event => if event.detail > 0 { hear(event, @ignored_pointer.take() is not none) },
     capture: true,
   )
 }

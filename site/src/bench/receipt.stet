@@ -41,8 +41,7 @@ pub view Receipt(job: Job, done: Work, extra: Clue, survivor: Size, on.continue_
 }
 
 view Departure(job: Job, done: Work) {
-  // `seen` is the work as it was shown at the press, since it may change while the question is
-  // open.
+  // `seen` is the work that was showing at the press. It may change while the question is open.
   action start_over(seen: Work) {
     skip if running
 
