@@ -18,6 +18,14 @@ pub fn open_for(hand: Hand, width: Int, height: Int, id: Str) -> BrowserTab {
   tab
 }
 
+// Clicks each in turn, with a second between, so that none is taken for half of a double press.
+pub fn click_slowly(tab: BrowserTab, targets: [Str]) {
+  for target in targets {
+    tab.click(target)
+    wait(1s)
+  }
+}
+
 pub fn scroll_page(tab: BrowserTab, down: F64) {
   tab.scroll_by(css("html"), 0.0, down)
   wait(1s)

@@ -1,7 +1,8 @@
 import test_tabs { BrowserTab, css, open_tab, wait }
+import ./hand { click_slowly, open_for }
 import ./player {
-  cracker_marks, drawn_marks, enter_marks, open_cracker_repair, open_job, save_elsewhere,
-  saved_ledger, square, try_corner,
+  cracker_marks, drawn_marks, drawn_pencil, enter_marks, open_cracker_repair, open_job, reload,
+  save_elsewhere, saved_ledger, square, try_corner,
 }
 import ./rules/samples { extra, marks_of }
 
@@ -138,4 +139,53 @@ test "however a job is damaged, the next save keeps the others, and a copy of th
   expect kept.keys() == ["6", "3", "1"]
   expect kept["6"] == done and kept["3"] == done
   expect tab.stored(:local, "repair-shop.replaced") == text
+}
+
+const unmarked = "____ ____ ____ ____"
+const one_mark = "#___ ____ ____ ____"
+
+// Orders 1 and 6 get `one_mark`, and order 6 gets pencil on square 5. Then the saved text is edited
+// and order 6 is reloaded. This also gives the edited text.
+fn open_edited(edited: fn(Str) -> Text) -> (BrowserTab, Text) {
+  tab = open_for(:mouse, 1280, 800, "1")
+  click_slowly(tab, [square(0), "All jobs", css(".order[href='?job=6']")])
+  click_slowly(tab, [square(0), "Trace", square(5)])
+  sound = tab.stored(:local, "repair-shop") else panic("nothing was saved")
+  text = edited(sound)
+  expect text != sound
+  tab.store(:local, "repair-shop", text, is_heard: false)
+  reload(tab)
+  (tab, text)
+}
+
+fn go_to_order_1(tab: BrowserTab) {
+  click_slowly(tab, ["All jobs", css(".order[href='?job=1']")])
+}
+
+test "saved pencil that's past the last square is dropped, and the marks stay" {
+  set_time_limit(120s)
+  (tab, _) = open_edited(sound => sound.replace(`"square":5`, `"square":16`))
+  expect drawn_marks(tab) == one_mark and drawn_pencil(tab) == unmarked
+  go_to_order_1(tab)
+  expect drawn_marks(tab) == one_mark
+}
+
+test "saved pencil on a negative square costs its own job, and the old text is set aside" {
+  set_time_limit(120s)
+  (tab, text) = open_edited(sound => sound.replace(`"square":5`, `"square":-1`))
+  expect drawn_marks(tab) == unmarked and tab.count(css(".tracing")) == 0
+  go_to_order_1(tab)
+  expect drawn_marks(tab) == one_mark
+  tab.click(square(1))
+  expect tab.stored(:local, "repair-shop.replaced") == text
+}
+
+test "saved text that's cut short costs every job, and is set aside" {
+  set_time_limit(120s)
+  (tab, text) = open_edited(sound => sound[..sound.size - 1])
+  expect drawn_marks(tab) == unmarked and tab.count(css(".tracing")) == 0
+  go_to_order_1(tab)
+  expect drawn_marks(tab) == unmarked
+  tab.click(square(1))
+  expect tab.stored(:local, "repair-shop.unread") == text
 }

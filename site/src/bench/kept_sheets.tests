@@ -1,4 +1,5 @@
 import test_tabs { BrowserTab, css, wait }
+import ../hand { click_slowly, open_for }
 import ../player {
   cracker_marks, clues_that_are, drawn_area, drawn_marks, drawn_pencil, enter_marks, open_job,
   press_at, reach_and_press, reload, save_elsewhere, saved_ledger, square, try_corner,
@@ -294,6 +295,27 @@ test "a sheet is named until the pencil changes, and not again when it's changed
   expect told_sheet(tab) is none
   tab.click("Undo")
   expect drawn_pencil(tab) == pencilled_a and told_sheet(tab) is none
+}
+
+test "a note and a gold sheet outlast a button that has nothing to do" {
+  tab = open_for(:mouse, 1280, 800, "6")
+  click_slowly(tab, ["Trace"])
+  enter_marks(tab, answer_a)
+  click_slowly(tab, ["Keep this answer", "Lift"])
+  for button in ["Check my marks", "Wipe", "Undo"] {
+    click_slowly(tab, [button])
+    expect tab.texts(css("#remark p")) == ["Mark every square first. You have 16 to go."]
+  }
+
+  click_slowly(tab, [sheet(1)])
+  expect tab.count(css("#remark p")) == 0
+  expect tab.texts(css(".paper-note p")) == ["Sheet 1 is on the paper."]
+  click_slowly(tab, ["Keep this answer", "Undo"])
+  expect tab.texts(css(".paper-note p")) == ["That's sheet 1 already."] and told_sheet(tab) == 1
+  click_slowly(tab, ["Wipe"])
+  expect told_sheet(tab) is none
+  expect tab.texts(css(".paper-note p"))
+    == ["The tracing paper is down. The first square that you pencil is your supposition."]
 }
 
 test "a sheet is refused where a mark has the other color, and the rest stays as it was" {

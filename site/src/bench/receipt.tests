@@ -1,5 +1,6 @@
 import json
 import test_tabs { BrowserTab, css, wait }
+import ../hand { click_slowly, open_for }
 import ../player {
   cracker_marks, enter_marks, open_cracker_repair, open_job, sheets_on_table, try_corner,
 }
@@ -63,4 +64,14 @@ test "a repair that's saved twice, or beside one from no tray, counts as one" {
   tab.click("Find another")
   try_corner(tab, 1)
   expect tab.texts(css(".others p")) == ["You've found every repair in the tray."]
+}
+
+test "hints alone mend the last order, and the next job is then the first" {
+  set_time_limit(120s)
+  tab = open_for(:mouse, 1280, 800, "18")
+  enter_marks(tab, "?..?.# #?.?.? ?...?? ####.# ?##.?? #?#?.?")
+  click_slowly(tab, ["Check my marks", "Hint", "Hint", "Hint", "Test the repair"])
+  expect tab.texts(css(".missed")) == ["Missed: No hints"]
+  click_slowly(tab, ["Next job"])
+  expect tab.address() == "/?job=1" and tab.texts(css("h1")) == ["The Parish Newsletter"]
 }

@@ -1,6 +1,6 @@
 import test_tabs { BoundingBox, css }
-import ../hand { Aim, Hand, open_for, scroll_page, scroll_to_foot }
-import ../player { drawn_marks, drawn_pencil, enter_marks, square }
+import ../hand { Aim, Hand, click_slowly, middle_of, open_for, scroll_page, scroll_to_foot }
+import ../player { drawn_area, drawn_marks, drawn_pencil, enter_marks, square }
 
 with test_tabs
 
@@ -63,6 +63,35 @@ test "a quick drag is a straight line from the press, even to a place that's off
   tab.point_at(square(0), 8.0 * width, 1.8 * width)
   tab.pointer_up()
   expect drawn_marks(tab) == "#### ____ ____ ____"
+}
+
+test "a drag changes only squares like its first, and one from a mark pencils nothing" {
+  tab = open_for(:mouse, 1280, 800, "6")
+  enter_marks(tab, "#.#? #___ ____ ____")
+  tab.drag(square(0), square(3))
+  expect drawn_marks(tab) == "_._? #___ ____ ____"
+
+  // The test driver can't drag with the right button, so the Clear pen stands in for it.
+  click_slowly(tab, ["Clear"])
+  tab.drag(square(7), square(4))
+  expect drawn_marks(tab) == "_._? #... ____ ____"
+  click_slowly(tab, ["Undo"])
+  expect drawn_marks(tab) == "_._? #___ ____ ____"
+
+  click_slowly(tab, ["Shade", "Trace"])
+  tab.drag(square(4), square(12))
+  expect drawn_pencil(tab) == "____ ____ ____ ____"
+}
+
+test "a drag to a row's clue, or past it and off the pad, marks its squares and outlines the row" {
+  set_time_limit(120s)
+  tab = open_for(:mouse, each(1280, 390), 800, "1")
+  clue = middle_of(tab, css("[aria-label='row clue 0 at row 2']"))
+  off_the_pad = Aim { x: tab.bounding_box(css(".pad")).x - 10.0, y: clue.y }
+  Hand.mouse.press(tab, middle_of(tab, square(6)))
+  Hand.mouse.slide(tab, each(clue, off_the_pad))
+  expect drawn_marks(tab) == "____ ###_ ____ ____"
+  expect drawn_area(tab, ".pad .wash") == [4, 5, 6, 7]
 }
 
 type Percent = Int where 0 <= it <= 99

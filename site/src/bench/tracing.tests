@@ -1,4 +1,5 @@
 import test_tabs { BrowserTab, css, wait }
+import ../hand { click_slowly, open_for }
 import ../player {
   clues_that_are, drawn_area, drawn_marks, drawn_pencil, enter_marks, open_job, press_at,
   reach_and_press, reload, save_elsewhere, saved_ledger, square,
@@ -123,6 +124,14 @@ test "flagging, checking and hints wait until the paper is lifted" {
   expect waiting.all(button => tab.is_visible(button))
 }
 
+test "the Shade pen stands in for the Flag pen, which is back in hand once the paper is lifted" {
+  tab = open_for(:mouse, 1280, 800, "6")
+  click_slowly(tab, ["Flag", "Trace", square(0)])
+  expect drawn_pencil(tab) == "S___ ____ ____ ____"
+  click_slowly(tab, ["Lift", square(0)])
+  expect drawn_marks(tab) == "?___ ____ ____ ____"
+}
+
 test "clues go by marks and pencil together, and can still be looked at" {
   tab = open_traced("____ ____ ____ #.__")
   press_at(tab, "c", [(4, 3), (4, 4)])
@@ -202,6 +211,18 @@ test "a supposition that breaks a clue can be ruled out, as one step to undo and
   expect drawn_marks(tab, side: 6) == "______ #_____ ______ #_____ ______ __#___"
   done = saved_ledger(tab).jobs["18"]
   expect not Star.all.any(star => done.has_lost(star))
+}
+
+test "ruling out leaves nothing to redo, and neither Undo nor Redo brings the paper back" {
+  tab = open_for(:mouse, 1280, 800, "6")
+  click_slowly(tab, [square(1), "Undo", "Trace", square(12), square(13), "Rule it out"])
+  expect drawn_marks(tab) == "____ ____ ____ .___"
+  expect tab.attribute("Redo", "aria-disabled") == "true"
+  click_slowly(tab, ["Undo"])
+  expect drawn_marks(tab) == nothing and tab.count(css(".tracing")) == 0
+  expect tab.attribute("Undo", "aria-disabled") == "true"
+  click_slowly(tab, ["Redo"])
+  expect drawn_marks(tab) == "____ ____ ____ .___" and tab.count(css(".tracing")) == 0
 }
 
 test "the paper says nothing of a wrong supposition, and trusts the player to rule one out" {
