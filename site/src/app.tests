@@ -1,10 +1,10 @@
 import test_tabs { BrowserTab, css, open_tab, wait }
+import ./hand { scroll_to_foot }
 import ./player {
-  drawn_marks, drawn_pencil, enter_marks, open_cracker_repair, open_job, save_elsewhere,
-  saved_ledger, square, try_corner,
+  drawn_marks, drawn_pencil, enter_marks, open_job, open_repair, reach_third_hint, right_marks_on,
+  save_elsewhere, saved_ledger, square, try_corner,
 }
-import ./rules/jobs
-import ./rules/samples { marks_of }
+import ./rules/samples { board_of, marks_of }
 import ./rules/survey { Mark }
 import ./rules/tracing { Paper }
 import ./rules/work { Star, Work }
@@ -13,7 +13,7 @@ with test_tabs
 
 test "every screen fits a small phone" {
   set_time_limit(120s)
-  (failed, mended) = (open_cracker_repair(), open_job("6"))
+  (failed, mended) = (open_repair("6"), open_job("6"))
   try_corner(failed, 2)
   try_corner(mended, 3)
   for tab in [open_tab("/"), open_job("14"), failed, mended] {
@@ -46,10 +46,8 @@ test "a phone shows the grid with the paper's buttons, when a hint is traced" {
   set_time_limit(120s)
   tab = open_job("18")
   tab.resize(390, 800)
-  for step in ["Hint", "Mark it for me", "Hint", "Mark it for me", "Hint", "Trace it"] {
-    tab.click(step)
-  }
-
+  reach_third_hint(tab)
+  tab.click("Trace it")
   expect_on_phone_with_grid(tab, paper_buttons + ["Rule it out"])
   tab.tap(square(35))
   expect tab.name_of(square(35)) == "row 6, column 6: pencilled shaded"
@@ -60,7 +58,7 @@ test "a phone shows the grid with the paper's buttons, when a hint is traced" {
 test "a phone shows the grid with the paper's buttons, when every answer is kept" {
   set_time_limit(240s)
   id = each("18", "journeyman-10001")
-  answers = jobs.find(id)?.puzzle.answers else panic("no such job")
+  answers = board_of(id).answers
   marks = answers[0].map(is_shaded => if is_shaded { Mark.shaded } else { Mark.clear })
   tab = open_job(id)
   tab.resize(390, 800)
@@ -77,8 +75,7 @@ test "a phone shows the grid with the paper's buttons, when every answer is kept
 }
 
 fn tap_first_sheet_from_foot(tab: BrowserTab) {
-  tab.scroll_by(css("html"), 0.0, 2000.0)
-  wait(1s)
+  scroll_to_foot(tab)
   expect tab.bounding_box(css(".pad")).y < -1.0
   tab.tap("Put sheet 1 on the paper")
 }
@@ -87,7 +84,7 @@ test "a sheet that's tapped on a phone brings the whole grid into view, each tim
   set_time_limit(240s)
   tab = open_job("18")
   tab.resize(390, 800)
-  enter_marks(tab, "?..?.# #?.?.? ?...?? ####.# ?##.?? #?#?.?")
+  enter_marks(tab, right_marks_on("18"))
   tab.click("Trace")
   enter_marks(tab, ".....# ##.#.. .....# ####.# .##.#. ###...")
   for button in ["Keep this answer", "Lift"] { tab.click(button) }
@@ -108,7 +105,7 @@ test "a sheet that's tapped on a phone brings the whole grid into view, each tim
 
 test "a phone shows the grid with the reason that a sheet is refused, each time" {
   set_time_limit(240s)
-  answers = jobs.find("18")?.puzzle.answers else panic("no such job")
+  answers = board_of("18").answers
   marks = answers[0].map(is_shaded => if is_shaded { Mark.clear } else { Mark.shaded })
   tab = open_job("18")
   tab.resize(390, 800)
@@ -135,7 +132,7 @@ test "saved work that can't be read doesn't stop play" {
 
 test "random play never panics, in either stage" {
   set_time_limit(480s)
-  tab = if each(true, false) { open_job("1") } else { open_cracker_repair() }
+  tab = if each(true, false) { open_job("1") } else { open_repair("6") }
   tab.run_random_steps(60)
 }
 
@@ -143,7 +140,7 @@ test "random play never panics on tracing paper" {
   set_time_limit(240s)
   tab = open_job("6")
   marks = marks_of("?##. _.## #_._ ._._")
-  answers = jobs.find("6")?.puzzle.answers else panic("no such job")
+  answers = board_of("6").answers
   save_elsewhere(tab, "6", Work { marks, paper: Paper {}, kept: answers[..2] })
   tab.run_random_steps(40)
 }

@@ -1,11 +1,10 @@
 import test_tabs { BoundingBox, BrowserTab, css, wait }
 import ./hand { Aim, Hand, middle_of, open_for, scroll_page, scroll_to_foot }
 import ./player {
-  cracker_marks, drawn_marks, drawn_pencil, enter_marks, save_elsewhere, saved_ledger, square,
-  try_corner,
+  drawn_marks, drawn_pencil, enter_marks, pass_survey, right_marks_on, save_elsewhere, saved_ledger,
+  square, try_corner,
 }
-import ./rules/jobs
-import ./rules/samples { extra, marks_of }
+import ./rules/samples { board_of, extra, marks_of }
 import ./rules/work { Work }
 
 with test_tabs
@@ -13,11 +12,11 @@ with test_tabs
 test "a double tap on the shop's invitation changes no mark" {
   set_time_limit(120s)
   tab = open_for(:finger, 390, 800, "1")
-  enter_marks(tab, "###. .... ##.. ??.?")
+  enter_marks(tab, right_marks_on("1"))
   tab.click("All jobs")
   scroll_page(tab, -5000.0)
   Hand.finger.tap_twice(tab, "Open job 1", 150ms)
-  expect drawn_marks(tab) == "###. .... ##.. ??.?"
+  expect drawn_marks(tab) == right_marks_on("1")
   expect tab.attribute("Undo", "aria-disabled") == "true"
   tab.click("Check my marks")
   done = saved_ledger(tab).jobs["1"]
@@ -27,13 +26,13 @@ test "a double tap on the shop's invitation changes no mark" {
 test "a double click on a card changes no mark, and a later click does" {
   set_time_limit(120s)
   tab = open_for(:mouse, 1280, 800, "2")
-  enter_marks(tab, ".#?# .#?. #### .###")
+  enter_marks(tab, right_marks_on("2"))
   tab.click("All jobs")
   card = css(".order[href='?job=2']")
   scroll_page(tab, middle_of(tab, card).y - 400.0)
   Hand.mouse.tap_twice(tab, card, each(60ms, 250ms, 400ms))
   wait(1s)
-  expect drawn_marks(tab) == ".#?# .#?. #### .###"
+  expect drawn_marks(tab) == right_marks_on("2")
   tab.click(square(9))
   expect drawn_marks(tab) == ".#?# .#?. #_## .###"
 }
@@ -59,8 +58,7 @@ test "a double tap on Trace doesn't lift the paper, if the grid moves but Trace 
 test "a double tap on Rub it all out marks nothing" {
   set_time_limit(120s)
   tab = open_for(:finger, 820, 1180, "6")
-  enter_marks(tab, cracker_marks)
-  tab.click("Check my marks")
+  pass_survey(tab, "6")
   try_corner(tab, 3)
   tab.click("Start over")
   wait(1s)
@@ -155,9 +153,9 @@ table Scene | is_mended: Bool | steps: Str {
 }
 
 fn set_scene(tab: BrowserTab, scene: Scene) {
-  kept = jobs.find("6")?.puzzle.answers else panic("no such job")
+  kept = board_of("6").answers
   repairs = if scene.is_mended { [extra("o10=3")].list() } else { [] }
-  done = Work { marks: marks_of(cracker_marks), is_surveyed: scene.is_mended, repairs, kept }
+  done = Work { marks: marks_of(right_marks_on("6")), is_surveyed: scene.is_mended, repairs, kept }
   save_elsewhere(tab, "6", done)
   tab.visit("/?job=6")
   wait(1s)

@@ -1,8 +1,8 @@
 import test_tabs { BrowserTab, css, open_tab, wait }
 import ./hand { click_slowly, open_for }
 import ./player {
-  cracker_marks, drawn_marks, drawn_pencil, enter_marks, open_cracker_repair, open_job, reload,
-  save_elsewhere, saved_ledger, square, try_corner,
+  drawn_marks, drawn_pencil, enter_marks, open_job, open_repair, pass_survey, reload,
+  right_marks_on, save_elsewhere, saved_ledger, square, try_corner,
 }
 import ./rules/samples { extra, marks_of }
 
@@ -19,14 +19,14 @@ test "a mark in a tab that's behind doesn't rub out another tab's marks" {
 
 test "a check costs no star for a grid that the player hasn't seen" {
   tab = open_job("6")
-  enter_marks(tab, cracker_marks)
+  enter_marks(tab, right_marks_on("6"))
   save_elsewhere(tab, "6", Work {}, is_heard: false)
   tab.click("Check my marks")
   expect not saved_ledger(tab).jobs["6"].has_failed_check
 }
 
 test "a repair isn't saved into a job that another tab has started over" {
-  tab = open_cracker_repair()
+  tab = open_repair("6")
   save_elsewhere(tab, "6", Work {}, is_heard: false)
   try_corner(tab, 3)
   expect saved_ledger(tab).jobs["6"].repairs == []
@@ -55,13 +55,18 @@ test "whatever is pressed in a survey that's behind, the tab only catches up" {
 }
 
 test "a repair that's behind gives no hint, verdict or receipt that wasn't saved" {
-  tab = open_cracker_repair()
+  tab = open_repair("6")
   for step in ["Corner", "Place at rows 2–3, columns 1–2", "Number {each(2, 3)}"] {
     tab.click(step)
   }
 
   control = each("Hint", "Test the repair")
-  newer = Work { marks: marks_of(cracker_marks), is_surveyed: true, repairs: [extra("o10=1")] }
+  newer = Work {
+    marks: marks_of(right_marks_on("6")),
+    is_surveyed: true,
+    repairs: [extra("o10=1")],
+  }
+
   expect_press_to_spare(tab, control, newer)
   expect tab.count(css("#verdict .slip, .receipt")) == 0
 
@@ -73,8 +78,7 @@ test "a tab that can't save isn't taken for one that's behind" {
   tab = open_job("6")
   tab.press_in(square(0), "s")
   tab.set_storage_full(true)
-  enter_marks(tab, cracker_marks)
-  tab.click("Check my marks")
+  pass_survey(tab, "6")
   try_corner(tab, 2)
   tab.set_storage_full(false)
   try_corner(tab, 3)
@@ -100,7 +104,7 @@ test "work on another job makes no difference to this one, at any point of a sur
 }
 
 test "one job that can't be read doesn't cost the others their work" {
-  tab = open_cracker_repair()
+  tab = open_repair("6")
   try_corner(tab, 3)
   whole = json.encode(saved_ledger(tab))
   tab.store(:local, "repair-shop", whole.replace(`"jobs":{`, `"jobs":{"2":{"marks":["pencil"]},`))
@@ -111,7 +115,7 @@ test "one job that can't be read doesn't cost the others their work" {
 test "however a job is damaged, the next save keeps the others, and a copy of the old text" {
   set_time_limit(120s)
   done = Work {
-    marks: marks_of(cracker_marks),
+    marks: marks_of(right_marks_on("6")),
     is_surveyed: true,
     repairs: [extra("o10=3")],
     has_had_help: true,

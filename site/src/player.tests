@@ -83,7 +83,7 @@ pub fn reload(tab: BrowserTab) {
   wait(1s)
 }
 
-pub table symbol_of(mark: Str) -> Str {
+table symbol_of(mark: Str) -> Str {
   "shaded" => "#"
   "clear"  => "."
   "either" => "?"
@@ -111,6 +111,46 @@ pub fn enter_marks(tab: BrowserTab, marks: Str) {
   }
 }
 
+// The marks that pass the check, on each order that the tests take past its survey.
+pub table right_marks_on(order: Str) -> Str {
+  "1"  => "###. .... ##.. ??.?"
+  "2"  => ".#?# .#?. #### .###"
+  "3"  => "?#?? .#?? ...# .#.#"
+  "6"  => "?##. ?.## #?.? .?.?"
+  "11" => "..#.# ....# ?#..# ?##.? ###??"
+  "13" => "?.#..? ?#..?? ...#.. #####? ..###. ##.##?"
+  "16" => ".###?? ??.#?. ##?### #??... ?##... ?..#.."
+  "18" => "?..?.# #?.?.? ?...?? ####.# ?##.?? #?#?.?"
+  else => panic("order {order}'s marks aren't written out")
+}
+
+pub fn pass_survey(tab: BrowserTab, order: Str) {
+  enter_marks(tab, right_marks_on(order))
+  tab.click("Check my marks")
+}
+
+pub fn open_repair(order: Str) -> BrowserTab {
+  tab = open_job(order)
+  pass_survey(tab, order)
+  tab
+}
+
+// Follows two hints on a fresh order 18, and asks for the third. That one supposes that (1,2) is
+// shaded, fills in the Bishop and the Block, and breaks column 5.
+pub fn reach_third_hint(tab: BrowserTab) {
+  for step in ["Hint", "Mark it for me", "Hint", "Mark it for me", "Hint"] { tab.click(step) }
+}
+
+pub fn open_third_hint() -> BrowserTab {
+  tab = open_job("18")
+  reach_third_hint(tab)
+  tab
+}
+
+pub fn sheets_on_table(tab: BrowserTab) -> Text {
+  tab.texts(css(".lettering:not(.lifted) .tab")).join("")
+}
+
 // Most tests of the repair use order 6. Trying all 65,536 shadings, outside this project, gave:
 //
 //     A .##.    B .##.    C ###.    D ###.
@@ -119,21 +159,6 @@ pub fn enter_marks(tab: BrowserTab, marks: Str) {
 //       .#..      ...#      .#..      ...#
 //
 // Its only repairs are on the corner in rows 2–3 and columns 1–2, which counts 2, 3, 1 and 2.
-pub const cracker_marks = "?##. ?.## #?.? .?.?"
-
-pub fn open_repair(id: Str, marks: Str) -> BrowserTab {
-  tab = open_job(id)
-  enter_marks(tab, marks)
-  tab.click("Check my marks")
-  tab
-}
-
-pub fn open_cracker_repair() -> BrowserTab { open_repair("6", cracker_marks) }
-
-pub fn sheets_on_table(tab: BrowserTab) -> Text {
-  tab.texts(css(".lettering:not(.lifted) .tab")).join("")
-}
-
 pub fn try_corner(tab: BrowserTab, count: Int) {
   for step in ["Corner", "Place at rows 2–3, columns 1–2", "Number {count}", "Test the repair"] {
     tab.click(step)

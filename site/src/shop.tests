@@ -1,7 +1,7 @@
 import test_tabs { BrowserTab, css, open_blank_tab, open_tab, wait }
 import ./player {
-  cracker_marks, drawn_marks, enter_marks, open_cracker_repair, open_job, reload, save_elsewhere,
-  square, try_corner,
+  drawn_marks, enter_marks, open_job, open_repair, pass_survey, reload, right_marks_on,
+  save_elsewhere, square, try_corner,
 }
 import ./rules/jobs { Ticket }
 import ./rules/samples { extra, marks_of }
@@ -31,7 +31,7 @@ test "an order's card has each clue in its place" {
 }
 
 test "the shelves show what's mended and what's begun" {
-  tab = open_cracker_repair()
+  tab = open_repair("6")
   try_corner(tab, 2)
   try_corner(tab, 3)
   tab.click("Next job")
@@ -47,11 +47,8 @@ test "the shelves show what's mended and what's begun" {
 }
 
 test "the shop's invitation passes over an order that's mended" {
-  tab = open_job("1")
-  enter_marks(tab, "###. .... ##.. ??.?")
-  for step in [
-    "Check my marks", "Column", "Place at column 4", "Number 1", "Test the repair", "All jobs",
-  ] {
+  tab = open_repair("1")
+  for step in ["Column", "Place at column 4", "Number 1", "Test the repair", "All jobs"] {
     tab.click(step)
   }
 
@@ -61,7 +58,7 @@ test "the shop's invitation passes over an order that's mended" {
 // Every answer has three in its first row, so that clue mends nothing.
 test "a saved repair that doesn't hold earns no stamp, and its order isn't passed over" {
   tab = open_tab("/")
-  marks = marks_of("###. .... ##.. ??.?")
+  marks = marks_of(right_marks_on("1"))
   save_elsewhere(tab, "1", Work { marks, is_surveyed: true, repairs: [extra("r00=3")] })
   expect tab.texts(css("[href='?job=1'] :is(.stamp, .aside)")) == ["Begun"]
   expect tab.texts(css(".invitation")) == ["Open job 1"]
@@ -70,7 +67,7 @@ test "a saved repair that doesn't hold earns no stamp, and its order isn't passe
 test "the shelves agree with the bench, whatever is saved" {
   set_time_limit(120s)
   done = Work {
-    marks: marks_of(each("###. .... ##.. ??.?", "###. .... ##.. ??.#", "#")),
+    marks: marks_of(each(right_marks_on("1"), "###. .... ##.. ??.#", "#")),
     is_surveyed: each(true, false),
     // These are a repair, a clue that leaves every answer, and one that's not in the tray.
     repairs: each("", "c03=1", "r00=3", "+33=1").words().list().map(extra),
@@ -79,10 +76,9 @@ test "the shelves agree with the bench, whatever is saved" {
 
   tab = open_job("1")
   save_elsewhere(tab, "1", done)
-  tab.reload()
-  wait(1s)
+  reload(tab)
   (receipts, stars) = (tab.count(css(".receipt")), tab.count(css(".star.earned")))
-  marks = if tab.count(css(".pad")) == 1 { drawn_marks(tab) } else { "###. .... ##.. ??.?" }
+  marks = if tab.count(css(".pad")) == 1 { drawn_marks(tab) } else { right_marks_on("1") }
 
   tab.click("All jobs")
   expect (tab.count(css(".stamp")), tab.count(css(".star.earned"))) == (receipts, stars)
@@ -93,7 +89,7 @@ test "the shelves agree with the bench, whatever is saved" {
 }
 
 test "starting over asks first" {
-  tab = open_cracker_repair()
+  tab = open_repair("6")
   try_corner(tab, 3)
   for step in ["Start over", "Cancel"] { tab.click(step) }
   expect tab.count(css(".receipt")) == 1
@@ -104,16 +100,14 @@ test "starting over asks first" {
 test "a lost star outlasts a reload, and starting over gives it back and spares other jobs" {
   other = open_job("1")
   other.press_in(square(0), "s")
-  tab = open_cracker_repair()
+  tab = open_repair("6")
   try_corner(tab, 2)
-  tab.reload()
-  wait(1s)
+  reload(tab)
   try_corner(tab, 3)
   expect tab.texts(css(".missed")) == ["Missed: Repair right first time"]
 
   for step in ["Start over", "Rub it all out"] { tab.click(step) }
-  enter_marks(tab, cracker_marks)
-  tab.click("Check my marks")
+  pass_survey(tab, "6")
   try_corner(tab, 1)
   expect tab.is_visible("You've found 1 of this tray's 2 repairs.")
   expect tab.count(css(".missed")) == 0

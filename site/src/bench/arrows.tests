@@ -1,10 +1,10 @@
 import test_tabs { css }
-import ../player { open_cracker_repair, open_job }
+import ../player { open_job, open_repair }
 
 with test_tabs
 
 test "Alt and an arrow is left to the browser while a clue is being placed" {
-  tab = open_cracker_repair()
+  tab = open_repair("6")
   tab.press_in("Block", "enter")
   tab.press_in(css("#spot-5"), "alt+right")
   expect tab.is_focused(css("#spot-5"))
@@ -15,7 +15,7 @@ test "on either grid, an arrow moves the focus unless Alt, Control or Command is
   (tab, name) = if each(true, false) {
     (open_job("6"), "square")
   } else {
-    (open_cracker_repair(), "spot")
+    (open_repair("6"), "spot")
   }
 
   if name == "spot" { tab.press_in("Block", "enter") }

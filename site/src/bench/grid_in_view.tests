@@ -1,8 +1,7 @@
 import test_tabs { BrowserTab, css, wait }
 import ../hand { open_for, scroll_page, scroll_to_foot }
-import ../player { save_elsewhere }
-import ../rules/jobs
-import ../rules/samples { marks_of }
+import ../player { right_marks_on, save_elsewhere }
+import ../rules/samples { board_of, marks_of }
 import ../rules/survey { Mark }
 import ../rules/work { Work }
 
@@ -17,8 +16,8 @@ fn cut_off(tab: BrowserTab, selector: Str, height: Int) -> F64 {
 test "a sheet that's tapped on a phone held sideways brings every square and clue into view" {
   set_time_limit(120s)
   (width, height) = each((915, 332), (932, 330))
-  answers = jobs.find("18")?.puzzle.answers else panic("no such job")
-  marks = marks_of("?..?.# #?.?.? ?...?? ####.# ?##.?? #?#?.?")
+  answers = board_of("18").answers
+  marks = marks_of(right_marks_on("18"))
   tab = open_for(:finger, width, height, "18")
   save_elsewhere(tab, "18", Work { marks, kept: answers[..each(1, 3, 6, 8)] })
   scroll_to_foot(tab)
@@ -33,7 +32,7 @@ test "a sheet that's tapped on a phone held sideways brings every square and clu
 test "on any screen that's tall enough, a sheet brings the grid into view, or else its refusal" {
   set_time_limit(240s)
   (id, width, is_refused) = (each("6", "12", "18"), each(667, 915, 1280), each(false, true))
-  answers = jobs.find(id)?.puzzle.answers else panic("no such job")
+  answers = board_of(id).answers
   marks = answers[0].map(is_shaded => if is_refused and is_shaded { Mark.clear } else { :blank })
   tab = open_for(:finger, width, 300, id)
   least = tab.bounding_box(css(".squares")).height.ceil().to_int() else panic("it has no height")

@@ -1,5 +1,5 @@
 import test_tabs { css }
-import ../player { cracker_marks, drawn_area, drawn_marks, enter_marks, open_job, square }
+import ../player { drawn_area, drawn_marks, enter_marks, open_job, right_marks_on, square }
 
 with test_tabs
 
@@ -75,7 +75,7 @@ test "a hint's words agree with the marks that it makes" {
       "can only reach its number if what it has left is shaded.",
       "_##_ _.## #_._ ._._",
     ),
-    ("_##. _.## #_._ ._._", "Whatever is left can go either way.", cracker_marks),
+    ("_##. _.## #_._ ._._", "Whatever is left can go either way.", right_marks_on("6")),
   )
 
   tab = open_job("6")

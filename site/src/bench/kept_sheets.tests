@@ -1,7 +1,7 @@
 import test_tabs { BrowserTab, css, wait }
 import ../hand { click_slowly, open_for }
 import ../player {
-  cracker_marks, clues_that_are, drawn_area, drawn_marks, drawn_pencil, enter_marks, open_job,
+  clues_that_are, drawn_area, drawn_marks, drawn_pencil, enter_marks, open_job, pass_survey,
   press_at, reach_and_press, reload, save_elsewhere, saved_ledger, square, try_corner,
 }
 import ../rules/clue { Shading }
@@ -164,8 +164,7 @@ test "the light table shows which answers were kept, and starting over removes t
   tab = open_with_two_kept()
   tab.click("Wipe")
   reload(tab)
-  enter_marks(tab, cracker_marks)
-  tab.click("Check my marks")
+  pass_survey(tab, "6")
   expect tab.texts(css(".rack .caption")) == ["A", "B", "C", "D"]
   expect tab.texts(css(".rack button:has(.kept-tag) .caption")) == ["A", "C"]
   expect tab.name_of(css(".rack button[data-sheet=C]")).ends_with("Kept")

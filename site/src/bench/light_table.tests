@@ -1,17 +1,13 @@
 import test_tabs { BoundingBox, BrowserTab, css, wait }
-import ../player { cracker_marks, lined_squares, numbered, open_repair, sheets_on_table, symbol_of }
+import ../player { lined_squares, numbered, open_repair, sheets_on_table }
 import ../rules/clue
-import ../rules/jobs
-import ../rules/survey
+import ../rules/samples { board_of }
 import ../wording
 
 with test_tabs
 
-const wedding_marks = "..#.# ....# ?#..# ?##.? ###??"
-const professor_marks = ".###?? ??.#?. ##?### #??... ?##... ?..#.."
-
 test "the squares between a Bishop's diagonals don't look counted" {
-  tab = open_repair("11", wedding_marks)
+  tab = open_repair("11")
   for step in ["Bishop", "Place at row 2, column 3"] { tab.click(step) }
   counted = numbered(5, [(1, 2), (1, 4), (2, 3), (3, 2), (3, 4), (4, 1), (4, 5)])
   expect lined_squares(tab, ".light-table", 5, at_least: 3) == counted
@@ -26,9 +22,9 @@ test "the squares between a Bishop's diagonals don't look counted" {
 // These three trays have all six kinds, on all three sizes of grid.
 test "wherever a blank is held, the red is on just the squares that it counts" {
   set_time_limit(120s)
-  (id, marks) = each(("6", cracker_marks), ("11", wedding_marks), ("16", professor_marks))
-  puzzle = jobs.find(id)?.puzzle else panic("no such order")
-  tab = open_repair(id, marks)
+  id = each("6", "11", "16")
+  puzzle = board_of(id)
+  tab = open_repair(id)
   for kind in puzzle.tray {
     tab.click(kind.title)
     for i, place in clue.places(kind, puzzle.side) {
@@ -85,8 +81,8 @@ fn letters_on(tab: BrowserTab, row: Int, column: Int) -> Text {
 }
 
 // Nothing slides, so that each thing can be measured at once.
-fn open_still(id: Str, marks: Str, width: Int) -> BrowserTab {
-  tab = open_repair(id, marks)
+fn open_still(id: Str, width: Int) -> BrowserTab {
+  tab = open_repair(id)
   tab.set_reduced_motion(true)
   tab.resize(width, 800)
   tab
@@ -94,7 +90,7 @@ fn open_still(id: Str, marks: Str, width: Int) -> BrowserTab {
 
 test "a clue that's placed on a printed one leaves both of them and every letter readable" {
   set_time_limit(120s)
-  tab = open_still("16", professor_marks, each(1280, 390))
+  tab = open_still("16", each(1280, 390))
   for step in ["Bishop", "Place at row 5, column 1", "Number 4"] { tab.click(step) }
   expect letters_on(tab, 5, 1) == "ABCDFG" and letters_on(tab, 1, 5) == "CDEFGH"
   expect tab.texts(css(".shared")) == ["3", "4"]
@@ -105,7 +101,7 @@ test "a clue that's placed on a printed one leaves both of them and every letter
 
 test "so does a clue that's only held there" {
   set_time_limit(120s)
-  tab = open_still("16", professor_marks, each(1280, 390))
+  tab = open_still("16", each(1280, 390))
   tab.click("Block")
   tab.hover("Place at row 4, column 2")
   expect letters_on(tab, 4, 2) == "ABCEFH"
@@ -120,9 +116,8 @@ test "so does a clue that's only held there" {
 test "wherever a clue is placed and the next is held, no letter or clue runs into another" {
   set_time_limit(240s)
   id = each("1", "13", "16")
-  puzzle = jobs.find(id)?.puzzle else panic("no such order")
-  marks = survey.right_marks(puzzle).map(mark => "{symbol_of(mark.name)}").join("")
-  tab = open_still(id, marks, 390)
+  puzzle = board_of(id)
+  tab = open_still(id, 390)
   for kind in puzzle.tray {
     tab.click(kind.title)
     for place in clue.places(kind, puzzle.side) {
@@ -141,7 +136,7 @@ test "wherever a clue is placed and the next is held, no letter or clue runs int
 
 // That takes in the red frames, the dotted spots, the focus ring and whatever is added later.
 test "nothing on the table is drawn after the letters" {
-  tab = open_repair("16", professor_marks)
+  tab = open_repair("16")
   for step in ["Bishop", "Place at row 5, column 1"] { tab.click(step) }
   tab.focus("Place at row 1, column 5")
   expect tab.count(css(".light-table .lettering")) == 8
@@ -149,7 +144,7 @@ test "nothing on the table is drawn after the letters" {
 }
 
 test "one tap places a blank on a phone, and another moves it" {
-  tab = open_repair("11", wedding_marks)
+  tab = open_repair("11")
   tab.resize(390, 844)
   tab.tap("Bishop")
   for (spot, position) in [("row 2, column 3", "250 150"), ("row 4, column 5", "450 350")] {

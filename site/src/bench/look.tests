@@ -1,5 +1,5 @@
 import test_tabs { BrowserTab, css, open_tab, wait }
-import ../player { drawn_area, drawn_marks, numbered, open_job, square }
+import ../player { drawn_area, drawn_marks, numbered, open_job, open_third_hint, square }
 
 with test_tabs
 
@@ -11,13 +11,6 @@ const bishop = numbered(6, [(1, 2), (2, 3), (3, 4), (3, 6), (4, 5), (5, 4), (5, 
 fn at(row: Int, column: Int) -> Text { square((row - 1) * 6 + column - 1) }
 
 fn picture(kind: Str) -> Text { css(".hint button:has([aria-label^={kind}])") }
-
-// It supposes that (1,2) is shaded, fills in the Bishop and the Block, and breaks column 5.
-fn open_third_hint() -> BrowserTab {
-  tab = open_job("18")
-  for step in ["Hint", "Mark it for me", "Hint", "Mark it for me", "Hint"] { tab.click(step) }
-  tab
-}
 
 // This fails unless there's just one outline.
 fn outlined(tab: BrowserTab) -> List<Int> { drawn_area(tab, ".pad .wash", side: 6) }

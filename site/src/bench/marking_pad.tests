@@ -1,6 +1,6 @@
 import test_tabs { css, wait }
-import ../player { drawn_area, drawn_marks, lined_squares, open_job, square }
-import ../rules/jobs
+import ../player { drawn_area, drawn_marks, lined_squares, open_job, reload, square }
+import ../rules/samples { board_of }
 
 with test_tabs
 
@@ -54,8 +54,7 @@ test "a tap marks once, and a touch that's interrupted marks no more" {
 test "marks outlast a reload, and belong to their own job" {
   tab = open_job("1")
   tab.click(square(2))
-  tab.reload()
-  wait(1s)
+  reload(tab)
   expect drawn_marks(tab) == "__#_ ____ ____ ____"
 
   tab.click("The Puzzle Repair Shop")
@@ -99,7 +98,7 @@ test "a key shows the squares that a clue counts" {
 // Order 13 has clues of all six kinds.
 test "from any square, the keys outline each clue that counts it, and then none" {
   set_time_limit(120s)
-  puzzle = jobs.find("13")?.puzzle else panic("no such order")
+  puzzle = board_of("13")
   areas = puzzle.clues.map(printed => printed.place.squares(6).map(it => Int(it)))
   tab = open_job("13")
   for number in 0..36 {

@@ -1,13 +1,12 @@
 import test_tabs { css, wait }
 import ../player {
-  drawn_area, enter_marks, lined_squares, open_cracker_repair, open_job, sheets_on_table,
-  try_corner,
+  drawn_area, lined_squares, open_job, open_repair, pass_survey, sheets_on_table, try_corner,
 }
 
 with test_tabs
 
 test "each answer is drawn as a transparency, and again in the rack" {
-  tab = open_cracker_repair()
+  tab = open_repair("6")
   expect tab.is_visible("4 answers")
   expect drawn_area(tab, ".light-table .common") == [1, 2, 6, 7, 8]
   for (name, own) in [
@@ -23,7 +22,7 @@ test "each answer is drawn as a transparency, and again in the rack" {
 }
 
 test "a sheet signs its own squares, and names them for a screen reader" {
-  tab = open_cracker_repair()
+  tab = open_repair("6")
   for position in ["61 112", "161 212", "361 312"] {
     expect tab.texts(css(".signature[transform='translate({position})']")) == ["B"]
   }
@@ -33,7 +32,7 @@ test "a sheet signs its own squares, and names them for a screen reader" {
 }
 
 test "picking sheets leaves only those on the table" {
-  tab = open_cracker_repair()
+  tab = open_repair("6")
   for (name, expected) in [("B", "B"), ("D", "BD"), ("B", "D"), ("D", "ABCD")] {
     tab.click(css(".rack button[data-sheet={name}]"))
     expect sheets_on_table(tab) == expected
@@ -41,7 +40,7 @@ test "picking sheets leaves only those on the table" {
 }
 
 test "a blank is chosen, placed and numbered, and every sheet shows what it would count" {
-  tab = open_cracker_repair()
+  tab = open_repair("6")
   expect tab.texts(css(".tray button")) == ["? Column", "? Corner", "? Block"]
   tab.click("Corner")
   expect tab.count(css(".spot")) == 9
@@ -55,7 +54,7 @@ test "a blank is chosen, placed and numbered, and every sheet shows what it woul
 }
 
 test "a clue that's moved keeps its number if it can, and another blank starts afresh" {
-  tab = open_cracker_repair()
+  tab = open_repair("6")
   for step in [
     "Block",
     "Place at row 2, column 2",
@@ -74,7 +73,7 @@ test "a clue that's moved keeps its number if it can, and another blank starts a
 }
 
 test "a clue can be placed by the keys, even where one is printed already" {
-  tab = open_cracker_repair()
+  tab = open_repair("6")
   tab.press_in("Corner", "enter")
   tab.focus(css("#spot-0"))
   for key in ["down", "down", "down", "right", "enter"] { tab.press(key) }
@@ -83,7 +82,7 @@ test "a clue can be placed by the keys, even where one is printed already" {
 }
 
 test "a blank can be dragged to its place, and one that's dropped elsewhere stays in hand" {
-  tab = open_cracker_repair()
+  tab = open_repair("6")
   tab.drag("Block", css("h1"))
   expect tab.count(css(".new")) == 0 and tab.count(css(".spot")) == 16
   tab.drag("Corner", css(".light-table"))
@@ -91,7 +90,7 @@ test "a blank can be dragged to its place, and one that's dropped elsewhere stay
 }
 
 test "hints give away a useful blank, then its place, and then its number" {
-  tab = open_cracker_repair()
+  tab = open_repair("6")
   for step in ["Block", "Place at row 1, column 1", "Hint"] { tab.click(step) }
   expect tab.attribute("Corner", "aria-pressed") == "true" and tab.count(css(".new")) == 0
   expect tab.is_visible("This blank can mend it. Find where.")
@@ -107,7 +106,7 @@ test "hints give away a useful blank, then its place, and then its number" {
 }
 
 test "a preview doesn't outlast its blank" {
-  tab = open_cracker_repair()
+  tab = open_repair("6")
   tab.click("Block")
   tab.hover("Place at row 3, column 3")
   expect tab.count(css(".hovering")) == 1
@@ -116,7 +115,7 @@ test "a preview doesn't outlast its blank" {
 }
 
 test "a hint is still true after another tab has found the last repair" {
-  (first, second) = (open_cracker_repair(), open_job("6"))
+  (first, second) = (open_repair("6"), open_job("6"))
   try_corner(first, 1)
   first.click("Find another")
   try_corner(second, 3)
@@ -127,9 +126,8 @@ test "a hint is still true after another tab has found the last repair" {
 
 // Order 3 has nine repairs, and only one of them is a row.
 test "a hint doesn't come back to recommend a blank that has no repair left" {
-  tab = open_job("3")
-  enter_marks(tab, "?#?? .#?? ...# .#.#")
-  for step in ["Check my marks", "Hint"] { tab.click(step) }
+  tab = open_repair("3")
+  tab.click("Hint")
   expect tab.texts(css("#verdict .slip")) == ["This blank can mend it. Find where."]
   for step in ["Place at row 2", "Number 1", "Test the repair", "Find another", "Row"] {
     tab.click(step)
@@ -140,8 +138,7 @@ test "a hint doesn't come back to recommend a blank that has no repair left" {
 
 test "every kind of hint is spent once its repair is found, here or in another tab" {
   (tab, other) = (open_job("3"), open_job("3"))
-  enter_marks(tab, "?#?? .#?? ...# .#.#")
-  tab.click("Check my marks")
+  pass_survey(tab, "3")
   for _ in 0..each(1, 2, 3) { tab.click("Hint") }
   wait(1s)
   expect tab.count(css("#verdict .slip")) == 1

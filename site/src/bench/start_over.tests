@@ -1,10 +1,9 @@
 import test_tabs { BrowserTab, css, wait }
 import ../player {
-  drawn_marks, enter_marks, open_cracker_repair, open_job, reload, save_elsewhere, saved_ledger,
-  square, try_corner,
+  drawn_marks, enter_marks, open_job, open_repair, reload, save_elsewhere, saved_ledger, square,
+  try_corner,
 }
-import ../rules/jobs
-import ../rules/samples { extra, marks_of }
+import ../rules/samples { board_of, extra, marks_of }
 import ../rules/work { Work }
 
 with test_tabs
@@ -12,7 +11,7 @@ with test_tabs
 const eight_marks = "?##. ?.## ____ ____"
 
 fn open_mended() -> BrowserTab {
-  tab = open_cracker_repair()
+  tab = open_repair("6")
   try_corner(tab, 3)
   tab
 }
@@ -63,7 +62,7 @@ test "a change to another job doesn't stop a yes, and outlasts it" {
 
 // What another tab may have made of the job, by going on with it or by starting it over.
 fn changes_to(mended: Work) -> List<Work> {
-  answers = jobs.find("6")?.puzzle.answers else panic("no such job")
+  answers = board_of("6").answers
   [
     Work { ..mended, repairs: mended.repairs + [extra("o10=1")] },
     Work { ..mended, repairs: [extra("o10=1")] },

@@ -1,5 +1,5 @@
 import test_tabs { css, wait }
-import ../player { cracker_marks, drawn_marks, enter_marks, open_job, square }
+import ../player { drawn_marks, enter_marks, open_job, right_marks_on, square }
 
 with test_tabs
 
@@ -109,7 +109,7 @@ test "a check counts what's missing and what's wrong, and the answers wait until
     "3 flagged squares are really forced.",
   ]
 
-  enter_marks(tab, cracker_marks)
+  enter_marks(tab, right_marks_on("6"))
   expect tab.count(css(".check, .film")) == 0
   tab.click("Check my marks")
   expect tab.count(css(".film")) == 4

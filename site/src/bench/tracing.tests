@@ -1,8 +1,8 @@
 import test_tabs { BrowserTab, css, wait }
 import ../hand { click_slowly, open_for }
 import ../player {
-  clues_that_are, drawn_area, drawn_marks, drawn_pencil, enter_marks, open_job, press_at,
-  reach_and_press, reload, save_elsewhere, saved_ledger, square,
+  clues_that_are, drawn_area, drawn_marks, drawn_pencil, enter_marks, open_job, open_third_hint,
+  press_at, reach_and_press, reload, save_elsewhere, saved_ledger, square,
 }
 import ../rules/samples { marks_of }
 import ../rules/survey { Mark }
@@ -253,13 +253,6 @@ test "a clue that the marks break doesn't stop another from ruling out a flagged
   expect drawn_marks(tab) == "____ ___# ____ ##__"
   tab.press("ctrl+z")
   expect drawn_marks(tab) == "____ ___? ____ ##__"
-}
-
-// It supposes that (1,2) is shaded, fills in the Bishop and the Block, and breaks column 5.
-fn open_third_hint() -> BrowserTab {
-  tab = open_job("18")
-  for step in ["Hint", "Mark it for me", "Hint", "Mark it for me", "Hint"] { tab.click(step) }
-  tab
 }
 
 const traced_third_hint = "_S____ __.___ ___.#. ____.# ___.#. ______"

@@ -1,10 +1,10 @@
 import test_tabs { css }
-import ../player { drawn_area, lined_squares, open_cracker_repair, sheets_on_table, try_corner }
+import ../player { drawn_area, lined_squares, open_repair, sheets_on_table, try_corner }
 
 with test_tabs
 
 test "a clue that leaves two answers shows them both" {
-  tab = open_cracker_repair()
+  tab = open_repair("6")
   expect tab.is_disabled("Test the repair")
   tab.click(css(".rack button[data-sheet=C]"))
   try_corner(tab, 2)
@@ -19,14 +19,14 @@ test "a clue that leaves two answers shows them both" {
 }
 
 test "a clue that leaves more counts them all, and shows the first two" {
-  tab = open_cracker_repair()
+  tab = open_repair("6")
   for step in ["Column", "Place at column 1", "Number 2", "Test the repair"] { tab.click(step) }
   expect tab.is_visible("4 answers still stand.")
   expect sheets_on_table(tab) == "AB"
 }
 
 test "a clue that leaves none says what the answers have there, until it's changed" {
-  tab = open_cracker_repair()
+  tab = open_repair("6")
   try_corner(tab, 4)
   expect tab.is_visible("No answer is left.")
   expect tab.is_visible("Every answer shades 1, 2 or 3 of those squares, and your clue asks for 4.")

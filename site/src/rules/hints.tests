@@ -1,6 +1,6 @@
 import random
 import ./jobs { Job, Ticket }
-import ./samples { marks_of, three_answers }
+import ./samples { job_of, marks_of, three_answers }
 import ./setter { Grade }
 import ./notation
 import ./work { Work }
@@ -46,7 +46,7 @@ fn expect_hints_to_finish(job: Job, start: [Mark]) {
 
 // Marks more and more of the grid, both at random and rightly.
 fn expect_hints_to_finish_from_anywhere(id: Str, seed: Int) {
-  job = jobs.find(id) else panic("no such job")
+  job = job_of(id)
   right = right_marks(job.puzzle)
   var rng = random.new(seed)
   for tenths in 0..10 {
