@@ -9,6 +9,8 @@ pub data Aim { x: F64, y: F64 }
 
 pub fn Aim.moved(self, right: F64, down: F64) -> Aim { Aim { x: @x + right, y: @y + down } }
 
+// Opens a job on a screen of this size. It's a touch screen for a finger, and a plain window for a
+// mouse.
 pub fn open_for(hand: Hand, width: Int, height: Int, id: Str) -> BrowserTab {
   tab = open_blank_tab()
   if hand == :finger { tab.add_touch_screen() }

@@ -103,6 +103,31 @@ test "work on another job makes no difference to this one, at any point of a sur
   expect saved_ledger(disturbed).jobs.size == game.size + 1
 }
 
+test "saved work that can't be read doesn't stop play" {
+  tab = open_job("1")
+  tab.store(
+    :local,
+    "repair-shop",
+    each("nonsense", `{"jobs":{"1":{"marks":["shaded"],"is_surveyed":true}}}`),
+  )
+  tab.visit("/")
+  tab.click("Open job 1")
+  wait(1s)
+  tab.press_in(square(3), "c")
+  expect drawn_marks(tab) == "___. ____ ____ ____"
+}
+
+test "work from before there was paper loads as it was" {
+  tab = open_job("6")
+  marks = marks_of("#.?_ ____ ____ ____").map(mark => `"` + mark.name + `"`).join(",")
+  old_text = `{"jobs":{"6":{"marks":[M],"is_surveyed":false,"repairs":[],"has_failed_check":true,"has_failed_repair":false,"has_had_help":false}}}`
+  tab.store(:local, "repair-shop", old_text.replace("M", marks))
+  reload(tab)
+  expect drawn_marks(tab) == "#.?_ ____ ____ ____" and tab.is_visible("Trace")
+  tab.click("Trace")
+  expect saved_ledger(tab).jobs["6"].has_failed_check
+}
+
 test "one job that can't be read doesn't cost the others their work" {
   tab = open_repair("6")
   try_corner(tab, 3)

@@ -1,7 +1,7 @@
 import test_tabs { BrowserTab, css, open_blank_tab, open_tab, wait }
 import ./player {
-  drawn_marks, enter_marks, open_job, open_repair, pass_survey, reload, right_marks_on,
-  save_elsewhere, square, try_corner,
+  drawn_marks, enter_marks, open_job, open_repair, press_at, reload, right_marks_on, save_elsewhere,
+  square, try_corner,
 }
 import ./rules/jobs { Ticket }
 import ./rules/samples { extra, marks_of }
@@ -88,33 +88,6 @@ test "the shelves agree with the bench, whatever is saved" {
     == if receipts == 1 { "Open job 2, 1 of 18 mended · 2 of 54 stars" } else { "Open job 1" }
 }
 
-test "starting over asks first" {
-  tab = open_repair("6")
-  try_corner(tab, 3)
-  for step in ["Start over", "Cancel"] { tab.click(step) }
-  expect tab.count(css(".receipt")) == 1
-  for step in ["Start over", "Rub it all out"] { tab.click(step) }
-  expect drawn_marks(tab) == "____ ____ ____ ____"
-}
-
-test "a lost star outlasts a reload, and starting over gives it back and spares other jobs" {
-  other = open_job("1")
-  other.press_in(square(0), "s")
-  tab = open_repair("6")
-  try_corner(tab, 2)
-  reload(tab)
-  try_corner(tab, 3)
-  expect tab.texts(css(".missed")) == ["Missed: Repair right first time"]
-
-  for step in ["Start over", "Rub it all out"] { tab.click(step) }
-  pass_survey(tab, "6")
-  try_corner(tab, 1)
-  expect tab.is_visible("You've found 1 of this tray's 2 repairs.")
-  expect tab.count(css(".missed")) == 0
-  wait(1s)
-  expect drawn_marks(other) == "#___ ____ ____ ____"
-}
-
 test "a walk-in can be left, found again and mended" {
   tab = open_tab("/")
   tab.click("Take a walk-in: Journeyman")
@@ -174,6 +147,17 @@ test "a walk-in is on its shelf while it has pencil or a kept answer, but not fo
   tab.click("Finish walk-in 12345")
   wait(1s)
   expect tab.count(css(".kept li")) == 1
+}
+
+test "pencil begins a job, but isn't drawn on its card" {
+  (id, notice) = each(("apprentice-10001", "Finish walk-in 10001"), ("6", "Begun"))
+  tab = open_job(id)
+  tab.click("Trace")
+  press_at(tab, "s", [(1, 1)])
+  tab.click("All jobs")
+  expect tab.texts(css(".shelf header a, .order .aside")) == [notice]
+  expect tab.count(css(".tracing")) == 0
+  expect drawn_marks(tab, within: "[href='?job=6']") == "____ ____ ____ ____"
 }
 
 type Headway = wiped | bare_paper | begun | pencilled | kept | surveyed | mended

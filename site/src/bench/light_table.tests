@@ -1,5 +1,6 @@
 import test_tabs { BoundingBox, BrowserTab, css, wait }
-import ../player { lined_squares, numbered, open_repair, sheets_on_table }
+import ../hand { Hand, click_slowly, open_for }
+import ../player { lined_squares, numbered, open_repair, pass_survey, sheets_on_table }
 import ../rules/clue
 import ../rules/samples { board_of }
 import ../wording
@@ -82,16 +83,16 @@ fn letters_on(tab: BrowserTab, row: Int, column: Int) -> Text {
 
 // Nothing slides, so that each thing can be measured at once.
 fn open_still(id: Str, width: Int) -> BrowserTab {
-  tab = open_repair(id)
+  tab = open_for(:mouse, width, 800, id)
+  pass_survey(tab, id)
   tab.set_reduced_motion(true)
-  tab.resize(width, 800)
   tab
 }
 
 test "a clue that's placed on a printed one leaves both of them and every letter readable" {
   set_time_limit(120s)
   tab = open_still("16", each(1280, 390))
-  for step in ["Bishop", "Place at row 5, column 1", "Number 4"] { tab.click(step) }
+  click_slowly(tab, ["Bishop", "Place at row 5, column 1", "Number 4"])
   expect letters_on(tab, 5, 1) == "ABCDFG" and letters_on(tab, 1, 5) == "CDEFGH"
   expect tab.texts(css(".shared")) == ["3", "4"]
   expect collisions(tab) == 0
@@ -144,8 +145,8 @@ test "nothing on the table is drawn after the letters" {
 }
 
 test "one tap places a blank on a phone, and another moves it" {
-  tab = open_repair("11")
-  tab.resize(390, 844)
+  tab = open_for(each(Hand.all), 390, 844, "11")
+  pass_survey(tab, "11")
   tab.tap("Bishop")
   for (spot, position) in [("row 2, column 3", "250 150"), ("row 4, column 5", "450 350")] {
     wait(1s)

@@ -1,5 +1,8 @@
 import test_tabs { BrowserTab, css, open_tab, wait }
-import ../player { drawn_area, drawn_marks, numbered, open_job, open_third_hint, square }
+import ../hand { Hand, open_for }
+import ../player {
+  drawn_area, drawn_marks, numbered, open_job, open_third_hint, reach_third_hint, square,
+}
 
 with test_tabs
 
@@ -86,8 +89,7 @@ test "a new hint opens with only its own outlines" {
 
 // The hint clears row 2, and a Corner is printed at the top right of (2,2).
 test "a finger that follows a hint leaves its outlines, and one in the margin looks at a clue" {
-  tab = open_job("1")
-  tab.resize(390, 844)
+  tab = open_for(each(Hand.all), 390, 844, "1")
   tab.click("Hint")
   tab.click("Clear")
   tab.finger_down(square(5), 58.0, 8.0)
@@ -127,8 +129,8 @@ test "a picture in the words outlines its clue for as long as the pointer or the
 
 test "on a phone, a tap on a picture outlines its clue, and a tap elsewhere in the words ends that" {
   set_time_limit(120s)
-  tab = open_third_hint()
-  tab.resize(390, 844)
+  tab = open_for(each(Hand.all), 390, 844, "18")
+  reach_third_hint(tab)
   before = all_but_outlines(tab)
   for _ in 0..2 {
     tab.tap(picture("block"))

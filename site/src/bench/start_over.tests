@@ -1,7 +1,7 @@
 import test_tabs { BrowserTab, css, wait }
 import ../player {
-  drawn_marks, enter_marks, open_job, open_repair, reload, save_elsewhere, saved_ledger, square,
-  try_corner,
+  drawn_marks, enter_marks, open_job, open_repair, pass_survey, reload, save_elsewhere,
+  saved_ledger, square, try_corner,
 }
 import ../rules/samples { board_of, extra, marks_of }
 import ../rules/work { Work }
@@ -14,6 +14,32 @@ fn open_mended() -> BrowserTab {
   tab = open_repair("6")
   try_corner(tab, 3)
   tab
+}
+
+test "starting over asks first" {
+  tab = open_mended()
+  for step in ["Start over", "Cancel"] { tab.click(step) }
+  expect tab.count(css(".receipt")) == 1
+  for step in ["Start over", "Rub it all out"] { tab.click(step) }
+  expect drawn_marks(tab) == "____ ____ ____ ____"
+}
+
+test "a lost star outlasts a reload, and starting over gives it back and spares other jobs" {
+  other = open_job("1")
+  other.press_in(square(0), "s")
+  tab = open_repair("6")
+  try_corner(tab, 2)
+  reload(tab)
+  try_corner(tab, 3)
+  expect tab.texts(css(".missed")) == ["Missed: Repair right first time"]
+
+  for step in ["Start over", "Rub it all out"] { tab.click(step) }
+  pass_survey(tab, "6")
+  try_corner(tab, 1)
+  expect tab.is_visible("You've found 1 of this tray's 2 repairs.")
+  expect tab.count(css(".missed")) == 0
+  wait(1s)
+  expect drawn_marks(other) == "#___ ____ ____ ____"
 }
 
 test "the question names all that will go" {

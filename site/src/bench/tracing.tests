@@ -166,28 +166,6 @@ test "whatever is pressed on paper that's behind, the tab only catches up" {
   expect drawn_pencil(tab) == if newer.is_tracing() { "____ ____ ____ ___C" } else { nothing }
 }
 
-test "work from before there was paper loads as it was" {
-  tab = open_job("6")
-  marks = marks_of("#.?_ ____ ____ ____").map(mark => `"` + mark.name + `"`).join(",")
-  old_text = `{"jobs":{"6":{"marks":[M],"is_surveyed":false,"repairs":[],"has_failed_check":true,"has_failed_repair":false,"has_had_help":false}}}`
-  tab.store(:local, "repair-shop", old_text.replace("M", marks))
-  reload(tab)
-  expect drawn_marks(tab) == "#.?_ ____ ____ ____" and tab.is_visible("Trace")
-  tab.click("Trace")
-  expect saved_ledger(tab).jobs["6"].has_failed_check
-}
-
-test "pencil begins a job, but isn't drawn on its card" {
-  (id, notice) = each(("apprentice-10001", "Finish walk-in 10001"), ("6", "Begun"))
-  tab = open_job(id)
-  tab.click("Trace")
-  press_at(tab, "s", [(1, 1)])
-  tab.click("All jobs")
-  expect tab.texts(css(".shelf header a, .order .aside")) == [notice]
-  expect tab.count(css(".tracing")) == 0
-  expect drawn_marks(tab, within: "[href='?job=6']") == nothing
-}
-
 test "a supposition that breaks a clue can be ruled out, as one step to undo and for no star" {
   tab = open_job("18")
   press_at(tab, "s", [(2, 1), (4, 1), (6, 3)], side: 6)
