@@ -26,14 +26,14 @@
 }
 
 /* Each answer has a tint for its film, and a deeper one that white letters can be read on. */
-[data-sheet="A"] { --tint: #00a8e8; --deep-tint: #0877b3 }
-[data-sheet="B"] { --tint: #f53d96; --deep-tint: #c92477 }
-[data-sheet="C"] { --tint: #ffc000; --deep-tint: #9c6d00 }
-[data-sheet="D"] { --tint: #2dc05f; --deep-tint: #1c8240 }
-[data-sheet="E"] { --tint: #9a62f5; --deep-tint: #7a43d1 }
-[data-sheet="F"] { --tint: #ff7d26; --deep-tint: #c2520a }
-[data-sheet="G"] { --tint: #10c4b8; --deep-tint: #0a7f7a }
-[data-sheet="H"] { --tint: #6f86b8; --deep-tint: #586b96 }
+[data-answer="A"] { --tint: #00a8e8; --deep-tint: #0877b3 }
+[data-answer="B"] { --tint: #f53d96; --deep-tint: #c92477 }
+[data-answer="C"] { --tint: #ffc000; --deep-tint: #9c6d00 }
+[data-answer="D"] { --tint: #2dc05f; --deep-tint: #1c8240 }
+[data-answer="E"] { --tint: #9a62f5; --deep-tint: #7a43d1 }
+[data-answer="F"] { --tint: #ff7d26; --deep-tint: #c2520a }
+[data-answer="G"] { --tint: #10c4b8; --deep-tint: #0a7f7a }
+[data-answer="H"] { --tint: #6f86b8; --deep-tint: #586b96 }
 
 body {
   min-height: 100dvh;

@@ -147,7 +147,7 @@ pub fn open_third_hint() -> BrowserTab {
   tab
 }
 
-pub fn sheets_on_table(tab: BrowserTab) -> Text {
+pub fn transparencies_on_table(tab: BrowserTab) -> Text {
   tab.texts(css(".lettering:not(.lifted) .tab")).join("")
 }
 

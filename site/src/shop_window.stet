@@ -63,7 +63,7 @@ view Exhibit() {
   var extra = exhibit_draft()
   var pointed: Place? = none
   live shown = @extra.clue().map(numbered => verdict.survivors(exhibit, numbered))
-    else exhibit.answer_numbers()
+    else exhibit.answer_positions()
 
   <div class="exhibit">
     <LightTable puzzle={exhibit} shown={@shown} extra={@extra} is_fixed pointed={edit @pointed}/>

@@ -155,7 +155,7 @@ test "keeping the last answer says no more than keeping any other" {
       == ["Kept as sheet {number}.", "shows where your sheets differ."]
   }
 
-  expect signed(tab) == [0, 4, 9, 11, 13, 15] and tab.count(css("[data-sheet]")) == 0
+  expect signed(tab) == [0, 4, 9, 11, 13, 15] and tab.count(css("[data-answer]")) == 0
   for button in ["Lift", "Check my marks"] { tab.click(button) }
   expect tab.is_visible("Mark every square first. You have 5 to go.")
 }
@@ -167,7 +167,7 @@ test "the light table shows which answers were kept, and starting over removes t
   pass_survey(tab, "6")
   expect tab.texts(css(".rack .caption")) == ["A", "B", "C", "D"]
   expect tab.texts(css(".rack button:has(.kept-tag) .caption")) == ["A", "C"]
-  expect tab.name_of(css(".rack button[data-sheet=C]")).ends_with("Kept")
+  expect tab.name_of(css(".rack button[data-answer=C]")).ends_with("Kept")
 
   try_corner(tab, 1)
   expect tab.count(css(".star.earned")) == 3 and tab.count(css(".kept-tag")) == 2

@@ -24,7 +24,7 @@
 
 .letters { position: absolute; inset: 0; pointer-events: none }
 
-/* One sheet needs no letters. */
+/* One transparency needs no letters. */
 .single :global(.signature) { opacity: 0; transition: opacity 0.6s }
 
 .spot {

@@ -3,7 +3,7 @@ import ../drawing/badge { Badge }
 import ../drawing/grid { Drawing, Frames, Lines, PrintedClue }
 import ../drawing/layout { margin }
 import ../drawing/seating
-import ../drawing/sheets { CommonInk, Letters, Stack }
+import ../drawing/transparencies { CommonInk, Letters, Stack }
 import ../rules/board { Board }
 import ../rules/clue { Kind, Place, Side }
 import ../rules/draft { Draft }

@@ -1,6 +1,6 @@
 import test_tabs { BoundingBox, BrowserTab, css, wait }
 import ../hand { Hand, click_slowly, open_for }
-import ../player { lined_squares, numbered, open_repair, pass_survey, sheets_on_table }
+import ../player { lined_squares, numbered, open_repair, pass_survey, transparencies_on_table }
 import ../rules/clue
 import ../rules/samples { board_of }
 import ../wording
@@ -13,11 +13,11 @@ test "the squares between a Bishop's diagonals don't look counted" {
   counted = numbered(5, [(1, 2), (1, 4), (2, 3), (3, 2), (3, 4), (4, 1), (4, 5)])
   expect lined_squares(tab, ".light-table", 5, at_least: 3) == counted
   for name in ["A", "B", "C", "D", "E", "F"] {
-    expect lined_squares(tab, ".rack svg[data-sheet={name}]", 5) == counted
+    expect lined_squares(tab, ".rack svg[data-answer={name}]", 5) == counted
   }
 
   for step in ["Number 1", "Test the repair"] { tab.click(step) }
-  expect tab.texts(css(".stamp")) == ["Mended"] and sheets_on_table(tab) == "D"
+  expect tab.texts(css(".stamp")) == ["Mended"] and transparencies_on_table(tab) == "D"
 }
 
 // These three trays have all six kinds, on all three sizes of grid.
@@ -31,9 +31,9 @@ test "wherever a blank is held, the red is on just the squares that it counts" {
     for i, place in clue.places(kind, puzzle.side) {
       tab.hover("Place at {wording.place_name(place)}")
       counted = place.squares(puzzle.side).map(it => Int(it))
-      sheet = wording.letter(i % puzzle.answers.size)
+      name = wording.letter(i % puzzle.answers.size)
       expect lined_squares(tab, ".light-table", puzzle.side) == counted
-      expect lined_squares(tab, ".rack svg[data-sheet={sheet}]", puzzle.side) == counted
+      expect lined_squares(tab, ".rack svg[data-answer={name}]", puzzle.side) == counted
     }
   }
 }
@@ -74,7 +74,7 @@ fn letters_on(tab: BrowserTab, row: Int, column: Int) -> Text {
   "ABCDEFGH".chars.list()
     .map(name => "{name}")
     .filter(name => {
-      shapes(tab, "[data-sheet={name}] .signature text", is_round: false).any(letter => {
+      shapes(tab, "[data-answer={name}] .signature text", is_round: false).any(letter => {
         spot.overlaps(Shape { ..letter, half_width: 0.0, half_height: 0.0 })
       })
     })

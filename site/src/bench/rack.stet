@@ -1,5 +1,5 @@
 // Every answer, side by side. Picking some leaves only those on the light table.
-import ../drawing/sheets { Thumbnail }
+import ../drawing/transparencies { Thumbnail }
 import ../rules/board { Board }
 import ../rules/clue { Clue, Place, Shading }
 import ../wording { letter }
@@ -26,7 +26,7 @@ pub view Rack(
       <button
         class="plain"
         class.ruled-out={tested?.holds(puzzle.side, shading) == false}
-        data-sheet={letter(answer)}
+        data-answer={letter(answer)}
         aria-pressed={@picked.has(answer)}
         on.click={toggle(answer)}
       >

@@ -2,7 +2,7 @@ import json
 import test_tabs { BrowserTab, css }
 import ../hand { click_slowly, open_for }
 import ../player {
-  enter_marks, open_job, open_repair, pass_survey, reload, right_marks_on, sheets_on_table,
+  enter_marks, open_job, open_repair, pass_survey, reload, right_marks_on, transparencies_on_table,
   try_corner,
 }
 import ../rules/samples { extra, marks_of }
@@ -17,7 +17,7 @@ test "either repair is accepted, and a miss between them costs nothing" {
   expect tab.is_visible(
     "Of 4 answers, only C agrees with your corner clue 1 at rows 2–3, columns 1–2."
   )
-  expect sheets_on_table(tab) == "C"
+  expect transparencies_on_table(tab) == "C"
 
   tab.click("Find another")
   try_corner(tab, 1)
@@ -27,7 +27,7 @@ test "either repair is accepted, and a miss between them costs nothing" {
   try_corner(tab, 0)
   try_corner(tab, 3)
   reload(tab)
-  expect sheets_on_table(tab) == "B"
+  expect transparencies_on_table(tab) == "B"
   expect tab.is_visible("You've found every repair in the tray.")
   expect earned(tab).size == 3
 }
@@ -56,7 +56,7 @@ test "a repair that's saved twice, or beside one from no tray, counts as one" {
   tab.store(:local, "repair-shop", `{"jobs":{"6":` + json.encode(saved) + "}}")
   reload(tab)
   expect tab.texts(css(".others p")) == ["You've found 1 of this tray's 2 repairs."]
-  expect sheets_on_table(tab) == "B"
+  expect transparencies_on_table(tab) == "B"
 
   tab.click("Find another")
   try_corner(tab, 1)

@@ -14,9 +14,9 @@ import ./tray { Punches, Tray }
 import ./verdict_note { VerdictNote }
 import ./workbench { Workbench }
 
-fn sheets_to_show(puzzle: Board, picked: [Size], outcome: Verdict?) -> List<Size> {
+fn transparencies_to_show(puzzle: Board, picked: [Size], outcome: Verdict?) -> List<Size> {
   if not picked.is_empty() { return picked }
-  outcome?.witnesses() else puzzle.answer_numbers()
+  outcome?.witnesses() else puzzle.answer_positions()
 }
 
 table advice(hinted: State) -> Str {
@@ -32,7 +32,7 @@ pub view RepairBench(job: Job) {
   var picked: List<Size> = []
   live work = ledger.work_on(job)
   live outcome = @extra.tested_clue().map(tested => judge(job.puzzle, tested))
-  live shown = sheets_to_show(job.puzzle, @picked, @outcome)
+  live shown = transparencies_to_show(job.puzzle, @picked, @outcome)
 
   // The repair that a hint led to may be the one that has just been found.
   task forget_hint {

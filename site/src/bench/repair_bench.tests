@@ -1,6 +1,7 @@
 import test_tabs { css, wait }
 import ../player {
-  drawn_area, lined_squares, open_job, open_repair, pass_survey, sheets_on_table, try_corner,
+  drawn_area, lined_squares, open_job, open_repair, pass_survey, transparencies_on_table,
+  try_corner,
 }
 
 with test_tabs
@@ -15,31 +16,31 @@ test "each answer is drawn as a transparency, and again in the rack" {
     ("C", [0, 11, 13]),
     ("D", [0, 9, 15]),
   ] {
-    expect drawn_area(tab, ".film[data-sheet={name}] path") == own
-    expect drawn_area(tab, ".rack [data-sheet={name}] .own") == own
-    expect tab.texts(css("[data-sheet={name}] .signature")) == [name, name, name]
+    expect drawn_area(tab, ".film[data-answer={name}] path") == own
+    expect drawn_area(tab, ".rack [data-answer={name}] .own") == own
+    expect tab.texts(css("[data-answer={name}] .signature")) == [name, name, name]
   }
 }
 
-test "a sheet signs its own squares, and names them for a screen reader" {
+test "a transparency signs its own squares, and names them for a screen reader" {
   tab = open_repair("6")
   for position in ["61 112", "161 212", "361 312"] {
     expect tab.texts(css(".signature[transform='translate({position})']")) == ["B"]
   }
 
-  expect tab.name_of(css(".rack svg[data-sheet=B]"))
+  expect tab.name_of(css(".rack svg[data-answer=B]"))
     == "Of the flagged squares, answer B shades row 2, column 1; row 3, column 2; row 4, column 4"
 }
 
-test "picking sheets leaves only those on the table" {
+test "picking transparencies leaves only those on the table" {
   tab = open_repair("6")
   for (name, expected) in [("B", "B"), ("D", "BD"), ("B", "D"), ("D", "ABCD")] {
-    tab.click(css(".rack button[data-sheet={name}]"))
-    expect sheets_on_table(tab) == expected
+    tab.click(css(".rack button[data-answer={name}]"))
+    expect transparencies_on_table(tab) == expected
   }
 }
 
-test "a blank is chosen, placed and numbered, and every sheet shows what it would count" {
+test "a blank is chosen, placed and numbered, and every thumbnail shows what it would count" {
   tab = open_repair("6")
   expect tab.texts(css(".tray button")) == ["? Column", "? Corner", "? Block"]
   tab.click("Corner")
@@ -50,7 +51,7 @@ test "a blank is chosen, placed and numbered, and every sheet shows what it woul
   expect tab.texts(css(".new")) == ["2"]
   expect tab.attribute(css(".new"), "transform") == "translate(100 200)"
   expect lined_squares(tab, ".light-table", 4) == [4, 5, 8, 9]
-  expect lined_squares(tab, ".rack svg[data-sheet=C]", 4) == [4, 5, 8, 9]
+  expect lined_squares(tab, ".rack svg[data-answer=C]", 4) == [4, 5, 8, 9]
 }
 
 test "a clue that's moved keeps its number if it can, and another blank starts afresh" {
@@ -98,11 +99,11 @@ test "hints give away a useful blank, then its place, and then its number" {
   expect tab.texts(css(".new")) == ["?"]
   tab.click("Hint")
   tab.click("Test the repair")
-  expect sheets_on_table(tab) == "B"
+  expect transparencies_on_table(tab) == "B"
   expect tab.texts(css(".missed")) == ["Missed: No hints"]
 
   for step in ["Find another", "Hint", "Hint", "Hint", "Test the repair"] { tab.click(step) }
-  expect sheets_on_table(tab) == "C"
+  expect transparencies_on_table(tab) == "C"
 }
 
 test "a preview doesn't outlast its blank" {

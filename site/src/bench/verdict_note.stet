@@ -1,5 +1,5 @@
 // Explains why a repair failed.
-import ../drawing/sheets { Thumbnail }
+import ../drawing/transparencies { Thumbnail }
 import ../rules/board { Board }
 import ../rules/clue { Clue }
 import ../rules/verdict

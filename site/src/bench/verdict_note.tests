@@ -1,16 +1,16 @@
 import test_tabs { css }
-import ../player { drawn_area, lined_squares, open_repair, sheets_on_table, try_corner }
+import ../player { drawn_area, lined_squares, open_repair, transparencies_on_table, try_corner }
 
 with test_tabs
 
 test "a clue that leaves two answers shows them both" {
   tab = open_repair("6")
   expect tab.is_disabled("Test the repair")
-  tab.click(css(".rack button[data-sheet=C]"))
+  tab.click(css(".rack button[data-answer=C]"))
   try_corner(tab, 2)
   expect tab.is_visible("2 answers still stand.")
   expect tab.is_visible("A and D both shade 2 of its squares, so your clue can't tell them apart.")
-  expect sheets_on_table(tab) == "AD"
+  expect transparencies_on_table(tab) == "AD"
   expect drawn_area(tab, ".verdict figure:nth-child(1) .own") == [4, 11, 13]
   expect drawn_area(tab, ".verdict figure:nth-child(2) .own") == [0, 9, 15]
   expect lined_squares(tab, ".verdict figure:nth-child(2)", 4) == [4, 5, 8, 9]
@@ -22,7 +22,7 @@ test "a clue that leaves more counts them all, and shows the first two" {
   tab = open_repair("6")
   for step in ["Column", "Place at column 1", "Number 2", "Test the repair"] { tab.click(step) }
   expect tab.is_visible("4 answers still stand.")
-  expect sheets_on_table(tab) == "AB"
+  expect transparencies_on_table(tab) == "AB"
 }
 
 test "a clue that leaves none says what the answers have there, until it's changed" {
@@ -30,10 +30,10 @@ test "a clue that leaves none says what the answers have there, until it's chang
   try_corner(tab, 4)
   expect tab.is_visible("No answer is left.")
   expect tab.is_visible("Every answer shades 1, 2 or 3 of those squares, and your clue asks for 4.")
-  expect sheets_on_table(tab) == ""
+  expect transparencies_on_table(tab) == ""
 
   tab.click("Number 3")
   expect tab.count(css(".verdict")) == 0
-  expect sheets_on_table(tab) == "ABCD"
+  expect transparencies_on_table(tab) == "ABCD"
   expect tab.texts(css(".rack .caption")) == ["A", "B", "C", "D"]
 }

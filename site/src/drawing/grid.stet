@@ -34,13 +34,13 @@ pub view Region(side: Side, place: Place, color: Highlight) {
   </g>
 }
 
-// Frames each square that the player's clue counts. A wash would pass for one more sheet. The
-// frames are round enough to leave room for a Corner between them.
+// Frames each square that the player's clue counts. A wash would pass for one more transparency.
+// The frames are round enough to leave room for a Corner between them.
 pub view Frames(side: Side, place: Place) {
   <g class="frames"><Edge path={layout.frames_path(side, place.squares(side), radius: 28)}/></g>
 }
 
-// The same for a small sheet, where frames would run together and hide the shading.
+// The same for a thumbnail, where frames would run together and hide the shading.
 pub view Dots(side: Side, place: Place) {
   <g class="dots"><Edge path={layout.dots_path(side, place.squares(side))}/></g>
 }

@@ -1,4 +1,4 @@
-// How the light table finds room in one square for the sheets' letters and two clues.
+// How the light table finds room in one square for the answers' letters and two clues.
 //
 // The letters keep to an arc along the top and another along the bottom. That leaves a band across
 // the middle and the corners, which are where clues stand.
@@ -8,7 +8,7 @@ import ./layout { Point }
 // A letter's disc, with its rim.
 pub const letter_radius = 11
 
-// Each sheet has its own position in a square, counted from the middle and in reading order.
+// Each letter has its own position in a square, counted from the middle and in reading order.
 const letter_offsets = [
   (-32, -28), (-11, -38), (11, -38), (32, -28), (-32, 28), (-11, 38), (11, 38), (32, 28),
 ]

@@ -1,4 +1,5 @@
-// The answers as tinted transparencies. Each has a letter and a color, by its place in the list.
+// The answers as tinted transparencies. Each has a letter and a color, by its place in the list,
+// and is drawn in two parts: its film and its lettering.
 import ../rules/board { Board }
 import ../rules/clue { Place, all_squares }
 import ../rules/survey
@@ -23,14 +24,14 @@ pub view CommonInk(puzzle: Board) {
   <path class="common" d={layout.area_path(puzzle.side, common_squares(puzzle))}/>
 }
 
-// Every sheet is drawn, so that those that aren't `shown` can slide off the table.
+// They're all drawn, so that those that aren't `shown` can slide off the table.
 pub view Stack(puzzle: Board, shown: [Size]) {
-  <g style.--sheets={shown.size}>
-    for answer in puzzle.answer_numbers() {
+  <g style.--shown={shown.size}>
+    for answer in puzzle.answer_positions() {
       <g
-        class="sheet film"
+        class="transparency film"
         class.lifted={not shown.has(answer)}
-        data-sheet={letter(answer)}
+        data-answer={letter(answer)}
         style.--order={answer}
       >
         <rect x="-12" y="-12" width={puzzle.side * cell + 24} height={puzzle.side * cell + 24}/>
@@ -42,11 +43,11 @@ pub view Stack(puzzle: Board, shown: [Size]) {
 
 // The letters are apart from the films, so that they can be drawn over everything else.
 pub view Letters(puzzle: Board, shown: [Size]) {
-  for answer in puzzle.answer_numbers() {
+  for answer in puzzle.answer_positions() {
     <g
-      class="sheet lettering"
+      class="transparency lettering"
       class.lifted={not shown.has(answer)}
-      data-sheet={letter(answer)}
+      data-answer={letter(answer)}
       style.--order={answer}
     >
       <Lettering puzzle={puzzle} answer={answer}/>
@@ -75,7 +76,7 @@ pub view Thumbnail(puzzle: Board, answer: Size, place: Place?) {
 
   <svg
     class="thumbnail"
-    data-sheet={letter(answer)}
+    data-answer={letter(answer)}
     viewBox="-14 -14 {length + 28} {length + 28}"
     role="img"
     aria-label={wording.answer_name(puzzle.side, answer, own)}

@@ -1,20 +1,20 @@
 .common { fill: var(--ink) }
 
-.sheet {
+.transparency {
   transition: opacity 0.45s, translate 0.45s, rotate 0.45s;
   animation: lay 0.7s calc(var(--order) * 0.22s) cubic-bezier(0.2, 0.8, 0.3, 1) backwards;
 }
 
-.sheet.lifted { opacity: 0; translate: 110px -30px; rotate: 4deg; animation-duration: 0s; animation-delay: 0s }
+.transparency.lifted { opacity: 0; translate: 110px -30px; rotate: 4deg; animation-duration: 0s; animation-delay: 0s }
 
 @keyframes lay { from { opacity: 0; translate: 260px -90px; rotate: 9deg } }
 
 .film { mix-blend-mode: multiply }
 
-/* The more sheets there are, the fainter each is, so that the pile never goes black. */
+/* The more that are shown, the fainter each is, so that the pile never goes black. */
 .film path {
   fill: var(--tint);
-  fill-opacity: calc(0.1 + 0.8 / max(var(--sheets), 1));
+  fill-opacity: calc(0.1 + 0.8 / max(var(--shown), 1));
   transition: fill-opacity 0.45s;
 }
 
