@@ -17,10 +17,10 @@ claim before ledger.Ledger.record(saved, job, _, now) { work.builds_on(saved.wor
 // No handler lets pencil become a mark, or takes away or renumbers a kept answer.
 claim before ledger.Ledger.record(saved, job, _, now) {
   work.keeps_pencil_apart(saved.work_on(job), now, job.puzzle)
-    and work.keeps_sheets(saved.work_on(job), now)
+    and work.spares_kept(saved.work_on(job), now)
 }
 
-// No change that lays the paper or pencils on it also touches a star, a mark or a sheet.
+// No change that lays the paper or pencils on it also touches a star, a mark or a kept answer.
 claim before ledger.Ledger.record(_, _, seen, now) {
   if now.paper is not none and now.paper != seen.paper {
     now == work.Work { ..seen, paper: now.paper }

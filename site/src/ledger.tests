@@ -164,9 +164,9 @@ test "however a job is damaged, the next save keeps the others, and a copy of th
   tab = open_job("1")
   tab.store(:local, "repair-shop", text)
   tab.press_in(square(0), "s")
-  kept = saved_ledger(tab).jobs
-  expect kept.keys() == ["6", "3", "1"]
-  expect kept["6"] == done and kept["3"] == done
+  spared = saved_ledger(tab).jobs
+  expect spared.keys() == ["6", "3", "1"]
+  expect spared["6"] == done and spared["3"] == done
   expect tab.stored(:local, "repair-shop.replaced") == text
 }
 

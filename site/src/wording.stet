@@ -41,11 +41,14 @@ pub fn answer_name(side: Side, answer: Size, own: [Size]) -> Text {
   "Of the flagged squares, answer {letter(answer)} shades {square_names(side, own)}"
 }
 
-pub fn sheet_name(side: Side, number: Int, shaded: [Size]) -> Text {
-  "Sheet {number} shades {square_names(side, shaded)}"
+// The page calls a kept answer a sheet, and counts them from 1. The code goes by positions, from 0.
+pub fn kept_number(position: Size) -> Int { position + 1 }
+
+pub fn kept_name(side: Side, position: Size, shaded: [Size]) -> Text {
+  "Sheet {kept_number(position)} shades {square_names(side, shaded)}"
 }
 
-pub fn sheet_is_on_paper(position: Size) -> Text { "Sheet {position + 1} is on the paper." }
+pub fn kept_is_on_paper(position: Size) -> Text { "Sheet {kept_number(position)} is on the paper." }
 
 // Names the first three squares, and counts the rest.
 pub fn few_square_names(side: Side, squares: [Size]) -> Text {

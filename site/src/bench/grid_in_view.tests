@@ -60,13 +60,13 @@ test "a phone shows the grid with the paper's buttons, when every answer is kept
   expect not tab.overflows_horizontally(css("html"))
 }
 
-fn tap_first_sheet_from_foot(tab: BrowserTab) {
+fn tap_first_kept_from_foot(tab: BrowserTab) {
   scroll_to_foot(tab)
   expect tab.bounding_box(css(".pad")).y < -1.0
   tab.tap("Put sheet 1 on the paper")
 }
 
-test "a sheet that's tapped on a phone brings the whole grid into view, each time" {
+test "a kept answer that's tapped on a phone brings the whole grid into view, each time" {
   set_time_limit(240s)
   tab = open_for(each(Hand.all), 390, 800, "18")
   enter_marks(tab, right_marks_on("18"))
@@ -76,7 +76,7 @@ test "a sheet that's tapped on a phone brings the whole grid into view, each tim
 
   // The paper is lifted, then wiped, and then shows that answer already.
   for wipes in [true, false, false] {
-    tap_first_sheet_from_foot(tab)
+    tap_first_kept_from_foot(tab)
     expect_on_phone_with_grid(tab, paper_buttons + [css(".paper-note")])
     expect drawn_pencil(tab, side: 6) == "C__.__ _#_#_. .___.# ______ .___#. _#_._."
     expect tab.is_visible("Sheet 1 is on the paper.")
@@ -88,14 +88,14 @@ test "a sheet that's tapped on a phone brings the whole grid into view, each tim
   expect done.is_surveyed and not Star.all.any(star => done.has_lost(star))
 }
 
-test "a phone shows the grid with the reason that a sheet is refused, each time" {
+test "a phone shows the grid with the reason that a kept answer is refused, each time" {
   set_time_limit(240s)
   answers = board_of("18").answers
   marks = answers[0].map(is_shaded => if is_shaded { Mark.clear } else { Mark.shaded })
   tab = open_for(each(Hand.all), 390, 800, "18")
   save_elsewhere(tab, "18", Work { marks, paper: each(none, some(Paper {})), kept: answers })
   for _ in 0..2 {
-    tap_first_sheet_from_foot(tab)
+    tap_first_kept_from_foot(tab)
     expect_on_phone_with_grid(tab, [css(".clash")])
   }
 }
@@ -106,7 +106,7 @@ fn cut_off(tab: BrowserTab, selector: Str, height: Int) -> F64 {
   max(-box.y, 0.0) + max(box.y + box.height - F64(height), 0.0)
 }
 
-test "a sheet that's tapped on a phone held sideways brings every square and clue into view" {
+test "a kept answer that's tapped on a phone held sideways brings every square and clue into view" {
   set_time_limit(120s)
   (width, height) = each((915, 332), (932, 330))
   answers = board_of("18").answers
@@ -122,7 +122,7 @@ test "a sheet that's tapped on a phone held sideways brings every square and clu
 }
 
 // The orders have each size of grid, and the mat is pinned at the two greater widths.
-test "on any screen that's tall enough, a sheet brings the grid into view, or else its refusal" {
+test "on any screen that's tall enough, a kept answer brings the grid into view, or else its refusal" {
   set_time_limit(240s)
   (id, width, is_refused) = (each("6", "12", "18"), each(667, 915, 1280), each(false, true))
   answers = board_of(id).answers
@@ -131,8 +131,8 @@ test "on any screen that's tall enough, a sheet brings the grid into view, or el
   least = tab.bounding_box(css(".squares")).height.ceil().to_int() else panic("it has no height")
   for spare in [1, 25, 60, 90, 300] {
     tab.resize(width, least + spare)
-    for (sheets, down) in [(1, 5000.0), (answers.size, 5000.0), (answers.size, -5000.0)] {
-      save_elsewhere(tab, id, Work { marks, kept: answers[..sheets] })
+    for (count, down) in [(1, 5000.0), (answers.size, 5000.0), (answers.size, -5000.0)] {
+      save_elsewhere(tab, id, Work { marks, kept: answers[..count] })
       tab.focus("Put sheet 1 on the paper")
       scroll_page(tab, down)
       tab.press("enter")

@@ -6,32 +6,29 @@ import ../wording
 // What the player can do with the pencil as it stands, besides lifting it.
 pub type Offer = rule_out | keep
 
-// Which sheet the answer on the paper is, once the player has asked to keep it.
-pub data Filing { number: Int, is_repeat: Bool }
+// Where the answer on the paper comes among the kept ones, once the player has asked to keep it.
+pub data Filing { position: Size, is_repeat: Bool }
 
 pub view PaperNote(
   side: Side,
-  sheet: Paper,
+  paper: Paper,
   offer: Offer?,
   filing: Filing?,
-  named_sheet: Size?,
+  named_position: Size?,
   on.rule_out,
   on.keep,
 ) {
   <div class="paper-note">
     <p role="status">
       if filing is some(filed) {
-        if filed.is_repeat {
-          "That's sheet {filed.number} already."
-        } else {
-          "Kept as sheet {filed.number}."
-        }
-      } else if named_sheet is some(position) {
-        // A screen reader hears this from the kept sheets.
-        <span aria-hidden="true">{wording.sheet_is_on_paper(position)}</span>
+        number = wording.kept_number(filed.position)
+        if filed.is_repeat { "That's sheet {number} already." } else { "Kept as sheet {number}." }
+      } else if named_position is some(position) {
+        // A screen reader hears this from the kept answers.
+        <span aria-hidden="true">{wording.kept_is_on_paper(position)}</span>
       } else if offer == :keep {
         "Every clue is met."
-      } else if sheet.supposition() is some(first) {
+      } else if paper.supposition() is some(first) {
         "You're supposing that {wording.square_name(side, first.square)} is {first.color().meaning}."
         if offer == :rule_out { " A clue can't be met." }
       } else {

@@ -16,7 +16,7 @@ import ../rules/work { Work }
 import ./check_note { CheckNote }
 import ./commands { Command, Pen, Revision }
 import ./hint_note { HintNote }
-import ./kept_sheets { ClashNote, KeptSheets }
+import ./kept_answers { ClashNote, KeptAnswers }
 import ./look { Look }
 import ./marking_pad { Marking, MarkingPad }
 import ./paper_note { Filing, Offer, PaperNote }
@@ -31,7 +31,7 @@ pub view SurveyBench(job: Job) {
   var pencil_history = undo.History<Paper>.new()
   var latest_drag: Int? = none  // The drag that made the latest step, if one did.
   var remark = Remark.nothing
-  var names_sheet = false  // A sheet has been put back, and the paper hasn't changed since.
+  var names_kept = false  // A kept answer has been put back, and the paper hasn't changed since.
   var looking: Look? = none
   var listener = shortcuts.Listener()
   var left_here = ledger.work_on(job)  // The work as this tab last left it.
@@ -41,8 +41,8 @@ pub view SurveyBench(job: Job) {
   live both_ways = all_squares(job.puzzle.side).filter(square => goes_both_ways(@work.kept, square))
   live traced_hint = @hint?.traced(job.puzzle, @work.marks)
 
-  // This is read off the grid, so the page can't name a sheet that isn't showing.
-  live named_sheet = if @names_sheet { @work.sheet_on_paper(job.puzzle) } else { none }
+  // This is read off the grid, so the page can't name an answer that isn't showing.
+  live named_position = if @names_kept { @work.kept_on_paper(job.puzzle) } else { none }
 
   // While a traced hint is open, it has "Rule it out" in its own words.
   live offer: Offer? = if @work.can_rule_out(job.puzzle) and @hint is none {
@@ -63,7 +63,7 @@ pub view SurveyBench(job: Job) {
     @pencil_history.clear()
     @latest_drag = none
     @remark = :nothing
-    @names_sheet = false
+    @names_kept = false
   }
 
   // A picture that's removed isn't told that the pointer or the focus has left it.
@@ -106,7 +106,7 @@ pub view SurveyBench(job: Job) {
     change(it => it.set_paper(paper))
     @latest_drag = none
     @remark = :nothing
-    @names_sheet = false
+    @names_kept = false
   }
 
   fn lay_or_lift(paper: Paper?) {
@@ -120,7 +120,7 @@ pub view SurveyBench(job: Job) {
   fn put(marking: Marking) {
     // One move of a drag can cross several squares, and the first may find that the tab was behind.
     if @work != @left_here { return }
-    if @work.paper is some(sheet) { put_pencil(marking, sheet) } else { put_mark(marking) }
+    if @work.paper is some(paper) { put_pencil(marking, paper) } else { put_mark(marking) }
   }
 
   fn put_mark(marking: Marking) {
@@ -134,11 +134,11 @@ pub view SurveyBench(job: Job) {
   }
 
   fn put_pencil(marking: Marking, before: Paper) {
-    var sheet = copy before
-    sheet.draw(@work.marks, marking.square, marking.mark)
-    if sheet == before { return }
+    var paper = copy before
+    paper.draw(@work.marks, marking.square, marking.mark)
+    if paper == before { return }
     if begins_step(marking) { @pencil_history.record(before) }
-    save_paper(sheet)
+    save_paper(paper)
     @latest_drag = marking.drag
   }
 
@@ -161,7 +161,7 @@ pub view SurveyBench(job: Job) {
     answer = @work.traced_answer(puzzle) else return
     earlier = @work.kept.find(answer)
     @remark =
-      :filed(Filing { number: (earlier else @work.kept.size) + 1, is_repeat: earlier is not none })
+      :filed(Filing { position: earlier else @work.kept.size, is_repeat: earlier is not none })
     change(it => it.keep_answer(puzzle))
   }
 
@@ -170,27 +170,27 @@ pub view SurveyBench(job: Job) {
     change(it => it.put_back(puzzle, position))
     show_paper()
     if @work != @left_here { return }  // The tab was behind, and has only caught up.
-    if @work.sheet_on_paper(puzzle) != position {
+    if @work.kept_on_paper(puzzle) != position {
       @remark = :clash(position)
       Window.scroll_into_view("remark")  // It may have been said already, and scrolled away.
       return
     }
 
     if @work.paper != before {
-      if before is some(sheet) { @pencil_history.record(sheet) } else { @pencil_history.clear() }
+      if before is some(paper) { @pencil_history.record(paper) } else { @pencil_history.clear() }
       @latest_drag = none
     }
 
     @remark = :nothing
-    @names_sheet = true
+    @names_kept = true
   }
 
   fn run(command: Command) {
     match command {
       :pick(chosen) => if chosen != :flag or not @work.is_tracing() { @pen = chosen }
       :trace_or_lift => lay_or_lift(if @work.is_tracing() { none } else { Paper {} })
-      :revise(revision) => if @work.paper is some(sheet) {
-        revise_pencil(revision, sheet)
+      :revise(revision) => if @work.paper is some(paper) {
+        revise_pencil(revision, paper)
       } else {
         revise_marks(revision)
       }
@@ -223,15 +223,15 @@ pub view SurveyBench(job: Job) {
   }
 
   fn revise_pencil(revision: Revision, before: Paper) {
-    var sheet = copy before
+    var paper = copy before
     match revision {
-      :undo => @pencil_history.undo(edit sheet)
-      :redo => @pencil_history.redo(edit sheet)
-      :wipe => @pencil_history.change(edit sheet, it => it.pencil.clear())
+      :undo => @pencil_history.undo(edit paper)
+      :redo => @pencil_history.redo(edit paper)
+      :wipe => @pencil_history.change(edit paper, it => it.pencil.clear())
       :flag_the_rest | :flag_what_differs | :follow(_) => {}
     }
 
-    if sheet != before { save_paper(sheet) }
+    if paper != before { save_paper(paper) }
   }
 
   // An unfinished grid isn't checked, so it costs no star.
@@ -271,13 +271,13 @@ pub view SurveyBench(job: Job) {
       <Pens in_hand={@pen_in_hand} is_tracing={@work.is_tracing()} on.run={run(value)}/>
     </section>
     <section class="tools paper" aria-label="Tools" tabindex="-1">
-      if @work.paper is some(sheet) {
+      if @work.paper is some(paper) {
         <PaperNote
           side={job.puzzle.side}
-          sheet={sheet}
+          paper={paper}
           offer={@offer}
           filing={if @remark is :filed(filing) { filing } else { none }}
-          named_sheet={@named_sheet}
+          named_position={@named_position}
           on.rule_out={rule_out()}
           on.keep={keep_answer()}
         />
@@ -326,11 +326,11 @@ pub view SurveyBench(job: Job) {
         }
       </div>
       if not @work.kept.is_empty() {
-        <KeptSheets
+        <KeptAnswers
           side={job.puzzle.side}
           answers={@work.kept}
           is_tracing={@work.is_tracing()}
-          named_sheet={@named_sheet}
+          named_position={@named_position}
           on.put_back={put_back(value)}
           on.flag={run(:revise(:flag_what_differs))}
         />

@@ -6,7 +6,7 @@ import ./layout { cell }
 const hatching = "M-36-20l16-16M-36-4l32-32M-36 12l48-48M-36 28l64-64M-28 36l64-64M-12 36l48-48M4 36l32-32M20 36l16-16"
 
 // It's a little askew and taped down, so that it looks laid on.
-pub view TracingPaper(side: Side, sheet: Paper, clues: [Clue]) {
+pub view TracingPaper(side: Side, paper: Paper, clues: [Clue]) {
   length = side * cell
 
   <g class="tracing" aria-hidden="true">
@@ -15,7 +15,7 @@ pub view TracingPaper(side: Side, sheet: Paper, clues: [Clue]) {
       d="M-22-16L{length + 18}-22 {length + 24} {length + 18}-16 {length + 24}z"
     />
     <path class="tape" d="M-42 2L0-40M{length + 2}-44l42 42"/>
-    for turn, drawn in sheet.pencil key drawn.square {
+    for turn, drawn in paper.pencil key drawn.square {
       at = layout.middle(side, drawn.square)
       <g transform="translate({at.x} {at.y})">
         if turn == 0 {

@@ -27,8 +27,8 @@ pub view SurveyDrawing(
   <Drawing side={side} role="group" aria-label="Clues">
     <Marks side={side} marks={marks} clues={puzzle.clues}/>
     <Lines side={side}/>
-    if paper is some(sheet) {
-      <TracingPaper side={side} sheet={sheet} clues={puzzle.clues}/>
+    if paper is some(laid_paper) {
+      <TracingPaper side={side} paper={laid_paper} clues={puzzle.clues}/>
     }
     if pointed is some(printed) {
       <Region side={side} place={printed.place} color={:blue}/>

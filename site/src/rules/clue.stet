@@ -147,10 +147,10 @@ pub fn without_repeats(clues: [Clue]) -> List<Clue> {
   claim every wanted: Clue { result.has(wanted) == clues.has(wanted) }
   claim if has_no_repeats(clues) { result == clues }
 
-  var kept = List<Clue>()
+  var firsts = List<Clue>()
   for next in clues {
-    if not kept.has(next) { kept.push(next) }
+    if not firsts.has(next) { firsts.push(next) }
   }
 
-  kept
+  firsts
 }

@@ -142,10 +142,10 @@ pub fn Hint.traced(self, puzzle: Board, marks: [Mark]) -> Paper? {
         marks,
       )
       and takes_pencil(marks, @squares()[0]) {
-    result is some(sheet)
+    result is some(paper)
       and broken < puzzle.clues.size
-      and is_red(puzzle.clues[broken], puzzle.side, sheet.over(marks))
-      and sheet.supposition() is some(first)
+      and is_red(puzzle.clues[broken], puzzle.side, paper.over(marks))
+      and paper.supposition() is some(first)
       and first.square == @squares()[0]
       and first.is_shaded == (advised_mark(self, first.square) == :clear)
   }
@@ -170,25 +170,25 @@ pub fn Hint.traced(self, puzzle: Board, marks: [Mark]) -> Paper? {
 }
 
 // Pencils what each clue of the chain forces, in turn. It's none if one of them forces nothing.
-fn filled_in(sheet: Paper, quotas: [Quota], marks: [Mark], chain: [Size]) -> Paper? {
+fn filled_in(paper: Paper, quotas: [Quota], marks: [Mark], chain: [Size]) -> Paper? {
   proved require every quota in quotas { deduction.is_on_grid(quota, marks.size) }
-  proved require lies_on(sheet, marks) and sheet.pencil.size >= 1
+  proved require lies_on(paper, marks) and paper.pencil.size >= 1
   decreases chain.size
-  claim if result is some(done) { done.supposition() == sheet.supposition() }
+  claim if result is some(done) { done.supposition() == paper.supposition() }
   claim every broken: Size {
-    if breaks(quotas, sheet.over(marks), chain, broken) {
+    if breaks(quotas, paper.over(marks), chain, broken) {
       result is some(done) and breaks(quotas, done.over(marks), [], broken)
     }
   }
 
-  link = chain.first() else return sheet
-  forced = try deduction.forced_by(link, quotas[link], sheet.over(marks))
+  link = chain.first() else return paper
+  forced = try deduction.forced_by(link, quotas[link], paper.over(marks))
   is_shaded = forced.clear.is_empty()
   squares = if is_shaded { forced.shaded } else { forced.clear }
-  next = Paper { pencil: sheet.pencil + squares.map(square => Pencilled { square, is_shaded }) }
+  next = Paper { pencil: paper.pencil + squares.map(square => Pencilled { square, is_shaded }) }
   prove lies_on(next, marks)
   prove next.over(marks)
-    == colored(sheet.over(marks), squares, if is_shaded { :shaded } else { :clear })
+    == colored(paper.over(marks), squares, if is_shaded { :shaded } else { :clear })
   filled_in(next, quotas, marks, chain[1..])
 }
 

@@ -15,12 +15,12 @@ test "a mistake comes first, then a deduction, and then the flags" {
 
 // The clue that can't be met is red, and ruling out does just what following the hint would.
 fn expect_trace_to_agree(hint: Hint, puzzle: Board, marks: [Mark]) {
-  sheet = hint.traced(puzzle, marks) else panic("it can't be traced")
+  paper = hint.traced(puzzle, marks) else panic("it can't be traced")
   broken = puzzle.clues[hint.clues().0 else panic("it names no clue")]
   squares = broken.place.squares(puzzle.side)
-  expect survey.standing(squares, broken.count, sheet.over(marks)) == :broken
+  expect survey.standing(squares, broken.count, paper.over(marks)) == :broken
 
-  var traced = Work { marks, paper: sheet }, followed = marks.list()
+  var traced = Work { marks, paper }, followed = marks.list()
   traced.rule_out(puzzle)
   hint.follow(edit followed)
   expect traced == Work { marks: followed }

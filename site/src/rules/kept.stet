@@ -69,7 +69,7 @@ pub fn clashes(answer: [Bool], marks: [Mark]) -> List<Size> {
   found
 }
 
-// Only a wrong mark can stand in a sheet's way.
+// Only a wrong mark can stand in a kept answer's way.
 pub proof fn clashing_marks_are_wrong(puzzle: Board, answer: Shading, marks: [Mark], square: Size) {
   require solves(puzzle.side, puzzle.clues, answer), marks.size == answer.size
   require clashes(answer, marks).has(square)
@@ -90,8 +90,8 @@ pub fn pencilled_over(answer: [Bool], marks: [Mark]) -> Paper {
   Paper { pencil }
 }
 
-pub spec fn is_in_reading_order(sheet: Paper) -> Bool {
-  every turn in 1..sheet.pencil.size { sheet.pencil[turn - 1].square < sheet.pencil[turn].square }
+pub spec fn is_in_reading_order(paper: Paper) -> Bool {
+  every turn in 1..paper.pencil.size { paper.pencil[turn - 1].square < paper.pencil[turn].square }
 }
 
 // Whether two of the kept answers differ on this square.

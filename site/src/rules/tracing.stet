@@ -18,8 +18,8 @@ pub fn takes_pencil(marks: [Mark], square: Size) -> Bool {
 }
 
 // No square is pencilled twice, off the grid, or over a mark that has a color.
-pub spec fn lies_on(sheet: Paper, marks: [Mark]) -> Bool {
-  sheet.pencil.all_distinct(it => it.square) and every drawn in sheet.pencil {
+pub spec fn lies_on(paper: Paper, marks: [Mark]) -> Bool {
+  paper.pencil.all_distinct(it => it.square) and every drawn in paper.pencil {
     marks.get(drawn.square) == :blank or marks.get(drawn.square) == :either
   }
 }

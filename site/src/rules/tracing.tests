@@ -4,15 +4,15 @@ import ./samples { marks_of }
 fn sample_marks() -> List<Mark> { marks_of("#?_ _._ ___") }
 
 fn drawn(steps: [(Size, Mark)]) -> Paper {
-  var sheet = Paper {}
-  for (square, mark) in steps { sheet.draw(sample_marks(), square, mark) }
-  sheet
+  var paper = Paper {}
+  for (square, mark) in steps { paper.draw(sample_marks(), square, mark) }
+  paper
 }
 
 test "pencil goes on flagged and unmarked squares, and is never a flag" {
-  sheet = drawn([(0, :clear), (4, :shaded), (2, :either), (9, :shaded), (1, :clear), (3, :shaded)])
-  expect sheet.over(sample_marks()) == marks_of("#._ #._ ___")
-  expect sheet.pencil.size == 2
+  paper = drawn([(0, :clear), (4, :shaded), (2, :either), (9, :shaded), (1, :clear), (3, :shaded)])
+  expect paper.over(sample_marks()) == marks_of("#._ #._ ___")
+  expect paper.pencil.size == 2
 }
 
 test "the supposition is the square that has been pencilled longest, whatever its color is now" {
@@ -27,9 +27,9 @@ type Square = Size where it <= 9
 
 // The model notes when each square was first pencilled, and keeps no order.
 test "the paper agrees with a plain model" (steps: List<(Square, Mark)>) {
-  var sheet = Paper {}, seen = sample_marks(), since = Map<Size, Int>()
+  var paper = Paper {}, seen = sample_marks(), since = Map<Size, Int>()
   for time, (square, mark) in steps {
-    sheet.draw(sample_marks(), square, mark)
+    paper.draw(sample_marks(), square, mark)
     if square is not 0 | 4 | 9 and mark != :either {
       seen[square] = if mark == :blank { sample_marks()[square] } else { mark }
       if mark == :blank {
@@ -39,8 +39,8 @@ test "the paper agrees with a plain model" (steps: List<(Square, Mark)>) {
       }
     }
 
-    expect sheet.over(sample_marks()) == seen
-    expect sheet.supposition()?.square == since.keys().min_by(it => since[it])
-    expect sheet.fitted_to(sample_marks()) == sheet
+    expect paper.over(sample_marks()) == seen
+    expect paper.supposition()?.square == since.keys().min_by(it => since[it])
+    expect paper.fitted_to(sample_marks()) == paper
   }
 }

@@ -77,13 +77,13 @@ pub fn Work.fitted_to(self, puzzle: Board) -> Work {
   // The paper is only down during a survey, and comes back as it was unless it has been edited.
   claim (result.paper is not none)
     == (@paper is not none and is_same_size and not result.is_surveyed)
-  claim if result.paper is some(sheet) { lies_on(sheet, result.marks) }
-  claim if @paper is some(saved) and result.paper is some(sheet) and lies_on(saved, @marks) {
-    sheet == saved
+  claim if result.paper is some(paper) { lies_on(paper, result.marks) }
+  claim if @paper is some(saved) and result.paper is some(paper) and lies_on(saved, @marks) {
+    paper == saved
   }
 
   // A saved answer is kept exactly when it meets every clue, and is kept once. If they all do, they
-  // keep their numbers.
+  // keep their positions.
   claim are_different_answers(puzzle.side, puzzle.clues, result.kept)
   claim every shading: Shading {
     result.kept.has(shading) == (@kept.has(shading) and solves(puzzle.side, puzzle.clues, shading))
@@ -133,17 +133,17 @@ pub fn Work.set_marks(edit self, marks: [Mark]) {
   if not @is_surveyed and not @is_tracing() { @marks = marks }
 }
 
-// Lays the paper, changes what's on it, or lifts it if `sheet` is none.
-pub fn Work.set_paper(edit self, sheet: Paper?) {
-  claim identical(self, Work { ..old self, paper: sheet })
+// Lays the paper, changes what's on it, or lifts it if `paper` is none.
+pub fn Work.set_paper(edit self, paper: Paper?) {
+  claim identical(self, Work { ..old self, paper })
 
-  @paper = sheet
+  @paper = paper
 }
 
 pub fn Work.can_rule_out(self, puzzle: Board) -> Bool {
   claim result
-    == (@paper is some(sheet) and any printed in puzzle.clues {
-      is_red(printed, puzzle.side, sheet.over(@marks)) and not is_red(printed, puzzle.side, @marks)
+    == (@paper is some(paper) and any printed in puzzle.clues {
+      is_red(printed, puzzle.side, paper.over(@marks)) and not is_red(printed, puzzle.side, @marks)
     })
 
   @paper?.is_dead_end(puzzle.side, puzzle.clues, @marks) == true
@@ -184,8 +184,8 @@ pub spec fn rules_out(was: Work, now: Work) -> Bool {
 pub fn Work.traced_answer(self, puzzle: Board) -> Shading? {
   claim every shading: Shading {
     (result == shading)
-      == (@paper is some(sheet)
-        and shows(sheet.over(@marks), shading)
+      == (@paper is some(paper)
+        and shows(paper.over(@marks), shading)
         and solves(puzzle.side, puzzle.clues, shading))
   }
 
@@ -209,22 +209,22 @@ pub fn Work.keep_answer(edit self, puzzle: Board) {
 }
 
 // Where in `kept` to find the answer that the marks and the pencil make together.
-pub fn Work.sheet_on_paper(self, puzzle: Board) -> Size? {
-  claim if result is some(position) { shows_sheet(self, position) }
+pub fn Work.kept_on_paper(self, puzzle: Board) -> Size? {
+  claim if result is some(position) { shows_kept(self, position) }
   claim if are_different_answers(puzzle.side, puzzle.clues, @kept) {
     every position in 0..@kept.size {
-      if shows_sheet(self, position) { result == position }
+      if shows_kept(self, position) { result == position }
     }
   }
 
   @kept.find(try @traced_answer(puzzle))
 }
 
-// The paper is down, and every square has just the color that it has on this kept sheet.
-pub spec fn shows_sheet(work: Work, position: Int) -> Bool {
-  work.paper is some(sheet)
+// The paper is down, and every square has just the color that it has in this kept answer.
+pub spec fn shows_kept(work: Work, position: Int) -> Bool {
+  work.paper is some(paper)
     and work.kept.get(position) is some(answer)
-    and shows(sheet.over(work.marks), answer)
+    and shows(paper.over(work.marks), answer)
 }
 
 // Pencils a kept answer in place of any other pencil, and lays the paper if it's lifted. Pencil
@@ -232,17 +232,17 @@ pub spec fn shows_sheet(work: Work, position: Int) -> Bool {
 pub fn Work.put_back(edit self, puzzle: Board, position: Size) {
   require position < @kept.size
   claim identical(self, Work { ..old self, paper: @paper })
-  claim if not bears_out(@kept[position], @marks) or old @sheet_on_paper(puzzle) == position {
+  claim if not bears_out(@kept[position], @marks) or old @kept_on_paper(puzzle) == position {
     @paper == old @paper
   } else {
-    shows_sheet(self, position)
-      and @paper is some(sheet)
-      and lies_on(sheet, @marks)
-      and is_in_reading_order(sheet)
+    shows_kept(self, position)
+      and @paper is some(paper)
+      and lies_on(paper, @marks)
+      and is_in_reading_order(paper)
   }
 
   answer = @kept[position]
-  if clashes(answer, @marks).is_empty() and @sheet_on_paper(puzzle) != position {
+  if clashes(answer, @marks).is_empty() and @kept_on_paper(puzzle) != position {
     @paper = pencilled_over(answer, @marks)
   }
 }
@@ -266,7 +266,7 @@ pub fn Work.check_marks(edit self, puzzle: Board) {
 pub fn Work.try_repair(edit self, puzzle: Board, extra: Clue) -> Verdict {
   claim result == judge(puzzle, extra)
   claim if result is :mended(_) { @repairs.has(extra) } else { @repairs == old @repairs }
-  claim every kept in @repairs { kept == extra or (old @repairs).has(kept) }
+  claim every repair in @repairs { repair == extra or (old @repairs).has(repair) }
   claim if has_no_repeats(old @repairs) { has_no_repeats(@repairs) }
   claim @marks == old @marks and @is_surveyed == old @is_surveyed
   claim loses_only(
@@ -354,7 +354,7 @@ pub spec fn keeps_pencil_apart(was: Work, now: Work, puzzle: Board) -> Bool {
     and (now.marks == was.marks or (was.can_rule_out(puzzle) and rules_out(was, now)))
 }
 
-// Each kept answer stays, under its own number.
-pub spec fn keeps_sheets(was: Work, now: Work) -> Bool {
-  every number, answer in was.kept { now.kept.get(number) == answer }
+// Each kept answer stays, in its own position.
+pub spec fn spares_kept(was: Work, now: Work) -> Bool {
+  every position, answer in was.kept { now.kept.get(position) == answer }
 }

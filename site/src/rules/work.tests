@@ -100,13 +100,13 @@ test "saved paper is lifted if the survey is over, or was for another size of gr
   expect saved.fitted_to(three_answers()).paper is none
 }
 
-// The bottom row of sheet 1 is "..#", and that of sheet 2 is "#..".
+// The bottom row of the first kept answer is "..#", and that of the second is "#..".
 fn with_two_kept(marks: [Mark], paper: Paper?) -> Work {
   answers = ["### ... ..#", "### ... #.."].map(text => marks_of(text).map(mark => mark == :shaded))
   Work { marks, paper, kept: answers }
 }
 
-test "a sheet is pencilled in reading order, on just the squares that have no color" {
+test "a kept answer is pencilled in reading order, on just the squares that have no color" {
   before = with_two_kept(marks_of("#?# ... _.?"), each(none, some(shaded([8, 6]))))
   var work = copy before
   work.put_back(three_answers(), 1)
@@ -116,24 +116,24 @@ test "a sheet is pencilled in reading order, on just the squares that have no co
   })
 
   expect work == Work { ..before, paper: Paper { pencil } }
-  expect before.sheet_on_paper(three_answers()) is none
-  expect work.sheet_on_paper(three_answers()) == 1
+  expect before.kept_on_paper(three_answers()) is none
+  expect work.kept_on_paper(three_answers()) == 1
 }
 
-test "pencil that already shows the sheet keeps its order" {
+test "pencil that already shows the answer keeps its order" {
   var work = with_two_kept(marks_of("_## ... .._"), shaded([8, 0]))
   work.put_back(three_answers(), 0)
-  expect work.paper == shaded([8, 0]) and work.sheet_on_paper(three_answers()) == 0
+  expect work.paper == shaded([8, 0]) and work.kept_on_paper(three_answers()) == 0
 }
 
-test "marks that make the whole answer get empty paper, and only then is the sheet on it" {
+test "marks that make the whole answer get empty paper, and only then is the answer on it" {
   var work = with_two_kept(marks_of("### ... ..#"), none)
-  expect work.sheet_on_paper(three_answers()) is none
+  expect work.kept_on_paper(three_answers()) is none
   work.put_back(three_answers(), 0)
-  expect work.paper == shaded([]) and work.sheet_on_paper(three_answers()) == 0
+  expect work.paper == shaded([]) and work.kept_on_paper(three_answers()) == 0
 }
 
-test "a sheet isn't put back over a mark that has the other color" {
+test "a kept answer isn't put back over a mark that has the other color" {
   before = with_two_kept(marks_of("_.# ?__ ..#"), each(none, some(shaded([4]))))
   var work = copy before
   work.put_back(three_answers(), each(0, 1))
