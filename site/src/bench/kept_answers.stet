@@ -3,6 +3,7 @@
 import icons { Icon }
 import ../drawing/grid { Lines, SignIcon }
 import ../drawing/layout { cell }
+import ../drawing/paths
 import ../rules/clue { Shading, Side, all_squares }
 import ../wording
 
@@ -69,7 +70,7 @@ view Miniature(side: Side, position: Size, answer: [Bool]) {
     aria-label={wording.kept_name(side, position, shaded)}
   >
     <rect width={length} height={length} fill="#fff"/>
-    <path class="ink" d={layout.area_path(side, shaded)}/>
+    <path class="ink" d={paths.area_path(side, shaded)}/>
     <Lines side={side}/>
   </svg>
 }

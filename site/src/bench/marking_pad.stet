@@ -1,6 +1,6 @@
 // The grid that the player marks, by pointer or by keys. A layer of unseen buttons lies over the
 // drawing, one to a square.
-import ../drawing/layout { Footing, Point }
+import ../drawing/layout
 import ../drawing/survey_drawing { SurveyDrawing }
 import ../rules/board { Board }
 import ../rules/hints { Hint }
@@ -8,22 +8,12 @@ import ../rules/survey { Mark }
 import ../rules/tracing { Paper, takes_pencil }
 import ../wording
 import ./arrows
+import ./footing { Footing }
 import ./look { Look }
+import ./stroke { Stroke }
 
 // The marks of one drag share its number. A mark that's made by a key has none.
 pub data Marking { square: Size, mark: Mark, drag: Int? = none }
-
-// A drag that's under way. It only changes squares that are like the one where it began, so it can
-// pass over finished work. It goes by where the grid stood at the press, since the page may jump
-// when a note closes.
-data Stroke {
-  pointer: Int,
-  replaces: Mark,
-  mark: Mark,
-  footing: Footing,
-  first: Point,
-  last: Point,
-}
 
 table mark_for_key(key: Str) -> Mark? {
   "s" or "S"              => :shaded
@@ -55,7 +45,11 @@ pub view MarkingPad(
     @stroke = none
   }
 
-  fn point_to(point: Point) {
+  // This goes by where the pad is now. A drag that has left the pad still points to a clue at the
+  // edge where it's nearest.
+  fn point_to(event: PointerEvent) {
+    under_pointer = Footing.of_pad(puzzle.side, event).point_of(event)
+    point = layout.nearest_in_drawing(puzzle.side, under_pointer)
     if puzzle.clues.first_where(it => layout.is_on_badge(point, it.place)) is some(printed) {
       @looking = Look { printed, way: :pointer }
     } else {
@@ -85,10 +79,6 @@ pub view MarkingPad(
     if hint is not none and square == @cursor and @looking?.way == :key { @looking = none }
   }
 
-  fn point_of(event: PointerEvent) -> Point {
-    layout.from_screen(puzzle.side, event.x, event.y, event.width)
-  }
-
   // What a pen would draw over, which on the paper is just the pencil.
   fn drawn_on(square: Size) -> Mark { paper?.color_at(square) else marks[square] }
 
@@ -101,30 +91,16 @@ pub view MarkingPad(
     if event.button is not 0 | 2 { return }
     if @is_tracing and not takes_pencil(marks, square) { return }
     mark = toggled(square, if event.button == 2 { :clear } else { pen })
-    (left, top) = (event.client_x - event.x, event.client_y - event.y)
-    footing = layout.footing(puzzle.side, square, left, top, event.width)
-    first = footing.point_at(event.client_x, event.client_y)
-    @stroke = Stroke {
-      pointer: event.id,
-      replaces: drawn_on(square),
-      mark,
-      footing,
-      first,
-      last: first,
-    }
-
+    @stroke = Stroke(puzzle.side, square, event, drawn_on(square), mark)
     @drags += 1
     on.mark(Marking { square, mark, drag: @drags })
   }
 
-  fn move(event: PointerEvent) {
-    point_to(point_of(event))
-    held = @stroke else return
-    if held.pointer != event.id { return }
-    point = held.footing.point_at(event.client_x, event.client_y)
-    if held.last == held.first and layout.is_within_tap(held.first, point) { return }
-    @stroke = Stroke { ..held, last: point }
-    for square in layout.squares_along(puzzle.side, held.last, point) {
+  fn drag(event: PointerEvent) {
+    var held = @stroke else return
+    passed = held.follow(event)
+    @stroke = held
+    for square in passed {
       if drawn_on(square) == held.replaces {
         on.mark(Marking { square, mark: held.mark, drag: @drags })
       }
@@ -154,8 +130,11 @@ pub view MarkingPad(
   <div
     id="pad"
     class="pad paper"
-    on.pointerdown={point_to(point_of(event))}
-    on.pointermove={move(event)}
+    on.pointerdown={point_to(event)}
+    on.pointermove={
+      point_to(event)
+      drag(event)
+    }
     on.pointerleave={if not event.touch { point_away() }}
     on.pointerup={release(event)}
     on.pointercancel={@stroke = none}

@@ -94,6 +94,11 @@ test "a drag to a row's clue, or past it and off the pad, marks its squares and 
   expect drawn_area(tab, ".pad .wash") == [4, 5, 6, 7]
 }
 
+test "a stroke that leaves the grid only marks what's inside it" {
+  expect squares_along(4, layout.middle(4, 5), Point { x: 460, y: 150 }) == [6, 7, 7]
+  expect square_at(4, Point { x: -1, y: 50 }) is none
+}
+
 type Percent = Int where 0 <= it <= 99
 
 // A place on the screen, or in a square, as a share of its width and its height.

@@ -4,6 +4,7 @@ import ../rules/survey { Mark, Standing }
 import ../wording
 import ./badge { Badge, BadgeIcon }
 import ./layout { cell, margin }
+import ./paths
 
 pub view Drawing(side: Side, children: view(), ...svg) {
   size = layout.extent(side)
@@ -11,7 +12,7 @@ pub view Drawing(side: Side, children: view(), ...svg) {
 }
 
 pub view Lines(side: Side) {
-  <path class="lines" d={layout.grid_path(side)}/>
+  <path class="lines" d={paths.grid_path(side)}/>
   <rect class="frame" width={side * cell} height={side * cell}/>
 }
 
@@ -23,13 +24,13 @@ pub view Region(side: Side, place: Place, color: Highlight) {
 
   // A line round the outside of a Bishop's squares would also fence in those between them.
   outline = if place.kind == :bishop {
-    layout.frames_path(side, squares, radius: 4)
+    paths.frames_path(side, squares, radius: 4)
   } else {
-    layout.outline_path(side, squares)
+    paths.outline_path(side, squares)
   }
 
   <g class="region" data-color={color.name}>
-    <path class="wash" d={layout.area_path(side, squares)}/>
+    <path class="wash" d={paths.area_path(side, squares)}/>
     <Edge path={outline}/>
   </g>
 }
@@ -37,12 +38,12 @@ pub view Region(side: Side, place: Place, color: Highlight) {
 // Frames each square that the player's clue counts. A wash would pass for one more transparency.
 // The frames are round enough to leave room for a Corner between them.
 pub view Frames(side: Side, place: Place) {
-  <g class="frames"><Edge path={layout.frames_path(side, place.squares(side), radius: 28)}/></g>
+  <g class="frames"><Edge path={paths.frames_path(side, place.squares(side), radius: 28)}/></g>
 }
 
 // The same for a thumbnail, where frames would run together and hide the shading.
 pub view Dots(side: Side, place: Place) {
-  <g class="dots"><Edge path={layout.dots_path(side, place.squares(side))}/></g>
+  <g class="dots"><Edge path={paths.dots_path(side, place.squares(side))}/></g>
 }
 
 // The halo lets a line show on any square.

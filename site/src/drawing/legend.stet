@@ -1,7 +1,7 @@
 // Explains the kinds of clue, each with a small picture of what it counts.
 import ../rules/clue { Kind, Place }
 import ./badge { BadgeIcon }
-import ./layout
+import ./paths
 
 pub view Legend(kinds: [Kind]) {
   <section class="legend">
@@ -22,7 +22,7 @@ view Reach(kind: Kind) {
   example = Place { kind, row: 2, column: 2 }
 
   <svg class="reach" viewBox="0 0 500 500" aria-hidden="true">
-    <path class="counted" d={layout.area_path(5, example.squares(5))}/>
-    <path class="gaps" d={layout.grid_path(5)}/>
+    <path class="counted" d={paths.area_path(5, example.squares(5))}/>
+    <path class="gaps" d={paths.grid_path(5)}/>
   </svg>
 }

@@ -6,6 +6,7 @@ import ../rules/survey
 import ../wording { letter }
 import ./grid { Dots, Lines }
 import ./layout { cell }
+import ./paths
 import ./seating
 
 // The squares that every answer shades.
@@ -21,7 +22,7 @@ fn own_squares(puzzle: Board, answer: Size) -> List<Size> {
 }
 
 pub view CommonInk(puzzle: Board) {
-  <path class="common" d={layout.area_path(puzzle.side, common_squares(puzzle))}/>
+  <path class="common" d={paths.area_path(puzzle.side, common_squares(puzzle))}/>
 }
 
 // They're all drawn, so that those that aren't `shown` can slide off the table.
@@ -35,7 +36,7 @@ pub view Stack(puzzle: Board, shown: [Size]) {
         style.--order={answer}
       >
         <rect x="-12" y="-12" width={puzzle.side * cell + 24} height={puzzle.side * cell + 24}/>
-        <path d={layout.area_path(puzzle.side, own_squares(puzzle, answer))}/>
+        <path d={paths.area_path(puzzle.side, own_squares(puzzle, answer))}/>
       </g>
     }
   </g>
@@ -83,7 +84,7 @@ pub view Thumbnail(puzzle: Board, answer: Size, place: Place?) {
   >
     <rect width={length} height={length} fill="#fff"/>
     <CommonInk puzzle={puzzle}/>
-    <path class="own" d={layout.area_path(puzzle.side, own)}/>
+    <path class="own" d={paths.area_path(puzzle.side, own)}/>
     <Lines side={puzzle.side}/>
     if place is some(counted) {
       <Dots side={puzzle.side} place={counted}/>
