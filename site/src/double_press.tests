@@ -77,7 +77,7 @@ fn click_card_over_square() -> (BrowserTab, Aim) {
   (tab, aim)
 }
 
-test "the spot takes no press for half a second, however often it's pressed" {
+test "the same point takes no press for half a second, however often it's pressed" {
   set_time_limit(120s)
   (tab, aim) = click_card_over_square()
   for gap in [0ms, 200ms, 250ms] {

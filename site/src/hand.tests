@@ -1,4 +1,4 @@
-// A finger or a mouse that goes by places on the screen, as a person's does, and so doesn't follow
+// A finger or a mouse that goes by points on the screen, as a person's does, and so doesn't follow
 // a control that moves.
 import test_tabs { BrowserTab, css, open_blank_tab, wait }
 

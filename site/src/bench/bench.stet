@@ -1,5 +1,6 @@
 // The workbench, which has one job on it.
 import worker
+import ../landmarks
 import ../ledger
 import ../room { Room }
 import ../rules/jobs { Job }
@@ -20,7 +21,10 @@ pub view Bench(id: Text) {
 
   match @delivery {
     :on_its_way => <Room>
-      <main id="fetching" class="notice slow" role="status">"Fetching it from the back room…"</main>
+      // While this is showing, a second press on what opened the job is ignored.
+      <main id={landmarks.fetching} class="notice slow" role="status">
+        "Fetching it from the back room…"
+      </main>
     </Room>
     :unknown => <Room>
       <main class="notice">

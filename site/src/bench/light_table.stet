@@ -18,10 +18,11 @@ pub view LightTable(
   is_fixed: Bool,
   edit pointed: Place?,
   on.place: Place,
+  ...div,
 ) {
   side = puzzle.side
 
-  <div class="light-table" class.single={shown.size == 1}>
+  <div class="light-table" class.single={shown.size == 1} ...>
     <Drawing side={side} role="group" aria-label="Clues">
       <g aria-hidden="true">
         <CommonInk puzzle={puzzle}/>

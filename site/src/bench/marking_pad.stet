@@ -2,6 +2,7 @@
 // drawing, one to a square.
 import ../drawing/layout
 import ../drawing/survey_drawing { SurveyDrawing }
+import ../landmarks
 import ../rules/board { Board }
 import ../rules/hints { Hint }
 import ../rules/survey { Mark }
@@ -127,8 +128,9 @@ pub view MarkingPad(
     event.prevent_default()
   }
 
+  // The guard against double presses finds the grid by its id.
   <div
-    id="pad"
+    id={landmarks.pad}
     class="pad paper"
     on.pointerdown={point_to(event)}
     on.pointermove={

@@ -1,5 +1,6 @@
 // The second stage of a job: comparing the answers, and adding the clue that leaves only one.
 import icons { Icon }
+import ../landmarks
 import ../ledger
 import ../rules/board { Board }
 import ../rules/clue { Place }
@@ -66,7 +67,9 @@ pub view RepairBench(job: Job) {
 
   <Workbench job={job}>
     <section id="table" class="mat" aria-label="The light table" tabindex="-1" autofocus>
+      // The guard against double presses finds the grid by its id.
       <LightTable
+        id={landmarks.light_table}
         puzzle={job.puzzle}
         shown={@shown}
         extra={@extra}

@@ -5,6 +5,7 @@ import widgets/shortcuts
 import ../drawing/grid { MarkIcon }
 import ../drawing/legend { Legend }
 import ../drawing/pencil { PencilIcon }
+import ../landmarks
 import ../ledger
 import ../rules/clue { Kind, all_squares }
 import ../rules/hints { Hint }
@@ -91,7 +92,7 @@ pub view SurveyBench(job: Job) {
   // only have room for the squares.
   fn show_paper() {
     Window.scroll_into_view("edits")
-    Window.scroll_into_view("pad")
+    Window.scroll_into_view(landmarks.pad)
     Window.scroll_into_view("squares")
   }
 
