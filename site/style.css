@@ -95,23 +95,6 @@ h1, h2, h3, p, figure { margin: 0 }
 
 @keyframes slip-in { from { opacity: 0; translate: 0 -4px } }
 
-/* A cutting mat. */
-.mat {
-  --mat-padding: clamp(0.4rem, 2vw, 1.25rem);
-  display: grid;
-  grid-template-columns: 100%;
-  justify-items: center;
-  align-content: center;
-  gap: 1rem;
-  padding: var(--mat-padding);
-  border-radius: 14px;
-  background:
-    linear-gradient(#ffffff12 1px, transparent 0) 0 0 / 28px 28px,
-    linear-gradient(90deg, #ffffff12 1px, transparent 0) 0 0 / 28px 28px,
-    var(--mat);
-  box-shadow: inset 0 0 0 1px #ffffff1c, var(--drop-shadow);
-}
-
 @media (prefers-reduced-motion: reduce) {
   *, ::before, ::after { animation: none !important; transition: none !important }
 }

@@ -6,3 +6,7 @@
 pub const pad = "pad"
 pub const light_table = "light-table"
 pub const fetching = "fetching"
+
+// `show_paper` in bench/mat.stet scrolls to these, and to the pad.
+pub const edits = "edits"
+pub const squares = "squares"

@@ -1,7 +1,5 @@
-.pad { position: relative; width: min(100%, max(var(--smallest-pad), 100svh - 12rem)) }
-
-/* On a screen that's shorter than the pad, the columns' clues matter more than its blank foot. */
-@media (height < 22rem) { .pad { scroll-margin-bottom: -1.5rem } }
+/* Its size comes from the mat that it lies on. */
+.pad { position: relative }
 
 .squares {
   position: absolute;

@@ -151,7 +151,7 @@ pub view MarkingPad(
       hint={hint}
     />
     <div
-      id="squares"
+      id={landmarks.squares}
       class="squares"
       role="group"
       aria-label="Squares"

@@ -9,6 +9,7 @@ import ../rules/jobs { Job }
 import ../rules/verdict { Verdict, judge }
 import ../wording
 import ./light_table { LightTable }
+import ./mat { Mat }
 import ./rack { Rack }
 import ./receipt { Receipt }
 import ./tray { Punches, Tray }
@@ -66,7 +67,7 @@ pub view RepairBench(job: Job) {
   }
 
   <Workbench job={job}>
-    <section id="table" class="mat" aria-label="The light table" tabindex="-1" autofocus>
+    <Mat id="table" aria-label="The light table">
       // The guard against double presses finds the grid by its id.
       <LightTable
         id={landmarks.light_table}
@@ -84,7 +85,7 @@ pub view RepairBench(job: Job) {
         tested={@extra.tested_clue()}
         picked={edit @picked}
       />
-    </section>
+    </Mat>
     if @extra.state is :tested(tested) and @outcome is some(:mended(survivor)) {
       <Receipt
         job={job}

@@ -1,11 +1,3 @@
-/* Scrolling can't move a pinned mat, so a short screen pins it high enough to show every square.
-   The pad's blank foot may hang off the screen, and if that's not enough, the pad is centered. */
-.mat {
-  --smallest-pad: 22rem;
-  --spare: calc(100dvh - var(--smallest-pad));
-  --lowest-pin: calc(max(var(--spare) + 1.5rem, var(--spare) / 2) - var(--mat-padding));
-}
-
 .pens { display: flex; gap: 0.5rem }
 
 .pens button {

@@ -20,6 +20,7 @@ import ./hint_note { HintNote }
 import ./kept_answers { ClashNote, KeptAnswers }
 import ./look { Look }
 import ./marking_pad { Marking, MarkingPad }
+import ./mat { Mat, show_paper }
 import ./paper_note { Filing, Offer, PaperNote }
 import ./workbench { Workbench }
 
@@ -86,14 +87,6 @@ pub view SurveyBench(job: Job) {
     run while @work.is_tracing()
 
     show_paper()
-  }
-
-  // A phone has just room for the grid and the paper's buttons together. Held sideways, it may
-  // only have room for the squares.
-  fn show_paper() {
-    Window.scroll_into_view("edits")
-    Window.scroll_into_view(landmarks.pad)
-    Window.scroll_into_view("squares")
   }
 
   fn change(make_change: pure fn(edit Work)) {
@@ -258,7 +251,7 @@ pub view SurveyBench(job: Job) {
   }
 
   <Workbench job={job} on.key={type_key(value)}>
-    <section class="mat" aria-label="The puzzle" tabindex="-1" autofocus>
+    <Mat has_pad aria-label="The puzzle">
       <MarkingPad
         puzzle={job.puzzle}
         marks={@work.marks}
@@ -270,7 +263,7 @@ pub view SurveyBench(job: Job) {
         on.mark={put(value)}
       />
       <Pens in_hand={@pen_in_hand} is_tracing={@work.is_tracing()} on.run={run(value)}/>
-    </section>
+    </Mat>
     <section class="tools paper" aria-label="Tools" tabindex="-1">
       if @work.paper is some(paper) {
         <PaperNote
@@ -342,7 +335,7 @@ pub view SurveyBench(job: Job) {
 }
 
 view Edits(is_tracing: Bool, can_undo: Bool, can_redo: Bool, on.revise: Revision) {
-  <div id="edits" class="edits">
+  <div id={landmarks.edits} class="edits">
     <button
       class="small icon"
       aria-label="Undo"

@@ -5,7 +5,7 @@
 }
 
 .bench :global(section[tabindex]) { outline: none }
-.bench :global(.mat) { grid-area: mat; position: sticky; top: min(0.75rem, var(--lowest-pin, 0.75rem)); align-self: start }
+.bench :global(.mat) { grid-area: mat; position: sticky; align-self: start }
 
 .bench :global(.tools) {
   grid-area: tools;

@@ -1,4 +1,4 @@
-// The layout that both stages of a job share. Its children are a `.mat` and the `.tools`.
+// The layout that both stages of a job share. Its children are a `Mat` and the `.tools`.
 import ../room { Room }
 import ../rules/jobs { Job }
 
