@@ -10,11 +10,12 @@ import ../rules/tracing { Paper, takes_pencil }
 import ../wording
 import ./arrows
 import ./footing { Footing }
+import ./history { Cause }
 import ./look { Look }
 import ./stroke { Stroke }
 
-// The marks of one drag share its number. A mark that's made by a key has none.
-pub data Marking { square: Size, mark: Mark, drag: Int? = none }
+// A press marks one square, and one move of a drag may pass over several.
+pub data Marking { squares: List<Size>, mark: Mark, cause: Cause = :press }
 
 table mark_for_key(key: Str) -> Mark? {
   "s" or "S"              => :shaded
@@ -94,18 +95,14 @@ pub view MarkingPad(
     mark = toggled(square, if event.button == 2 { :clear } else { pen })
     @stroke = Stroke(puzzle.side, square, event, drawn_on(square), mark)
     @drags += 1
-    on.mark(Marking { square, mark, drag: @drags })
+    on.mark(Marking { squares: [square], mark, cause: :drag(@drags) })
   }
 
   fn drag(event: PointerEvent) {
     var held = @stroke else return
-    passed = held.follow(event)
+    squares = held.follow(event).filter(square => drawn_on(square) == held.replaces)
     @stroke = held
-    for square in passed {
-      if drawn_on(square) == held.replaces {
-        on.mark(Marking { square, mark: held.mark, drag: @drags })
-      }
-    }
+    on.mark(Marking { squares, mark: held.mark, cause: :drag(@drags) })
   }
 
   // A finger's outline stays when it's lifted, but not in place of a hint that it's following.
@@ -122,7 +119,7 @@ pub view MarkingPad(
     } else if event.key is "n" | "N" {
       point_to_next(square)
     } else {
-      on.mark(Marking { square, mark: mark_for_key(event.key) else return })
+      on.mark(Marking { squares: [square], mark: mark_for_key(event.key) else return })
     }
 
     event.prevent_default()
@@ -172,7 +169,9 @@ pub view MarkingPad(
           on.keydown={type_key(square, event)}
           on.click={
             // Only a key or a screen reader clicks without a press.
-            if event.click_count == 0 { on.mark(Marking { square, mark: toggled(square, pen) }) }
+            if event.click_count == 0 {
+              on.mark(Marking { squares: [square], mark: toggled(square, pen) })
+            }
           }
         ></button>
       }

@@ -1,6 +1,5 @@
 // The first stage of a job: marking the forced squares and flagging the rest.
 import icons { Icon }
-import extra/undo
 import widgets/shortcuts
 import ../drawing/grid { MarkIcon }
 import ../drawing/legend { Legend }
@@ -13,10 +12,11 @@ import ../rules/jobs { Job }
 import ../rules/kept { clashes, flag_what_differs, goes_both_ways }
 import ../rules/survey { Mark }
 import ../rules/tracing { Paper }
-import ../rules/work { Work }
+import ../rules/work { Layer, Work }
 import ./check_note { CheckNote }
 import ./commands { Command, Pen, Revision }
 import ./hint_note { HintNote }
+import ./history { Cause, History }
 import ./kept_answers { ClashNote, KeptAnswers }
 import ./look { Look }
 import ./marking_pad { Marking, MarkingPad }
@@ -29,9 +29,7 @@ type Remark = nothing | unfinished | not_quite | hint(Hint) | filed(Filing) | cl
 
 pub view SurveyBench(job: Job) {
   var pen = Pen.shade
-  var history = undo.History<List<Mark>>.new()
-  var pencil_history = undo.History<Paper>.new()
-  var latest_drag: Int? = none  // The drag that made the latest step, if one did.
+  var history = History()
   var remark = Remark.nothing
   var names_kept = false  // A kept answer has been put back, and the paper hasn't changed since.
   var looking: Look? = none
@@ -61,11 +59,8 @@ pub view SurveyBench(job: Job) {
 
     if @work == @left_here { return }
     @left_here = @work
-    @history.clear()
-    @pencil_history.clear()
-    @latest_drag = none
-    @remark = :nothing
-    @names_kept = false
+    @history = History()
+    forget_words()
   }
 
   // A picture that's removed isn't told that the pointer or the focus has left it.
@@ -89,105 +84,99 @@ pub view SurveyBench(job: Job) {
     show_paper()
   }
 
-  fn change(make_change: pure fn(edit Work)) {
-    if ledger.change(job, make_change) { @left_here = @work }
-  }
-
-  fn save(marks: [Mark]) { change(it => it.set_marks(marks)) }
-
-  // Whatever was said or dragged before this belongs to the old paper.
-  fn save_paper(paper: Paper?) {
-    change(it => it.set_paper(paper))
-    @latest_drag = none
+  fn forget_words() {
     @remark = :nothing
     @names_kept = false
   }
 
-  fn lay_or_lift(paper: Paper?) {
-    save_paper(paper)
-    @pencil_history.clear()
+  // Every change goes through here. Returns false if the tab was behind, and has only caught up.
+  fn save(make_change: pure fn(edit Work), cause: Cause = :press) -> ignorable Bool {
+    before = copy @work
+    if not ledger.change(job, make_change) { return false }
+    @left_here = @work
+    if @work.top_layer() != before.top_layer() {
+      @history.record(before, @work, cause)
+      forget_words()
+    }
+
+    true
   }
 
-  // A whole drag is one step to undo, unless something else changes the grid on the way.
-  fn begins_step(marking: Marking) -> Bool { marking.drag is none or marking.drag != @latest_drag }
-
-  fn put(marking: Marking) {
-    // One move of a drag can cross several squares, and the first may find that the tab was behind.
-    if @work != @left_here { return }
-    if @work.paper is some(paper) { put_pencil(marking, paper) } else { put_mark(marking) }
+  // A press that has nothing to do saves nothing.
+  fn save_layer(layer: Layer, cause: Cause) -> ignorable Bool {
+    layer == @work.top_layer() or save(it => it.set_layer(layer), cause: cause)
   }
 
-  fn put_mark(marking: Marking) {
-    var marks = copy @work.marks
-    if marks[marking.square] == marking.mark { return }
-    if begins_step(marking) { @history.record(marks) }
-    @latest_drag = marking.drag
-    marks[marking.square] = marking.mark
-    save(marks)
-    if @hint?.outlasts(marking.square, marks) != true { @remark = :nothing }
+  fn draw(marking: Marking) {
+    for square in marking.squares {
+      var layer = @work.top_layer()
+      layer.draw(square, marking.mark, @work.marks)
+      open_hint = copy @hint
+      if not save_layer(layer, marking.cause) { return }
+
+      // A hint stays while the player is marking its own squares.
+      if open_hint is some(given) and layer is :marks(marks) and given.outlasts(square, marks) {
+        @remark = :hint(given)
+      }
+    }
   }
 
-  fn put_pencil(marking: Marking, before: Paper) {
-    var paper = copy before
-    paper.draw(@work.marks, marking.square, marking.mark)
-    if paper == before { return }
-    if begins_step(marking) { @pencil_history.record(before) }
-    save_paper(paper)
-    @latest_drag = marking.drag
+  fn revise(revision: Revision) {
+    var layer = @work.top_layer()
+    match revision {
+      :undo => @history.steps_on(layer).undo(edit layer)
+      :redo => @history.steps_on(layer).redo(edit layer)
+      :wipe => layer.wipe()
+      :flag_the_rest => layer.change_marks(it => survey.flag_the_rest(edit it))
+      :flag_what_differs => layer.change_marks(it => flag_what_differs(@work.kept, edit it))
+      :follow(advice) => layer.change_marks(it => advice.follow(edit it))
+    }
+
+    save_layer(layer, if revision is :undo | :redo { :undo_or_redo } else { :press })
+  }
+
+  fn trace_or_lift() {
+    paper: Paper? = if @work.is_tracing() { none } else { Paper {} }
+    save(it => it.set_paper(paper))
   }
 
   // The hint's words stay for as long as the paper shows just what they say.
   fn trace_hint(given: Hint) {
-    lay_or_lift(@traced_hint else return)
-    @remark = :hint(given)
+    paper = @traced_hint else return
+    if save(it => it.set_paper(copy paper)) { @remark = :hint(given) }
   }
 
   fn rule_out() {
-    (puzzle, before) = (job.puzzle, copy @work.marks)
-    change(it => it.rule_out(puzzle))
-    if @work.marks != before { @history.record(before) }
-    @pencil_history.clear()
-    @remark = :nothing
+    puzzle = job.puzzle
+    save(it => it.rule_out(puzzle))
   }
 
   fn keep_answer() {
     puzzle = job.puzzle
-    answer = @work.traced_answer(puzzle) else return
-    earlier = @work.kept.find(answer)
-    @remark =
-      :filed(Filing { position: earlier else @work.kept.size, is_repeat: earlier is not none })
-    change(it => it.keep_answer(puzzle))
+    earlier = @work.kept.find(@work.traced_answer(puzzle) else return)
+    filing = Filing { position: earlier else @work.kept.size, is_repeat: earlier is not none }
+    if save(it => it.keep_answer(puzzle)) { @remark = :filed(filing) }
   }
 
+  // A refusal changes nothing, but is saved all the same, in case the tab is behind.
   fn put_back(position: Size) {
-    (puzzle, before) = (job.puzzle, copy @work.paper)
-    change(it => it.put_back(puzzle, position))
+    (puzzle, is_allowed) = (job.puzzle, @work.can_put_back(position))
     show_paper()
-    if @work != @left_here { return }  // The tab was behind, and has only caught up.
-    if @work.kept_on_paper(puzzle) != position {
+    if not save(it => it.put_back(puzzle, position)) { return }
+    if is_allowed {
+      @remark = :nothing
+      @names_kept = true
+    } else {
       @remark = :clash(position)
       Window.scroll_into_view("remark")  // It may have been said already, and scrolled away.
-      return
     }
-
-    if @work.paper != before {
-      if before is some(paper) { @pencil_history.record(paper) } else { @pencil_history.clear() }
-      @latest_drag = none
-    }
-
-    @remark = :nothing
-    @names_kept = true
   }
 
   fn run(command: Command) {
     match command {
       :pick(chosen) => if chosen != :flag or not @work.is_tracing() { @pen = chosen }
-      :trace_or_lift => lay_or_lift(if @work.is_tracing() { none } else { Paper {} })
-      :revise(revision) => if @work.paper is some(paper) {
-        revise_pencil(revision, paper)
-      } else {
-        revise_marks(revision)
-      }
+      :trace_or_lift => trace_or_lift()
+      :revise(revision) => revise(revision)
     }
   }
 
@@ -198,36 +187,6 @@ pub view SurveyBench(job: Job) {
     if command != :trace_or_lift or not event.repeat { run(command) }
   }
 
-  fn revise_marks(revision: Revision) {
-    var marks = copy @work.marks
-    match revision {
-      :undo => @history.undo(edit marks)
-      :redo => @history.redo(edit marks)
-      :wipe => @history.change(edit marks, it => it.fill(:blank))
-      :flag_the_rest => @history.change(edit marks, it => survey.flag_the_rest(edit it))
-      :flag_what_differs =>
-        @history.change(edit marks, it => flag_what_differs(@work.kept, edit it))
-      :follow(advice) => @history.change(edit marks, it => advice.follow(edit it))
-    }
-
-    if marks == @work.marks { return }
-    save(marks)
-    @latest_drag = none
-    @remark = :nothing
-  }
-
-  fn revise_pencil(revision: Revision, before: Paper) {
-    var paper = copy before
-    match revision {
-      :undo => @pencil_history.undo(edit paper)
-      :redo => @pencil_history.redo(edit paper)
-      :wipe => @pencil_history.change(edit paper, it => it.pencil.clear())
-      :flag_the_rest | :flag_what_differs | :follow(_) => {}
-    }
-
-    if paper != before { save_paper(paper) }
-  }
-
   // An unfinished grid isn't checked, so it costs no star.
   fn check() {
     if @work.unmarked() > 0 {
@@ -236,15 +195,13 @@ pub view SurveyBench(job: Job) {
     }
 
     puzzle = job.puzzle
-    change(it => it.check_marks(puzzle))
-    if not @work.is_surveyed { @remark = :not_quite }
+    if save(it => it.check_marks(puzzle)) and not @work.is_surveyed { @remark = :not_quite }
   }
 
   fn ask_for_hint() {
     if hints.hint_for(job.puzzle, @work.marks) is some(given) {
-      @remark = :hint(given)
       @looking = none
-      change(it => it.take_help())
+      if save(it => it.take_help()) { @remark = :hint(given) }
     } else {
       check()
     }
@@ -260,7 +217,7 @@ pub view SurveyBench(job: Job) {
         pen={@pen_in_hand.mark}
         hint={@hint}
         looking={edit @looking}
-        on.mark={put(value)}
+        on.mark={draw(value)}
       />
       <Pens in_hand={@pen_in_hand} is_tracing={@work.is_tracing()} on.run={run(value)}/>
     </Mat>
@@ -283,8 +240,8 @@ pub view SurveyBench(job: Job) {
       }
       <Edits
         is_tracing={@work.is_tracing()}
-        can_undo={if @work.is_tracing() { @pencil_history.can_undo() } else { @history.can_undo() }}
-        can_redo={if @work.is_tracing() { @pencil_history.can_redo() } else { @history.can_redo() }}
+        can_undo={@history.steps_on(@work.top_layer()).can_undo()}
+        can_redo={@history.steps_on(@work.top_layer()).can_redo()}
         on.revise={run(:revise(value))}
       />
       if not @work.is_tracing() {

@@ -73,7 +73,9 @@ pub fn Board.new(side: Side, take clues: List<Clue>, take tray: List<Kind>) -> B
 }
 
 // The position of each answer in the list.
-pub fn Board.answer_positions(self) -> List<Size> { List.filled_by(@answers.size, answer => answer) }
+pub fn Board.answer_positions(self) -> List<Size> {
+  List.filled_by(@answers.size, answer => answer)
+}
 
 pub fn quota_of(side: Side, printed: Clue) -> Quota {
   Quota { squares: printed.place.squares(side), count: printed.count }

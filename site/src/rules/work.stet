@@ -10,7 +10,14 @@ import ./survey { Mark, bears_out, right_marks }
 import ./tracing { Paper, is_red, lies_on }
 import ./verdict { Verdict, judge }
 
-part work/loading, work/marks, work/paper, work/kept_answers, work/repairs, work/stars, work/specs
+part work/loading
+part work/marks
+part work/paper
+part work/layer
+part work/kept_answers
+part work/repairs
+part work/stars
+part work/specs
 
 // `repairs` has the extra clues that were accepted, oldest first. `paper` is none unless tracing
 // paper is down, and `kept` has the answers that were found on it, oldest first.

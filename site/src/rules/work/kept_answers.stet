@@ -41,8 +41,16 @@ pub fn Work.kept_on_paper(self, puzzle: Board) -> Size? {
   @kept.find(try @traced_answer(puzzle))
 }
 
-// Pencils a kept answer in place of any other pencil, and lays the paper if it's lifted. Pencil
-// can't cover a mark, so nothing changes if one has the other color.
+// Pencil can't cover a mark, so none may have the other color than this kept answer has.
+pub fn Work.can_put_back(self, position: Size) -> Bool {
+  require position < @kept.size
+  claim result == bears_out(@kept[position], @marks)
+
+  clashes(@kept[position], @marks).is_empty()
+}
+
+// Pencils a kept answer in place of any other pencil, and lays the paper if it's lifted. Nothing
+// changes if it can't be put back.
 pub fn Work.put_back(edit self, puzzle: Board, position: Size) {
   require position < @kept.size
   claim identical(self, Work { ..old self, paper: @paper })
@@ -55,8 +63,7 @@ pub fn Work.put_back(edit self, puzzle: Board, position: Size) {
       and is_in_reading_order(paper)
   }
 
-  answer = @kept[position]
-  if clashes(answer, @marks).is_empty() and @kept_on_paper(puzzle) != position {
-    @paper = pencilled_over(answer, @marks)
+  if @can_put_back(position) and @kept_on_paper(puzzle) != position {
+    @paper = pencilled_over(@kept[position], @marks)
   }
 }
