@@ -1,51 +1,38 @@
-// The first stage of a job: marking the forced squares and flagging the rest.
+// The first stage of a job: marking the forced squares and flagging the rest. This has the pen, the
+// keys and the scrolling, and survey_state.stet has all that changes the work.
 import icons { Icon }
 import widgets/shortcuts
-import ../drawing/grid { MarkIcon }
 import ../drawing/legend { Legend }
-import ../drawing/pencil { PencilIcon }
-import ../landmarks
-import ../ledger
+import ../rules/board { Board }
 import ../rules/clue { Kind, all_squares }
-import ../rules/hints { Hint }
+import ../rules/hints
 import ../rules/jobs { Job }
-import ../rules/kept { clashes, flag_what_differs, goes_both_ways }
-import ../rules/survey { Mark }
-import ../rules/tracing { Paper }
-import ../rules/work { Layer, Work }
+import ../rules/kept { clashes, goes_both_ways }
 import ./check_note { CheckNote }
-import ./commands { Command, Pen, Revision }
+import ./commands { Command, Pen }
 import ./hint_note { HintNote }
-import ./history { Cause, History }
 import ./kept_answers { ClashNote, KeptAnswers }
 import ./look { Look }
-import ./marking_pad { Marking, MarkingPad }
+import ./marking_pad { MarkingPad }
 import ./mat { Mat, show_paper }
-import ./paper_note { Filing, Offer, PaperNote }
+import ./paper_note { Offer, PaperNote }
+import ./survey_buttons { Edits, Pens }
+import ./survey_state { survey_state }
 import ./workbench { Workbench }
-
-// What the shop has last said about the marks or the pencil. It goes when they change.
-type Remark = nothing | unfinished | not_quite | hint(Hint) | filed(Filing) | clash(position: Size)
 
 pub view SurveyBench(job: Job) {
   var pen = Pen.shade
-  var history = History()
-  var remark = Remark.nothing
-  var names_kept = false  // A kept answer has been put back, and the paper hasn't changed since.
   var looking: Look? = none
   var listener = shortcuts.Listener()
-  var left_here = ledger.work_on(job)  // The work as this tab last left it.
-  live work = ledger.work_on(job)
-  live hint: Hint? = if @remark is :hint(given) { given } else { none }
+
+  // A refusal may have been said already, and scrolled away.
+  live state = survey_state(job, on.refuse: Window.scroll_into_view("remark"))
+  live work = @state.work
   live pen_in_hand = if @pen == :flag and @work.is_tracing() { Pen.shade } else { @pen }
   live both_ways = all_squares(job.puzzle.side).filter(square => goes_both_ways(@work.kept, square))
-  live traced_hint = @hint?.traced(job.puzzle, @work.marks)
-
-  // This is read off the grid, so the page can't name an answer that isn't showing.
-  live named_position = if @names_kept { @work.kept_on_paper(job.puzzle) } else { none }
 
   // While a traced hint is open, it has "Rule it out" in its own words.
-  live offer: Offer? = if @work.can_rule_out(job.puzzle) and @hint is none {
+  live offer: Offer? = if @work.can_rule_out(job.puzzle) and @state.hint is none {
     :rule_out
   } else if @work.traced_answer(job.puzzle) is not none {
     :keep
@@ -53,29 +40,19 @@ pub view SurveyBench(job: Job) {
     none
   }
 
-  // Undo mustn't rub out what was done in another tab.
-  task forget_history {
-    restart on @work
-
-    if @work == @left_here { return }
-    @left_here = @work
-    @history = History()
-    forget_words()
-  }
-
   // A picture that's removed isn't told that the pointer or the focus has left it.
   task forget_picture {
-    restart on @hint
+    restart on @state.hint
 
     if @looking?.way == :hint_words { @looking = none }
   }
 
   // On a phone, a remark may come below the edge of the screen.
   task show_remark {
-    run while @remark != :nothing
-    restart on @remark
+    run while @state.remark != :nothing
+    restart on @state.remark
 
-    Window.scroll_into_view(if @remark is :filed(_) { "kept" } else { "remark" })
+    Window.scroll_into_view(if @state.remark is :filed(_) { "kept" } else { "remark" })
   }
 
   task show_laid_paper {
@@ -84,99 +61,11 @@ pub view SurveyBench(job: Job) {
     show_paper()
   }
 
-  fn forget_words() {
-    @remark = :nothing
-    @names_kept = false
-  }
-
-  // Every change goes through here. Returns false if the tab was behind, and has only caught up.
-  fn save(make_change: pure fn(edit Work), cause: Cause = :press) -> ignorable Bool {
-    before = copy @work
-    if not ledger.change(job, make_change) { return false }
-    @left_here = @work
-    if @work.top_layer() != before.top_layer() {
-      @history.record(before, @work, cause)
-      forget_words()
-    }
-
-    true
-  }
-
-  // A press that has nothing to do saves nothing.
-  fn save_layer(layer: Layer, cause: Cause) -> ignorable Bool {
-    layer == @work.top_layer() or save(it => it.set_layer(layer), cause: cause)
-  }
-
-  fn draw(marking: Marking) {
-    for square in marking.squares {
-      var layer = @work.top_layer()
-      layer.draw(square, marking.mark, @work.marks)
-      open_hint = copy @hint
-      if not save_layer(layer, marking.cause) { return }
-
-      // A hint stays while the player is marking its own squares.
-      if open_hint is some(given) and layer is :marks(marks) and given.outlasts(square, marks) {
-        @remark = :hint(given)
-      }
-    }
-  }
-
-  fn revise(revision: Revision) {
-    var layer = @work.top_layer()
-    match revision {
-      :undo => @history.steps_on(layer).undo(edit layer)
-      :redo => @history.steps_on(layer).redo(edit layer)
-      :wipe => layer.wipe()
-      :flag_the_rest => layer.change_marks(it => survey.flag_the_rest(edit it))
-      :flag_what_differs => layer.change_marks(it => flag_what_differs(@work.kept, edit it))
-      :follow(advice) => layer.change_marks(it => advice.follow(edit it))
-    }
-
-    save_layer(layer, if revision is :undo | :redo { :undo_or_redo } else { :press })
-  }
-
-  fn trace_or_lift() {
-    paper: Paper? = if @work.is_tracing() { none } else { Paper {} }
-    save(it => it.set_paper(paper))
-  }
-
-  // The hint's words stay for as long as the paper shows just what they say.
-  fn trace_hint(given: Hint) {
-    paper = @traced_hint else return
-    if save(it => it.set_paper(copy paper)) { @remark = :hint(given) }
-  }
-
-  fn rule_out() {
-    puzzle = job.puzzle
-    save(it => it.rule_out(puzzle))
-  }
-
-  fn keep_answer() {
-    puzzle = job.puzzle
-    earlier = @work.kept.find(@work.traced_answer(puzzle) else return)
-    filing = Filing { position: earlier else @work.kept.size, is_repeat: earlier is not none }
-    if save(it => it.keep_answer(puzzle)) { @remark = :filed(filing) }
-  }
-
-  // A refusal changes nothing, but is saved all the same, in case the tab is behind.
-  fn put_back(position: Size) {
-    (puzzle, is_allowed) = (job.puzzle, @work.can_put_back(position))
-    show_paper()
-    if not save(it => it.put_back(puzzle, position)) { return }
-    if is_allowed {
-      @remark = :nothing
-      @names_kept = true
-    } else {
-      @remark = :clash(position)
-      Window.scroll_into_view("remark")  // It may have been said already, and scrolled away.
-    }
-  }
-
   fn run(command: Command) {
     match command {
       :pick(chosen) => if chosen != :flag or not @work.is_tracing() { @pen = chosen }
-      :trace_or_lift => trace_or_lift()
-      :revise(revision) => revise(revision)
+      :trace_or_lift => @state.trace_or_lift()
+      :revise(revision) => @state.revise(revision)
     }
   }
 
@@ -187,24 +76,19 @@ pub view SurveyBench(job: Job) {
     if command != :trace_or_lift or not event.repeat { run(command) }
   }
 
-  // An unfinished grid isn't checked, so it costs no star.
-  fn check() {
-    if @work.unmarked() > 0 {
-      @remark = :unfinished
-      return
-    }
-
-    puzzle = job.puzzle
-    if save(it => it.check_marks(puzzle)) and not @work.is_surveyed { @remark = :not_quite }
-  }
-
+  // There's no hint to give once every mark is right.
   fn ask_for_hint() {
     if hints.hint_for(job.puzzle, @work.marks) is some(given) {
       @looking = none
-      if save(it => it.take_help()) { @remark = :hint(given) }
+      @state.give_hint(given)
     } else {
-      check()
+      @state.check()
     }
+  }
+
+  fn put_back(position: Size) {
+    show_paper()
+    @state.put_back(position)
   }
 
   <Workbench job={job} on.key={type_key(value)}>
@@ -215,9 +99,9 @@ pub view SurveyBench(job: Job) {
         paper={@work.paper}
         both_ways={@both_ways}
         pen={@pen_in_hand.mark}
-        hint={@hint}
+        hint={@state.hint}
         looking={edit @looking}
-        on.mark={draw(value)}
+        on.mark={@state.draw(value)}
       />
       <Pens in_hand={@pen_in_hand} is_tracing={@work.is_tracing()} on.run={run(value)}/>
     </Mat>
@@ -227,10 +111,10 @@ pub view SurveyBench(job: Job) {
           side={job.puzzle.side}
           paper={paper}
           offer={@offer}
-          filing={if @remark is :filed(filing) { filing } else { none }}
-          named_position={@named_position}
-          on.rule_out={rule_out()}
-          on.keep={keep_answer()}
+          filing={if @state.remark is :filed(filing) { filing } else { none }}
+          named_position={@state.named_position}
+          on.rule_out={@state.rule_out()}
+          on.keep={@state.keep_answer()}
         />
       } else {
         <p>
@@ -240,50 +124,27 @@ pub view SurveyBench(job: Job) {
       }
       <Edits
         is_tracing={@work.is_tracing()}
-        can_undo={@history.steps_on(@work.top_layer()).can_undo()}
-        can_redo={@history.steps_on(@work.top_layer()).can_redo()}
-        on.revise={run(:revise(value))}
+        can_undo={@state.can_undo}
+        can_redo={@state.can_redo}
+        on.revise={@state.revise(value)}
       />
       if not @work.is_tracing() {
         <div class="decisions">
           <button on.click={ask_for_hint()}><Icon name={icons.lightbulb}/>"Hint"</button>
-          <button class="primary" on.click={check()}>"Check my marks"</button>
+          <button class="primary" on.click={@state.check()}>"Check my marks"</button>
         </div>
       }
       <div id="remark" role="status">
-        match @remark {
-          :nothing | :filed(_) => {}
-          :unfinished => <p class="slip">
-            "Mark every square first. You have {@work.unmarked()} to go."
-          </p>
-          :not_quite => <CheckNote puzzle={job.puzzle} marks={@work.marks}/>
-          :clash(position) => if @work.kept.get(position) is some(answer) {
-            <ClashNote
-              side={job.puzzle.side}
-              position={position}
-              squares={clashes(answer, @work.marks)}
-            />
-          }
-          :hint(given) => <HintNote
-            puzzle={job.puzzle}
-            hint={given}
-            can_trace={@traced_hint is not none}
-            is_traced={@work.is_tracing()}
-            looking={edit @looking}
-            on.follow={run(:revise(:follow(given)))}
-            on.trace={trace_hint(given)}
-            on.rule_out={rule_out()}
-          />
-        }
+        <RemarkNote puzzle={job.puzzle} state={@state} looking={edit @looking}/>
       </div>
       if not @work.kept.is_empty() {
         <KeptAnswers
           side={job.puzzle.side}
           answers={@work.kept}
           is_tracing={@work.is_tracing()}
-          named_position={@named_position}
+          named_position={@state.named_position}
           on.put_back={put_back(value)}
-          on.flag={run(:revise(:flag_what_differs))}
+          on.flag={@state.revise(:flag_what_differs)}
         />
       }
       <Legend kinds={Kind.all.filter(kind => job.puzzle.clues.any(it => it.place.kind == kind))}/>
@@ -291,52 +152,29 @@ pub view SurveyBench(job: Job) {
   </Workbench>
 }
 
-view Edits(is_tracing: Bool, can_undo: Bool, can_redo: Bool, on.revise: Revision) {
-  <div id={landmarks.edits} class="edits">
-    <button
-      class="small icon"
-      aria-label="Undo"
-      aria-disabled={not can_undo}
-      on.click={on.revise(:undo)}
-    >
-      <Icon name={icons.undo_2}/>
-    </button>
-    <button
-      class="small icon"
-      aria-label="Redo"
-      aria-disabled={not can_redo}
-      on.click={on.revise(:redo)}
-    >
-      <Icon name={icons.redo_2}/>
-    </button>
-    <button class="small" on.click={on.revise(:wipe)}><Icon name={icons.eraser}/>"Wipe"</button>
-    if not is_tracing {
-      <button class="small" on.click={on.revise(:flag_the_rest)}>
-        <Icon name={icons.flag}/>"Flag the rest"
-      </button>
+view RemarkNote(puzzle: Board, state: survey_state, edit looking: Look?) {
+  match state.remark {
+    :nothing | :filed(_) => {}
+    :unfinished => <p class="slip">
+      "Mark every square first. You have {state.work.unmarked()} to go."
+    </p>
+    :not_quite => <CheckNote puzzle={puzzle} marks={state.work.marks}/>
+    :clash(position) => if state.work.kept.get(position) is some(answer) {
+      <ClashNote
+        side={puzzle.side}
+        position={position}
+        squares={clashes(answer, state.work.marks)}
+      />
     }
-  </div>
-}
-
-view Pens(in_hand: Pen, is_tracing: Bool, on.run: Command) {
-  <div class="pens" role="group" aria-label="Pens and paper">
-    for choice in Pen.all {
-      <button
-        aria-pressed={choice == in_hand}
-        aria-disabled={is_tracing and choice == :flag}
-        on.click={on.run(:pick(choice))}
-      >
-        if is_tracing and choice != :flag {
-          <PencilIcon is_shaded={choice == :shade}/>
-        } else {
-          <MarkIcon mark={choice.mark}/>
-        }
-        {choice.label}
-      </button>
-    }
-    <button class="trace" on.click={on.run(:trace_or_lift)}>
-      <Icon name={icons.layers_2}/>
-      if is_tracing { "Lift" } else { "Trace" }
-    </button>
-  </div>
+    :hint(given) => <HintNote
+      puzzle={puzzle}
+      hint={given}
+      can_trace={state.traced_hint is not none}
+      is_traced={state.work.is_tracing()}
+      looking={edit @looking}
+      on.follow={state.revise(:follow(given))}
+      on.trace={state.trace_hint(given)}
+      on.rule_out={state.rule_out()}
+    />
+  }
 }
