@@ -16,8 +16,9 @@ pub fn History.new() -> History {
   }
 }
 
-pub fn History.steps_on(self, layer: Layer) -> edit undo.History<Layer> {
-  if layer is :pencil(_) { @pencil } else { @marks }
+// The steps of the work's top layer.
+pub fn History.steps_of(self, work: Work) -> edit undo.History<Layer> {
+  if work.is_tracing() { @pencil } else { @marks }
 }
 
 // Takes note of a change to the marks or the paper.
@@ -27,8 +28,7 @@ pub fn History.record(edit self, before: Work, after: Work, cause: Cause) {
     @pencil.clear()
     if before.marks != after.marks { @marks.record(:marks(before.marks)) }
   } else if @begins_step(cause) {
-    layer = before.top_layer()
-    @steps_on(layer).record(layer)
+    @steps_of(before).record(before.top_layer())
   }
 
   @latest_cause = cause

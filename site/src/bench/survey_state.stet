@@ -12,7 +12,13 @@ import ./marking_pad { Marking }
 import ./paper_note { Filing }
 
 // What the shop has last said about the marks or the pencil. It goes when they change.
-pub type Remark = nothing | unfinished | not_quite | hint(Hint) | filed(Filing) | clash(position: Size)
+pub type Remark =
+  | nothing
+  | unfinished
+  | not_quite
+  | hint(Hint)
+  | filed(Filing)
+  | clash(position: Size)
 
 // `on.refuse` runs each time that a kept answer can't be put back.
 pub helper survey_state(job: Job, on.refuse) {
@@ -23,8 +29,8 @@ pub helper survey_state(job: Job, on.refuse) {
   pub live work = ledger.work_on(job)
   pub live hint: Hint? = if @remark is :hint(given) { given } else { none }
   pub live traced_hint = @hint?.traced(job.puzzle, @work.marks)
-  pub live can_undo = @history.steps_on(@work.top_layer()).can_undo()
-  pub live can_redo = @history.steps_on(@work.top_layer()).can_redo()
+  pub live can_undo = @history.steps_of(@work).can_undo()
+  pub live can_redo = @history.steps_of(@work).can_redo()
 
   // This is read off the grid, so the page can't name an answer that isn't showing.
   pub live named_position = if @names_kept { @work.kept_on_paper(job.puzzle) } else { none }
@@ -50,7 +56,7 @@ pub helper survey_state(job: Job, on.refuse) {
     before = copy @work
     if not ledger.change(job, make_change) { return false }
     @left_here = @work
-    if @work.top_layer() != before.top_layer() {
+    if @work.marks != before.marks or @work.paper != before.paper {
       @history.record(before, @work, cause)
       forget_words()
     }
@@ -80,8 +86,8 @@ pub helper survey_state(job: Job, on.refuse) {
   pub fn revise(revision: Revision) {
     var layer = @work.top_layer()
     match revision {
-      :undo => @history.steps_on(layer).undo(edit layer)
-      :redo => @history.steps_on(layer).redo(edit layer)
+      :undo => @history.steps_of(@work).undo(edit layer)
+      :redo => @history.steps_of(@work).redo(edit layer)
       :wipe => layer.wipe()
       :flag_the_rest => layer.change_marks(it => survey.flag_the_rest(edit it))
       :flag_what_differs => layer.change_marks(it => flag_what_differs(@work.kept, edit it))
@@ -114,7 +120,7 @@ pub helper survey_state(job: Job, on.refuse) {
     if save(it => it.keep_answer(puzzle)) { @remark = :filed(filing) }
   }
 
-  // A refusal changes nothing, but is saved all the same, in case the tab is behind.
+  // Even a refusal goes through `save`, since a tab that's behind has to catch up instead.
   pub fn put_back(position: Size) {
     (puzzle, is_allowed) = (job.puzzle, @work.can_put_back(position))
     if not save(it => it.put_back(puzzle, position)) { return }
