@@ -1,174 +1,182 @@
 # The Puzzle Repair Shop
 
-A web page of small shading puzzles that a careless setter left with several answers. Each clue counts the shaded squares in its row, column, corner, cross, block or diagonals.
+This is a web page for people who like logic puzzles. A careless setter has left each of its small shading puzzles with several answers, and your job is to mend it. Each clue counts the shaded squares in its row, column, corner, cross, block or diagonals.
 
-1. **Survey it.** Shade or clear every square that's forced, and flag those that can go either way.
-2. **Hold it to the light.** Once the marks are right, the answers appear as overlaid transparencies.
-3. **Mend it.** Take a blank clue from the tray, place it, and give it a number that leaves one answer.
+First you survey the puzzle. You shade or clear every square that's forced, and flag those that can go either way. The answers then appear as transparencies on a light table. Last, you add one clue that leaves a single answer standing.
 
-There are eighteen orders in three grades, and walk-ins that are set on the spot. A master walk-in can take a few seconds to set. Each job has an address that can be shared. Hints explain the next deduction, tracing paper is there for trying a supposition or collecting answers, work is saved in the browser, and "How to play" has the keys.
+There are eighteen orders in three grades, and walk-ins that are set on the spot. Each job has an address that can be shared. Hints explain the next deduction, tracing paper lets you try things out, and your work is saved in the browser. "How to play" lists the keys.
 
-It's written in Stet, whose pages are experimental. It has only been tried in Chromium.
+## Running it
 
-    stet run --watch    # serves it, and needs Node 22.15 or later
-    stet prove
-    stet test           # some tests need Chromium
+The shop is written in Stet, whose pages are experimental. You need `stet` and Node 22.15 or later.
+
+    stet run --watch    # serves the page at http://127.0.0.1:8080
+    stet prove          # proves the claims, in about two minutes
+    stet test           # runs the tests
     stet release        # writes the site to site/dist, which works from any folder
 
-## The rules that it keeps
+The tests need Chromium, on the PATH or named by CHROME_PATH, and take about ten minutes on four cores. One file is much quicker, as in `stet test site/src/bench/tracing.tests`.
 
-### Proved
+## One order, from first mark to receipt
 
-The claims are in site/src/rules, drawing/seating.stet, app.stet and ledger.stet. "Answer" means any shading of the grid that meets the clues, and not just one that the search happened to find.
+Press "Open job 1" to get The Parish Newsletter. Here (2,3) means row 2, column 3. In a grid, # is shaded, . is clear and ? is a flag. A click shades a square, and a right-click clears it.
 
-**Boards**
+1. Row 2's clue is 0, so clear all four of its squares.
+2. The round 2 counts the four squares that it touches. Two of them are clear, so shade (1,2) and (1,3).
+3. The cross on (1,3) counts its own square and those beside it. It now has its 2, so clear (1,4). Row 1 needs 3, so shade (1,1).
+4. Column 3 has its 1, so clear (3,3) and (4,3). That leaves one square for the round 1, so shade (3,2).
+5. The cross on (3,3) now has its 1, so clear (3,4). Row 3 needs 2, so shade (3,1).
+6. Row 4 needs one of its three unmarked squares, and nothing says which. Press "Flag the rest", and then "Check my marks". The three answers appear.
 
-- Each kind of clue counts the squares that it should, is met only by its exact number, and may stand just where it should. A board's printed clues fit its grid.
-- Every board has two to eight answers. Its list has each of them once, and nothing else.
-- Every board has a repair that's in its tray and fits its grid. Its list of those has each of them once.
-- Any puzzle that keeps these rules is accepted as a board.
+```
+Your marks      A        B        C
+   ###.        ###.     ###.     ###.
+   ....        ....     ....     ....
+   ##..        ##..     ##..     ##..
+   ??.?        ...#     .#..     #...
+```
 
-**The survey**
+7. Only A shades anything in column 4. Take the Column blank from the tray, place it over column 4, give it the number 1, and press "Test the repair".
 
-- A square counts as forced exactly when all the answers agree on it.
-- With the paper lifted, a check passes exactly when every mark is right.
-- A failed check counts each kind of wrong mark exactly, and a full grid never fails with nothing to report.
-- A hint is true of the marks that it was asked about. A wrong mark comes first, and is rightly described. A square that a hint colors is forced that way, and the rest are called unforced only if they are.
-- A deduction's reason is true too: its clues, their numbers, and each step of a supposition, which has at most three.
-- There's a hint until every mark is right. Following it changes some mark, and only from wrong to blank or from blank to right.
+The receipt is stamped "Mended" and has all three stars. It says "Of 3 answers, only A agrees with your column clue 1 at column 4." A test in site/src/app.tests plays these steps.
 
-**Tracing paper**
+## What's proved, and what's only tested
 
-- Pencil only goes on a square that has no color, and is never a flag. Squares stay in the order that they were pencilled, and the first is the supposition.
-- Laying, pencilling or lifting the paper changes nothing else in the job. While it's down, the survey can't pass, no check or hint costs a star, and only ruling out or starting over can change a mark.
-- Ruling out is allowed exactly when a clue is red that the marks alone don't break, and then no answer has all the colors that are showing. It lifts the paper, marks the supposition with the other color, and changes nothing else. That mark can be wrong, if the player guessed at other squares.
-- A hint's supposition can be traced if its square has no color. The clue that can't be met is then red, and the supposition is the opposite of what the hint advises.
-- An answer can be kept exactly when the paper is down, every square has a color and every clue is met. It becomes the last sheet, unless it's a repeat. Only starting over takes a sheet away, and nothing renumbers one.
-- A square gets the sign that it goes both ways exactly when two kept answers differ there, and such a square is never forced. Flagging what differs flags those squares and changes no other.
-- A kept sheet can be put back exactly when no mark has the other color, and such a mark is always a wrong one. Marks and pencil together then make that answer in every square. The pencil is in reading order, unless the paper showed that answer already, and then it stays as it was.
-- Putting a sheet back changes nothing but the paper: no star, no mark and no sheet. A refusal leaves the paper as it was too.
-- A sheet counts as being on the paper exactly when the marks and the pencil make its answer. When the page says so, and for how long, is only tested.
-- Whether a player can rule out or keep an answer, and where the signs go, depend only on the printed clues and what they've drawn.
+What the game works out is proved for every board: its answers, which squares are forced, that a hint is true, whether a repair holds, and what saved work may become. An answer means any shading that meets the clues, and not just one that the search happened to find.
 
-**The repair**
+The page around that is only tested. This covers all that it draws and says, and that a tap or a key reaches the right rule, job and square, which includes charging for each hint and miss. What a screen reader is told is tested as text.
 
-- The clue that a player builds is from the tray and fits the grid. Any such blank and place can be chosen.
-- A clue is accepted exactly when it leaves one answer. If it leaves more, the verdict names the first two, which are different. If it leaves none, the verdict says so.
-- When none is left, the numbers that explain why are just the answers' own counts of those squares, in order and once each.
-- A hint always leads toward a repair, and toward one that the player hasn't found if any is left.
+The proofs have three more limits.
 
-**Room on the light table**
-
-- On any board, each letter's disc is given a place inside its own square, clear of the other sheets' letters and of the room that's given to any clue.
-- Two clues on one spot are given room that doesn't overlap, and the player's is no smaller. This is proved for two of the same kind. For different kinds, such as a Bishop on a Cross, it's only tested.
-
-**Saved work and stars**
-
-These rules are about saved work that can be read. A job that can't be read starts afresh, and so does every job if the saved text is cut short.
-
-- A saved job opens past the survey exactly when it had passed and its marks are right.
-- A saved repair is kept exactly when it's in the tray, fits the grid and leaves one answer, and is kept once. So the receipt's count is full exactly when every repair has been found.
-- Saved marks come back as they were. But work for another size of grid loses its marks, pencil and repairs.
-- A saved answer is kept exactly when it meets every clue, and is kept once. Answers and pencil that a player could have saved come back as they were, and in order. No pencil is loaded off the grid, on a color or twice on a square.
-- A failed check, a failed repair and a hint each cost their own star and no other, and the last two are free once the job is mended. Loading saved work never gives back a lost star.
-- Only starting over can take away a finished survey, a repair or an earned star, or give back a lost star. It needs a yes in a dialog.
-- A job counts as begun exactly when it has a mark, pencil or a kept answer, and the list of unfinished walk-ins has just those that are begun and not mended. Reading a walk-in's grade and number from its name, and putting its link on the right shelf, are only tested.
-- Saving a job's work, or starting it over, changes no other job's.
-- A mark, pencil, a check, a hint or a repair is only saved if this tab had read the job's newest work.
-- Starting over only rubs a job out if its newest work matches a copy that the tab hands in. It's only tested that this copy is the work that was showing when the tab asked, and that a yes then does rub it out.
-
-### Where the proofs stop
-
-- They cover what the game works out, and not the page around it. It's only tested that a tap or a key reaches the right rule, job and square, and that the page shows the result. That includes charging for each hint and miss, and a tab showing the work that it has read.
-- Solving a board, finding a hint for a survey, judging a clue and fitting saved work are proved to end, and the last two never to panic. The other claims are about calls that return. The setter tries random boards until one suits, and isn't proved to end.
-- The claims about room take each badge's size as given. That the drawing keeps to that room, and that the letters are drawn last, is only tested. Chromium measures every place for every blank on three orders, at 390 pixels wide.
+- They're about calls that return. Solving a board, finding a survey's hint, judging a clue and fitting saved work to its board are also proved to end, and the last two never to panic.
 - The rules about all that a player can do, such as "only starting over", rely on Stet's experimental model of a page. They cover what `ledger.change` records, and not its trip through the browser's storage.
-- Whether a walk-in is listed as unfinished trusts what's saved, since its board is only set on the bench.
+- The rules about room on the light table take each badge's size as given.
 
-### Only tested
+## The rules
 
-- That the setter finishes a walk-in, and that each board suits its grade.
-- That a deduction can be found for every forced square, and that only master boards need suppositions. This is tried on all the orders and 36 walk-ins, from empty, partly right and muddled grids.
-- That a clue fades or turns red whenever it should.
-- How long a hint stays on the page.
-- That the outlines, frames and dots are on just the squares that a clue counts, which clue is outlined, and that looking at one changes nothing else.
-- That the page shows the paper's buttons and signs just when the rules above allow, and that its words and small sheets give no answer away.
-- That a traced hint has no pencil but its supposition and its steps.
-- That pressing a sheet puts that sheet back and does no more than the rules below say, by mouse, touch and keys, and the words of a refusal. What a screen reader is told is tested as text, and not with a real one.
-- That a tap or a drag changes only squares that were pressed or dragged over. Chromium tries random strokes by finger and by mouse, while a hint closes or the page is scrolled.
-- That the second half of a double press is ignored just when it should be. Chromium presses each kind of control twice, in six scenes on four screens.
-- Undo and Redo, on marks, on pencil and on a sheet that's put back, and that a drag ends when the paper is laid or lifted.
-- That the grid and the paper's buttons fit a screen of 390 by 800 together. Chromium measures this on order 18 and a walk-in, and on order 18 after a sheet is tapped.
-- That a sheet brings every square into view on a short screen, or else its refusal. Chromium measures each size of grid, at three widths and five heights.
-- All that the page draws and says, the rest of what its handlers do, saving, and reading a damaged ledger. No page test reaches the hint that gives no reason, since no known job needs it.
+A tag covers the sentences before it, back to the previous tag or the start of its line. **[proved]** means that a claim says so, and **[tested]** means that only tests do. The few sentences with no tag have only been checked by eye.
 
-## Decided here
+### Boards
 
-- The transparencies wait until the whole survey is right. A failed check says how many marks are wrong, and a hint says where.
-- If no deduction is left but a forced square is, the hint gives that square's color with no reason.
-- A tray has three blanks, and some may be no use. The new clue may stand where one is printed already.
-- A job has three stars: for a first check that passes, a first repair that holds, and no hints. An unfinished grid isn't checked. Once a job is mended, misses and hints are free. Only starting over gives back a lost star.
-- A job is begun if it has a mark, any pencil or a kept answer, and bare paper doesn't count. Until it's mended, an order's card then says "Begun", and a walk-in has a link on its shelf. So Wipe only takes a walk-in off when none of those is left.
-- A saved job that can't be read starts afresh, stars and all, and the others are kept. The old text stays in the browser's storage, under "repair-shop.replaced".
-- If a tab has missed another's change to its job, its next press only brings it up to date. "Start over" still asks, and then it's the yes that does so.
-- A yes to starting over rubs out nothing if the job's work differs from what the tab showed when it asked, and the tab then shows the newer work. A change to another job is no obstacle.
-- A drag only changes squares that are like the one where it began. It goes by where the squares stood at the press, however the page moves meanwhile. A press that slides by less than a tenth of a square is a tap, and changes just its own square.
-- For half a second after a press brings a grid up or moves it, another press at the same spot does nothing to that grid. The same spot is within 20 pixels, the light table is a grid too, and closing a dialog brings up the grid behind it. A button that's now at that spot, such as Wipe or Hint, ignores the press too, unless a key or another spot was pressed in between. Keys, and presses elsewhere, work at once.
-- The page looks the same in light and dark mode.
-- Work is kept in the browser's local storage, which is enough. If two tabs save within a few milliseconds, one change can be lost, and a browser that's killed can lose its last minute.
-- Wipe doesn't ask first, since Undo is beside it. It can only be undone until the player reloads or leaves the job, or another tab changes that job.
-- If an order's board changes, its stamp stays only if the saved marks and repair are still right. Otherwise the job has to be done again. Work for another size of grid is dropped.
+- Each kind of clue counts the squares that it should, is met only by its exact number, and may stand just where it should. A board's printed clues fit its grid. **[proved]**
+- Every board has two to eight answers, and at least one repair that's in its tray and fits its grid. It lists each answer and each repair once, and nothing else. Any puzzle that keeps these rules is accepted as a board. **[proved]**
+- The setter tries random boards until one suits its grade, and does find one. A tray has three blanks, though some may be no use. **[tested]**
 
-**Seeing what a clue counts**
+### The survey
 
-- Pointing at a printed clue outlines its squares, and so does N, whether or not a hint is open. So does pointing at, tapping or focusing a clue's picture in a hint's words. The latest of these wins, and its outline is blue.
-- Meanwhile the hint's own outlines give way, and its words, rings and clue colors stay. They come back when the pointer or the focus leaves, when N has gone past the last clue, or on a tap elsewhere in the words. A new hint always opens with its own outlines.
-- Looking at a clue in those ways never changes a mark, closes the hint or costs a star. A tap on one of the grid's squares still marks it, and if the hint outlasts that mark, its outlines are back once the finger lifts.
-- The squares shown for a clue are exactly those that it counts. The player's clue puts a red frame inside each on the light table, and a red dot on the small sheets. In the survey a clue has one outline and a wash, but a Bishop frames its squares one by one.
-- No clue or outline hides a sheet's letter, on any board, wherever the player's clue is placed or previewed. The letters stand along the top and bottom of a square, in reading order, and are drawn over everything else. A sheet by itself has none.
-- The player's clue is red and glows. On a printed clue's spot the two shrink and stand side by side, so that both shapes and both numbers can be read.
+- A square is forced exactly when all the answers agree on it. With the paper lifted, a check passes exactly when every mark is right. A failed check counts each kind of wrong mark exactly, and a full grid never fails with nothing to report. **[proved]** It doesn't say where they are, and the transparencies wait until a check passes. **[tested]**
+- A clue fades when it's met and turns red when it's broken, by marks and pencil together. **[tested]**
+- Wipe doesn't ask first, since Undo is beside it. Undo goes back only as far as a reload, leaving the job, or another tab's change to that job. **[tested]**
 
-**Tracing paper**
+### Hints
 
-- "Trace" or T lays paper over the survey's grid. Shaded and clear marks show through and can't be changed. Any other square, flagged or not, can be pencilled shaded or clear. "Lift", or T again, throws the pencil away, without asking and for good.
-- Pencil is never a mark. Whatever is traced, "Lift" leaves the marks and the stars as they were, and the marks' Undo and Redo too.
-- The square that has been pencilled longest is the supposition. Changing a square's color keeps its turn, rubbing it out loses it, and Undo gives it back.
-- Clues fade and turn red by marks and pencil together. Undo, Redo and Wipe work on the pencil alone. Flagging, checking and new hints wait until the paper is lifted, and their buttons go meanwhile. If the Flag pen was in hand, the Shade pen stands in for it.
-- Laying the paper by hand closes an open hint. Laying or lifting it ends a drag.
-- To a drag on the paper, a flagged square is like an unmarked one. A drag that begins on a shaded or clear mark does nothing.
-- "Rule it out" is offered just while a clue is red that the marks alone don't break. It lifts the paper and marks the supposition with the other color, right or wrong, as one step to undo. Undo doesn't bring the paper back.
-- A hint that makes a supposition has "Trace it", unless its ringed square has since been given a color. That lays the paper with the supposition and the hint's steps on it, which isn't a step to undo. The words stay until the pencil changes or is lifted, a sheet is pressed or the page is reloaded, and meanwhile "Rule it out" stands in them in place of "Mark it for me".
-- "Keep this answer" is offered just while the paper is down, every square has a color and every clue is met. Kept answers are numbered from 1 in the order that they were kept, and a repeat is only named. They stay until the job is started over, and the light table's small sheets show which they were.
-- Every kept answer meets every clue and is kept once, even if saved work was edited. A square has the sign that it goes both ways just where two of them differ. With the paper lifted, "Flag what differs" flags just those squares, as one step to undo.
-- The paper gives nothing away. Without a hint, what it shows and offers follows from the printed numbers and what the player has drawn.
-- Tracing is free. The paper, its pencil and the kept answers are saved with the job, by the same rules for two tabs as marks are. Saved pencil is dropped if it's off the grid, on a shaded or clear mark, or on a square that's pencilled already. An order's card draws the marks alone.
+- There's a hint until every mark is right. Following it changes some mark, and only from wrong to blank or from blank to right. **[proved]**
+- A hint is true of the marks that it was asked about. A wrong mark comes first, and is rightly described. A square that a hint colors is forced that way, and the rest are called unforced only if they are. A deduction's reason is true too: its clues, their numbers, and each step of a supposition, which has at most three. **[proved]**
+- Every forced square has a deduction, and only master boards need suppositions. That's tried on all the orders and 36 walk-ins. Failing a deduction, a hint gives the square's color with no reason, but no known job needs that, so no page test reaches it. **[tested]**
+- A hint stays open while the player is marking its own squares. **[tested]**
 
-**Putting a sheet back**
+### Taps and drags
 
-- During the survey, pressing a kept sheet lays the paper if it's lifted, and pencils that answer in reading order on every square that has no color, in place of any other pencil. It's ordinary pencil from then on. An open hint closes, and the whole grid comes into view, on any screen that's tall enough for its squares and however many sheets there are.
-- That's one step to undo if the paper was down, and none if it was lifted. If the paper already shows that answer, the pencil and its Undo and Redo stay as they are.
-- The page then says which sheet is on the paper, to a screen reader too, until the pencil changes, the paper is lifted or the page is reloaded, and that sheet is gold meanwhile. Undo and Redo don't bring the words back. Whenever it says so, the grid shows exactly that answer, in every square.
-- Putting a sheet back costs no star, changes no mark, and never adds, drops or renumbers a sheet.
-- A sheet isn't put back if a shaded or clear mark has the other color, since pencil can't cover a mark and the grid wouldn't show that answer. The paper, the pencil and the marks stay as they were, and a note in place of any hint says where the sheet and the marks differ. It names three squares at most, and counts the rest. On a screen that's too short for both, that note is shown and not the whole grid.
+- A tap or a drag changes only squares that were pressed or dragged over, and a drag only those that are like the one where it began. It goes by where the squares stood at the press, however the page moves. A press that slides by less than a tenth of a square is a tap. **[tested]**
+- On the paper, a flagged square is like an unmarked one, and a drag from a shaded or clear mark does nothing. Laying or lifting the paper ends a drag. **[tested]**
+- For half a second after a press brings a grid up or moves it, another press within 20 pixels does nothing to that grid. The light table is a grid too, and closing a dialog brings up the grid behind it. A button that's now at that point also ignores the press, unless a key or another point was pressed in between. Keys, and presses elsewhere, work at once. **[tested]**
+
+### Seeing what a clue counts
+
+- Pointing at a printed clue outlines just the squares that it counts, and so does the N key. So does pointing at, tapping or focusing a clue's picture in a hint. The latest of these wins, and its outline is blue. It's one outline and a wash, but a Bishop frames its squares one by one. **[tested]**
+- Meanwhile a hint's own outlines give way, and its words, rings and colors stay. The outlines come back when the pointer or the focus leaves, when N has passed the last clue, on a tap elsewhere in the words, or when a finger lifts from marking a square. A new hint opens with its own outlines. Looking never changes a mark, closes a hint or costs a star. **[tested]**
+
+### Tracing paper
+
+- "Trace" or T lays paper over the grid, and closes any hint. "Lift", or T again, throws the pencil away, without asking and for good. **[tested]** Laying, pencilling or lifting the paper changes nothing else in the job. **[proved]**
+- Pencil goes only on a square that has no color, flagged or not, and is never a flag. The square that has been pencilled longest is the supposition. Changing a square's color keeps its turn, and rubbing it out loses it. **[proved]**
+- While the paper is down, the survey can't pass, no check or hint costs a star, and only ruling out or starting over can change a mark. **[proved]** The buttons for flagging, checking and hints go, and the Shade pen stands in for the Flag pen. Undo, Redo and Wipe work on the pencil alone, and Undo gives a square its turn back. The marks' own steps wait under the paper. **[tested]**
+- Ruling out is allowed exactly when a clue is red that the marks alone don't break, and then no answer has all the colors that are showing. It lifts the paper, marks the supposition with the other color, and changes nothing else. **[proved]** That mark can be wrong, if the player guessed at other squares. It's one step to undo, and Undo doesn't bring the paper back. **[tested]**
+- A hint's supposition can be traced if its square has no color. The clue that can't be met is then red, and the supposition is the opposite of what the hint advises. **[proved]** "Trace it" pencils just the supposition and its steps, which isn't a step to undo. The hint then offers "Rule it out" in place of "Mark it for me", and stays until the pencil changes or is lifted, a kept answer is pressed or the page is reloaded. **[tested]**
+- Whether a player can rule out or keep an answer, and which squares are shown to go both ways, depend only on the printed clues and what they've drawn. **[proved]** The page offers those things just then, and its words and pictures give no answer away. **[tested]**
+
+### Kept answers
+
+The page calls these sheets, and numbers them from 1.
+
+- An answer can be kept exactly when the paper is down, every square has a color and every clue is met. It goes last, unless it's a repeat. Only starting over takes one away, and nothing renumbers one. **[proved]** The page names a repeat, and the light table shows which answers were kept. **[tested]**
+- A square is shown to go both ways exactly when two kept answers differ there, and such a square is never forced. "Flag what differs" flags those squares and changes no other. **[proved]** It needs the paper lifted, and is one step to undo. **[tested]**
+- A kept answer can be put back exactly when no mark has the other color, and such a mark is always wrong. That lays the paper, and marks and pencil then make the answer in every square. The new pencil is in reading order and replaces any other, unless the paper showed that answer already, and then the pencil stays as it was. Nothing but the paper changes, and a refusal changes nothing. **[proved]**
+- Pressing a kept answer puts it back as ordinary pencil, and closes any hint. It's one step to undo if the paper was down and the pencil changed, and otherwise none. A refusal names up to three squares that differ, and counts the rest. **[tested]**
+- A kept answer is on the paper exactly when the marks and the pencil make it. **[proved]** Once it's put back, the page says so, to a screen reader too, and draws it in gold. That lasts until the pencil changes, the paper is lifted or the page is reloaded, and Undo and Redo don't bring it back. **[tested]**
+
+### The repair
+
+- The player's clue is from the tray and fits the grid. Any such blank and place can be chosen, even where a clue is printed. **[proved]**
+- A clue is accepted exactly when it leaves one answer. If it leaves more, the verdict names the first two, which differ. If it leaves none, the verdict says so, and gives the answers' own counts of those squares, in order and once each. **[proved]**
+- A hint leads toward a repair, and toward one that the player hasn't found if any is left. **[proved]**
+- The player's clue puts a frame in just the squares that it counts, and a dot on those of each answer's thumbnail. **[tested]** The clue, its frames and its dots are red, and the clue glows.
+- Each answer's letter is given a place inside its square, clear of the other letters and of the room that's given to any clue. Two clues of one kind on one spot are given room that doesn't overlap, and the player's is no smaller. **[proved]** The drawing keeps to that room, and any two clues on one spot shrink and stand side by side, so that both can be read. The letters stand along a square's top and bottom in reading order, and are drawn last. **[tested]** A transparency by itself has no letters.
+
+### Stars and shelves
+
+- A job has three stars. A failed check, a failed repair and a hint each cost their own star and no other, and the last two are free once the job is mended. **[proved]** An unfinished grid isn't checked, and so costs nothing. **[tested]**
+- Only starting over can take away a finished survey, a repair or an earned star, or give back a lost star. It needs a yes in a dialog. **[proved]**
+- A job is begun exactly when it has a mark, pencil or a kept answer. The list of unfinished walk-ins has just those that are saved as begun and not mended. **[proved]** Until a begun job is mended, an order's card says "Begun", and a walk-in has a link on its shelf, by the grade and number that are read from its name. A card draws the marks alone. **[tested]**
+
+### Saved work
+
+- Every change is saved at once in the browser's local storage, under "repair-shop". **[tested]** Saving one job, or starting it over, changes no other. **[proved]**
+- A mark, pencil, a check, a hint or a repair is only saved if this tab had read the job's newest work. **[proved]** Otherwise the press only brings the tab up to date. **[tested]**
+- Starting over rubs a job out only if its newest work matches a copy that the tab hands in. **[proved]** That copy is the work that was showing when the tab asked. If it matches, a yes rubs the job out, whatever has happened to other jobs. Otherwise the tab shows the newer work. **[tested]**
+
+Saved work may have been edited or damaged, or be for a board that has since changed. What comes back depends on how much of it can be read.
+
+- If a job can be read, its marks come back as they were, and so do pencil and kept answers that a player could have saved, in order. It never gets a lost star back. It opens past the survey exactly when it had passed and its marks are right. A repair stays exactly when it's in the tray, fits the grid and leaves one answer, and a kept answer exactly when it meets every clue. Each stays once, so the receipt's count is full exactly when every repair has been found. No pencil is loaded past the last square, on a color or twice on a square. But work for another size of grid loses its marks, pencil and repairs. **[proved]**
+- If a job can't be read, as when its pencil is on square -1, it starts afresh, stars and all, and the other jobs are kept. At the next save, the old text is copied to "repair-shop.replaced". **[tested]**
+- If the whole text can't be read, as when it's cut short, every job starts afresh. At the next save, the old text is copied to "repair-shop.unread". **[tested]**
+
+### Small screens
+
+- On a screen of 390 by 800, the grid and the paper's buttons are in view together. **[tested]**
+- Pressing a kept answer brings the whole grid into view on any screen that's tall enough for its squares, however many answers are kept. If it's refused on a screen that's too short for both, the refusal is shown instead. **[tested]**
+
+## Limits that a player could meet
+
+- The page has only been tried in Chromium, and never on a real phone or with a real screen reader. It looks the same in light and dark mode.
+- A master walk-in can take a few seconds to set.
+- A hint that stays open keeps its old numbers. It may say that a clue "still needs 2" after one of those has been shaded.
+- On a phone that's held sideways, the pens and "Trace" only come into view once the grid's top rows have scrolled off.
+- With the browser's text at twice its size, the page is wider than a phone, and part of the Shade pen is past the left edge.
+- The page doesn't say why a job with damaged saved work has started afresh.
+- If two tabs save within a few milliseconds, one change can be lost. A browser that's killed can lose its last minute.
 
 ## The code
 
-| In site/src | What it has |
+The code is in site/src. A file's styles and tests are beside it, under the same name.
+
+| Where | What it has |
 |-|-|
-| rules/ | Clues, the solver, boards, verdicts, hints, tracing paper, kept answers, the setter and the orders, with no vars or views |
-| rules/reasons.stet, rules/proofs/ | What a hint's reason has to mean, and the lemmas behind the deductions |
-| drawing/ | The SVG: grids, badges, pencil and transparencies, and the room that each gets on the light table |
-| bench/ | The two stages of a job |
+| app.stet | The page, and the claims about all that a player can do |
 | shop.stet, shop_window.stet | The first screen |
-| double_press.stet | The half second in which a spot takes no second press |
-| ledger.stet | Saved work, whose layout is recorded in saved/ |
+| rules/ | Clues, the solver, boards, verdicts, tracing paper, kept answers, the setter and the orders, with their claims and with no vars or views |
+| rules/work.stet, rules/work/ | What a player has done on one job, with a part for each subject |
+| rules/hints.stet, rules/hints/ | Choosing a hint, and tracing one |
+| rules/reasons.stet, each specs.stet, rules/proofs/ | What the claims mean, and the lemmas behind them |
+| ledger.stet | Saved work, whose layout is recorded in the project's saved/ |
+| drawing/ | The SVG: where things are, their paths, and the room that each gets on the light table |
+| bench/survey_bench.stet, survey_state.stet, history.stet | The survey's screen, all that changes its work, and its Undo |
+| bench/marking_pad.stet, stroke.stet, footing.stet | The grid that's marked, a drag on it, and where the pointer is in the drawing |
+| bench/repair_bench.stet | The repair's screen |
+| bench/mat.stet, mat.css | Fitting the grid to a short screen |
+| double_press.stet, grid_watch.stet | Ignoring the second half of a double press |
+| landmarks.stet | The ids of elements that other files measure or scroll to |
+| player.tests, hand.tests, rules/samples.tests | What the tests share |
+| bench/tracing.tests, start_over.tests, grid_in_view.tests | Page tests of a subject that spans several files |
+
+The page says "sheet" for both a *kept answer* and a *transparency*, so the code uses that word for neither, and tracing paper is always the *paper*. A *position* in a list counts from 0. A *spot* is where a clue stands, and a *screen point* is where a press lands.
 
 A walk-in is saved as its seed, so a change to the setter changes people's boards. A test in rules/jobs.tests watches for that.
 
-It uses Stet's look, icons, dialog, shortcuts and extra/undo. It leaves out these parts:
+The shop uses Stet's look, icons, dialog, shortcuts and extra/undo. It leaves out these parts:
 
-- extra/sortable, since a blank is dropped on a spot in a drawing, and not into a list.
-- Toasts, since a hint or a verdict has to stay beside the board while it's studied.
-- Tooltips, since a clue explains itself by outlining its squares, which a tooltip would cover.
-- Tabs, since several sheets can be picked at once.
-- widgets/list_keys, since the arrows move in two directions on a grid.
+- It doesn't use extra/sortable, since a blank is dropped on a spot in a drawing, and not into a list.
+- It has no toasts, since a hint or a verdict has to stay beside the board while it's studied.
+- It has no tooltips, since one would cover the squares that a clue outlines.
+- It has no tabs, since several transparencies can be picked at once.
+- It doesn't use widgets/list_keys, since the arrows move in two directions on a grid.

@@ -1,11 +1,44 @@
-import test_tabs { css }
-import ./hand { Hand, open_for }
-import ./player { open_job, open_repair, pass_survey, save_elsewhere, try_corner }
+import test_tabs { css, open_tab }
+import ./hand { Hand, click_slowly, open_for }
+import ./player {
+  drawn_area, drawn_marks, numbered, open_job, open_repair, pass_survey, save_elsewhere, square,
+  try_corner,
+}
 import ./rules/samples { board_of, marks_of }
 import ./rules/tracing { Paper }
 import ./rules/work { Work }
 
 with test_tabs
+
+test "README.md's order runs as shown, from its first mark to its receipt" {
+  set_time_limit(120s)
+  tab = open_tab("/")
+  click_slowly(tab, ["Open job 1"])
+  for (is_shaded, squares) in [
+    (false, numbered(4, [(2, 1), (2, 2), (2, 3), (2, 4)])),
+    (true, numbered(4, [(1, 2), (1, 3)])),
+    (false, numbered(4, [(1, 4)])),
+    (true, numbered(4, [(1, 1)])),
+    (false, numbered(4, [(3, 3), (4, 3)])),
+    (true, numbered(4, [(3, 2)])),
+    (false, numbered(4, [(3, 4)])),
+    (true, numbered(4, [(3, 1)])),
+  ] {
+    for number in squares {
+      if is_shaded { tab.click(square(number)) } else { tab.right_click(square(number)) }
+    }
+  }
+
+  click_slowly(tab, ["Flag the rest"])
+  expect drawn_marks(tab) == "###. .... ##.. ??.?"
+  click_slowly(tab, ["Check my marks"])
+  expect ["A", "B", "C"].map(name => drawn_area(tab, ".film[data-answer={name}] path"))
+    == [[15], [13], [12]]
+
+  click_slowly(tab, ["Column", "Place at column 4", "Number 1", "Test the repair"])
+  expect tab.texts(css(".stamp")) == ["Mended"] and tab.count(css(".star.earned")) == 3
+  expect tab.is_visible("Of 3 answers, only A agrees with your column clue 1 at column 4.")
+}
 
 test "every screen fits a small phone" {
   set_time_limit(120s)

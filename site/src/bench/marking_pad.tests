@@ -56,6 +56,7 @@ test "marks outlast a reload, and belong to their own job" {
   tab.click(square(2))
   reload(tab)
   expect drawn_marks(tab) == "__#_ ____ ____ ____"
+  expect tab.attribute("Undo", "aria-disabled") == "true"
 
   tab.click("The Puzzle Repair Shop")
   tab.click(css(".order[href='?job=2']"))
